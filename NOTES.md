@@ -1,0 +1,37 @@
+# Notes
+
+## Open questions
+- **How far does the app look for an item that came back?** The brief sets no limit. It looks in the same account, at what was cleared on the same sheet or on the twelve before it. It doesn't look across accounts, at an amount that was split up, or at a new item that was accepted before the old one was cleared.
+- **What if a look-alike is a coincidence,** such as a monthly fee? We let the reviewer rule that the old item was really settled, with a reason that stays on the sheet. Without a ruling, the new item keeps the combined age for good.
+- **Can an accepted mistake be put right?** Not by editing. The item is cleared on a later sheet, and a correct one is added.
+
+## Rules that must always hold
+1. A sheet is handed in only when its open items add up exactly to the books' balance less the statement's.
+2. Whoever prepared a sheet never accepts it. Anyone who has ever changed it or handed it in has prepared it.
+3. Only a controller or an admin accepts a sheet, and only as it was handed in.
+4. An accepted sheet never changes, and no sheet is ever deleted.
+5. Every item that's open on an accepted sheet is on the next month's, with the same amount and first date. Nobody can edit or remove it there, but only mark it cleared.
+6. A new item with the amount of one that was cleared is pointed out, and its age counts from the older one's first date. Only a reviewer who didn't prepare the sheet can rule that out.
+7. An account isn't closed while it has items.
+8. A sheet's history is never rewritten.
+9. An accountant sees only the accounts that are assigned to them, and someone who isn't signed in sees nothing.
+
+| Who | Sees | May |
+|-|-|-|
+| Accountant | The accounts assigned to them | Prepare, hand in, take back and comment on those accounts' sheets |
+| Auditor | Every account | Change nothing |
+| Controller | Every account | Do that on any account, accept or return a sheet, set up and assign accounts, and invite or disable accountants |
+| Admin | Every account | Do what a controller does, and give roles |
+
+## Other rules
+- Nobody joins by themselves. People are invited by email.
+- Amounts are in one currency, with two decimals. An item is positive if it makes the books higher than the statement, and is never zero.
+- An account has one unfinished sheet at a time. Accepting it starts the next month's, so no month is skipped.
+- A sheet can be handed in from its month's last day. Days are counted in UTC.
+- An item's dates can't be after its sheet's month or after tomorrow, and it can't be cleared before its first date.
+- On a sheet, ages are counted to the month's last day. Elsewhere they're counted to today.
+- A combined age runs from the earliest first date, and includes any gap between the items. If several cleared items fit, the oldest counts.
+- The list by age keeps an item until its clearing has been accepted, and shows a new one as soon as it's entered.
+- Returning a sheet takes a reason. Rulings lapse when a sheet is returned or taken back.
+- An account's first month can't be changed. A closed account that's reopened goes on from the month where it stopped.
+- A sheet takes up to 500 new items, and up to 10 files of 10 MB each.
