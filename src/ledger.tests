@@ -1,0 +1,48 @@
+import test_tabs { css }
+import server/scenarios
+import ./main { play }
+import ./office { month, open_office }
+import ./people { invited }
+
+with scenarios
+
+test "a controller adds an account, and then gives it to someone else" with test_tabs {
+  play(() => {
+    (office, (bo, _)) = (open_office(), invited("bo"))
+    tab = office.cora.open_tab("/")
+    tab.click("New account")
+    tab.type("Number", "1005")
+    tab.type("Name", "Petty cash")
+    tab.type("Assigned to", "ann")
+    tab.click("Add account")
+    expect tab.texts(css("tbody td"))[..4] == ["1005", "Petty cash", "ann", "February 2027"]
+    expect bo.send(Server.ledger.list()).is_empty()
+
+    tab.click("Edit Petty cash")
+    tab.type(css("dialog select"), "bo")
+    tab.click("Save")
+    expect bo.send(Server.ledger.list()).map(it => it.details.name) == ["Petty cash"]
+    expect office.ann.send(Server.ledger.list()).map(it => it.details.name) == ["Bank"]
+  })
+}
+
+test "an account needs a number of its own, a preparer and a month that has begun" {
+  play(() => {
+    (office, (_, auditor_id)) = (open_office(), invited("aldo", :auditor))
+    good = Details { number: "2000", name: "Card", assignee_id: office.ann_id }
+    expect office.cora.send(
+      Server.ledger.add(Details { ..good, number: " 1010" }, month("2027-01"))
+    ) fails e and e.message == "Another account has that number."
+    for assignee_id in [auditor_id, "nobody"] {
+      expect office.cora.send(
+        Server.ledger.add(Details { ..good, assignee_id }, month("2027-01"))
+      ) fails e and e.message == "Choose someone who can prepare sheets."
+    }
+
+    expect office.cora.send(Server.ledger.add(good, month("2027-04"))) fails e
+      and e.message == "Choose this month or an earlier one."
+    expect office.ann.send(Server.ledger.add(good, month("2027-03"))) fails e
+      and e.kind is :forbidden
+    _ = office.cora.send(Server.ledger.add(good, month("2027-03")))
+  })
+}

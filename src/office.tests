@@ -1,0 +1,18 @@
+// The people and the account that most scenes start with.
+import time { Date, YearMonth }
+import server/scenarios { TestClient }
+import ./ledger { Details }
+import ./people { invited }
+
+// Ann is an accountant, and Cora is the controller. Scenes start on March 1, 2027.
+pub data Office { ann: TestClient, ann_id: Text, cora: TestClient, cora_id: Text, bank_id: Text }
+
+// Ann has the bank account, which is checked from `first_month` on.
+pub fn open_office(first_month: Str = "2026-11") -> Office {
+  ((ann, ann_id), (cora, cora_id)) = (invited("ann"), invited("cora", :controller))
+  details = Details { number: "1010", name: "Bank", assignee_id: ann_id }
+  bank_id = cora.send(Server.ledger.add(details, month(first_month)))
+  Office { ann, ann_id, cora, cora_id, bank_id }
+}
+
+pub fn month(text: Str) -> YearMonth { YearMonth.parse(text) else panic("that isn't a month") }
