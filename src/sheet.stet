@@ -1,0 +1,146 @@
+// One account's check for one month: what it adds up to, and what it passes on to the next month.
+import time { YearMonth }
+import ../share/money { Balance, Money }
+import ./item
+import ./item { Cleared, Clearing, Entry, Item, Remark }
+
+// For how many more sheets a cleared item is compared with the new ones.
+const months_watched = 12
+
+pub type Status = draft | returned | handed_in | accepted
+
+pub fn Status.is_editable(self) -> Bool { self is :draft | :returned }
+
+// What a sheet takes over from the month before. `watched` has the items that were cleared in the
+// last year, and haven't come back or been ruled settled.
+pub data Opening { items: List<Item> = [], watched: List<Cleared> = [] }
+
+pub data Balances { books: Balance, statement: Balance }
+pub data NewItem { id: Text, entry: Entry }
+
+// All that a preparer can change. The carried items aren't in here, so no edit can reach them.
+pub data Work {
+  balances: Balances? = none,
+  added: List<NewItem> = [],
+  clearings: Map<Text, Clearing> = Map(),  // by the carried item's id
+  notes: Map<Text, Remark> = Map(),        // by the carried item's id
+}
+
+// A reviewer's finding that a cleared item really was settled, so its look-alike is a coincidence.
+pub data Ruling { item_id: Text, reviewer_id: Text, reason: Remark }
+
+// `revision` goes up with each change, so that a decision can name the version that it's about.
+pub data Sheet {
+  month: YearMonth,
+  opening: Opening = Opening {},
+  work: Work = Work {},
+  status: Status = :draft,
+  preparer_ids: List<Text> = [],
+  rulings: List<Ruling> = [],
+  revision: Int = 0,
+}
+
+// ## The sums
+
+pub fn Sheet.difference(self) -> Money? {
+  @work.balances.map(balances => balances.books - balances.statement)
+}
+
+pub fn Sheet.still_open(self) -> List<Item> {
+  @opening.items.filter(carried => not @work.clearings.has(carried.id))
+}
+
+pub fn Sheet.open_total(self) -> Money {
+  @still_open().sum(carried => carried.entry.amount) + @work.added.sum(new => new.entry.amount)
+}
+
+// The part of the difference that no item explains. It's none until the balances are entered.
+pub fn Sheet.unexplained(self) -> Money? { (try @difference()) - @open_total() }
+
+pub fn Sheet.adds_up(self) -> Bool {
+  // The rules and the code both call this, so only this claim would notice a mistake in it.
+  claim result
+    == (@work.balances is some(balances)
+      and balances.books - balances.statement
+        == @opening.items.filter(it => not @work.clearings.has(it.id)).sum(it => it.entry.amount)
+          + @work.added.sum(it => it.entry.amount))
+
+  @unexplained() == some(0)
+}
+
+pub fn Sheet.has_items(self) -> Bool { not @opening.items.is_empty() or not @work.added.is_empty() }
+
+// ## Look-alikes
+
+// Every item that was cleared on this sheet or is still watched from an earlier one.
+pub fn Sheet.cleared(self) -> List<Cleared> {
+  @opening.watched + @opening.items.filter_map(carried => {
+    @work.clearings.get(carried.id)
+      .map(clearing => Cleared { item: carried, clearing, month: @month })
+  })
+}
+
+// The cleared items that a new one could be standing in for.
+pub fn Sheet.suspects(self) -> List<Cleared> {
+  @cleared().filter(cleared => not @rulings.any(ruling => ruling.item_id == cleared.item.id))
+}
+
+// The items that were added on this sheet, each with its forerunners.
+pub fn Sheet.new_items(self) -> List<Item> {
+  suspects = @suspects()
+  @work.added.map(new => item.traced(new.id, new.entry, suspects))
+}
+
+// The ids of the cleared items that a new one has been matched with.
+pub fn Sheet.matched_ids(self) -> List<Text> {
+  suspects = @suspects()
+  @work.added.filter_map(new => item.look_alike(new.entry, suspects)?.item.id)
+}
+
+// ## The next month
+
+pub fn Sheet.open_items(self) -> List<Item> { @still_open() + @new_items() }
+
+// What the next month's sheet opens with.
+pub fn Sheet.closing(self) -> Opening {
+  // No item is lost or changed on the way.
+  claim every carried in @opening.items {
+    @work.clearings.has(carried.id) or result.items.has(carried)
+  }
+
+  claim every new in @work.added {
+    any kept in result.items { kept.id == new.id and kept.entry == new.entry }
+  }
+
+  // A matched item is no longer watched, since its look-alike now carries its age.
+  matched = @matched_ids()
+  watched = @suspects().filter(cleared => {
+    not matched.has(cleared.item.id) and cleared.month.months_until(@month) < months_watched
+  })
+
+  Opening { items: @open_items(), watched }
+}
+
+// An old problem can't pass as a new one. If an item is cleared and one of the same amount is
+// added, next month's sheet has that as at least as old as the first, unless a reviewer has ruled
+// on it.
+pub proof fn age_survives_clearing(sheet: Sheet, old_item: Item, new: NewItem) {
+  require sheet.opening.items.has(old_item) and sheet.work.clearings.has(old_item.id)
+  require sheet.work.added.has(new) and new.entry.amount == old_item.entry.amount
+  require every ruling in sheet.rulings { ruling.item_id != old_item.id }
+
+  claim any kept in sheet.closing().items {
+    kept.id == new.id and not kept.forerunners.is_empty() and kept.since() <= old_item.since()
+  }
+}
+
+// The same holds if the item was cleared on an earlier sheet, and is still watched.
+pub proof fn age_survives_a_gap(sheet: Sheet, earlier: Cleared, new: NewItem) {
+  require sheet.opening.watched.has(earlier)
+  require sheet.work.added.has(new) and new.entry.amount == earlier.item.entry.amount
+  require every ruling in sheet.rulings { ruling.item_id != earlier.item.id }
+
+  claim any kept in sheet.closing().items {
+    kept.id == new.id and not kept.forerunners.is_empty() and kept.since() <= earlier.item.since()
+  }
+}

@@ -1,0 +1,82 @@
+import ./item { day, entry }
+import ./office { month }
+
+pub fn next_of(sheet: Sheet) -> Sheet {
+  Sheet { month: sheet.month.plus_months(1) else panic("out of range"), opening: sheet.closing() }
+}
+
+// January's sheet, which carries a deposit of 480.00 and a check of -75.25.
+pub fn january() -> Sheet {
+  items: List<Item> = [
+    Item { id: "deposit", entry: entry("Deposit", 480.00, "2026-06-01") },
+    Item { id: "check", entry: entry("Check", -75.25, "2026-12-30") },
+  ]
+  Sheet { month: month("2027-01"), opening: Opening { items } }
+}
+
+pub fn clear(edit sheet: Sheet, id: Str) {
+  sheet.work.clearings[id] = Clearing { date: sheet.month.first_day(), reason: "Found" }
+}
+
+pub fn add(edit sheet: Sheet, id: Str, amount: Money) {
+  sheet.work.added.push(NewItem { id, entry: entry(id, amount, "{sheet.month.last_day()}") })
+}
+
+test "a sheet adds up only when its open items match the difference to the cent" {
+  var sheet = january()
+  expect not sheet.adds_up()
+  sheet.work.balances = Balances { books: 1_404.75, statement: 1_000.00 }
+  expect sheet.adds_up()
+  clear(edit sheet, "check")
+  expect sheet.unexplained() == some(-75.25)
+  add(edit sheet, "fee", -75.24)
+  expect sheet.unexplained() == some(-0.01) and not sheet.adds_up()
+  add(edit sheet, "rounding", -0.01)
+  expect sheet.adds_up()
+}
+
+test "the next month opens with the items that weren't cleared, and the new ones" {
+  var sheet = january()
+  clear(edit sheet, "check")
+  add(edit sheet, "fee", 12.00)
+  expect sheet.closing().items.map(it => it.id) == ["deposit", "fee"]
+  expect sheet.closing().items[0] == january().opening.items[0]
+}
+
+test "a cleared item is recognized for twelve more months" {
+  gap = each(0..=13)
+  var sheet = january()
+  clear(edit sheet, "deposit")
+  for _ in 0..gap { sheet = next_of(sheet) }
+  add(edit sheet, "again", 480.00)
+  expect sheet.new_items()[0].since()
+    == if gap <= 12 { day("2026-06-01") } else { sheet.month.last_day() }
+}
+
+test "two new items of a cleared one's amount are both pointed out" {
+  var sheet = january()
+  clear(edit sheet, "deposit")
+  for id in ["decoy", "again"] { add(edit sheet, id, 480.00) }
+  expect sheet.new_items().map(it => it.since()) == [day("2026-06-01"), day("2026-06-01")]
+}
+
+test "an item that's still open has no look-alike" {
+  var sheet = january()
+  add(edit sheet, "another", 480.00)
+  expect sheet.new_items()[0].forerunners.is_empty()
+}
+
+test "a cleared item isn't watched once it has come back, or has been ruled settled" {
+  var sheet = january()
+  clear(edit sheet, "deposit")
+  expect sheet.closing().watched.size == 1
+  add(edit sheet, "again", 480.00)
+  expect sheet.closing().watched.is_empty()
+  sheet.rulings.push(Ruling {
+    item_id: "deposit",
+    reviewer_id: "cora",
+    reason: "It's on the statement.",
+  })
+
+  expect sheet.closing().watched.is_empty() and sheet.new_items()[0].since() == day("2027-01-31")
+}
