@@ -4,9 +4,11 @@ import fields
 import time { YearMonth }
 import unicode
 import server/backend { Staff, Tx, User }
+import server/private_rows { Private }
 import ./access
 import ./account { name_of }
 import ./roles
+import ./sheet { Sheet }
 import ./state { Account, AccountName, AccountNumber, database, State }
 
 pub data Details { number: AccountNumber, name: AccountName, assignee_id: Text }
@@ -60,7 +62,15 @@ export mutation add(
   check_number_is_free(db, id, details.number)
   check_assignee(tx, details.assignee_id)
   Details { number, name, assignee_id } = details
-  db.accounts.insert(id, Account { number, name, assignee_id, first_month })
+  db.accounts.insert(id, Account {
+    number,
+    name,
+    assignee_id,
+    first_month,
+    current_month: first_month,
+  })
+
+  db.sheets.insert((id, first_month), Private(id, Sheet { month: first_month }))
   id
 }
 

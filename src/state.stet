@@ -2,10 +2,14 @@
 // synced to a log on disk before the reply is sent.
 import time { YearMonth }
 import server/members
+import server/private_rows { Private }
 import server/saved_state
 import server/store
+import ./history { Event }
 import ./roles
 import ./roles { Role }
+import ./sheet { Sheet }
+import ./sheet_rules
 
 // A form shows the message that follows each `where`.
 pub type UserName = Text
@@ -23,6 +27,7 @@ pub data Account {
   name: AccountName,
   assignee_id: Text,
   first_month: YearMonth,
+  current_month: YearMonth,  // the earliest that hasn't been accepted
   is_closed: Bool = false,
 }
 
@@ -30,6 +35,12 @@ pub type State {
   // By user id. Show these to others, and not email addresses.
   pub names: store.Table<Text, UserName> = store.Table(),
   pub accounts: store.Table<Text, Account> = store.Table(),  // by id
+
+  // By account id and month. The owner of each row is its account.
+  pub sheets: store.Table<(Text, YearMonth), Private<Sheet>> = store.Table(),
+
+  // By account id, month and an id that sorts in the order of the events.
+  pub history: store.Table<(Text, YearMonth, Text), Private<Event>> = store.Table(),
 }
 
 pub State is store.Tables
@@ -54,7 +65,7 @@ pub State is saved_state.Stored {
   // This runs after every change, whichever mutation made it. If a rule is broken, nothing is
   // saved.
   fn rules(before: State, after: State, edit tx: saved_state.Tx) {
-    State { names, accounts } = after
+    State { names, accounts, history, sheets: _ } = after
     is_controller = roles.may_review(tx.role)
 
     only_own_name = names.all_changes(before.names, (member_id, _, _) => member_id == tx.user_id)
@@ -63,5 +74,51 @@ pub State is saved_state.Stored {
     by_controller = accounts.all_changes(before.accounts, (_, _, _) => is_controller)
     kept_accounts = tx.keeps_rule("only a controller sets up or changes an account", by_controller)
     proved require kept_accounts
+
+    kept_people = tx.keeps_rule(
+      "only an open account's assignee or a controller changes its sheets",
+      sheet_rules.only_by_its_people(before, after, tx),
+    )
+    proved require kept_people
+
+    kept_sums = tx.keeps_rule(
+      "a sheet is handed in only when it adds up and its month is over",
+      sheet_rules.handed_in_only_when_right(before, after, tx),
+    )
+    proved require kept_sums
+
+    kept_preparers = tx.keeps_rule(
+      "whoever works on a sheet stays one of its preparers",
+      sheet_rules.preparers_are_remembered(before, after, tx),
+    )
+    proved require kept_preparers
+
+    kept_reviewers = tx.keeps_rule(
+      "only a controller who didn't prepare a sheet reviews it",
+      sheet_rules.reviewed_by_someone_else(before, after, tx),
+    )
+    proved require kept_reviewers
+
+    kept_final =
+      tx.keeps_rule("an accepted sheet never changes", sheet_rules.accepted_is_final(before, after))
+    proved require kept_final
+
+    kept_items = tx.keeps_rule(
+      "open items carry forward unchanged",
+      sheet_rules.open_items_carry_forward(before, after),
+    )
+    proved require kept_items
+
+    kept_open = tx.keeps_rule(
+      "an account with items is never closed or removed",
+      sheet_rules.closed_only_when_empty(before, after),
+    )
+    proved require kept_open
+
+    kept_history = tx.keeps_rule(
+      "a sheet's history is never rewritten",
+      history.all_old_rows(before.history, _ => false),
+    )
+    proved require kept_history
   }
 }

@@ -1,9 +1,17 @@
 // These tests break each rule in `State.rules` on purpose. The mutations never do, so nothing else
 // would notice if a rule were weakened or removed.
+import ./item { entry }
 import ./office { month }
+import ./sheet { add, Balances, january, next_of, Ruling, Status }
 
 fn bank() -> Account {
-  Account { number: "1010", name: "Bank", assignee_id: "ann", first_month: month("2027-01") }
+  Account {
+    number: "1010",
+    name: "Bank",
+    assignee_id: "ann",
+    first_month: month("2027-01"),
+    current_month: month("2027-01"),
+  }
 }
 
 // Returns the name of the rule that stops this edit, or none. Ann is an accountant, Aldo is an
@@ -32,4 +40,128 @@ test "only a controller sets up or changes an account" {
   expect broken_rule(State {}, "cora", db => db.accounts.put("bank", bank())) is none
   expect broken_rule(State {}, each("ann", "aldo"), db => db.accounts.put("bank", bank()))
     == "only a controller sets up or changes an account"
+}
+
+fn put(edit db: State, sheet: Sheet) {
+  db.sheets.put(("bank", sheet.month), Private("bank", sheet))
+}
+
+fn holding(sheet: Sheet) -> State {
+  var db = State {}
+  db.accounts.put("bank", bank())
+  put(edit db, sheet)
+  db
+}
+
+// January's sheet, which adds up. Ann and Cody, who is a controller, have both worked on it.
+fn prepared(status: Status) -> Sheet {
+  var sheet = Sheet { ..january(), status, preparer_ids: ["ann", "cody"] }
+  sheet.work.balances = Balances { books: 404.75, statement: 0 }
+  sheet
+}
+
+// Returns the rule that stops this person from making this edit to January's sheet, or none.
+fn broken_by(user_id: Str, status: Status, make_edit: fn(edit Sheet)) -> Text? {
+  var sheet = prepared(status)
+  make_edit(edit sheet)
+  broken_rule(holding(prepared(status)), user_id, db => put(edit db, sheet))
+}
+
+fn accept(edit db: State, sheet: Sheet) {
+  put(edit db, Sheet { ..sheet, status: :accepted })
+  put(edit db, next_of(sheet))
+  db.accounts.put("bank", Account { ..bank(), current_month: month("2027-02") })
+}
+
+test "only an open account's assignee or a controller changes its sheets" {
+  rule = "only an open account's assignee or a controller changes its sheets"
+  expect broken_by(each("ann", "cody"), :draft, sheet => add(edit sheet, "fee", 5)) is none
+  expect broken_by("aldo", :draft, sheet => { sheet.revision += 1 }) == rule
+  var before = holding(prepared(:draft))
+  before.accounts.put(
+    "bank",
+    each(Account { ..bank(), assignee_id: "bo" }, Account { ..bank(), is_closed: true }),
+  )
+  expect broken_rule(before, "ann", db => put(edit db, prepared(:handed_in))) == rule
+}
+
+test "no sheet is removed" {
+  expect broken_rule(
+    holding(prepared(each(:draft, :accepted))),
+    "cora",
+    db => db.sheets.remove(("bank", month("2027-01"))),
+  ) is not none
+}
+
+test "a sheet is handed in only when it adds up and its month is over" {
+  rule = "a sheet is handed in only when it adds up and its month is over"
+  expect broken_by("ann", :draft, sheet => { sheet.status = :handed_in }) is none
+  expect broken_by("ann", each(:draft, :handed_in), sheet => {
+    add(edit sheet, "cent", 0.01)
+    sheet.status = :handed_in
+  }) == rule
+
+  february = Sheet { ..prepared(:draft), month: month("2027-02") }
+  expect broken_rule(holding(february), "ann", db => put(edit db, Sheet {
+    ..february,
+    status: :handed_in,
+  })) == rule
+}
+
+test "whoever works on a sheet stays one of its preparers" {
+  rule = "whoever works on a sheet stays one of its preparers"
+  expect broken_by("cora", :draft, sheet => add(edit sheet, "fee", 5)) == rule
+  expect broken_by("cora", :draft, sheet => { sheet.status = :handed_in }) == rule
+  expect broken_by("cody", :draft, sheet => { sheet.preparer_ids = ["ann"] }) == rule
+}
+
+test "only a controller who didn't prepare a sheet reviews it" {
+  rule = "only a controller who didn't prepare a sheet reviews it"
+  handed_in = prepared(:handed_in)
+  expect broken_rule(holding(handed_in), "cora", db => accept(edit db, handed_in)) is none
+  expect broken_rule(holding(handed_in), "cody", db => accept(edit db, handed_in)) == rule
+  expect broken_rule(holding(prepared(:draft)), "cora", db => accept(edit db, handed_in)) == rule
+  expect broken_by("ann", :handed_in, sheet => { sheet.status = :accepted }) == rule
+
+  ruling = Ruling { item_id: "deposit", reviewer_id: "cora", reason: "Seen" }
+  expect broken_by("cora", :handed_in, sheet => sheet.rulings.push(ruling)) is none
+  expect broken_by(
+    each("ann", "cody"),
+    each(:draft, :handed_in),
+    sheet => sheet.rulings.push(ruling),
+  ) == rule
+}
+
+test "an accepted sheet never changes" {
+  expect broken_by("cora", :accepted, sheet => { sheet.status = :draft })
+    == "an accepted sheet never changes"
+}
+
+test "open items carry forward unchanged" {
+  rule = "open items carry forward unchanged"
+  changed = each(entry("Deposit", 480.01, "2026-06-01"), entry("Deposit", 480.00, "2027-01-01"))
+  expect broken_by("ann", :draft, sheet => { sheet.opening.items[0].entry = changed }) == rule
+  expect broken_by("cora", :handed_in, sheet => { sheet.status = :accepted }) == rule
+  expect broken_rule(holding(prepared(:handed_in)), "cora", db => {
+    accept(edit db, prepared(:handed_in))
+    put(edit db, Sheet { month: month("2027-02") })
+  }) == rule
+}
+
+test "an account with items is never closed or removed" {
+  rule = "an account with items is never closed or removed"
+  closed = Account { ..bank(), is_closed: true }
+  empty = holding(Sheet { month: month("2027-01") })
+  expect broken_rule(empty, "cora", db => db.accounts.put("bank", closed)) is none
+  expect broken_rule(holding(january()), "cora", db => db.accounts.put("bank", closed)) == rule
+  expect broken_rule(holding(january()), "cora", db => db.accounts.remove("bank")) == rule
+}
+
+test "a sheet's history is never rewritten" {
+  key = ("bank", month("2027-01"), "1")
+  event = Event { user_id: "ann", at: Moment.epoch(), deed: :handed_in }
+  var before = State {}
+  before.history.put(key, Private("bank", event))
+  expect broken_rule(before, "cora", db => db.history.remove(key))
+    == "a sheet's history is never rewritten"
 }

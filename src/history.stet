@@ -1,0 +1,21 @@
+// The record of who did what to a sheet.
+import ./item { Clearing, Entry, Remark }
+import ./sheet { Balances }
+
+pub type Deed =
+  | set_balances(Balances)
+  | added(Entry)
+  | edited(before: Entry, after: Entry)
+  | removed(Entry)
+  | cleared(entry: Entry, clearing: Clearing)
+  | reopened(Entry)
+  | noted(entry: Entry, note: Remark?)
+  | handed_in
+  | took_back
+  | returned(Remark)
+  | accepted
+  | ruled(entry: Entry, reason: Remark)
+  | withdrew_ruling(Entry)
+  | commented(Remark)
+
+pub data Event { user_id: Text, at: Moment, deed: Deed }

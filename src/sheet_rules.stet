@@ -1,0 +1,88 @@
+// How a saved sheet may change. `State.rules` holds every mutation to these.
+import time
+import server/private_rows { Private }
+import server/saved_state { Tx }
+import ./roles
+import ./sheet { Sheet }
+import ./state { State }
+
+// Tests each sheet that has changed. A new one counts as having been blank before, and no sheet may
+// be removed.
+fn all_sheet_changes(before: State, after: State, rule: fn(Text, Sheet, Sheet) -> Bool) -> Bool {
+  after.sheets.all_changes(before.sheets, (key, old_row, new_row) => {
+    new = unlocked(new_row else return false)
+    was = if old_row is some(row) {
+      unlocked(row)
+    } else {
+      Sheet { month: key.1, opening: new.opening }
+    }
+
+    rule(key.0, was, new)
+  })
+}
+
+pub fn only_by_its_people(before: State, after: State, tx: Tx) -> Bool {
+  all_sheet_changes(before, after, (account_id, _, _) => {
+    account = after.accounts.get(account_id) else return false
+    is_assigned = account.assignee_id == tx.user_id and roles.may_prepare(tx.role)
+    not account.is_closed and (is_assigned or roles.may_review(tx.role))
+  })
+}
+
+pub fn handed_in_only_when_right(before: State, after: State, tx: Tx) -> Bool {
+  all_sheet_changes(before, after, (_, was, new) => {
+    if new.status.is_editable() { return true }
+    if was.status.is_editable() {
+      return new.adds_up() and time.date(tx.now) >= new.month.last_day()
+    }
+
+    new.work == was.work
+  })
+}
+
+pub fn preparers_are_remembered(before: State, after: State, tx: Tx) -> Bool {
+  all_sheet_changes(before, after, (_, was, new) => {
+    is_preparing =
+      new.work != was.work or (new.status is :handed_in and was.status is not :handed_in)
+    was.preparer_ids.all(id => new.preparer_ids.has(id))
+      and (not is_preparing or new.preparer_ids.has(tx.user_id))
+  })
+}
+
+pub fn reviewed_by_someone_else(before: State, after: State, tx: Tx) -> Bool {
+  all_sheet_changes(before, after, (_, was, new) => {
+    is_decided = new.status != was.status and new.status is :accepted | :returned
+    have_lapsed = new.rulings.is_empty() and new.status.is_editable()
+    is_ruled_on = new.rulings != was.rulings and not have_lapsed
+    if not is_decided and not is_ruled_on { return true }
+    was.status is :handed_in and roles.may_review(tx.role) and not new.preparer_ids.has(tx.user_id)
+  })
+}
+
+pub fn accepted_is_final(before: State, after: State) -> Bool {
+  all_sheet_changes(before, after, (_, was, _) => was.status is not :accepted)
+}
+
+pub fn open_items_carry_forward(before: State, after: State) -> Bool {
+  all_sheet_changes(before, after, (account_id, was, new) => {
+    if new.opening != was.opening or new.month != was.month { return false }
+    if new.status is not :accepted { return true }
+    next_month = new.month.plus_months(1) else return false
+    next = after.sheets.get((account_id, next_month)) else return false
+    unlocked(next).opening == new.closing()
+      and after.accounts.get(account_id)?.current_month == next_month
+  })
+}
+
+pub fn closed_only_when_empty(before: State, after: State) -> Bool {
+  after.accounts.all_changes(before.accounts, (id, was, new) => {
+    account = new else return false
+    if not account.is_closed or was?.is_closed == true { return true }
+    after.sheets.get((id, account.current_month)) is some(row) and not unlocked(row).has_items()
+  })
+}
+
+// The rules see every sheet, but nothing that they read reaches a reply.
+fn unlocked(row: Private<Sheet>) -> Sheet {
+  row.read(private_rows.read_as(row.owner)) else panic("an owner can read their own row")
+}
