@@ -10,6 +10,38 @@
 .me small { color: var(--muted-foreground); text-transform: capitalize }
 .short-form { max-width: 28rem }
 
+h1 .badge { margin-inline-start: 0.75rem; vertical-align: middle; font-family: var(--font-sans) }
+.month-picker { --gap: 0.25rem; flex-wrap: nowrap }
+.month-picker select { width: auto }
+
+/* A sentence about where a sheet stands, and the buttons that move it on. */
+.next-step { display: flex; flex-wrap: wrap; align-items: center; gap: 0.5rem }
+.next-step > :first-child { flex: 1 1 20rem }
+
+/* A sheet's figures read as one sum, from left to right. */
+.sums { display: grid; gap: 0.75rem; justify-items: start }
+.sums dl { display: flex; justify-content: space-between; gap: 1rem; width: 100%; margin: 0 }
+.sums dl > div { position: relative; flex: 1 1 auto }
+.sums dt { color: var(--muted-foreground); font-size: 0.875rem }
+.sums dd { margin: 0; font-size: 1.5rem; font-weight: 600; text-align: start }
+.sums .minus, .sums .equals { padding-inline-start: 2.5rem }
+.sums :is(.minus, .equals)::before {
+  position: absolute;
+  inset: auto auto 0 0;
+  font-size: 1.5rem;
+  color: var(--muted-foreground);
+}
+.sums .minus::before { content: "−" }
+.sums .equals::before { content: "=" }
+.sums .is-even dd { color: var(--success) }
+.sums .is-off dd { color: var(--destructive) }
+@media (width < 60rem) {
+  .sums dl { display: grid; gap: 0.25rem }
+  .sums dl > div { display: flex; justify-content: space-between; align-items: baseline; padding-inline-start: 1.25rem }
+  .sums dd, .sums :is(.minus, .equals)::before { font-size: 1.1rem }
+  .sums .equals { border-top: 1px solid var(--border); padding-top: 0.25rem }
+}
+
 /* Signing in */
 .welcome {
   display: grid;

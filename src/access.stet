@@ -2,7 +2,9 @@
 // test the user themselves.
 import calls
 import server/backend { User }
+import server/private_rows { Private }
 import ./roles
+import ./sheet { Sheet, SheetId, Status }
 import ./state { Account, State }
 
 fn may_see(user: User, account: Account) -> Bool {
@@ -21,4 +23,56 @@ pub fn accounts(db: State, user: User) -> List<(Text, Account)> {
 pub fn account(db: State, user: User, id: Str) -> Account {
   if db.accounts.get(id) is some(found) and may_see(user, found) { return found }
   fail calls.not_found("There's no such account, or it isn't assigned to you.")
+}
+
+// ## Sheets
+
+pub type Action = read | prepare
+
+pub fn is_involved(user: User, account: Account, sheet: Sheet) -> Bool {
+  account.assignee_id == user.id or sheet.preparer_ids.has(user.id)
+}
+
+// Returns why someone who can see this sheet may not do `action` to it, or none if they may. The
+// screen asks this too, so it offers only what the server would allow.
+pub fn refusal(user: User, account: Account, sheet: Sheet, action: Action) -> Str? {
+  if action is :read { return none }
+  if not roles.may_prepare(user.role) {
+    return "An auditor can read sheets, but can't change them."
+  }
+
+  if account.is_closed { return "This account has been closed." }
+  status_refusal(action, sheet.status)
+}
+
+// The first row that matches wins.
+table status_refusal(action: Action, status: Status) -> Str? {
+  :read    | _          => none
+  _        | :accepted  => "This sheet has been accepted, so it can't change."
+  :prepare | :handed_in => "This sheet has been handed in. To change it, take it back first."
+  _        | _          => none
+}
+
+// Returns the sheet if the user may do `action` to it. Otherwise the page shows why they may not.
+pub fn sheet(db: State, user: User, id: SheetId, action: Action) -> Sheet {
+  owner = account(db, user, id.account_id)
+  row = db.sheets.get((id.account_id, id.month))
+    else fail calls.not_found("This account has no sheet for that month.")
+  found = open(db, user, row) else panic("a sheet's owner is its account")
+  if found.month != id.month { panic("a sheet is saved under its month") }
+  if refusal(user, owner, found, action) is some(reason) { fail calls.forbidden(reason) }
+  found
+}
+
+// This is the only way for a query or a mutation to look inside a sheet or its history.
+pub fn open<T>(db: State, user: User, row: Private<T>) -> read T? {
+  from row
+
+  claim if result is not none {
+    db.accounts.row(row.owner) is some(owner)
+      and (owner.assignee_id == user.id or user.role >= roles.Role.auditor.rank())
+  }
+
+  if not may_see(user, try db.accounts.get(row.owner)) { return none }
+  row.read(private_rows.read_as(row.owner))
 }

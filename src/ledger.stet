@@ -18,6 +18,7 @@ pub data ListedAccount {
   details: Details,
   assignee: Text,
   first_month: YearMonth,
+  current_month: YearMonth,
   is_closed: Bool,
 }
 
@@ -35,6 +36,7 @@ export query list(user: User, db: State) -> List<ListedAccount> {
     details: details_of(account),
     assignee: name_of(db, account.assignee_id),
     first_month: account.first_month,
+    current_month: account.current_month,
     is_closed: account.is_closed,
   })
 }

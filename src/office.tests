@@ -1,8 +1,10 @@
 // The people and the account that most scenes start with.
-import time { Date, YearMonth }
+import test_tabs { BrowserTab }
+import time { YearMonth }
 import server/scenarios { TestClient }
 import ./ledger { Details }
 import ./people { invited }
+import ./sheet { SheetId }
 
 // Ann is an accountant, and Cora is the controller. Scenes start on March 1, 2027.
 pub data Office { ann: TestClient, ann_id: Text, cora: TestClient, cora_id: Text, bank_id: Text }
@@ -16,3 +18,11 @@ pub fn open_office(first_month: Str = "2026-11") -> Office {
 }
 
 pub fn month(text: Str) -> YearMonth { YearMonth.parse(text) else panic("that isn't a month") }
+
+pub fn Office.bank(self, which: Str) -> SheetId {
+  SheetId { account_id: @bank_id, month: month(which) }
+}
+
+pub fn sheet_tab(person: TestClient, id: SheetId) -> BrowserTab {
+  person.open_tab("/accounts/{id.account_id}/{id.month}")
+}

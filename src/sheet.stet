@@ -7,6 +7,8 @@ import ./item { Cleared, Clearing, Entry, Item, Remark }
 // For how many more sheets a cleared item is compared with the new ones.
 const months_watched = 12
 
+pub data SheetId { account_id: Text, month: YearMonth }
+
 pub type Status = draft | returned | handed_in | accepted
 
 pub fn Status.is_editable(self) -> Bool { self is :draft | :returned }
@@ -38,6 +40,12 @@ pub data Sheet {
   preparer_ids: List<Text> = [],
   rulings: List<Ruling> = [],
   revision: Int = 0,
+}
+
+pub fn Sheet.preparers_with(self, user_id: Str) -> List<Text> {
+  var ids = @preparer_ids
+  if not ids.has(user_id) { ids.push(user_id) }
+  ids
 }
 
 // ## The sums

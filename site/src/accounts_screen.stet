@@ -38,6 +38,9 @@ view AccountsScreen() at "/" in Shell {
   <DataTable table={@table} label="Accounts" empty="There are no accounts for you yet.">
     view cell(account, field) {
       match field {
+        "details.name" => <a href="/accounts/{account.id}/{account.current_month}">
+          {account.details.name}
+        </a>
         "first_month" => "{wording.month(account.first_month)}"
         "actions" => if @me.may_manage {
           <button

@@ -1,5 +1,10 @@
 // How dates and figures are written, on every screen.
 import locale
-import time { YearMonth }
+import time { Date, YearMonth }
+import ../../share/money { Money }
 
 pub fn month(month: YearMonth) -> Text { locale.date(month.first_day(), :month_and_year) }
+pub fn day(date: Date) -> Text { locale.date(date) }
+
+pub fn amount(money: Money) -> Text { locale.number(money, decimals: 2) }
+pub fn optional_amount(money: Money?) -> Text { money.map(amount) else "–" }

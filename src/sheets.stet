@@ -1,0 +1,57 @@
+// A sheet as its screen shows it.
+import time { YearMonth }
+import server/backend { User }
+import ../share/money { Money }
+import ./access
+import ./access { Action }
+import ./account { name_of }
+import ./sheet { Balances, Sheet, SheetId, Status }
+import ./state { State }
+
+// The sheet as someone saw it when they decided on it.
+pub data Version { id: SheetId, revision: Int }
+
+pub data Sums { balances: Balances?, difference: Money?, open_total: Money, unexplained: Money? }
+
+pub data ShownSheet {
+  version: Version,
+  account_number: Text,
+  account_name: Text,
+  assignee: Text,
+  is_closed: Bool,
+  months: List<YearMonth>,
+  status: Status,
+  preparers: List<Text>,
+  sums: Sums,
+  allowed: List<Action>,
+  // Whether the user is assigned the account or has worked on this sheet. Anyone else is asked
+  // before they begin, since they could no longer accept it.
+  is_mine: Bool,
+}
+
+fn sums_of(sheet: Sheet) -> Sums {
+  Sums {
+    balances: sheet.work.balances,
+    difference: sheet.difference(),
+    open_total: sheet.open_total(),
+    unexplained: sheet.unexplained(),
+  }
+}
+
+export query get(user: User, db: State, id: SheetId) -> ShownSheet {
+  account = access.account(db, user, id.account_id)
+  sheet = access.sheet(db, user, id, :read)
+  ShownSheet {
+    version: Version { id, revision: sheet.revision },
+    account_number: account.number,
+    account_name: account.name,
+    assignee: name_of(db, account.assignee_id),
+    is_closed: account.is_closed,
+    months: account.first_month.through(account.current_month),
+    status: sheet.status,
+    preparers: sheet.preparer_ids.map(preparer_id => name_of(db, preparer_id)),
+    sums: sums_of(sheet),
+    allowed: Action.all.filter(action => access.refusal(user, account, sheet, action) is none),
+    is_mine: access.is_involved(user, account, sheet),
+  }
+}
