@@ -10,9 +10,31 @@
 .me small { color: var(--muted-foreground); text-transform: capitalize }
 .short-form { max-width: 28rem }
 
-h1 .badge { margin-inline-start: 0.75rem; vertical-align: middle; font-family: var(--font-sans) }
+h1 .badge { margin-inline-start: 0.25rem; vertical-align: middle; font-family: var(--font-sans) }
 .month-picker { --gap: 0.25rem; flex-wrap: nowrap }
 .month-picker select { width: auto }
+
+.hint, .under { display: block; color: var(--muted-foreground); font-weight: normal }
+.hint { margin-top: 0.25rem }
+.item-title { margin-inline-end: 0.25rem; font-weight: 500; overflow-wrap: anywhere }
+
+/* Age runs from a calm blue, through amber, to red. */
+.band-0 { --band: light-dark(#8fb3d1, #5b87ad) }
+.band-1 { --band: light-dark(#4f83b0, #8db8de) }
+.band-2 { --band: light-dark(#e0a526, #e8b84a) }
+.band-3 { --band: light-dark(#d9691e, #f08a45) }
+.band-4 { --band: light-dark(#b3261e, #f2645a) }
+.age { white-space: nowrap; font-variant-numeric: tabular-nums }
+.age::before {
+  content: "";
+  display: inline-block;
+  width: 0.6em;
+  height: 0.6em;
+  margin-inline-end: 0.45em;
+  border-radius: 50%;
+  background: var(--band);
+}
+.age:is(.band-3, .band-4) { font-weight: 600 }
 
 /* A sentence about where a sheet stands, and the buttons that move it on. */
 .next-step { display: flex; flex-wrap: wrap; align-items: center; gap: 0.5rem }

@@ -1,11 +1,14 @@
 import server/access_test { Customer }
-import server/scenarios { anonymous }
+import server/scenarios { TestClient, anonymous }
 import server/two_worlds
 import ./account { joined, signed_in }
+import ./item { entry }
 import ./ledger { Details }
 import ./main { play }
 import ./office { month }
 import ./people { invited }
+import ./sheet { SheetId }
+import ./preparing
 
 // This fails if a user can see or change what's another's, or use what's only for staff. It finds
 // each export by itself.
@@ -45,7 +48,8 @@ fn set_up_users(name: Str) -> Customer {
   ((controller, _), (leaver, leaver_id)) =
     (invited("boss-{name}", :controller), invited("left-{name}", :controller))
   details = Details { number: "no-{name}", name: "Bank of {name}", assignee_id: user_id }
-  _ = admin.send(Server.ledger.add(details, month("2026-11")))
+  account_id = admin.send(Server.ledger.add(details, month("2026-11")))
+  prepare_sheets(user, name, account_id)
   Customer {
     people: [user],
     staff: [copy admin, copy controller],  // They may see every account.
@@ -55,4 +59,10 @@ fn set_up_users(name: Str) -> Customer {
     refused: [(signed_out, "/_calls/account/me"), (controller, only_for_admins)],
     leavers: [(leaver, admin.new_call(Server.people.set_disabled(leaver_id, true)))],
   }
+}
+
+// Sends the requests that the test couldn't make up, and leaves a sheet to try the rest on.
+fn prepare_sheets(user: TestClient, name: Str, account_id: Str) {
+  id = SheetId { account_id, month: month("2026-11") }
+  user.send(Server.preparing.add_item(id, entry("Deposit of {name}", 480, "2026-06-01")))
 }

@@ -1,5 +1,5 @@
 // The people and the account that most scenes start with.
-import test_tabs { BrowserTab }
+import test_tabs { BrowserTab, css }
 import time { YearMonth }
 import server/scenarios { TestClient }
 import ./ledger { Details }
@@ -25,4 +25,18 @@ pub fn Office.bank(self, which: Str) -> SheetId {
 
 pub fn sheet_tab(person: TestClient, id: SheetId) -> BrowserTab {
   person.open_tab("/accounts/{id.account_id}/{id.month}")
+}
+
+// Returns the rows of the table in `place`, each as its first cells with bars between them.
+pub fn rows(tab: BrowserTab, place: Literal, columns: Size = 4) -> List<Text> {
+  width = tab.count(css("{place} thead th"))
+  tab.texts(css("{place} tbody td")).chunks(width).map(cells => cells[..columns].join(" | "))
+}
+
+pub fn add_by_form(tab: BrowserTab, description: Str, amount: Str, first_date: Str) {
+  tab.click("Add item")
+  tab.type("Description", description)
+  tab.type("Amount", amount)
+  tab.type("First date", first_date)
+  tab.click("Save item")
 }

@@ -1,7 +1,8 @@
 import test_tabs { css }
-import server/scenarios
+import server/scenarios { wait }
+import ./item { entry }
 import ./main { play }
-import ./office { open_office, sheet_tab }
+import ./office { add_by_form, open_office, rows, sheet_tab }
 import ./people { invited }
 import ./sheets
 
@@ -32,5 +33,75 @@ test "an auditor can only read a sheet, and another accountant can't find it" wi
       and e.message == "An auditor can read sheets, but can't change them."
     expect bo.send(entering) fails e and e.kind is :not_found
     expect bo.send(Server.sheets.get(id)) fails e and e.kind is :not_found
+  })
+}
+
+test "items are added, edited and removed, and are listed oldest first" with test_tabs {
+  play(() => {
+    office = open_office()
+    tab = sheet_tab(office.ann, office.bank("2026-11"))
+    expect tab.is_visible("This sheet has no open items.")
+    add_by_form(tab, "Check 88", "-1,200", "2026-11-29")
+    add_by_form(tab, "Deposit", "480", "2026-06-01")
+    add_by_form(tab, "Mistake", "7", "2026-11-30")
+    tab.click("Remove Mistake")
+    tab.click("Remove")
+    tab.click("Edit Check 88")
+    tab.type("Amount", "-1250.10")
+    tab.click("Save item")
+    expect rows(tab, ".open-items") == [
+      "Deposit New | Jun 1, 2026 | 182 days | 480.00",
+      "Check 88 New | Nov 29, 2026 | 1 day | -1,250.10",
+    ]
+    expect tab.texts(css(".sums dd"))[3] == "-770.10"
+  })
+}
+
+test "a mistake in an item is explained, and what was typed stays" with test_tabs {
+  play(() => {
+    office = open_office("2027-03")
+    tab = sheet_tab(office.ann, office.bank("2027-03"))
+    (amount, date, problem) = each(
+      ("0", "2027-03-01", "Enter an amount that isn't zero, and is less than a trillion."),
+      ("5", "2027-04-01", "That date is after this sheet's month."),
+      ("5", "2027-03-03", "That date is in the future."),
+    )
+    add_by_form(tab, "Fee", amount, date)
+    expect tab.is_visible(problem) and tab.value("Description") == "Fee"
+    expect office.ann.send(Server.sheets.get(office.bank("2027-03"))).open.is_empty()
+  })
+}
+
+test "an item is added once, whatever the network does" with test_tabs {
+  play(() => {
+    office = open_office()
+    tab = sheet_tab(office.ann, office.bank("2026-11"))
+    tab.set_network(each(:lost_request(1), :lost_reply(1), :repeat(5s)))
+    add_by_form(tab, "Fee", "25", "2026-11-03")
+    wait(45s)
+    expect office.ann.send(Server.sheets.get(office.bank("2026-11"))).open.size == 1
+  })
+}
+
+test "an item that someone else has changed isn't overwritten or removed unseen" {
+  play(() => {
+    office = open_office()
+    (id, fee) = (office.bank("2026-11"), entry("Fee", 25, "2026-11-03"))
+    office.ann.send(Server.preparing.add_item(id, fee))
+    item_id = office.ann.send(Server.sheets.get(id)).open[0].item.id
+    _ = office.cora.send(Server.preparing.edit_item(id, item_id, Edit.of(fee, Entry {
+      ..fee,
+      amount: 52,
+    })))
+
+    expect office.ann.send(Server.preparing.edit_item(id, item_id, Edit.of(fee, Entry {
+      ..fee,
+      amount: 26,
+    }))) fails e and e.code == "changed_elsewhere"
+
+    expect office.ann.send(Server.preparing.remove_item(id, Seen.of(NewItem {
+      id: item_id,
+      entry: fee,
+    }))) fails e and e.code == "changed_elsewhere"
   })
 }

@@ -1,10 +1,13 @@
 // A sheet as its screen shows it.
+import fields
 import time { YearMonth }
 import server/backend { User }
 import ../share/money { Money }
 import ./access
 import ./access { Action }
 import ./account { name_of }
+import ./aged_item { AgedItem }
+import ./item { Item }
 import ./sheet { Balances, Sheet, SheetId, Status }
 import ./state { State }
 
@@ -12,6 +15,10 @@ import ./state { State }
 pub data Version { id: SheetId, revision: Int }
 
 pub data Sums { balances: Balances?, difference: Money?, open_total: Money, unexplained: Money? }
+
+pub data Line { item: AgedItem, is_carried: Bool }
+
+pub Line is fields.Fields
 
 pub data ShownSheet {
   version: Version,
@@ -23,6 +30,7 @@ pub data ShownSheet {
   status: Status,
   preparers: List<Text>,
   sums: Sums,
+  open: List<Line>,
   allowed: List<Action>,
   // Whether the user is assigned the account or has worked on this sheet. Anyone else is asked
   // before they begin, since they could no longer accept it.
@@ -35,6 +43,13 @@ fn sums_of(sheet: Sheet) -> Sums {
     difference: sheet.difference(),
     open_total: sheet.open_total(),
     unexplained: sheet.unexplained(),
+  }
+}
+
+fn line_of(sheet: Sheet, item: Item) -> Line {
+  Line {
+    item: AgedItem(item, sheet.month.last_day()),
+    is_carried: not sheet.work.added.any(new => new.id == item.id),
   }
 }
 
@@ -51,6 +66,7 @@ export query get(user: User, db: State, id: SheetId) -> ShownSheet {
     status: sheet.status,
     preparers: sheet.preparer_ids.map(preparer_id => name_of(db, preparer_id)),
     sums: sums_of(sheet),
+    open: sheet.open_items().map(item => line_of(sheet, item)),
     allowed: Action.all.filter(action => access.refusal(user, account, sheet, action) is none),
     is_mine: access.is_involved(user, account, sheet),
   }

@@ -1,5 +1,8 @@
 // The small labels that several screens share.
+import ../../share/ages { band_of }
+import ../../src/aged_item { AgedItem }
 import ../../src/sheet { Status }
+import ./wording
 
 table status_look(status: Status) -> (Str, Literal) {
   :draft     => ("In preparation", "plain-tone")
@@ -12,4 +15,14 @@ pub view StatusBadge(status: Status) {
   (label, tone) = status_look(status)
 
   <span class="badge {tone}">{label}</span>
+}
+
+// A number of days, with a dot in its band's color.
+pub view Age(days: Int) {
+  <span class="age band-{Int(band_of(days))}">{wording.days(days)}</span>
+}
+
+pub view AgeBadge(item: AgedItem) {
+  <Age days={item.age}/>
+  if not item.forerunners.is_empty() { <small class="under">" combined"</small> }
 }

@@ -62,7 +62,12 @@ fn is_in(section: Str) -> Bool { (router.segments().first() else "") == section 
 
 // An input and its label. If what's typed is refused, Stet puts the reason after the label, inside
 // the div.
-pub view Field(label: Str, ...input) {<div><label>{label} <input .../></label></div>}
+pub view Field(label: Str, hint: Str = "", ...input) {
+  <div>
+    <label>{label} <input .../></label>
+    if not hint.is_empty() { <small class="hint">{hint}</small> }
+  </div>
+}
 
 // The buttons at the end of a dialog's form.
 pub view FormButtons(label: Str, on.cancel) {

@@ -7,6 +7,7 @@ import ../../src/sheets { ShownSheet }
 import ./badges { StatusBadge }
 import ./layout { Shell }
 import ./month_picker { MonthPicker }
+import ./sheet_items { OpenItems }
 import ./sheet_sums { SumsPanel }
 import ./wording
 
@@ -19,7 +20,7 @@ view SheetScreen(account_id: Text, month: YearMonth) at "/accounts/{account_id}/
   <title>"{@sheet.account_name}, {wording.month(month)}"</title>
   <header>
     <hgroup>
-      <h1>{@sheet.account_name} <StatusBadge status={@sheet.status}/></h1>
+      <h1>"{@sheet.account_name} " <StatusBadge status={@sheet.status}/></h1>
       <p>{byline(@sheet)}</p>
     </hgroup>
     <MonthPicker
@@ -37,6 +38,7 @@ view SheetScreen(account_id: Text, month: YearMonth) at "/accounts/{account_id}/
     </div>
   }
   <SumsPanel sheet={@sheet} is_editing={@is_editing}/>
+  <OpenItems sheet={@sheet} is_editing={@is_editing}/>
 }
 
 fn byline(sheet: ShownSheet) -> Text {

@@ -8,3 +8,5 @@ pub fn day(date: Date) -> Text { locale.date(date) }
 
 pub fn amount(money: Money) -> Text { locale.number(money, decimals: 2) }
 pub fn optional_amount(money: Money?) -> Text { money.map(amount) else "–" }
+
+pub fn days(count: Int) -> Text { count.with_noun("day", "days") }

@@ -1,0 +1,97 @@
+// The table of a sheet's open items, oldest first.
+import calls
+import icons { Icon }
+import extra/data_table
+import widgets/dialog
+import ../../src/sheet { NewItem, SheetId }
+import ../../src/sheets { Line, ShownSheet }
+import ./badges { AgeBadge }
+import ./item_forms { EntryEditor, NewEntryDialog }
+import ./wording
+import ../../src/preparing
+
+// A dialog about one of the items, which is named by its id.
+type Form = editor(Text)
+
+pub view OpenItems(sheet: ShownSheet, is_editing: Bool) {
+  live id = sheet.version.id
+  var is_adding = false
+  var form_open: Form? = none
+
+  live columns = [
+    data_table.column("item.entry.description", "Item", cell_class: "wrap"),
+    data_table.column("item.entry.first_date", "First date", width: 130),
+    data_table.column("item.age", "Age at month end", width: 170),
+    data_table.column("item.entry.amount", "Amount", width: 160),
+    data_table.actions_column("Actions", width: 170),
+  ].filter(column => is_editing or not column.is_actions)
+  live table = data_table.table(
+    sheet.open,
+    line => line.item.id,
+    @columns,
+    default_sort: "-item.age",
+    is_paged: false,
+  )
+
+  <section class="open-items">
+    <header>
+      <h2>"Open items"</h2>
+      if is_editing {
+        <button on.click={@is_adding = true}><Icon name={icons.plus}/>"Add item"</button>
+      }
+    </header>
+    <data_table.Table table={@table} label="Open items" empty="This sheet has no open items.">
+      view cell(line, field) {
+        match field {
+          "item.entry.description" => <ItemTitle line={line}/>
+          "item.entry.first_date" => "{wording.day(line.item.entry.first_date)}"
+          "item.age" => <AgeBadge item={line.item}/>
+          "item.entry.amount" => "{wording.amount(line.item.entry.amount)}"
+          "actions" => <NewItemButtons id={@id} line={line} on.open={@form_open = value}/>
+          else => "{@table.cell_text(line, field)}"
+        }
+      }
+    </data_table.Table>
+  </section>
+  if @is_adding {
+    <NewEntryDialog sheet={sheet} on.close={@is_adding = false}/>
+  }
+  if @form_open is some(open) {
+    <ItemDialog sheet={sheet} open={open} on.close={@form_open = none}/>
+  }
+}
+
+view ItemTitle(line: Line) {
+  <span class="item-title">"{line.item.entry.description} "</span>
+  if not line.is_carried { <span class="badge">"New"</span> }
+}
+
+view NewItemButtons(id: SheetId, line: Line, on.open: Form) {
+  live name = line.item.entry.description
+  live decision = calls.deciding_on(NewItem { id: line.item.id, entry: line.item.entry })
+
+  <button class="ghost small" aria-label="Edit {@name}" on.click={on.open(:editor(line.item.id))}>
+    "Edit"
+  </button>
+  <button
+    class="ghost small"
+    aria-label="Remove {@name}"
+    on.click={
+      if await dialog.confirm("Remove “{@name}”?", accept: "Remove", is_destructive: true) {
+        await Server.preparing.remove_item(id, @decision.seen)
+      }
+    }
+  >
+    "Remove"
+  </button>
+}
+
+view ItemDialog(sheet: ShownSheet, open: Form, on.close) {
+  live id = sheet.version.id
+
+  for line in sheet.open key line.item.id {
+    if open == :editor(line.item.id) {
+      <EntryEditor id={@id} item={line.item} on.close={on.close()}/>
+    }
+  }
+}
