@@ -3,6 +3,7 @@
 import calls
 import server/backend { User }
 import server/private_rows { Private }
+import ./history { Event }
 import ./roles
 import ./sheet { Sheet, SheetId, Status }
 import ./state { Account, State }
@@ -27,7 +28,7 @@ pub fn account(db: State, user: User, id: Str) -> Account {
 
 // ## Sheets
 
-pub type Action = read | prepare
+pub type Action = read | prepare | take_back | review
 
 pub fn is_involved(user: User, account: Account, sheet: Sheet) -> Bool {
   account.assignee_id == user.id or sheet.preparer_ids.has(user.id)
@@ -36,21 +37,43 @@ pub fn is_involved(user: User, account: Account, sheet: Sheet) -> Bool {
 // Returns why someone who can see this sheet may not do `action` to it, or none if they may. The
 // screen asks this too, so it offers only what the server would allow.
 pub fn refusal(user: User, account: Account, sheet: Sheet, action: Action) -> Str? {
+  // The rules would all hold if every review were refused, so this says exactly who may give one.
+  claim if action is :review {
+    (result is none)
+      == (user.role >= roles.Role.controller.rank()
+        and not sheet.preparer_ids.has(user.id)
+        and sheet.status is :handed_in
+        and not account.is_closed)
+  }
+
   if action is :read { return none }
   if not roles.may_prepare(user.role) {
     return "An auditor can read sheets, but can't change them."
   }
 
   if account.is_closed { return "This account has been closed." }
+  if action is :review {
+    if not roles.may_review(user.role) { return "Only a controller can review a sheet." }
+    if sheet.preparer_ids.has(user.id) {
+      return "You prepared this sheet, so another controller has to review it."
+    }
+  }
+
+  if action is :take_back and not is_involved(user, account, sheet) {
+    return "Only someone who prepares this sheet can take it back."
+  }
+
   status_refusal(action, sheet.status)
 }
 
 // The first row that matches wins.
 table status_refusal(action: Action, status: Status) -> Str? {
-  :read    | _          => none
-  _        | :accepted  => "This sheet has been accepted, so it can't change."
-  :prepare | :handed_in => "This sheet has been handed in. To change it, take it back first."
-  _        | _          => none
+  :read      | _                   => none
+  _          | :accepted           => "This sheet has been accepted, so it can't change."
+  :prepare   | :handed_in          => "This sheet has been handed in. To change it, take it back first."
+  :take_back | :draft or :returned => "This sheet hasn't been handed in."
+  :review    | :draft or :returned => "This sheet isn't waiting for a review."
+  _          | _                   => none
 }
 
 // Returns the sheet if the user may do `action` to it. Otherwise the page shows why they may not.
@@ -62,6 +85,14 @@ pub fn sheet(db: State, user: User, id: SheetId, action: Action) -> Sheet {
   if found.month != id.month { panic("a sheet is saved under its month") }
   if refusal(user, owner, found, action) is some(reason) { fail calls.forbidden(reason) }
   found
+}
+
+// Returns what has happened to a sheet, from first to last.
+pub fn history(db: State, user: User, id: SheetId) -> List<Event> {
+  db.history.all()
+    .under((id.account_id, id.month))
+    .values()
+    .filter_map(row => copy open(db, user, row))
 }
 
 // This is the only way for a query or a mutation to look inside a sheet or its history.

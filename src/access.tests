@@ -1,3 +1,4 @@
+import calls { Edit, Seen }
 import server/access_test { Customer }
 import server/scenarios { TestClient, anonymous }
 import server/two_worlds
@@ -5,10 +6,12 @@ import ./account { joined, signed_in }
 import ./item { entry }
 import ./ledger { Details }
 import ./main { play }
-import ./office { month }
+import ./office { hand_in, month, seen }
 import ./people { invited }
-import ./sheet { SheetId }
+import ./sheet { NewItem, SheetId }
 import ./preparing
+import ./sheets
+import ./review
 
 // This fails if a user can see or change what's another's, or use what's only for staff. It finds
 // each export by itself.
@@ -49,12 +52,14 @@ fn set_up_users(name: Str) -> Customer {
     (invited("boss-{name}", :controller), invited("left-{name}", :controller))
   details = Details { number: "no-{name}", name: "Bank of {name}", assignee_id: user_id }
   account_id = admin.send(Server.ledger.add(details, month("2026-11")))
-  prepare_sheets(user, name, account_id)
+  prepare_sheets(user, controller, name, account_id)
   Customer {
     people: [user],
     staff: [copy admin, copy controller],  // They may see every account.
     staff_only: [
       "/_calls/people/*", "/_calls/ledger/add", "/_calls/ledger/update", "/_calls/ledger/assignees",
+      "/_calls/review/accept",
+      "/_calls/review/send_back",
     ],
     refused: [(signed_out, "/_calls/account/me"), (controller, only_for_admins)],
     leavers: [(leaver, admin.new_call(Server.people.set_disabled(leaver_id, true)))],
@@ -62,7 +67,21 @@ fn set_up_users(name: Str) -> Customer {
 }
 
 // Sends the requests that the test couldn't make up, and leaves a sheet to try the rest on.
-fn prepare_sheets(user: TestClient, name: Str, account_id: Str) {
+fn prepare_sheets(user: TestClient, controller: TestClient, name: Str, account_id: Str) {
   id = SheetId { account_id, month: month("2026-11") }
   user.send(Server.preparing.add_item(id, entry("Deposit of {name}", 480, "2026-06-01")))
+  user.send(Server.preparing.add_item(id, entry("Slip of {name}", 7, "2026-11-30")))
+  slip = user.send(Server.sheets.get(id)).open[1].item
+  corrected = entry("Slip of {name}", 8, "2026-11-30")
+  _ = user.send(Server.preparing.edit_item(id, slip.id, Edit.of(slip.entry, corrected)))
+  user.send(Server.preparing.remove_item(id, Seen.of(NewItem { id: slip.id, entry: corrected })))
+  hand_in(user, id)
+  user.send(Server.review.take_back(seen(user, id)))
+  hand_in(user, id)
+  controller.send(Server.review.send_back(seen(user, id), "Again, {name}."))
+  hand_in(user, id)
+  controller.send(Server.review.accept(seen(user, id)))
+
+  next_id = SheetId { account_id, month: month("2026-12") }
+  user.send(Server.preparing.add_item(next_id, entry("Fee of {name}", 25, "2026-12-01")))
 }

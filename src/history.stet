@@ -18,4 +18,8 @@ pub type Deed =
   | withdrew_ruling(Entry)
   | commented(Remark)
 
+pub fn Deed.changes_status(self) -> Bool {
+  self is :handed_in | :took_back | :returned(_) | :accepted
+}
+
 pub data Event { user_id: Text, at: Moment, deed: Deed }

@@ -1,10 +1,15 @@
 // The people and the account that most scenes start with.
+import calls { Edit, Seen }
 import test_tabs { BrowserTab, css }
 import time { YearMonth }
 import server/scenarios { TestClient }
+import ../share/money { Money }
 import ./ledger { Details }
 import ./people { invited }
-import ./sheet { SheetId }
+import ./sheet { Balances, SheetId }
+import ./sheets { Version }
+import ./preparing
+import ./review
 
 // Ann is an accountant, and Cora is the controller. Scenes start on March 1, 2027.
 pub data Office { ann: TestClient, ann_id: Text, cora: TestClient, cora_id: Text, bank_id: Text }
@@ -21,6 +26,30 @@ pub fn month(text: Str) -> YearMonth { YearMonth.parse(text) else panic("that is
 
 pub fn Office.bank(self, which: Str) -> SheetId {
   SheetId { account_id: @bank_id, month: month(which) }
+}
+
+// The sheet as it is now, for a call that decides on it.
+pub fn seen(person: TestClient, id: SheetId) -> Seen<Version> {
+  Seen.of(person.send(Server.sheets.get(id)).version)
+}
+
+// Enters balances in which the books are higher than the statement by `difference`.
+pub fn enter_balances(person: TestClient, id: SheetId, difference: Money) {
+  balances = Balances { books: 10_000.00 + difference, statement: 10_000.00 }
+  saved = person.send(Server.sheets.get(id)).sums.balances
+  _ = person.send(Server.preparing.set_balances(id, Edit.of(saved, some(balances))))
+}
+
+// Enters balances that fit the open items, and hands the sheet in.
+pub fn hand_in(person: TestClient, id: SheetId) {
+  enter_balances(person, id, person.send(Server.sheets.get(id)).sums.open_total)
+  person.send(Server.review.hand_in(seen(person, id)))
+}
+
+// Ann hands the sheet in, and Cora accepts it.
+pub fn Office.finish(self, id: SheetId) {
+  hand_in(@ann, id)
+  @cora.send(Server.review.accept(seen(@cora, id)))
 }
 
 pub fn sheet_tab(person: TestClient, id: SheetId) -> BrowserTab {

@@ -1,5 +1,5 @@
 // One account's check for one month: what it adds up to, and what it passes on to the next month.
-import time { YearMonth }
+import time { Date, YearMonth }
 import ../share/money { Balance, Money }
 import ./item
 import ./item { Cleared, Clearing, Entry, Item, Remark }
@@ -74,6 +74,22 @@ pub fn Sheet.adds_up(self) -> Bool {
           + @work.added.sum(it => it.entry.amount))
 
   @unexplained() == some(0)
+}
+
+// Returns why the sheet can't be handed in yet, or none if it can.
+pub fn Sheet.obstacle(self, today: Date) -> Str? {
+  claim (result is none) == (@adds_up() and today >= @month.last_day())
+
+  if @work.balances is none {
+    return "Enter the two balances before you hand this sheet in."
+  }
+
+  if not @adds_up() { return "The open items don't add up to the difference yet." }
+  if today < @month.last_day() {
+    return "This sheet can be handed in from the month's last day."
+  }
+
+  none
 }
 
 pub fn Sheet.has_items(self) -> Bool { not @opening.items.is_empty() or not @work.added.is_empty() }

@@ -1,12 +1,13 @@
 // A sheet as its screen shows it.
 import fields
 import time { YearMonth }
-import server/backend { User }
+import server/backend { Now, User }
 import ../share/money { Money }
 import ./access
 import ./access { Action }
 import ./account { name_of }
 import ./aged_item { AgedItem }
+import ./history { Deed }
 import ./item { Item }
 import ./sheet { Balances, Sheet, SheetId, Status }
 import ./state { State }
@@ -20,6 +21,8 @@ pub data Line { item: AgedItem, is_carried: Bool }
 
 pub Line is fields.Fields
 
+pub data ShownEvent { who: Text, at: Moment, deed: Deed }
+
 pub data ShownSheet {
   version: Version,
   account_number: Text,
@@ -28,6 +31,8 @@ pub data ShownSheet {
   is_closed: Bool,
   months: List<YearMonth>,
   status: Status,
+  last_step: ShownEvent?,
+  obstacle: Text?,  // why it can't be handed in yet
   preparers: List<Text>,
   sums: Sums,
   open: List<Line>,
@@ -53,9 +58,11 @@ fn line_of(sheet: Sheet, item: Item) -> Line {
   }
 }
 
-export query get(user: User, db: State, id: SheetId) -> ShownSheet {
+export query get(user: User, db: State, now: Now, id: SheetId) -> ShownSheet {
   account = access.account(db, user, id.account_id)
   sheet = access.sheet(db, user, id, :read)
+  history = access.history(db, user, id)
+    .map(event => ShownEvent { who: name_of(db, event.user_id), at: event.at, deed: event.deed })
   ShownSheet {
     version: Version { id, revision: sheet.revision },
     account_number: account.number,
@@ -64,6 +71,8 @@ export query get(user: User, db: State, id: SheetId) -> ShownSheet {
     is_closed: account.is_closed,
     months: account.first_month.through(account.current_month),
     status: sheet.status,
+    last_step: history.last_where(event => event.deed.changes_status()),
+    obstacle: sheet.obstacle(time.date(now)),
     preparers: sheet.preparer_ids.map(preparer_id => name_of(db, preparer_id)),
     sums: sums_of(sheet),
     open: sheet.open_items().map(item => line_of(sheet, item)),

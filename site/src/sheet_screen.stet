@@ -8,14 +8,14 @@ import ./badges { StatusBadge }
 import ./layout { Shell }
 import ./month_picker { MonthPicker }
 import ./sheet_items { OpenItems }
+import ./sheet_steps { NextStep }
 import ./sheet_sums { SumsPanel }
 import ./wording
 
 view SheetScreen(account_id: Text, month: YearMonth) at "/accounts/{account_id}/{month}" in Shell {
   live sheet = await Server.sheets.get(SheetId { account_id, month })
   var has_stepped_in = false
-  live may_prepare = @sheet.allowed.has(:prepare)
-  live is_editing = @may_prepare and (@sheet.is_mine or @has_stepped_in)
+  live is_editing = @sheet.allowed.has(:prepare) and (@sheet.is_mine or @has_stepped_in)
 
   <title>"{@sheet.account_name}, {wording.month(month)}"</title>
   <header>
@@ -29,14 +29,7 @@ view SheetScreen(account_id: Text, month: YearMonth) at "/accounts/{account_id}/
       on.pick={router.push("/accounts/{account_id}/{value}")}
     />
   </header>
-  if @may_prepare and not @is_editing {
-    <div class="alert next-step">
-      <p>
-        "{@sheet.assignee} is preparing this sheet. If you change it, someone else will have to accept it."
-      </p>
-      <button on.click={@has_stepped_in = true}>"Work on it anyway"</button>
-    </div>
-  }
+  <NextStep sheet={@sheet} is_editing={@is_editing} on.step_in={@has_stepped_in = true}/>
   <SumsPanel sheet={@sheet} is_editing={@is_editing}/>
   <OpenItems sheet={@sheet} is_editing={@is_editing}/>
 }
