@@ -3,6 +3,7 @@ import server/access_test { Customer }
 import server/scenarios { TestClient, anonymous }
 import server/two_worlds
 import ./account { joined, signed_in }
+import ./carried { clearing_on }
 import ./item { entry }
 import ./ledger { Details }
 import ./main { play }
@@ -84,4 +85,11 @@ fn prepare_sheets(user: TestClient, controller: TestClient, name: Str, account_i
 
   next_id = SheetId { account_id, month: month("2026-12") }
   user.send(Server.preparing.add_item(next_id, entry("Fee of {name}", 25, "2026-12-01")))
+  deposit_id = user.send(Server.sheets.get(next_id)).open[0].item.id
+  _ = user.send(
+    Server.carried.set_note(next_id, deposit_id, Edit.of(none, some("Chased by {name}")))
+  )
+  user.send(clearing_on(next_id, deposit_id, "2026-12-10"))
+  clearing = user.send(Server.sheets.get(next_id)).cleared[0].clearing
+  user.send(Server.carried.reopen(next_id, deposit_id, Seen.of(clearing)))
 }

@@ -4,6 +4,7 @@ import test_tabs { BrowserTab, css }
 import time { YearMonth }
 import server/scenarios { TestClient }
 import ../share/money { Money }
+import ./item { entry }
 import ./ledger { Details }
 import ./people { invited }
 import ./sheet { Balances, SheetId }
@@ -20,6 +21,16 @@ pub fn open_office(first_month: Str = "2026-11") -> Office {
   details = Details { number: "1010", name: "Bank", assignee_id: ann_id }
   bank_id = cora.send(Server.ledger.add(details, month(first_month)))
   Office { ann, ann_id, cora, cora_id, bank_id }
+}
+
+// November has been accepted with a deposit of 480.00 from June 1, whose id this also returns.
+pub fn office_with_deposit() -> (Office, Text) {
+  office = open_office()
+  id = office.bank("2026-11")
+  office.ann.send(Server.preparing.add_item(id, entry("Deposit", 480, "2026-06-01")))
+  office.finish(id)
+  item_id = copy office.ann.send(Server.sheets.get(id)).open[0].item.id
+  (office, item_id)
 }
 
 pub fn month(text: Str) -> YearMonth { YearMonth.parse(text) else panic("that isn't a month") }

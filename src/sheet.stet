@@ -96,13 +96,15 @@ pub fn Sheet.has_items(self) -> Bool { not @opening.items.is_empty() or not @wor
 
 // ## Look-alikes
 
-// Every item that was cleared on this sheet or is still watched from an earlier one.
-pub fn Sheet.cleared(self) -> List<Cleared> {
-  @opening.watched + @opening.items.filter_map(carried => {
-    @work.clearings.get(carried.id)
-      .map(clearing => Cleared { item: carried, clearing, month: @month })
+pub fn Sheet.newly_cleared(self) -> List<Cleared> {
+  @opening.items.filter_map(carried => {
+    clearing = try @work.clearings.get(carried.id)
+    some(Cleared { item: carried, clearing, month: @month })
   })
 }
+
+// Every item that was cleared on this sheet or is still watched from an earlier one.
+pub fn Sheet.cleared(self) -> List<Cleared> { @opening.watched + @newly_cleared() }
 
 // The cleared items that a new one could be standing in for.
 pub fn Sheet.suspects(self) -> List<Cleared> {

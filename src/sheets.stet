@@ -8,7 +8,7 @@ import ./access { Action }
 import ./account { name_of }
 import ./aged_item { AgedItem }
 import ./history { Deed }
-import ./item { Item }
+import ./item { Clearing, Item, Remark }
 import ./sheet { Balances, Sheet, SheetId, Status }
 import ./state { State }
 
@@ -17,9 +17,11 @@ pub data Version { id: SheetId, revision: Int }
 
 pub data Sums { balances: Balances?, difference: Money?, open_total: Money, unexplained: Money? }
 
-pub data Line { item: AgedItem, is_carried: Bool }
+pub data Line { item: AgedItem, is_carried: Bool, note: Remark? }
+pub data ClearedLine { item: AgedItem, clearing: Clearing }
 
 pub Line is fields.Fields
+pub ClearedLine is fields.Fields
 
 pub data ShownEvent { who: Text, at: Moment, deed: Deed }
 
@@ -36,6 +38,7 @@ pub data ShownSheet {
   preparers: List<Text>,
   sums: Sums,
   open: List<Line>,
+  cleared: List<ClearedLine>,
   allowed: List<Action>,
   // Whether the user is assigned the account or has worked on this sheet. Anyone else is asked
   // before they begin, since they could no longer accept it.
@@ -55,6 +58,7 @@ fn line_of(sheet: Sheet, item: Item) -> Line {
   Line {
     item: AgedItem(item, sheet.month.last_day()),
     is_carried: not sheet.work.added.any(new => new.id == item.id),
+    note: sheet.work.notes.get(item.id),
   }
 }
 
@@ -76,6 +80,8 @@ export query get(user: User, db: State, now: Now, id: SheetId) -> ShownSheet {
     preparers: sheet.preparer_ids.map(preparer_id => name_of(db, preparer_id)),
     sums: sums_of(sheet),
     open: sheet.open_items().map(item => line_of(sheet, item)),
+    cleared: sheet.newly_cleared()
+      .map(it => ClearedLine { item: AgedItem(it.item, it.clearing.date), clearing: it.clearing }),
     allowed: Action.all.filter(action => access.refusal(user, account, sheet, action) is none),
     is_mine: access.is_involved(user, account, sheet),
   }

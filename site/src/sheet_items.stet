@@ -6,12 +6,13 @@ import widgets/dialog
 import ../../src/sheet { NewItem, SheetId }
 import ../../src/sheets { Line, ShownSheet }
 import ./badges { AgeBadge }
+import ./carried_forms { ClearingDialog, NoteDialog }
 import ./item_forms { EntryEditor, NewEntryDialog }
 import ./wording
 import ../../src/preparing
 
 // A dialog about one of the items, which is named by its id.
-type Form = editor(Text)
+type Form = editor(Text) | clearing(Text) | note(Text)
 
 pub view OpenItems(sheet: ShownSheet, is_editing: Bool) {
   live id = sheet.version.id
@@ -47,8 +48,11 @@ pub view OpenItems(sheet: ShownSheet, is_editing: Bool) {
           "item.entry.first_date" => "{wording.day(line.item.entry.first_date)}"
           "item.age" => <AgeBadge item={line.item}/>
           "item.entry.amount" => "{wording.amount(line.item.entry.amount)}"
-          "actions" => <NewItemButtons id={@id} line={line} on.open={@form_open = value}/>
-          else => "{@table.cell_text(line, field)}"
+          "actions" if line.is_carried => <CarriedItemButtons
+            line={line}
+            on.open={@form_open = value}
+          />
+          else => <NewItemButtons id={@id} line={line} on.open={@form_open = value}/>
         }
       }
     </data_table.Table>
@@ -64,6 +68,22 @@ pub view OpenItems(sheet: ShownSheet, is_editing: Bool) {
 view ItemTitle(line: Line) {
   <span class="item-title">"{line.item.entry.description} "</span>
   if not line.is_carried { <span class="badge">"New"</span> }
+  if line.note is some(note) { <small class="under">{note}</small> }
+}
+
+view CarriedItemButtons(line: Line, on.open: Form) {
+  live name = line.item.entry.description
+
+  <button class="ghost small" aria-label="Note on {@name}" on.click={on.open(:note(line.item.id))}>
+    "Note"
+  </button>
+  <button
+    class="ghost small"
+    aria-label="Clear {@name}"
+    on.click={on.open(:clearing(line.item.id))}
+  >
+    "Clear"
+  </button>
 }
 
 view NewItemButtons(id: SheetId, line: Line, on.open: Form) {
@@ -90,6 +110,12 @@ view ItemDialog(sheet: ShownSheet, open: Form, on.close) {
   live id = sheet.version.id
 
   for line in sheet.open key line.item.id {
+    if open == :clearing(line.item.id) {
+      <ClearingDialog id={@id} line={line} on.close={on.close()}/>
+    }
+    if open == :note(line.item.id) {
+      <NoteDialog id={@id} line={line} on.close={on.close()}/>
+    }
     if open == :editor(line.item.id) {
       <EntryEditor id={@id} item={line.item} on.close={on.close()}/>
     }

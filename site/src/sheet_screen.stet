@@ -7,6 +7,7 @@ import ../../src/sheets { ShownSheet }
 import ./badges { StatusBadge }
 import ./layout { Shell }
 import ./month_picker { MonthPicker }
+import ./sheet_cleared { ClearedItems }
 import ./sheet_items { OpenItems }
 import ./sheet_steps { NextStep }
 import ./sheet_sums { SumsPanel }
@@ -32,6 +33,7 @@ view SheetScreen(account_id: Text, month: YearMonth) at "/accounts/{account_id}/
   <NextStep sheet={@sheet} is_editing={@is_editing} on.step_in={@has_stepped_in = true}/>
   <SumsPanel sheet={@sheet} is_editing={@is_editing}/>
   <OpenItems sheet={@sheet} is_editing={@is_editing}/>
+  if not @sheet.cleared.is_empty() { <ClearedItems sheet={@sheet} is_editing={@is_editing}/> }
 }
 
 fn byline(sheet: ShownSheet) -> Text {

@@ -1,0 +1,63 @@
+// The dialogs for an item from an earlier month.
+import editing { Draft }
+import widgets/dialog { Dialog }
+import ../../src/carried
+import ../../src/item { Entry }
+import ../../src/sheet { SheetId }
+import ../../src/sheets { Line }
+import ./layout { Field, FormButtons }
+import ./wording
+
+view EntrySummary(entry: Entry) {
+  <p class="muted">
+    "{entry.description}: {wording.amount(entry.amount)}, from {wording.day(entry.first_date)}"
+  </p>
+}
+
+pub view ClearingDialog(id: SheetId, line: Line, on.close) {
+  <Dialog aria-label="Mark as cleared" on.close={on.close()}>
+    <h2>"Mark as cleared"</h2>
+    <EntrySummary entry={line.item.entry}/>
+    <form
+      key={line.item.id}
+      on.submit={
+        await Server.carried.clear(id, line.item.id, form)
+        await on.close()
+      }
+    >
+      <Field
+        label="How it cleared"
+        name="reason"
+        placeholder="On the statement, line 14"
+        required
+        autofocus
+      />
+      <Field label="Cleared on" name="date" type="date" required/>
+      <FormButtons label="Mark cleared" on.cancel={on.close()}/>
+    </form>
+  </Dialog>
+}
+
+pub view NoteDialog(id: SheetId, line: Line, on.close) {
+  var draft = Draft.of(line.note)
+
+  <Dialog aria-label="This month's note" on.close={on.close()}>
+    <h2>"This month's note"</h2>
+    <EntrySummary entry={line.item.entry}/>
+    <form
+      edits={edit @draft}
+      key={line.item.id}
+      on.submit={
+        await Server.carried.set_note(id, line.item.id, form)
+        await on.close()
+      }
+    >
+      <div>
+        <label>
+          "What's being done about it?" <textarea value={edit @draft} autofocus></textarea>
+        </label>
+      </div>
+      <FormButtons label="Save note" on.cancel={on.close()}/>
+    </form>
+  </Dialog>
+}

@@ -1,0 +1,71 @@
+// What a preparer can do to an item from an earlier month. Its amount, first date and description
+// are fixed, so they can only mark it cleared, or say what's being done about it.
+import calls { Edit, Seen }
+import server/backend { Tx, User }
+import ./access
+import ./item { Clearing, Entry, Remark }
+import ./preparing { check_date }
+import ./saving { save_work }
+import ./sheet { Sheet, SheetId }
+import ./state { State }
+
+fn carried_entry(sheet: Sheet, item_id: Str) -> Entry {
+  sheet.opening.items.first_where(carried => carried.id == item_id)?.entry
+    else fail calls.not_found("That item wasn't carried onto this sheet.")
+}
+
+export mutation clear(
+  user: User,
+  edit db: State,
+  edit tx: Tx,
+  id: SheetId,
+  item_id: Text,
+  clearing: Clearing,
+) {
+  sheet = access.sheet(db, user, id, :prepare)
+  entry = carried_entry(sheet, item_id)
+  if sheet.work.clearings.has(item_id) {
+    fail calls.invalid("That item has already been marked cleared.")
+  }
+
+  check_date(clearing.date, sheet, tx.now, "date")
+  if clearing.date < entry.first_date {
+    fail calls.invalid("It can't have cleared before its first date.", field: "date")
+  }
+
+  var work = copy sheet.work
+  work.clearings[item_id] = clearing
+  save_work(edit db, edit tx, id, sheet, work, :cleared(entry, clearing))
+}
+
+export mutation reopen(
+  user: User,
+  edit db: State,
+  edit tx: Tx,
+  id: SheetId,
+  item_id: Text,
+  seen: Seen<Clearing>,
+) {
+  sheet = access.sheet(db, user, id, :prepare)
+  entry = carried_entry(sheet, item_id)
+  var work = copy sheet.work
+  seen.check_unchanged(work.clearings.swap_remove(item_id) else return)
+  save_work(edit db, edit tx, id, sheet, work, :reopened(entry))
+}
+
+export mutation set_note(
+  user: User,
+  edit db: State,
+  edit tx: Tx,
+  id: SheetId,
+  item_id: Text,
+  change: Edit<Remark?>,
+) -> Remark? {
+  sheet = access.sheet(db, user, id, :prepare)
+  entry = carried_entry(sheet, item_id)
+  note = change.over(sheet.work.notes.get(item_id))
+  var work = copy sheet.work
+  if note is some(text) { work.notes[item_id] = text } else { _ = work.notes.swap_remove(item_id) }
+  save_work(edit db, edit tx, id, sheet, work, :noted(entry, note))
+  note
+}
