@@ -64,6 +64,21 @@ h1 .badge { margin-inline-start: 0.25rem; vertical-align: middle; font-family: v
   .sums .equals { border-top: 1px solid var(--border); padding-top: 0.25rem }
 }
 
+/* A look-alike and its forerunners, on one time line. */
+.look-alike { display: grid; gap: 0.75rem; border-inline-start: 4px solid var(--band) }
+.look-alike > header { display: flex; flex-wrap: wrap; justify-content: space-between; align-items: start; gap: 0.5rem }
+.look-alike strong { color: var(--foreground) }
+.look-alike ol { display: grid; gap: 0.5rem; margin: 0; padding: 0; list-style: none }
+.look-alike li {
+  display: grid;
+  grid-template-columns: repeat(auto-fit, minmax(min(18rem, 100%), 1fr));
+  gap: 0.25rem 1.5rem;
+  align-items: center;
+}
+.track { display: flex; justify-content: start; height: 0.75rem; border-radius: 0.25rem; background: var(--secondary) }
+.track span { flex: none; min-width: 3px; border-radius: inherit; background: var(--band); print-color-adjust: exact }
+.cleared .track span { background: repeating-linear-gradient(135deg, var(--band) 0 3px, transparent 3px 6px) }
+
 /* Signing in */
 .welcome {
   display: grid;

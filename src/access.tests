@@ -13,6 +13,7 @@ import ./sheet { NewItem, SheetId }
 import ./preparing
 import ./sheets
 import ./review
+import ./rulings
 
 // This fails if a user can see or change what's another's, or use what's only for staff. It finds
 // each export by itself.
@@ -53,7 +54,8 @@ fn set_up_users(name: Str) -> Customer {
     (invited("boss-{name}", :controller), invited("left-{name}", :controller))
   details = Details { number: "no-{name}", name: "Bank of {name}", assignee_id: user_id }
   account_id = admin.send(Server.ledger.add(details, month("2026-11")))
-  prepare_sheets(user, controller, name, account_id)
+  finish_november(user, controller, name, SheetId { account_id, month: month("2026-11") })
+  work_on_december(user, controller, name, SheetId { account_id, month: month("2026-12") })
   Customer {
     people: [user],
     staff: [copy admin, copy controller],  // They may see every account.
@@ -61,15 +63,15 @@ fn set_up_users(name: Str) -> Customer {
       "/_calls/people/*", "/_calls/ledger/add", "/_calls/ledger/update", "/_calls/ledger/assignees",
       "/_calls/review/accept",
       "/_calls/review/send_back",
+      "/_calls/rulings/*",
     ],
     refused: [(signed_out, "/_calls/account/me"), (controller, only_for_admins)],
     leavers: [(leaver, admin.new_call(Server.people.set_disabled(leaver_id, true)))],
   }
 }
 
-// Sends the requests that the test couldn't make up, and leaves a sheet to try the rest on.
-fn prepare_sheets(user: TestClient, controller: TestClient, name: Str, account_id: Str) {
-  id = SheetId { account_id, month: month("2026-11") }
+// These two send the requests that the test couldn't make up, and leave a sheet to try the rest on.
+fn finish_november(user: TestClient, controller: TestClient, name: Str, id: SheetId) {
   user.send(Server.preparing.add_item(id, entry("Deposit of {name}", 480, "2026-06-01")))
   user.send(Server.preparing.add_item(id, entry("Slip of {name}", 7, "2026-11-30")))
   slip = user.send(Server.sheets.get(id)).open[1].item
@@ -82,14 +84,20 @@ fn prepare_sheets(user: TestClient, controller: TestClient, name: Str, account_i
   controller.send(Server.review.send_back(seen(user, id), "Again, {name}."))
   hand_in(user, id)
   controller.send(Server.review.accept(seen(user, id)))
+}
 
-  next_id = SheetId { account_id, month: month("2026-12") }
-  user.send(Server.preparing.add_item(next_id, entry("Fee of {name}", 25, "2026-12-01")))
-  deposit_id = user.send(Server.sheets.get(next_id)).open[0].item.id
-  _ = user.send(
-    Server.carried.set_note(next_id, deposit_id, Edit.of(none, some("Chased by {name}")))
-  )
-  user.send(clearing_on(next_id, deposit_id, "2026-12-10"))
-  clearing = user.send(Server.sheets.get(next_id)).cleared[0].clearing
-  user.send(Server.carried.reopen(next_id, deposit_id, Seen.of(clearing)))
+fn work_on_december(user: TestClient, controller: TestClient, name: Str, id: SheetId) {
+  deposit_id = user.send(Server.sheets.get(id)).open[0].item.id
+  _ = user.send(Server.carried.set_note(id, deposit_id, Edit.of(none, some("Chased by {name}"))))
+  user.send(clearing_on(id, deposit_id, "2026-12-10"))
+  clearing = user.send(Server.sheets.get(id)).cleared[0].clearing
+  user.send(Server.carried.reopen(id, deposit_id, Seen.of(clearing)))
+
+  user.send(clearing_on(id, deposit_id, "2026-12-10"))
+  user.send(Server.preparing.add_item(id, entry("Timing of {name}", 480, "2026-12-21")))
+  hand_in(user, id)
+  new_id = user.send(Server.sheets.get(id)).open[0].item.id
+  controller.send(Server.rulings.rule_settled(seen(user, id), new_id, "Fine, {name}."))
+  controller.send(Server.rulings.withdraw(seen(user, id), deposit_id))
+  user.send(Server.review.take_back(seen(user, id)))
 }

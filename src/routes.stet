@@ -9,6 +9,7 @@ import ./people
 import ./preparing
 import ./reset
 import ./review
+import ./rulings
 import ./sheets
 import ./state { database }
 
@@ -28,6 +29,7 @@ pub fn add(edit router: backend.Router) {
   preparing.add_routes(edit router)
   reset.add_routes(edit router)
   review.add_routes(edit router)
+  rulings.add_routes(edit router)
   sheets.add_routes(edit router)
   backend.add_sign_out(edit router, database)
   router.background(() => account_mail.send_codes(database))

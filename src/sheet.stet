@@ -106,6 +106,11 @@ pub fn Sheet.newly_cleared(self) -> List<Cleared> {
 // Every item that was cleared on this sheet or is still watched from an earlier one.
 pub fn Sheet.cleared(self) -> List<Cleared> { @opening.watched + @newly_cleared() }
 
+pub fn Sheet.cleared_entry(self, item_id: Str) -> Entry {
+  @cleared().first_where(it => it.item.id == item_id)?.item.entry
+    else panic("a ruling is about a cleared item")
+}
+
 // The cleared items that a new one could be standing in for.
 pub fn Sheet.suspects(self) -> List<Cleared> {
   @cleared().filter(cleared => not @rulings.any(ruling => ruling.item_id == cleared.item.id))

@@ -8,8 +8,8 @@ import ./access { Action }
 import ./account { name_of }
 import ./aged_item { AgedItem }
 import ./history { Deed }
-import ./item { Clearing, Item, Remark }
-import ./sheet { Balances, Sheet, SheetId, Status }
+import ./item { Clearing, Entry, Item, Remark }
+import ./sheet { Balances, Ruling, Sheet, SheetId, Status }
 import ./state { State }
 
 // The sheet as someone saw it when they decided on it.
@@ -23,6 +23,7 @@ pub data ClearedLine { item: AgedItem, clearing: Clearing }
 pub Line is fields.Fields
 pub ClearedLine is fields.Fields
 
+pub data ShownRuling { key item_id: Text, entry: Entry, reviewer: Text, reason: Remark }
 pub data ShownEvent { who: Text, at: Moment, deed: Deed }
 
 pub data ShownSheet {
@@ -39,6 +40,7 @@ pub data ShownSheet {
   sums: Sums,
   open: List<Line>,
   cleared: List<ClearedLine>,
+  rulings: List<ShownRuling>,
   allowed: List<Action>,
   // Whether the user is assigned the account or has worked on this sheet. Anyone else is asked
   // before they begin, since they could no longer accept it.
@@ -62,6 +64,16 @@ fn line_of(sheet: Sheet, item: Item) -> Line {
   }
 }
 
+fn shown_ruling(db: State, sheet: Sheet, ruling: Ruling) -> ShownRuling {
+  Ruling { item_id, reviewer_id, reason } = ruling
+  ShownRuling {
+    item_id,
+    entry: sheet.cleared_entry(item_id),
+    reviewer: name_of(db, reviewer_id),
+    reason,
+  }
+}
+
 export query get(user: User, db: State, now: Now, id: SheetId) -> ShownSheet {
   account = access.account(db, user, id.account_id)
   sheet = access.sheet(db, user, id, :read)
@@ -82,6 +94,7 @@ export query get(user: User, db: State, now: Now, id: SheetId) -> ShownSheet {
     open: sheet.open_items().map(item => line_of(sheet, item)),
     cleared: sheet.newly_cleared()
       .map(it => ClearedLine { item: AgedItem(it.item, it.clearing.date), clearing: it.clearing }),
+    rulings: sheet.rulings.map(ruling => shown_ruling(db, sheet, ruling)),
     allowed: Action.all.filter(action => access.refusal(user, account, sheet, action) is none),
     is_mine: access.is_involved(user, account, sheet),
   }

@@ -9,6 +9,7 @@ import ./layout { Shell }
 import ./month_picker { MonthPicker }
 import ./sheet_cleared { ClearedItems }
 import ./sheet_items { OpenItems }
+import ./sheet_look_alikes { LookAlikes }
 import ./sheet_steps { NextStep }
 import ./sheet_sums { SumsPanel }
 import ./wording
@@ -32,6 +33,7 @@ view SheetScreen(account_id: Text, month: YearMonth) at "/accounts/{account_id}/
   </header>
   <NextStep sheet={@sheet} is_editing={@is_editing} on.step_in={@has_stepped_in = true}/>
   <SumsPanel sheet={@sheet} is_editing={@is_editing}/>
+  <LookAlikes sheet={@sheet}/>
   <OpenItems sheet={@sheet} is_editing={@is_editing}/>
   if not @sheet.cleared.is_empty() { <ClearedItems sheet={@sheet} is_editing={@is_editing}/> }
 }

@@ -94,5 +94,11 @@ fn standing(sheet: ShownSheet, is_editing: Bool) -> Text {
 fn consequences(sheet: ShownSheet) -> Text {
   if sheet.open.is_empty() { return "It has no open items. This can't be undone." }
   items = sheet.open.size.with_noun("open item", "open items")
-  "{items} of {wording.amount(sheet.sums.open_total)} in all will carry forward, with the amounts and first dates fixed. This can't be undone."
+  var text = "{items} of {wording.amount(sheet.sums.open_total)} in all will carry forward. "
+  look_alikes = sheet.open.count(line => not line.item.forerunners.is_empty())
+  if look_alikes > 0 {
+    text += "{look_alikes.with_noun("look-alike", "look-alikes")} will keep the combined age. "
+  }
+
+  text + "Amounts and first dates are then fixed, and this can't be undone."
 }

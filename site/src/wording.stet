@@ -2,6 +2,7 @@
 import locale
 import time { Date, YearMonth }
 import ../../share/money { Money }
+import ../../src/item { Entry }
 
 pub fn month(month: YearMonth) -> Text { locale.date(month.first_day(), :month_and_year) }
 pub fn day(date: Date) -> Text { locale.date(date) }
@@ -10,3 +11,5 @@ pub fn amount(money: Money) -> Text { locale.number(money, decimals: 2) }
 pub fn optional_amount(money: Money?) -> Text { money.map(amount) else "–" }
 
 pub fn days(count: Int) -> Text { count.with_noun("day", "days") }
+
+pub fn entry(entry: Entry) -> Text { "“{entry.description}” ({amount(entry.amount)})" }

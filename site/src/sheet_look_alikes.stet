@@ -1,0 +1,62 @@
+// A sheet's look-alikes, and the reviewer's rulings on them.
+import calls { Seen }
+import ../../src/aged_item { AgedItem }
+import ../../src/rulings
+import ../../src/sheets { ShownRuling, ShownSheet }
+import ./look_alike_card { LookAlikeCard }
+import ./remark_dialog { RemarkDialog }
+import ./wording
+
+pub view LookAlikes(sheet: ShownSheet) {
+  live lines = sheet.open
+    .filter(line => not line.item.forerunners.is_empty())
+    .sorted_by(line => -line.item.age)
+  live may_review = sheet.allowed.has(:review)
+
+  if @lines.is_empty() and sheet.rulings.is_empty() { return }
+  <section class="stack">
+    <h2>"Look-alikes"</h2>
+    for line in @lines key line.item.id {
+      <LookAlikeCard item={line.item}>
+        if @may_review and not line.is_carried { <RulingButton sheet={sheet} item={line.item}/> }
+      </LookAlikeCard>
+    }
+    for ruling in sheet.rulings { <RulingRow sheet={sheet} ruling={ruling}/> }
+  </section>
+}
+
+view RulingButton(sheet: ShownSheet, item: AgedItem) {
+  live decision = calls.deciding_on(sheet.version)
+  var is_asking = false
+
+  <button class="small" aria-label="Rule on {item.entry.description}" on.click={@is_asking = true}>
+    "It's a coincidence"
+  </button>
+  if @is_asking and item.forerunners.last() is some(earlier) {
+    <RemarkDialog
+      title="Was the old item really settled?"
+      detail="If so, “{item.entry.description}” won't take on the age of “{earlier.entry.description}”. Your name and reason stay on the sheet."
+      label="How do you know?"
+      button="Rule that it was settled"
+      on.send={await Server.rulings.rule_settled(@decision.seen, item.id, value)}
+      on.close={@is_asking = false}
+    />
+  }
+}
+
+view RulingRow(sheet: ShownSheet, ruling: ShownRuling) {
+  <div class="alert next-step ruling">
+    <p>
+      "{ruling.reviewer} ruled that {wording.entry(ruling.entry)} was really settled: {ruling.reason}"
+    </p>
+    if sheet.allowed.has(:review) {
+      <button
+        class="ghost small"
+        aria-label="Withdraw the ruling on {ruling.entry.description}"
+        on.click={await Server.rulings.withdraw(Seen.of(sheet.version), ruling.item_id)}
+      >
+        "Withdraw"
+      </button>
+    }
+  </div>
+}

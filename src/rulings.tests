@@ -1,0 +1,94 @@
+import test_tabs { css }
+import server/scenarios { TestClient }
+import ./carried { clearing_on }
+import ./item { entry }
+import ./main { play }
+import ./office { hand_in, Office, office_with_deposit, rows, seen, sheet_tab }
+import ./sheet { SheetId }
+import ./preparing
+
+with scenarios
+
+// On December's sheet, Ann clears the deposit from June and enters its amount again as new.
+pub fn office_with_look_alike() -> Office {
+  (office, deposit_id) = office_with_deposit()
+  id = office.bank("2026-12")
+  office.ann.send(clearing_on(id, deposit_id, "2026-12-10"))
+  office.ann.send(Server.preparing.add_item(id, entry("Timing", 480, "2026-12-21")))
+  office
+}
+
+fn ages(person: TestClient, id: SheetId) -> List<Int> {
+  person.send(Server.sheets.get(id)).open.map(line => line.item.age)
+}
+
+fn ruling(person: TestClient, id: SheetId) -> calls.ExportCall<()> {
+  item_id = copy person.send(Server.sheets.get(id)).open[0].item.id
+  Server.rulings.rule_settled(seen(person, id), item_id, "I saw it on the statement.")
+}
+
+test "an item that comes back is pointed out, and keeps the combined age in later months"
+    with test_tabs {
+  play(() => {
+    office = office_with_look_alike()
+    hand_in(office.ann, office.bank("2026-12"))
+    tab = sheet_tab(office.cora, office.bank("2026-12"))
+    expect tab.is_visible("480.00 was cleared, and came back")
+    expect tab.is_visible("Combined age 213 days, against 10 days on its own")
+    expect tab.texts(css(".look-alike li")) == [
+      "Deposit Jun 1, 2026 to Dec 10, 2026. Cleared: Credited",
+      "Timing Open since Dec 21, 2026",
+    ]
+    expect tab.attribute(css(".look-alike .cleared .track span"), "style")
+      == "margin-inline-start: 0%; width: 90%;"
+    expect tab.attribute(css(".look-alike .open .track span"), "style")
+      == "margin-inline-start: 95%; width: 5%;"
+    expect rows(tab, ".open-items") == ["Timing New | Dec 21, 2026 | 213 days combined | 480.00"]
+
+    tab.click("Accept")
+    expect tab.has_text(css("dialog"), "1 look-alike will keep the combined age.")
+    tab.click("Accept for good")
+    tab.click("Later month")
+    expect rows(tab, ".open-items") == ["Timing | Dec 21, 2026 | 244 days combined | 480.00"]
+  })
+}
+
+test "a reviewer rules that it's a coincidence, withdraws that, and rules again" with test_tabs {
+  play(() => {
+    office = office_with_look_alike()
+    id = office.bank("2026-12")
+    hand_in(office.ann, id)
+    tab = sheet_tab(office.cora, id)
+    tab.click("Rule on Timing")
+    tab.type("How do you know?", "It's on page 2.")
+    tab.click("Rule that it was settled")
+    expect tab.is_visible("cora ruled that “Deposit” (480.00) was really settled: It's on page 2.")
+    expect tab.count(css(".look-alike")) == 0 and ages(office.ann, id) == [10]
+
+    tab.click("Withdraw the ruling on Deposit")
+    expect ages(office.ann, id) == [213]
+    office.cora.send(ruling(office.cora, id))
+    office.cora.send(Server.review.accept(seen(office.cora, id)))
+    expect ages(office.ann, office.bank("2027-01")) == [41]
+  })
+}
+
+test "a preparer can't rule, and a ruling lapses if the sheet goes back" with test_tabs {
+  play(() => {
+    office = office_with_look_alike()
+    (ann, cora, id) = (office.ann, office.cora, office.bank("2026-12"))
+    expect cora.send(ruling(cora, id)) fails e
+      and e.message == "This sheet isn't waiting for a review."
+    hand_in(ann, id)
+    expect not sheet_tab(ann, id).is_visible("Rule on Timing")
+    expect ann.send(ruling(ann, id)) fails e and e.kind is :forbidden
+    cora.send(ruling(cora, id))
+    if each(true, false) {
+      ann.send(Server.review.take_back(seen(ann, id)))
+    } else {
+      cora.send(Server.review.send_back(seen(cora, id), "Not yet."))
+    }
+
+    expect ages(ann, id) == [213]
+  })
+}
