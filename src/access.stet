@@ -28,7 +28,7 @@ pub fn account(db: State, user: User, id: Str) -> Account {
 
 // ## Sheets
 
-pub type Action = read | prepare | take_back | review
+pub type Action = read | comment | prepare | take_back | review
 
 pub fn is_involved(user: User, account: Account, sheet: Sheet) -> Bool {
   account.assignee_id == user.id or sheet.preparer_ids.has(user.id)
@@ -68,12 +68,12 @@ pub fn refusal(user: User, account: Account, sheet: Sheet, action: Action) -> St
 
 // The first row that matches wins.
 table status_refusal(action: Action, status: Status) -> Str? {
-  :read      | _                   => none
-  _          | :accepted           => "This sheet has been accepted, so it can't change."
-  :prepare   | :handed_in          => "This sheet has been handed in. To change it, take it back first."
-  :take_back | :draft or :returned => "This sheet hasn't been handed in."
-  :review    | :draft or :returned => "This sheet isn't waiting for a review."
-  _          | _                   => none
+  :read or :comment | _                   => none
+  _                 | :accepted           => "This sheet has been accepted, so it can't change."
+  :prepare          | :handed_in          => "This sheet has been handed in. To change it, take it back first."
+  :take_back        | :draft or :returned => "This sheet hasn't been handed in."
+  :review           | :draft or :returned => "This sheet isn't waiting for a review."
+  _                 | _                   => none
 }
 
 // Returns the sheet if the user may do `action` to it. Otherwise the page shows why they may not.

@@ -1,7 +1,7 @@
 // A sheet as its screen shows it.
 import fields
 import time { YearMonth }
-import server/backend { Now, User }
+import server/backend { Now, Tx, User }
 import ../share/money { Money }
 import ./access
 import ./access { Action }
@@ -9,6 +9,7 @@ import ./account { name_of }
 import ./aged_item { AgedItem }
 import ./history { Deed }
 import ./item { Clearing, Entry, Item, Remark }
+import ./saving
 import ./sheet { Balances, Ruling, Sheet, SheetId, Status }
 import ./state { State }
 
@@ -41,6 +42,7 @@ pub data ShownSheet {
   open: List<Line>,
   cleared: List<ClearedLine>,
   rulings: List<ShownRuling>,
+  history: List<ShownEvent>,
   allowed: List<Action>,
   // Whether the user is assigned the account or has worked on this sheet. Anyone else is asked
   // before they begin, since they could no longer accept it.
@@ -95,7 +97,14 @@ export query get(user: User, db: State, now: Now, id: SheetId) -> ShownSheet {
     cleared: sheet.newly_cleared()
       .map(it => ClearedLine { item: AgedItem(it.item, it.clearing.date), clearing: it.clearing }),
     rulings: sheet.rulings.map(ruling => shown_ruling(db, sheet, ruling)),
+    history,
     allowed: Action.all.filter(action => access.refusal(user, account, sheet, action) is none),
     is_mine: access.is_involved(user, account, sheet),
   }
+}
+
+// A comment isn't part of the sheet, so it can follow the acceptance, and makes nobody a preparer.
+export mutation comment(user: User, edit db: State, edit tx: Tx, id: SheetId, text: Remark) {
+  _ = access.sheet(db, user, id, :comment)
+  saving.record(edit db, edit tx, id, :commented(text))
 }

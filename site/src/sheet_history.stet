@@ -1,0 +1,74 @@
+// Who did what to a sheet, newest first, and a field for comments.
+import avatar { Avatar }
+import widgets/relative_time { RelativeTime }
+import ../../src/history { Deed }
+import ../../src/item { Entry }
+import ../../src/sheets { ShownSheet }
+import ./wording
+
+const shown_at_first = 6
+
+pub view History(sheet: ShownSheet) {
+  var shows_all = false
+  live hidden_count = if @shows_all { 0 } else { max(0, sheet.history.size - shown_at_first) }
+
+  <section class="history stack">
+    <h2>"History"</h2>
+    if sheet.allowed.has(:comment) {
+      <form
+        class="row"
+        on.submit={
+          await Server.sheets.comment(sheet.version.id, form)
+          form.reset()
+        }
+      >
+        <div>
+          <input
+            name="text"
+            aria-label="Your comment"
+            placeholder="Ask or explain something"
+            required
+          />
+        </div>
+        <button>"Comment"</button>
+      </form>
+    }
+    if sheet.history.is_empty() { <p class="muted">"Nobody has worked on this sheet yet."</p> }
+    <ul class="list">
+      for i, event in sheet.history[@hidden_count..].reversed() key i {
+        <li>
+          <Avatar name={event.who}/>
+          <p><strong>{event.who}</strong> " {describe(event.deed)}"</p>
+          <small class="muted"><RelativeTime at={event.at} is_past={true}/></small>
+        </li>
+      }
+    </ul>
+    if @hidden_count > 0 {
+      <button class="link" on.click={@shows_all = true}>"Show {@hidden_count} earlier"</button>
+    }
+  </section>
+}
+
+fn describe(deed: Deed) -> Text {
+  match deed {
+    :set_balances(balances) => "entered {wording.amount(balances.books)} for the books and {wording.amount(balances.statement)} for the statement"
+    :added(entry) => "added {dated(entry)}"
+    :edited(before, after) => "changed {dated(before)} to {dated(after)}"
+    :removed(entry) => "removed {dated(entry)}"
+    :cleared(entry, clearing) => "cleared {wording.entry(entry)}: {clearing.reason}"
+    :reopened(entry) => "reopened {wording.entry(entry)}"
+    :noted(entry, some(note)) => "noted on {wording.entry(entry)}: {note}"
+    :noted(entry, none) => "removed the note on {wording.entry(entry)}"
+    :handed_in => "handed the sheet in"
+    :took_back => "took the sheet back"
+    :returned(reason) => "returned the sheet: {reason}"
+    :accepted => "accepted the sheet"
+    :ruled(entry, reason) => "ruled that {wording.entry(entry)} was really settled: {reason}"
+    :withdrew_ruling(entry) => "withdrew the ruling on {wording.entry(entry)}"
+    :commented(text) => "commented: {text}"
+  }
+}
+
+fn dated(entry: Entry) -> Text {
+  "{wording.entry(entry)} from {wording.day(entry.first_date)}"
+}

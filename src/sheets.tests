@@ -1,0 +1,53 @@
+import calls { Edit }
+import test_tabs { css }
+import server/scenarios
+import ./item { entry }
+import ./main { play }
+import ./office { hand_in, open_office, seen, sheet_tab }
+import ./people { invited }
+import ./preparing
+import ./review
+
+with scenarios
+
+test "the history shows who did what, including a date that was changed" with test_tabs {
+  play(() => {
+    office = open_office()
+    (ann, id, deposit) = (office.ann, office.bank("2026-11"), entry("Deposit", 480, "2026-06-01"))
+    ann.send(Server.preparing.add_item(id, deposit))
+    item_id = ann.send(Server.sheets.get(id)).open[0].item.id
+    _ = ann.send(
+      Server.preparing.edit_item(id, item_id, Edit.of(deposit, entry("Deposit", 480, "2026-11-01")))
+    )
+    hand_in(ann, id)
+    office.cora.send(Server.review.send_back(seen(ann, id), "It's older."))
+    hand_in(ann, id)
+
+    tab = sheet_tab(office.cora, id)
+    tab.type("Your comment", "Why November?")
+    tab.click("Comment")
+    expect tab.count(css(".history li")) == 6
+    tab.click("Show 1 earlier")
+    expect tab.texts(css(".history li p")) == [
+      "cora commented: Why November?",
+      "ann handed the sheet in",
+      "cora returned the sheet: It's older.",
+      "ann handed the sheet in",
+      "ann entered 10,480.00 for the books and 10,000.00 for the statement",
+      "ann changed “Deposit” (480.00) from Jun 1, 2026 to “Deposit” (480.00) from Nov 1, 2026",
+      "ann added “Deposit” (480.00) from Jun 1, 2026",
+    ]
+  })
+}
+
+test "a comment doesn't make a reviewer a preparer, and an auditor can't leave one" {
+  play(() => {
+    (office, (aldo, _)) = (open_office(), invited("aldo", :auditor))
+    id = office.bank("2026-11")
+    office.cora.send(Server.sheets.comment(id, "By Friday, please."))
+    office.finish(id)
+    office.cora.send(Server.sheets.comment(id, "Thanks."))
+    expect aldo.send(Server.sheets.comment(id, "Hello.")) fails e and e.kind is :forbidden
+    expect aldo.send(Server.sheets.get(office.bank("2026-12"))).history.is_empty()
+  })
+}
