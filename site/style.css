@@ -85,6 +85,16 @@ h1 .badge { margin-inline-start: 0.25rem; vertical-align: middle; font-family: v
 .history li small { white-space: nowrap }
 .history > .link { align-self: start; justify-self: start }
 
+.waiting ul {
+  display: grid;
+  grid-template-columns: repeat(auto-fill, minmax(min(17rem, 100%), 1fr));
+  gap: 0.75rem;
+  padding: 0;
+  list-style: none;
+}
+.waiting a { display: grid; gap: 0.25rem; height: 100%; padding: 0.75rem 1rem; color: inherit; text-decoration: none }
+.waiting a:hover { border-color: var(--ring) }
+
 /* Signing in */
 .welcome {
   display: grid;

@@ -9,7 +9,7 @@ with scenarios
 test "a controller adds an account, and then gives it to someone else" with test_tabs {
   play(() => {
     (office, (bo, _)) = (open_office(), invited("bo"))
-    tab = office.cora.open_tab("/")
+    tab = office.cora.open_tab("/accounts")
     tab.click("New account")
     tab.type("Number", "1005")
     tab.type("Name", "Petty cash")

@@ -35,6 +35,19 @@ pub fn office_with_deposit() -> (Office, Text) {
 
 pub fn month(text: Str) -> YearMonth { YearMonth.parse(text) else panic("that isn't a month") }
 
+// Returns the id of the new account's first sheet.
+pub fn Office.add_account(
+  self,
+  number: Str,
+  name: Str,
+  assignee_id: Str,
+  first_month: Str,
+) -> SheetId {
+  account_id =
+    @cora.send(Server.ledger.add(Details { number, name, assignee_id }, month(first_month)))
+  SheetId { account_id, month: month(first_month) }
+}
+
 pub fn Office.bank(self, which: Str) -> SheetId {
   SheetId { account_id: @bank_id, month: month(which) }
 }

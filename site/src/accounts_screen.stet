@@ -7,7 +7,7 @@ import ./account_forms { AccountEditor, NewAccountDialog }
 import ./layout { Shell }
 import ./wording
 
-view AccountsScreen() at "/" in Shell {
+view AccountsScreen() at "/accounts" in Shell {
   live me = await Server.account.me()
   live accounts = await Server.ledger.list()
   var is_adding = false

@@ -26,3 +26,9 @@ pub view AgeBadge(item: AgedItem) {
   <Age days={item.age}/>
   if not item.forerunners.is_empty() { <small class="under">" combined"</small> }
 }
+
+pub view LookAlikeBadge(count: Int) {
+  if count > 0 {
+    <span class="badge warning">{count.with_noun("look-alike", "look-alikes")}</span>
+  }
+}

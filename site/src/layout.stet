@@ -35,6 +35,9 @@ pub view Shell(children: view()) in Layout {
     <header>
       <a class="brand" href="/"><Icon name={icons.hourglass}/>"Never Clear"</a>
       <nav>
+        <a href="/" aria-current={if is_in("") { "page" }}>
+          <Icon name={icons.calendar_check}/>"Month end"
+        </a>
         <a href="/accounts" aria-current={if is_in("accounts") { "page" }}>
           <Icon name={icons.book_open}/>
           "Accounts"

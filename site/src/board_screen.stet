@@ -1,0 +1,122 @@
+// The first screen: what's waiting for this person, and where each account stands for a month.
+import router
+import time { YearMonth }
+import extra/data_table { DataTable }
+import ../../src/account
+import ../../src/board { Board, Summary }
+import ./badges { Age, LookAlikeBadge, StatusBadge }
+import ./layout { Shell }
+import ./month_picker { MonthPicker }
+import ./wording
+
+view BoardScreen(month: YearMonth? = none) at "/" in Shell {
+  live me = await Server.account.me()
+  live board = await Server.board.get(month)
+
+  <title>"Month end"</title>
+  <header>
+    <hgroup>
+      <h1>"Month end"</h1><p>"Where each account stands for {wording.month(@board.month)}"</p>
+    </hgroup>
+    <MonthPicker
+      month={@board.month}
+      months={@board.months}
+      on.pick={router.push("/?month={value}")}
+    />
+  </header>
+  if @board.sheets.is_empty() {
+    <div class="empty">
+      if @me.may_manage {
+        <p>
+          "No account is checked for this month. Invite your accountants, and then give each some accounts."
+        </p>
+        <div class="row">
+          <a class="button" href="/people">"Invite people"</a>
+          <a class="button primary" href="/accounts">"Set up accounts"</a>
+        </div>
+      } else {
+        <p>"You have no accounts for this month. A controller sets them up."</p>
+      }
+    </div>
+  } else {
+    <Progress board={@board}/>
+  }
+  if not @board.waiting.is_empty() {
+    <section class="waiting">
+      <h2>"Waiting for you"</h2>
+      <ul>
+        for sheet in @board.waiting key sheet.id { <WaitingCard sheet={sheet}/> }
+      </ul>
+    </section>
+  }
+  if not @board.sheets.is_empty() { <SheetTable board={@board}/> }
+}
+
+view Progress(board: Board) {
+  live this_month = board.sheets.filter(sheet => sheet.id.month == board.month)
+  live accepted = @this_month.count(sheet => sheet.status is :accepted)
+  live handed_in = @this_month.count(sheet => sheet.status is :handed_in)
+  live behind = board.sheets.size - @this_month.size
+
+  <dl class="stats">
+    <div><dt>"Accepted"</dt><dd>"{@accepted} of {board.sheets.size}"</dd></div>
+    <div><dt>"Handed in"</dt><dd>"{@handed_in}"</dd></div>
+    <div><dt>"Being prepared"</dt><dd>"{@this_month.size - @accepted - @handed_in}"</dd></div>
+    <div><dt>"On an earlier month"</dt><dd class.danger={@behind > 0}>"{@behind}"</dd></div>
+  </dl>
+}
+
+view WaitingCard(sheet: Summary) {
+  live verb = match sheet.status {
+    :handed_in => "Review"
+    :returned => "Put right"
+    else => "Prepare"
+  }
+
+  <li>
+    <a class="card" href="/accounts/{sheet.id.account_id}/{sheet.id.month}">
+      <strong>"{sheet.name} "</strong>
+      <span class="muted">
+        "{@verb} {wording.month(sheet.id.month)} " <LookAlikeBadge count={sheet.look_alike_count}/>
+      </span>
+    </a>
+  </li>
+}
+
+view SheetTable(board: Board) {
+  live columns = [
+    data_table.column("number", "Number", width: 100),
+    data_table.column("name", "Account", cell_class: "wrap"),
+    data_table.column("assignee", "Assigned to", filter: true),
+    data_table.column("status", "Status"),
+    data_table.column("difference", "Difference"),
+    data_table.column("open_count", "Open items"),
+    data_table.column("oldest_age", "Oldest at month end"),
+  ]
+  live table = data_table.table(board.sheets, sheet => sheet.id.account_id, @columns)
+
+  <section class="sheets">
+    <h2>"Sheets"</h2>
+    <DataTable table={@table} label="Sheets">
+      view cell(sheet, field) {
+        match field {
+          "name" => {
+            <a class="row-link item-title" href="/accounts/{sheet.id.account_id}/{sheet.id.month}">
+              "{sheet.name} "
+            </a>
+            <LookAlikeBadge count={sheet.look_alike_count}/>
+          }
+          "status" => {
+            <StatusBadge status={sheet.status}/>
+            if sheet.id.month != board.month {
+              <small class="under danger">" Still on {wording.month(sheet.id.month)}"</small>
+            }
+          }
+          "difference" => "{wording.optional_amount(sheet.difference)}"
+          "oldest_age" => if sheet.oldest_age is some(days) { <Age days={days}/> } else { "–" }
+          else => "{@table.cell_text(sheet, field)}"
+        }
+      }
+    </DataTable>
+  </section>
+}

@@ -1,0 +1,87 @@
+// The first screen: where each account stands for one month, and what's waiting for the user.
+import fields
+import time { Date, YearMonth }
+import server/backend { Now, User }
+import ../share/money { Money }
+import ./access
+import ./account { name_of }
+import ./aged_item { AgedItem }
+import ./sheet { Sheet, SheetId, Status }
+import ./state { Account, State }
+
+// If the account hasn't reached the board's month, this is about the earlier sheet that it's on.
+pub data Summary {
+  id: SheetId,
+  number: Text,
+  name: Text,
+  assignee: Text,
+  status: Status,
+  difference: Money?,
+  open_count: Int,
+  oldest_age: Int?,
+  look_alike_count: Int,
+}
+
+pub Summary is fields.Fields
+
+pub data Board {
+  month: YearMonth,
+  months: List<YearMonth>,
+  sheets: List<Summary>,
+  waiting: List<Summary>,
+}
+
+// Without a `month`, this gives the last one that has ended, which is the one being closed.
+export query get(user: User, db: State, now: Now, month: YearMonth?) -> Board {
+  today = time.date(now)
+  accounts = access.accounts(db, user)
+  first = accounts.map(((_, account)) => account.first_month).min() else today.year_month()
+  last_ended = today.year_month().plus_months(-1) else panic("the clock is in range")
+  var board = Board {
+    month: month else max(first, last_ended),
+    months: first.through(today.year_month()),
+    sheets: [],
+    waiting: [],
+  }
+
+  for (account_id, account) in accounts {
+    if is_checked_in(account, board.month) {
+      id = SheetId { account_id, month: min(board.month, account.current_month) }
+      board.sheets.push(summary(db, id, account, access.sheet(db, user, id, :read)))
+    }
+
+    current_id = SheetId { account_id, month: account.current_month }
+    current = access.sheet(db, user, current_id, :read)
+    if is_waiting_for(user, account, current, today) {
+      board.waiting.push(summary(db, current_id, account, current))
+    }
+  }
+
+  board
+}
+
+fn is_checked_in(account: Account, month: YearMonth) -> Bool {
+  account.first_month <= month and (not account.is_closed or month < account.current_month)
+}
+
+fn is_waiting_for(user: User, account: Account, sheet: Sheet, today: Date) -> Bool {
+  if access.refusal(user, account, sheet, :review) is none { return true }
+  access.refusal(user, account, sheet, :prepare) is none
+    and access.is_involved(user, account, sheet)
+    and today >= sheet.month.last_day()
+}
+
+fn summary(db: State, id: SheetId, account: Account, sheet: Sheet) -> Summary {
+  items = sheet.open_items().map(item => AgedItem(item, sheet.month.last_day()))
+  Summary {
+    id,
+    number: account.number,
+    name: account.name,
+    assignee: name_of(db, account.assignee_id),
+    status: sheet.status,
+    difference: sheet.difference(),
+    open_count: items.size,
+    oldest_age: items.map(item => item.age).max(),
+    look_alike_count: items.count(item => not item.forerunners.is_empty()),
+  }
+}
