@@ -95,6 +95,25 @@ h1 .badge { margin-inline-start: 0.25rem; vertical-align: middle; font-family: v
 .waiting a { display: grid; gap: 0.25rem; height: 100%; padding: 0.75rem 1rem; color: inherit; text-decoration: none }
 .waiting a:hover { border-color: var(--ring) }
 
+/* The bands are columns on a wide screen, and rows on a phone. */
+.bands { display: grid; gap: 0.5rem; margin-inline: 0 }
+.bands > div { display: grid; grid-template-columns: repeat(5, 1fr); gap: 0.5rem }
+.bands button { display: grid; gap: 0.1rem; justify-content: stretch; padding: 0.5rem; border-radius: var(--radius); text-align: start }
+.bands button:hover { background: var(--muted) }
+.bands button[aria-pressed=true] { background: var(--selected) }
+.bands strong { font-size: 1.25rem; text-align: start }
+.bands figcaption { padding-inline: 0.5rem; font-size: 0.8rem }
+.bar { display: flex; align-items: end; height: 6rem; margin-bottom: 0.4rem; border-bottom: 2px solid var(--band) }
+.bar span { width: 100%; height: var(--share); border-radius: 0.25rem 0.25rem 0 0; background: var(--band); print-color-adjust: exact }
+@media (width < 44rem) {
+  .bands > div { grid-template-columns: 1fr; gap: 0 }
+  .bands button { grid-template-columns: 1fr auto 3.5rem; gap: 0.25rem 0.5rem; align-items: baseline }
+  .bands strong { font-size: 1rem }
+  .bands small { text-align: end }
+  .bar { order: 1; grid-column: 1 / -1; height: 0.5rem; margin: 0; border: 0; background: var(--secondary) }
+  .bar span { width: var(--share); height: 100%; border-radius: 0 }
+}
+
 /* Signing in */
 .welcome {
   display: grid;

@@ -1,6 +1,7 @@
 // The small labels that several screens share.
 import ../../share/ages { band_of }
 import ../../src/aged_item { AgedItem }
+import ../../src/ageing { Standing }
 import ../../src/sheet { Status }
 import ./wording
 
@@ -30,5 +31,13 @@ pub view AgeBadge(item: AgedItem) {
 pub view LookAlikeBadge(count: Int) {
   if count > 0 {
     <span class="badge warning">{count.with_noun("look-alike", "look-alikes")}</span>
+  }
+}
+
+pub view StandingBadge(standing: Standing) {
+  match standing {
+    :carried => {}
+    :marked_cleared => <span class="badge success">"Marked cleared"</span>
+    :new => <span class="badge">"New"</span>
   }
 }

@@ -35,18 +35,12 @@ pub view Shell(children: view()) in Layout {
     <header>
       <a class="brand" href="/"><Icon name={icons.hourglass}/>"Never Clear"</a>
       <nav>
-        <a href="/" aria-current={if is_in("") { "page" }}>
-          <Icon name={icons.calendar_check}/>"Month end"
-        </a>
-        <a href="/accounts" aria-current={if is_in("accounts") { "page" }}>
-          <Icon name={icons.book_open}/>
-          "Accounts"
-        </a>
+        <NavLink section="" label="Month end"><Icon name={icons.calendar_check}/></NavLink>
+        <NavLink section="ages" label="By age"><Icon name={icons.chart_column}/></NavLink>
+        <NavLink section="look-alikes" label="Look-alikes"><Icon name={icons.repeat}/></NavLink>
+        <NavLink section="accounts" label="Accounts"><Icon name={icons.book_open}/></NavLink>
         if @me.may_manage {
-          <a href="/people" aria-current={if is_in("people") { "page" }}>
-            <Icon name={icons.users}/>
-            "People"
-          </a>
+          <NavLink section="people" label="People"><Icon name={icons.users}/></NavLink>
         }
       </nav>
       <div class="row">
@@ -61,7 +55,13 @@ pub view Shell(children: view()) in Layout {
   </div>
 }
 
-fn is_in(section: Str) -> Bool { (router.segments().first() else "") == section }
+view NavLink(section: Literal, label: Str, children: view()) {
+  live is_current = (router.segments().first() else "") == section
+
+  <a href="/{section}" aria-current={if @is_current { "page" }}>
+    children() {label}
+  </a>
+}
 
 // An input and its label. If what's typed is refused, Stet puts the reason after the label, inside
 // the div.

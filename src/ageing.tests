@@ -1,0 +1,67 @@
+import test_tabs { css }
+import server/scenarios
+import ./account { signed_in }
+import ./item { entry }
+import ./main { play }
+import ./office { Office, rows }
+import ./people { invited }
+import ./rulings { office_with_look_alike }
+import ./preparing
+
+with scenarios
+
+// Besides Ann's look-alike, Bo has items on each side of a band's edge, counted from March 1.
+fn busy_office() -> Office {
+  (office, (bo, bo_id)) = (office_with_look_alike(), invited("bo"))
+  id = office.add_account("2100", "Card", bo_id, "2027-01")
+  bo.send(Server.preparing.add_item(id, entry("Hotel", -240, "2027-01-30")))
+  bo.send(Server.preparing.add_item(id, entry("Refund", 100, "2027-01-29")))
+  bo.send(Server.preparing.add_item(id, entry("Taxi", -20, "2027-01-01")))
+  office
+}
+
+test "the controller sees every item by age, and a draft hides nothing" with test_tabs {
+  play(() => {
+    tab = busy_office().cora.open_tab("/ages")
+    expect tab.texts(css(".bands button")) == [
+      "0–30 days 240.00 1 item",
+      "31–60 days 120.00 2 items",
+      "61–90 days 0.00 0 items",
+      "91–180 days 0.00 0 items",
+      "Over 180 days 960.00 2 items",
+    ]
+    expect tab.attribute(css(".bands .band-0 .bar span"), "style") == "--share: 25%;"
+    expect rows(tab, "main", columns: 6) == [
+      "Deposit Marked cleared | 1010 Bank | ann | Jun 1, 2026 | 273 days | 480.00",
+      "Timing New | 1010 Bank | ann | Dec 21, 2026 | 273 days combined | 480.00",
+      "Taxi New | 2100 Card | bo | Jan 1, 2027 | 59 days | -20.00",
+      "Refund New | 2100 Card | bo | Jan 29, 2027 | 31 days | 100.00",
+      "Hotel New | 2100 Card | bo | Jan 30, 2027 | 30 days | -240.00",
+    ]
+
+    tab.click(css(".bands .band-1"))
+    expect rows(tab, "main", columns: 1) == ["Taxi New", "Refund New"]
+  })
+}
+
+test "an accountant's report has only their accounts, and drops an item once its clearing is accepted" {
+  play(() => {
+    office = busy_office()
+    office.finish(office.bank("2026-12"))
+    items = office.ann.send(Server.ageing.report()).items
+    expect items.map(it => ("{it.item.entry.description}", it.item.age, it.standing))
+      == [("Timing", 273, :carried)]
+  })
+}
+
+test "look-alikes have a screen of their own" with test_tabs {
+  play(() => {
+    tab = busy_office().cora.open_tab("/look-alikes")
+    expect tab.texts(css(".look-alike hgroup p"))
+      == ["Combined age 273 days, against 70 days on its own"]
+    tab.click("1010 Bank")
+    expect tab.address().ends_with("/2026-12")
+    expect signed_in("bo").open_tab("/look-alikes").is_visible("No cleared item has come back.")
+    expect invited("cy").0.open_tab("/ages").is_visible("No account has an open item.")
+  })
+}
