@@ -31,7 +31,7 @@
 - An item's dates can't be after its sheet's month or after tomorrow, and it can't be cleared before its first date.
 - On a sheet, ages are counted to the month's last day. Elsewhere they're counted to today.
 - A combined age runs from the earliest first date, and includes any gap between the items. If several cleared items fit, the oldest counts.
-- The list by age keeps an item until its clearing has been accepted, and shows a new one as soon as it's entered.
+- The list by age keeps an item until its clearing has been accepted, and shows a new one as soon as it's entered. A look-alike takes the place of the item that it resembles, so the amount counts once. The bands' totals ignore signs.
 - Returning a sheet takes a reason. Rulings lapse when a sheet is returned or taken back.
 - An account's first month can't be changed. A closed account that's reopened goes on from the month where it stopped.
 - A sheet takes up to 500 new items, and up to 10 files of 10 MB each.

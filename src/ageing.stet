@@ -36,7 +36,7 @@ pub fn open_items(db: State, user: User, today: Date) -> List<OpenItem> {
   for (account_id, account) in access.accounts(db, user) {
     sheet_id = SheetId { account_id, month: account.current_month }
     sheet = access.sheet(db, user, sheet_id, :read)
-    for saved in sheet.opening.items + sheet.new_items() {
+    for saved in sheet.outstanding() {
       item = AgedItem(saved, today)
       items.push(OpenItem {
         item,

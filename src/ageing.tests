@@ -1,9 +1,10 @@
 import test_tabs { css }
 import server/scenarios
 import ./account { signed_in }
+import ./carried { clearing_on }
 import ./item { entry }
 import ./main { play }
-import ./office { Office, rows }
+import ./office { Office, office_with_deposit, rows }
 import ./people { invited }
 import ./rulings { office_with_look_alike }
 import ./preparing
@@ -20,7 +21,7 @@ fn busy_office() -> Office {
   office
 }
 
-test "the controller sees every item by age, and a draft hides nothing" with test_tabs {
+test "the controller sees every item by age, and a look-alike counts once" with test_tabs {
   play(() => {
     tab = busy_office().cora.open_tab("/ages")
     expect tab.texts(css(".bands button")) == [
@@ -28,11 +29,10 @@ test "the controller sees every item by age, and a draft hides nothing" with tes
       "31–60 days 120.00 2 items",
       "61–90 days 0.00 0 items",
       "91–180 days 0.00 0 items",
-      "Over 180 days 960.00 2 items",
+      "Over 180 days 480.00 1 item",
     ]
-    expect tab.attribute(css(".bands .band-0 .bar span"), "style") == "--share: 25%;"
+    expect tab.attribute(css(".bands .band-0 .bar span"), "style") == "--share: 50%;"
     expect rows(tab, "main", columns: 6) == [
-      "Deposit Marked cleared | 1010 Bank | ann | Jun 1, 2026 | 273 days | 480.00",
       "Timing New | 1010 Bank | ann | Dec 21, 2026 | 273 days combined | 480.00",
       "Taxi New | 2100 Card | bo | Jan 1, 2027 | 59 days | -20.00",
       "Refund New | 2100 Card | bo | Jan 29, 2027 | 31 days | 100.00",
@@ -44,7 +44,7 @@ test "the controller sees every item by age, and a draft hides nothing" with tes
   })
 }
 
-test "an accountant's report has only their accounts, and drops an item once its clearing is accepted" {
+test "an accountant's report has only their accounts" {
   play(() => {
     office = busy_office()
     office.finish(office.bank("2026-12"))
@@ -63,5 +63,18 @@ test "look-alikes have a screen of their own" with test_tabs {
     expect tab.address().ends_with("/2026-12")
     expect signed_in("bo").open_tab("/look-alikes").is_visible("No cleared item has come back.")
     expect invited("cy").0.open_tab("/ages").is_visible("No account has an open item.")
+  })
+}
+
+test "an item that's marked cleared stays listed until the sheet is accepted" with test_tabs {
+  play(() => {
+    (office, deposit_id) = office_with_deposit()
+    office.ann.send(clearing_on(office.bank("2026-12"), deposit_id, "2026-12-10"))
+    tab = office.cora.open_tab("/ages")
+    expect rows(tab, "main", columns: 6)
+      == ["Deposit Marked cleared | 1010 Bank | ann | Jun 1, 2026 | 273 days | 480.00"]
+    office.finish(office.bank("2026-12"))
+    tab.reload()
+    expect tab.is_visible("No account has an open item.")
   })
 }
