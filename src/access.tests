@@ -60,7 +60,8 @@ fn set_up_users(name: Str) -> Customer {
     people: [user],
     staff: [copy admin, copy controller],  // They may see every account.
     staff_only: [
-      "/_calls/people/*", "/_calls/ledger/add", "/_calls/ledger/update", "/_calls/ledger/assignees",
+      "/_calls/people/*", "/_calls/ledger/add", "/_calls/ledger/update",
+      "/_calls/ledger/set_closed", "/_calls/ledger/assignees",
       "/_calls/review/accept",
       "/_calls/review/send_back",
       "/_calls/rulings/*",

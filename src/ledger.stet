@@ -1,5 +1,5 @@
 // The accounts that are checked each month, which controllers set up and assign.
-import calls { Edit }
+import calls { Edit, Seen }
 import fields
 import time { YearMonth }
 import unicode
@@ -8,7 +8,7 @@ import server/private_rows { Private }
 import ./access
 import ./account { name_of }
 import ./roles
-import ./sheet { Sheet }
+import ./sheet { Sheet, SheetId }
 import ./state { Account, AccountName, AccountNumber, database, State }
 
 pub data Details { number: AccountNumber, name: AccountName, assignee_id: Text }
@@ -30,15 +30,19 @@ fn details_of(account: Account) -> Details {
   Details { number: account.number, name: account.name, assignee_id: account.assignee_id }
 }
 
-export query list(user: User, db: State) -> List<ListedAccount> {
-  access.accounts(db, user).map(((id, account)) => ListedAccount {
+fn listed(db: State, id: Str, account: Account) -> ListedAccount {
+  ListedAccount {
     id,
     details: details_of(account),
     assignee: name_of(db, account.assignee_id),
     first_month: account.first_month,
     current_month: account.current_month,
     is_closed: account.is_closed,
-  })
+  }
+}
+
+export query list(user: User, db: State) -> List<ListedAccount> {
+  access.accounts(db, user).map(((id, account)) => listed(db, id, account))
 }
 
 // The people whom an account can be assigned to.
@@ -90,6 +94,30 @@ export mutation update(
   Details { number, name, assignee_id } = details
   db.accounts.put(id, Account { ..saved, number, name, assignee_id })
   details
+}
+
+// A closed account gets no more sheets, so closing one that has items would bury them.
+export mutation set_closed(
+  staff: Staff,
+  edit db: State,
+  seen: Seen<ListedAccount>,
+  is_closed: Bool,
+) {
+  (user, id) = (User.of_staff(staff), seen.value.id)
+  saved = access.account(db, user, id)
+  seen.check_unchanged(listed(db, id, saved))
+  current = access.sheet(db, user, SheetId { account_id: id, month: saved.current_month }, :read)
+  if is_closed and current.has_items() {
+    fail calls.invalid(
+      "This account still has items. It can be closed once a sheet with none open has been accepted."
+    )
+  }
+
+  if is_closed and current.status is :handed_in {
+    fail calls.invalid("This account has a sheet that's waiting for a review.")
+  }
+
+  db.accounts.put(id, Account { ..saved, is_closed })
 }
 
 fn check_number_is_free(db: State, id: Str, number: Str) {

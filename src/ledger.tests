@@ -1,8 +1,10 @@
 import test_tabs { css }
 import server/scenarios
+import ./carried { clearing_on }
 import ./main { play }
-import ./office { month, open_office }
+import ./office { enter_balances, hand_in, month, office_with_deposit, open_office }
 import ./people { invited }
+import ./board
 
 with scenarios
 
@@ -44,5 +46,34 @@ test "an account needs a number of its own, a preparer and a month that has begu
     expect office.ann.send(Server.ledger.add(good, month("2027-03"))) fails e
       and e.kind is :forbidden
     _ = office.cora.send(Server.ledger.add(good, month("2027-03")))
+  })
+}
+
+test "an account is closed only once its last item's clearing has been accepted" with test_tabs {
+  play(() => {
+    (office, deposit_id) = office_with_deposit()
+    office.ann.send(clearing_on(office.bank("2026-12"), deposit_id, "2026-12-10"))
+    tab = office.cora.open_tab("/accounts")
+    tab.click("Close Bank")
+    tab.click("Close account")
+    expect tab.has_text(css("body"), "This account still has items.")
+
+    office.finish(office.bank("2026-12"))
+    tab.reload()
+    tab.click("Close Bank")
+    tab.click("Close account")
+    expect tab.is_visible("Closed")
+    january = office.bank("2027-01")
+    expect enter_balances(office.ann, january, 0) fails e
+      and e.message == "This account has been closed."
+    expect office.ann.send(Server.board.get(month("2026-12"))).sheets.size == 1
+    board = office.ann.send(Server.board.get(month("2027-01")))
+    expect board.sheets.is_empty() and board.waiting.is_empty()
+
+    tab.click("Reopen Bank")
+    hand_in(office.ann, january)
+    closing = Server.ledger.set_closed(Seen.of(office.cora.send(Server.ledger.list())[0]), true)
+    expect office.cora.send(closing) fails e and e.message.contains("waiting for a review")
+    expect office.ann.send(closing) fails e and e.kind is :forbidden
   })
 }

@@ -128,8 +128,8 @@ pub fn Sheet.matched_ids(self) -> List<Text> {
   @work.added.filter_map(new => item.look_alike(new.entry, suspects)?.item.id)
 }
 
-// The items that count as open until this sheet is accepted. One that's only marked cleared is still
-// among them, unless a look-alike stands in for it, which would count its amount twice.
+// The items that count as open until this sheet is accepted. One that's only marked cleared is
+// still among them, unless a look-alike stands in for it, which would count its amount twice.
 pub fn Sheet.outstanding(self) -> List<Item> {
   matched = @matched_ids()
   @opening.items.filter(carried => not matched.has(carried.id)) + @new_items()

@@ -1,6 +1,8 @@
 // The accounts that are checked each month. A controller adds and assigns them here.
+import calls
 import icons { Icon }
 import extra/data_table { DataTable }
+import widgets/dialog
 import ../../src/account
 import ../../src/ledger { ListedAccount }
 import ./account_forms { AccountEditor, NewAccountDialog }
@@ -18,6 +20,7 @@ view AccountsScreen() at "/accounts" in Shell {
     data_table.column("details.name", "Account"),
     data_table.column("assignee", "Assigned to", filter: true),
     data_table.column("first_month", "Checked since"),
+    data_table.column("current_month", "Next to accept"),
     data_table.actions_column("Actions", width: 160),
   ]
   live table = data_table.table(@accounts, account => account.id, @columns)
@@ -38,18 +41,14 @@ view AccountsScreen() at "/accounts" in Shell {
   <DataTable table={@table} label="Accounts" empty="There are no accounts for you yet.">
     view cell(account, field) {
       match field {
-        "details.name" => <a href="/accounts/{account.id}/{account.current_month}">
-          {account.details.name}
-        </a>
+        "details.name" => {
+          <a href="/accounts/{account.id}/{account.current_month}">{account.details.name}</a>
+          if account.is_closed { " " <span class="badge">"Closed"</span> }
+        }
         "first_month" => "{wording.month(account.first_month)}"
+        "current_month" => "{wording.month(account.current_month)}"
         "actions" => if @me.may_manage {
-          <button
-            class="ghost small"
-            aria-label="Edit {account.details.name}"
-            on.click={@editing_id = account.id}
-          >
-            "Edit"
-          </button>
+          <AccountButtons account={account} on.edit={@editing_id = account.id}/>
         }
         else => "{@table.cell_text(account, field)}"
       }
@@ -59,4 +58,27 @@ view AccountsScreen() at "/accounts" in Shell {
   if @accounts.first_where(account => account.id == @editing_id) is some(account) {
     <AccountEditor account={account} on.close={@editing_id = none}/>
   }
+}
+
+view AccountButtons(account: ListedAccount, on.edit) {
+  live name = account.details.name
+  live verb = if account.is_closed { "Reopen" } else { "Close" }
+  live decision = calls.deciding_on(account)
+
+  fn close_or_reopen() {
+    is_closing = not account.is_closed
+    detail =
+      "It gets no sheets from {wording.month(account.current_month)} on, unless it's reopened."
+    if is_closing
+        and not await dialog.confirm("Close {@name}?", detail: detail, accept: "Close account") {
+      return
+    }
+
+    await Server.ledger.set_closed(@decision.seen, is_closing)
+  }
+
+  <button class="ghost small" aria-label="Edit {@name}" on.click={on.edit()}>"Edit"</button>
+  <button class="ghost small" aria-label="{@verb} {@name}" on.click={await close_or_reopen()}>
+    {@verb}
+  </button>
 }
