@@ -79,11 +79,13 @@ h1 .badge { margin-inline-start: 0.25rem; vertical-align: middle; font-family: v
 .track span { flex: none; min-width: 3px; border-radius: inherit; background: var(--band); print-color-adjust: exact }
 .cleared .track span { background: repeating-linear-gradient(135deg, var(--band) 0 3px, transparent 3px 6px) }
 
+.files li { flex-wrap: nowrap }
+.files a { overflow-wrap: anywhere }
+.history form { margin-bottom: 0.5rem }
 .history form > div { flex: 1 }
-.history li { flex-wrap: nowrap; align-items: start }
+.history li { flex-wrap: nowrap }
 .history li p { flex: 1; overflow-wrap: anywhere }
 .history li small { white-space: nowrap }
-.history > .link { align-self: start; justify-self: start }
 
 .waiting ul {
   display: grid;

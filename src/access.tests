@@ -4,6 +4,7 @@ import server/scenarios { TestClient, anonymous }
 import server/two_worlds
 import ./account { joined, signed_in }
 import ./carried { clearing_on }
+import ./evidence { attaching }
 import ./item { entry }
 import ./ledger { Details }
 import ./main { play }
@@ -101,4 +102,7 @@ fn work_on_december(user: TestClient, controller: TestClient, name: Str, id: She
   controller.send(Server.rulings.rule_settled(seen(user, id), new_id, "Fine, {name}."))
   controller.send(Server.rulings.withdraw(seen(user, id), deposit_id))
   user.send(Server.review.take_back(seen(user, id)))
+  user.send(attaching(id, "{name}.txt"))
+  file_id = user.send(Server.sheets.get(id)).files[0].id
+  expect user.get("/files/{id.account_id}/{id.month}/{file_id}").status() == 200
 }

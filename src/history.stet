@@ -10,6 +10,8 @@ pub type Deed =
   | cleared(entry: Entry, clearing: Clearing)
   | reopened(Entry)
   | noted(entry: Entry, note: Remark?)
+  | attached(file_name: Text)
+  | detached(file_name: Text)
   | handed_in
   | took_back
   | returned(Remark)

@@ -1,11 +1,13 @@
 // The server's routes.
 import server/backend
 import server/http
+import server/verbs { Verbs }
 import ./account
 import ./account_mail
 import ./ageing
 import ./board
 import ./carried
+import ./evidence
 import ./ledger
 import ./people
 import ./preparing
@@ -28,6 +30,7 @@ pub fn add(edit router: backend.Router) {
   ageing.add_routes(edit router)
   board.add_routes(edit router)
   carried.add_routes(edit router)
+  evidence.add_routes(edit router)
   ledger.add_routes(edit router)
   people.add_routes(edit router)
   preparing.add_routes(edit router)
@@ -35,6 +38,7 @@ pub fn add(edit router: backend.Router) {
   review.add_routes(edit router)
   rulings.add_routes(edit router)
   sheets.add_routes(edit router)
+  router.stream("GET /files/:account_id/:month/:file_id", evidence.send)
   backend.add_sign_out(edit router, database)
   router.background(() => account_mail.send_codes(database))
   router.background(() => account_mail.send_links(database))

@@ -1,5 +1,6 @@
 // One account's check for one month: what it adds up to, and what it passes on to the next month.
 import time { Date, YearMonth }
+import server/backend_uploads { SavedFile }
 import ../share/money { Balance, Money }
 import ./item
 import ./item { Cleared, Clearing, Entry, Item, Remark }
@@ -19,6 +20,7 @@ pub data Opening { items: List<Item> = [], watched: List<Cleared> = [] }
 
 pub data Balances { books: Balance, statement: Balance }
 pub data NewItem { id: Text, entry: Entry }
+pub data Attachment { id: Text, file: SavedFile }
 
 // All that a preparer can change. The carried items aren't in here, so no edit can reach them.
 pub data Work {
@@ -26,6 +28,7 @@ pub data Work {
   added: List<NewItem> = [],
   clearings: Map<Text, Clearing> = Map(),  // by the carried item's id
   notes: Map<Text, Remark> = Map(),        // by the carried item's id
+  files: List<Attachment> = [],
 }
 
 // A reviewer's finding that a cleared item really was settled, so its look-alike is a coincidence.

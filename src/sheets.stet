@@ -25,6 +25,7 @@ pub Line is fields.Fields
 pub ClearedLine is fields.Fields
 
 pub data ShownRuling { key item_id: Text, entry: Entry, reviewer: Text, reason: Remark }
+pub data ShownFile { key id: Text, name: Text }
 pub data ShownEvent { who: Text, at: Moment, deed: Deed }
 
 pub data ShownSheet {
@@ -42,6 +43,7 @@ pub data ShownSheet {
   open: List<Line>,
   cleared: List<ClearedLine>,
   rulings: List<ShownRuling>,
+  files: List<ShownFile>,
   history: List<ShownEvent>,
   allowed: List<Action>,
   // Whether the user is assigned the account or has worked on this sheet. Anyone else is asked
@@ -97,6 +99,7 @@ export query get(user: User, db: State, now: Now, id: SheetId) -> ShownSheet {
     cleared: sheet.newly_cleared()
       .map(it => ClearedLine { item: AgedItem(it.item, it.clearing.date), clearing: it.clearing }),
     rulings: sheet.rulings.map(ruling => shown_ruling(db, sheet, ruling)),
+    files: sheet.work.files.map(it => ShownFile { id: it.id, name: it.file.name }),
     history,
     allowed: Action.all.filter(action => access.refusal(user, account, sheet, action) is none),
     is_mine: access.is_involved(user, account, sheet),

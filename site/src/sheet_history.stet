@@ -12,7 +12,7 @@ pub view History(sheet: ShownSheet) {
   var shows_all = false
   live hidden_count = if @shows_all { 0 } else { max(0, sheet.history.size - shown_at_first) }
 
-  <section class="history stack">
+  <section class="history wide">
     <h2>"History"</h2>
     if sheet.allowed.has(:comment) {
       <form
@@ -59,6 +59,8 @@ fn describe(deed: Deed) -> Text {
     :reopened(entry) => "reopened {wording.entry(entry)}"
     :noted(entry, some(note)) => "noted on {wording.entry(entry)}: {note}"
     :noted(entry, none) => "removed the note on {wording.entry(entry)}"
+    :attached(name) => "attached {name}"
+    :detached(name) => "removed the file {name}"
     :handed_in => "handed the sheet in"
     :took_back => "took the sheet back"
     :returned(reason) => "returned the sheet: {reason}"

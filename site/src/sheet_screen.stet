@@ -8,6 +8,7 @@ import ./badges { StatusBadge }
 import ./layout { Shell }
 import ./month_picker { MonthPicker }
 import ./sheet_cleared { ClearedItems }
+import ./sheet_files { Files }
 import ./sheet_history { History }
 import ./sheet_items { OpenItems }
 import ./sheet_look_alikes { LookAlikes }
@@ -37,7 +38,10 @@ view SheetScreen(account_id: Text, month: YearMonth) at "/accounts/{account_id}/
   <LookAlikes sheet={@sheet}/>
   <OpenItems sheet={@sheet} is_editing={@is_editing}/>
   if not @sheet.cleared.is_empty() { <ClearedItems sheet={@sheet} is_editing={@is_editing}/> }
-  <History sheet={@sheet}/>
+  <div class="columns">
+    <History sheet={@sheet}/>
+    <Files sheet={@sheet} is_editing={@is_editing}/>
+  </div>
 }
 
 fn byline(sheet: ShownSheet) -> Text {
