@@ -34,4 +34,5 @@
 - The list by age keeps an item until its clearing has been accepted, and shows a new one as soon as it's entered. A look-alike takes the place of the item that it resembles, so the amount counts once. The bands' totals ignore signs.
 - Returning a sheet takes a reason. Rulings lapse when a sheet is returned or taken back.
 - An account's first month can't be changed. A closed account that's reopened goes on from the month where it stopped.
+- Pasted rows are added all together or not at all. Their dates are written as 2027-01-31, and a comma in an amount can only mark thousands.
 - A sheet takes up to 500 new items, and up to 10 files of 10 MB each.

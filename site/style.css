@@ -11,6 +11,7 @@
 .short-form { max-width: 28rem }
 
 h1 .badge { margin-inline-start: 0.25rem; vertical-align: middle; font-family: var(--font-sans) }
+.pasted { min-height: 8rem; max-height: 50vh; white-space: pre }
 .month-picker { --gap: 0.25rem; flex-wrap: nowrap }
 .month-picker select { width: auto }
 

@@ -15,6 +15,7 @@ import ./preparing
 import ./sheets
 import ./review
 import ./rulings
+import ./pasting
 
 // This fails if a user can see or change what's another's, or use what's only for staff. It finds
 // each export by itself.
@@ -102,6 +103,7 @@ fn work_on_december(user: TestClient, controller: TestClient, name: Str, id: She
   controller.send(Server.rulings.rule_settled(seen(user, id), new_id, "Fine, {name}."))
   controller.send(Server.rulings.withdraw(seen(user, id), deposit_id))
   user.send(Server.review.take_back(seen(user, id)))
+  user.send(Server.pasting.add_items(id, "Fee of {name}\t25\t2026-12-01"))
   user.send(attaching(id, "{name}.txt"))
   file_id = user.send(Server.sheets.get(id)).files[0].id
   expect user.get("/files/{id.account_id}/{id.month}/{file_id}").status() == 200

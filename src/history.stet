@@ -5,6 +5,7 @@ import ./sheet { Balances }
 pub type Deed =
   | set_balances(Balances)
   | added(Entry)
+  | pasted(count: Int)
   | edited(before: Entry, after: Entry)
   | removed(Entry)
   | cleared(entry: Entry, clearing: Clearing)

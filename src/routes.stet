@@ -9,6 +9,7 @@ import ./board
 import ./carried
 import ./evidence
 import ./ledger
+import ./pasting
 import ./people
 import ./preparing
 import ./reset
@@ -32,6 +33,7 @@ pub fn add(edit router: backend.Router) {
   carried.add_routes(edit router)
   evidence.add_routes(edit router)
   ledger.add_routes(edit router)
+  pasting.add_routes(edit router)
   people.add_routes(edit router)
   preparing.add_routes(edit router)
   reset.add_routes(edit router)

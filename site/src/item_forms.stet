@@ -8,6 +8,7 @@ import ../../src/sheets { ShownSheet }
 import ./layout { Field, FormButtons }
 import ./wording
 import ../../src/preparing
+import ../../src/pasting
 
 pub view NewEntryDialog(sheet: ShownSheet, on.close) {
   live id = sheet.version.id
@@ -28,6 +29,27 @@ pub view NewEntryDialog(sheet: ShownSheet, on.close) {
         <p class="muted">"{wording.amount(rest)} is still unexplained."</p>
       }
       <FormButtons label="Save item" on.cancel={on.close()}/>
+    </form>
+  </Dialog>
+}
+
+pub view PasteDialog(id: SheetId, on.close) {
+  <Dialog aria-label="Paste from a spreadsheet" on.close={on.close()}>
+    <h2>"Paste from a spreadsheet"</h2>
+    <p class="muted">
+      "Copy three columns, without their headings: the description, the amount and the first date, written as 2027-01-31."
+    </p>
+    <form
+      key={id}
+      on.submit={
+        await Server.pasting.add_items(id, form)
+        await on.close()
+      }
+    >
+      <div>
+        <label>"Rows" <textarea name="rows" class="pasted" required autofocus></textarea></label>
+      </div>
+      <FormButtons label="Add items" on.cancel={on.close()}/>
     </form>
   </Dialog>
 }

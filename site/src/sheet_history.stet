@@ -53,6 +53,7 @@ fn describe(deed: Deed) -> Text {
   match deed {
     :set_balances(balances) => "entered {wording.amount(balances.books)} for the books and {wording.amount(balances.statement)} for the statement"
     :added(entry) => "added {dated(entry)}"
+    :pasted(count) => "pasted {count.with_noun("item", "items")}"
     :edited(before, after) => "changed {dated(before)} to {dated(after)}"
     :removed(entry) => "removed {dated(entry)}"
     :cleared(entry, clearing) => "cleared {wording.entry(entry)}: {clearing.reason}"

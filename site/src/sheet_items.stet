@@ -7,7 +7,7 @@ import ../../src/sheet { NewItem, SheetId }
 import ../../src/sheets { Line, ShownSheet }
 import ./badges { AgeBadge }
 import ./carried_forms { ClearingDialog, NoteDialog }
-import ./item_forms { EntryEditor, NewEntryDialog }
+import ./item_forms { EntryEditor, NewEntryDialog, PasteDialog }
 import ./wording
 import ../../src/preparing
 
@@ -17,6 +17,7 @@ type Form = editor(Text) | clearing(Text) | note(Text)
 pub view OpenItems(sheet: ShownSheet, is_editing: Bool) {
   live id = sheet.version.id
   var is_adding = false
+  var is_pasting = false
   var form_open: Form? = none
 
   live columns = [
@@ -38,6 +39,7 @@ pub view OpenItems(sheet: ShownSheet, is_editing: Bool) {
     <header>
       <h2>"Open items"</h2>
       if is_editing {
+        <button class="ghost" on.click={@is_pasting = true}>"Paste rows"</button>
         <button on.click={@is_adding = true}><Icon name={icons.plus}/>"Add item"</button>
       }
     </header>
@@ -60,6 +62,7 @@ pub view OpenItems(sheet: ShownSheet, is_editing: Bool) {
   if @is_adding {
     <NewEntryDialog sheet={sheet} on.close={@is_adding = false}/>
   }
+  if @is_pasting { <PasteDialog id={@id} on.close={@is_pasting = false}/> }
   if @form_open is some(open) {
     <ItemDialog sheet={sheet} open={open} on.close={@form_open = none}/>
   }
