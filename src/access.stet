@@ -87,6 +87,17 @@ pub fn sheet(db: State, user: User, id: SheetId, action: Action) -> Sheet {
   found
 }
 
+// An account, and the sheet of it that's next to be accepted.
+pub data Current { id: SheetId, account: Account, sheet: Sheet }
+
+pub fn current_sheets(db: State, user: User) -> List<Current> {
+  accounts(db, user).map(((account_id, account)) => {
+    id = SheetId { account_id, month: account.current_month }
+    row = db.sheets.get((account_id, id.month)) else panic("an account always has a current sheet")
+    Current { id, account, sheet: open(db, user, row) else panic("a sheet's owner is its account") }
+  })
+}
+
 // Returns what has happened to a sheet, from first to last.
 pub fn history(db: State, user: User, id: SheetId) -> List<Event> {
   db.history.all()

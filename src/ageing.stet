@@ -4,6 +4,7 @@ import time { Date }
 import server/backend { Now, User }
 import ../share/ages { Band, band_of }
 import ./access
+import ./access { Current }
 import ./account { name_of }
 import ./aged_item { AgedItem }
 import ./sheet { Sheet, SheetId }
@@ -33,9 +34,7 @@ export query report(user: User, db: State, now: Now) -> Report {
 // The oldest come first.
 pub fn open_items(db: State, user: User, today: Date) -> List<OpenItem> {
   var items = List<OpenItem>()
-  for (account_id, account) in access.accounts(db, user) {
-    sheet_id = SheetId { account_id, month: account.current_month }
-    sheet = access.sheet(db, user, sheet_id, :read)
+  for Current { id: sheet_id, account, sheet } in access.current_sheets(db, user) {
     for saved in sheet.outstanding() {
       item = AgedItem(saved, today)
       items.push(OpenItem {

@@ -1,3 +1,4 @@
+import csv
 import test_tabs { css }
 import server/scenarios
 import ./account { signed_in }
@@ -77,4 +78,18 @@ test "an item that's marked cleared stays listed until the sheet is accepted" wi
     tab.reload()
     expect tab.is_visible("No account has an open item.")
   })
+}
+
+test "the download has the same items, and only the user's own" {
+  play(() => {
+    office = busy_office()
+    expect downloaded(office.ann)[1..]
+      == ["1010 Bank|ann|Timing|480.00|2026-12-21|70|273|Over 180 days|Not yet accepted"]
+    expect downloaded(office.cora)[2]
+      == "2100 Card|bo|Taxi|-20.00|2027-01-01|59|59|31–60 days|Not yet accepted"
+  })
+}
+
+fn downloaded(person: scenarios.TestClient) -> List<Text> {
+  csv.rows(person.get("/open-items.csv").body, ',').map(cells => cells.join("|"))
 }

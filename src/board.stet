@@ -34,30 +34,21 @@ pub data Board {
 // Without a `month`, this gives the last one that has ended, which is the one being closed.
 export query get(user: User, db: State, now: Now, month: YearMonth?) -> Board {
   today = time.date(now)
-  accounts = access.accounts(db, user)
-  first = accounts.map(((_, account)) => account.first_month).min() else today.year_month()
+  all = access.current_sheets(db, user)
+  first = all.map(it => it.account.first_month).min() else today.year_month()
   last_ended = today.year_month().plus_months(-1) else panic("the clock is in range")
-  var board = Board {
-    month: month else max(first, last_ended),
+  shown = month else max(first, last_ended)
+  Board {
+    month: shown,
     months: first.through(today.year_month()),
-    sheets: [],
-    waiting: [],
+    sheets: all.filter(it => is_checked_in(it.account, shown)).map(it => {
+      id = SheetId { ..it.id, month: min(shown, it.id.month) }
+      summary(db, id, it.account, access.sheet(db, user, id, :read))
+    }),
+    waiting: all
+      .filter(it => is_waiting_for(user, it.account, it.sheet, today))
+      .map(it => summary(db, it.id, it.account, it.sheet)),
   }
-
-  for (account_id, account) in accounts {
-    if is_checked_in(account, board.month) {
-      id = SheetId { account_id, month: min(board.month, account.current_month) }
-      board.sheets.push(summary(db, id, account, access.sheet(db, user, id, :read)))
-    }
-
-    current_id = SheetId { account_id, month: account.current_month }
-    current = access.sheet(db, user, current_id, :read)
-    if is_waiting_for(user, account, current, today) {
-      board.waiting.push(summary(db, current_id, account, current))
-    }
-  }
-
-  board
 }
 
 fn is_checked_in(account: Account, month: YearMonth) -> Bool {

@@ -5,6 +5,7 @@ import server/verbs { Verbs }
 import ./account
 import ./account_mail
 import ./ageing
+import ./ageing_csv
 import ./board
 import ./carried
 import ./evidence
@@ -40,6 +41,7 @@ pub fn add(edit router: backend.Router) {
   review.add_routes(edit router)
   rulings.add_routes(edit router)
   sheets.add_routes(edit router)
+  router.read("GET /open-items.csv", ageing_csv.download)
   router.stream("GET /files/:account_id/:month/:file_id", evidence.send)
   backend.add_sign_out(edit router, database)
   router.background(() => account_mail.send_codes(database))

@@ -1,4 +1,5 @@
 // Every open item by its age today, in bands and as a list.
+import icons { Icon }
 import extra/data_table { DataTable, FilterOption, Query }
 import ../../share/ages { Band }
 import ../../share/money { Money }
@@ -50,6 +51,9 @@ view AgesScreen(
         "As of {wording.day(@report.today)}. An item stays here until its clearing has been accepted."
       </p>
     </hgroup>
+    <a class="button" href="/open-items.csv" rel="external" download="">
+      <Icon name={icons.download}/>"Download all"
+    </a>
   </header>
   <Bands
     items={@report.items}
