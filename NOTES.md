@@ -20,7 +20,7 @@
 |-|-|-|
 | Accountant | The accounts assigned to them | Prepare, hand in, take back and comment on those accounts' sheets |
 | Auditor | Every account | Change nothing |
-| Controller | Every account | Do that on any account, accept or return a sheet, set up and assign accounts, and invite or disable accountants |
+| Controller | Every account | Do that on any account, accept or return a sheet, set up and assign accounts, and invite accountants, and disable accountants and auditors |
 | Admin | Every account | Do what a controller does, and give roles |
 
 ## Other rules
@@ -33,6 +33,6 @@
 - A combined age runs from the earliest first date, and includes any gap between the items. If several cleared items fit, the oldest counts.
 - The list by age keeps an item until its clearing has been accepted, and shows a new one as soon as it's entered. A look-alike takes the place of the item that it resembles, so the amount counts once. The bands' totals ignore signs.
 - Returning a sheet takes a reason. Rulings lapse when a sheet is returned or taken back.
-- An account's first month can't be changed. A closed account that's reopened goes on from the month where it stopped.
+- An account's number is unique. Its first month is this one or in the last three years, and can't be changed. A closed account that's reopened goes on from the month where it stopped.
 - Pasted rows are added all together or not at all. Their dates are written as 2027-01-31, and a comma in an amount can only mark thousands.
 - A sheet takes up to 500 new items, and up to 10 files of 10 MB each.

@@ -6,17 +6,19 @@
 :root { --font-heading: "Iowan Old Style", "Palatino Linotype", Georgia, serif }
 
 .me { color: inherit; text-decoration: none; --gap: 0.5rem }
-.me span:last-child { display: grid; line-height: 1.2 }
-.me small { color: var(--muted-foreground); text-transform: capitalize }
+.me .wide-only { line-height: 1.2 }
+.me small { display: block; color: var(--muted-foreground); text-transform: capitalize }
+.role { text-transform: capitalize }
 .short-form { max-width: 28rem }
 
-h1 .badge { margin-inline-start: 0.25rem; vertical-align: middle; font-family: var(--font-sans) }
+h1 .badge { margin-inline-start: 0.25rem; vertical-align: middle; font-family: var(--font-sans); letter-spacing: normal }
 .pasted { min-height: 8rem; max-height: 50vh; white-space: pre }
 .month-picker { --gap: 0.25rem; flex-wrap: nowrap }
 .month-picker select { width: auto }
 
 .hint, .under { display: block; color: var(--muted-foreground); font-weight: normal }
 .hint { margin-top: 0.25rem }
+td .ghost { color: var(--primary-text) }
 .item-title { margin-inline-end: 0.25rem; font-weight: 500; overflow-wrap: anywhere }
 
 /* Age runs from a calm blue, through amber, to red. */
@@ -39,15 +41,18 @@ h1 .badge { margin-inline-start: 0.25rem; vertical-align: middle; font-family: v
 
 /* A sentence about where a sheet stands, and the buttons that move it on. */
 .next-step { display: flex; flex-wrap: wrap; align-items: center; gap: 0.5rem }
-.next-step > :first-child { flex: 1 1 20rem }
+.next-step > * { margin: 0 }
+.next-step > p { flex: 1 1 20rem; max-width: none; overflow-wrap: anywhere }
+.card.next-step { padding-block: 0.75rem; min-height: 3.5rem }
+.returned p { max-width: none; overflow-wrap: anywhere }
 
 /* A sheet's figures read as one sum, from left to right. */
 .sums { display: grid; gap: 0.75rem; justify-items: start }
 .sums dl { display: flex; justify-content: space-between; gap: 1rem; width: 100%; margin: 0 }
-.sums dl > div { position: relative; flex: 1 1 auto }
+.sums dl > div { position: relative; flex: 1 1 auto; padding-inline-start: 2.5rem }
+@media (width >= 60rem) { .sums dl > div:first-child { padding-inline-start: 0 } }
 .sums dt { color: var(--muted-foreground); font-size: 0.875rem }
 .sums dd { margin: 0; font-size: 1.5rem; font-weight: 600; text-align: start }
-.sums .minus, .sums .equals { padding-inline-start: 2.5rem }
 .sums :is(.minus, .equals)::before {
   position: absolute;
   inset: auto auto 0 0;
@@ -59,7 +64,7 @@ h1 .badge { margin-inline-start: 0.25rem; vertical-align: middle; font-family: v
 .sums .is-even dd { color: var(--success) }
 .sums .is-off dd { color: var(--destructive) }
 @media (width < 60rem) {
-  .sums dl { display: grid; gap: 0.25rem }
+  .sums dl { display: grid; justify-content: stretch; gap: 0.25rem }
   .sums dl > div { display: flex; justify-content: space-between; align-items: baseline; padding-inline-start: 1.25rem }
   .sums dd, .sums :is(.minus, .equals)::before { font-size: 1.1rem }
   .sums .equals { border-top: 1px solid var(--border); padding-top: 0.25rem }
@@ -68,6 +73,7 @@ h1 .badge { margin-inline-start: 0.25rem; vertical-align: middle; font-family: v
 /* A look-alike and its forerunners, on one time line. */
 .look-alike { display: grid; gap: 0.75rem; border-inline-start: 4px solid var(--band) }
 .look-alike > header { display: flex; flex-wrap: wrap; justify-content: space-between; align-items: start; gap: 0.5rem }
+.look-alike > * { margin-block: 0 }
 .look-alike strong { color: var(--foreground) }
 .look-alike ol { display: grid; gap: 0.5rem; margin: 0; padding: 0; list-style: none }
 .look-alike li {
@@ -84,7 +90,7 @@ h1 .badge { margin-inline-start: 0.25rem; vertical-align: middle; font-family: v
 .files a { overflow-wrap: anywhere }
 .history form { margin-bottom: 0.5rem }
 .history form > div { flex: 1 }
-.history li { flex-wrap: nowrap }
+.history li { flex-wrap: nowrap; align-items: center }
 .history li p { flex: 1; overflow-wrap: anywhere }
 .history li small { white-space: nowrap }
 
@@ -99,7 +105,7 @@ h1 .badge { margin-inline-start: 0.25rem; vertical-align: middle; font-family: v
 .waiting a:hover { border-color: var(--ring) }
 
 /* The bands are columns on a wide screen, and rows on a phone. */
-.bands { display: grid; gap: 0.5rem; margin-inline: 0 }
+.bands { display: grid; gap: 0.5rem; margin: 1rem -0.5rem 1.75rem }
 .bands > div { display: grid; grid-template-columns: repeat(5, 1fr); gap: 0.5rem }
 .bands button { display: grid; gap: 0.1rem; justify-content: stretch; padding: 0.5rem; border-radius: var(--radius); text-align: start }
 .bands button:hover { background: var(--muted) }

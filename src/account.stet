@@ -9,7 +9,8 @@ import ./state { database, State }
 
 pub type UserName = state.UserName
 
-pub fn name_of(db: State, user_id: Str) -> Text { db.names.get(user_id) else "" }
+// An account may be assigned to someone whose invitation is then withdrawn.
+pub fn name_of(db: State, user_id: Str) -> Text { db.names.get(user_id) else "Nobody" }
 
 pub data Profile { name: Text, role: Role, may_manage: Bool }
 

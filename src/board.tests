@@ -29,15 +29,15 @@ test "the board shows each account's month, and what's waiting for each person" 
     tab.type("Month", "December 2026")
     expect tab.texts(css(".stats dd")) == ["1 of 3", "1", "0", "1"]
     expect rows(tab, ".sheets", columns: 7) == [
-      "1010 | Bank 1 look-alike | ann | Handed in | 455.00 | 2 | 213 days",
-      "1020 | Cash | bo | Accepted | 0.00 | 0 | –",
-      "2100 | Card | ann | In preparation Still on October 2026 | – | 0 | –",
+      "Bank 1 look-alike | 1010 | ann | Handed in | 455.00 | 2 | 213 days",
+      "Cash | 1020 | bo | Accepted | 0.00 | 0 | –",
+      "Card | 2100 | ann | In preparation Still on October 2026 | – | 0 | –",
     ]
     expect tab.texts(css(".waiting li")) == ["Bank Review December 2026 1 look-alike"]
 
     anns = office.ann.open_tab("/")
     expect anns.texts(css(".waiting li")) == ["Card Prepare October 2026"]
-    expect rows(anns, ".sheets", columns: 1) == ["1010", "2100"]
+    expect rows(anns, ".sheets", columns: 1) == ["Bank 1 look-alike", "Card"]
   })
 }
 

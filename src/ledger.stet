@@ -5,6 +5,7 @@ import time { YearMonth }
 import unicode
 import server/backend { Staff, Tx, User }
 import server/private_rows { Private }
+import ../share/months { first_months }
 import ./access
 import ./account { name_of }
 import ./roles
@@ -60,8 +61,8 @@ export mutation add(
   details: Details,
   first_month: YearMonth,
 ) -> Text {
-  if first_month > time.date(tx.now).year_month() {
-    fail calls.invalid("Choose this month or an earlier one.", field: "first_month")
+  if not first_months(time.date(tx.now).year_month()).has(first_month) {
+    fail calls.invalid("Choose this month, or one in the last three years.", field: "first_month")
   }
 
   id = tx.new_id()

@@ -28,7 +28,7 @@ test "a controller adds an account, and then gives it to someone else" with test
   })
 }
 
-test "an account needs a number of its own, a preparer and a month that has begun" {
+test "an account needs a number of its own, a preparer and a recent first month" {
   play(() => {
     (office, (_, auditor_id)) = (open_office(), invited("aldo", :auditor))
     good = Details { number: "2000", name: "Card", assignee_id: office.ann_id }
@@ -41,8 +41,8 @@ test "an account needs a number of its own, a preparer and a month that has begu
       ) fails e and e.message == "Choose someone who can prepare sheets."
     }
 
-    expect office.cora.send(Server.ledger.add(good, month("2027-04"))) fails e
-      and e.message == "Choose this month or an earlier one."
+    expect office.cora.send(Server.ledger.add(good, month(each("2027-04", "2024-02")))) fails e
+      and e.message == "Choose this month, or one in the last three years."
     expect office.ann.send(Server.ledger.add(good, month("2027-03"))) fails e
       and e.kind is :forbidden
     _ = office.cora.send(Server.ledger.add(good, month("2027-03")))

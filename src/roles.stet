@@ -21,5 +21,14 @@ pub fn check_at_least(rank: Int, least: Role) {
 }
 
 pub fn may_prepare(rank: Int) -> Bool { rank != Role.auditor.rank() }
-pub fn may_review(rank: Int) -> Bool { rank >= Role.controller.rank() }
+
+pub fn may_review(rank: Int) -> Bool {
+  // The rules and the code both call this, so only this claim would notice a mistake in it.
+  claim every role: Role {
+    if rank == role.rank() { result == (role is :controller | :admin) }
+  }
+
+  rank >= Role.controller.rank()
+}
+
 pub fn sees_every_account(rank: Int) -> Bool { rank >= Role.auditor.rank() }

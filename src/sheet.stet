@@ -12,7 +12,11 @@ pub data SheetId { account_id: Text, month: YearMonth }
 
 pub type Status = draft | returned | handed_in | accepted
 
-pub fn Status.is_editable(self) -> Bool { self is :draft | :returned }
+pub fn Status.is_editable(self) -> Bool {
+  claim result == (self != :handed_in and self != :accepted)
+
+  self is :draft | :returned
+}
 
 // What a sheet takes over from the month before. `watched` has the items that were cleared in the
 // last year, and haven't come back or been ruled settled.
@@ -125,17 +129,30 @@ pub fn Sheet.new_items(self) -> List<Item> {
   @work.added.map(new => item.traced(new.id, new.entry, suspects))
 }
 
-// The ids of the cleared items that a new one has been matched with.
-pub fn Sheet.matched_ids(self) -> List<Text> {
+// The cleared items that a new one has been matched with.
+pub fn Sheet.matched_items(self) -> List<Item> {
+  claim every matched in result {
+    any new in @new_items() {
+      new.entry.amount == matched.entry.amount and new.since() <= matched.since()
+    }
+  }
+
   suspects = @suspects()
-  @work.added.filter_map(new => item.look_alike(new.entry, suspects)?.item.id)
+  @work.added.filter_map(new => item.look_alike(new.entry, suspects)?.item)
 }
 
 // The items that count as open until this sheet is accepted. One that's only marked cleared is
 // still among them, unless a look-alike stands in for it, which would count its amount twice.
 pub fn Sheet.outstanding(self) -> List<Item> {
-  matched = @matched_ids()
-  @opening.items.filter(carried => not matched.has(carried.id)) + @new_items()
+  // Nothing that a preparer does can take an old amount off this list, or make it younger.
+  claim every carried in @opening.items {
+    any listed in result {
+      listed.entry.amount == carried.entry.amount and listed.since() <= carried.since()
+    }
+  }
+
+  matched = @matched_items()
+  @opening.items.filter(carried => not matched.has(carried)) + @new_items()
 }
 
 // ## The next month
@@ -153,10 +170,19 @@ pub fn Sheet.closing(self) -> Opening {
     any kept in result.items { kept.id == new.id and kept.entry == new.entry }
   }
 
+  claim result.items.sum(it => it.entry.amount) == @open_total()
+
+  // A cleared item is watched for a year, unless it has been ruled settled or has come back.
+  claim every it in @suspects() {
+    if it.month.months_until(@month) < 12 {
+      result.watched.has(it) or @matched_items().has(it.item)
+    }
+  }
+
   // A matched item is no longer watched, since its look-alike now carries its age.
-  matched = @matched_ids()
+  matched = @matched_items()
   watched = @suspects().filter(cleared => {
-    not matched.has(cleared.item.id) and cleared.month.months_until(@month) < months_watched
+    not matched.has(cleared.item) and cleared.month.months_until(@month) < months_watched
   })
 
   Opening { items: @open_items(), watched }

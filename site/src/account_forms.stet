@@ -2,18 +2,14 @@
 import editing { Draft }
 import time
 import widgets/dialog { Dialog }
+import ../../share/months { first_months }
 import ../../src/ledger { Details, ListedAccount }
 import ./layout { Field, FormButtons }
 import ./wording
 
-// How far back the first month's list goes.
-const months_offered = 36
-
 pub view NewAccountDialog(on.close) {
   var draft = Draft<Details>.blank()
-  var this_month = time.date(Clock.now()).year_month()
-  live months =
-    List.filled_by(months_offered, back => back).filter_map(back => @this_month.plus_months(-back))
+  var choices = first_months(time.date(Clock.now()).year_month())
 
   <Dialog aria-label="New account" on.close={on.close()}>
     <h2>"New account"</h2>
@@ -28,8 +24,8 @@ pub view NewAccountDialog(on.close) {
       <AccountFields details={edit @draft}/>
       <label>
         "First month to check"
-        <select name="first_month" aria-label="First month to check" value={@months.get(1)}>
-          for month in @months key month { <option value={month}>{wording.month(month)}</option> }
+        <select name="first_month" aria-label="First month to check" value={@choices.get(1)}>
+          for month in @choices key month { <option value={month}>{wording.month(month)}</option> }
         </select>
         <small>"This can't be changed later. Every month from then on gets a sheet."</small>
       </label>

@@ -85,8 +85,8 @@ view WaitingCard(sheet: Summary) {
 
 view SheetTable(board: Board) {
   live columns = [
-    data_table.column("number", "Number", width: 100),
     data_table.column("name", "Account", cell_class: "wrap"),
+    data_table.column("number", "Number"),
     data_table.column("assignee", "Assigned to", filter: true),
     data_table.column("status", "Status"),
     data_table.column("difference", "Difference"),
@@ -109,7 +109,7 @@ view SheetTable(board: Board) {
           "status" => {
             <StatusBadge status={sheet.status}/>
             if sheet.id.month != board.month {
-              <small class="under danger">" Still on {wording.month(sheet.id.month)}"</small>
+              <small class="under">" Still on {wording.month(sheet.id.month)}"</small>
             }
           }
           "difference" => "{wording.optional_amount(sheet.difference)}"

@@ -1,5 +1,5 @@
 // A sheet's look-alikes, and the reviewer's rulings on them.
-import calls { Seen }
+import calls
 import ../../src/aged_item { AgedItem }
 import ../../src/rulings
 import ../../src/sheets { ShownRuling, ShownSheet }
@@ -45,6 +45,8 @@ view RulingButton(sheet: ShownSheet, item: AgedItem) {
 }
 
 view RulingRow(sheet: ShownSheet, ruling: ShownRuling) {
+  live decision = calls.deciding_on(sheet.version)
+
   <div class="alert next-step ruling">
     <p>
       "{ruling.reviewer} ruled that {wording.entry(ruling.entry)} was really settled: {ruling.reason}"
@@ -53,7 +55,7 @@ view RulingRow(sheet: ShownSheet, ruling: ShownRuling) {
       <button
         class="ghost small"
         aria-label="Withdraw the ruling on {ruling.entry.description}"
-        on.click={await Server.rulings.withdraw(Seen.of(sheet.version), ruling.item_id)}
+        on.click={await Server.rulings.withdraw(@decision.seen, ruling.item_id)}
       >
         "Withdraw"
       </button>
