@@ -8,7 +8,7 @@ import ./evidence { attaching }
 import ./item { entry }
 import ./ledger { Details }
 import ./main { play }
-import ./office { hand_in, month, seen }
+import ./office { hand_in, month, open_office, seen }
 import ./people { invited }
 import ./sheet { NewItem, SheetId }
 import ./preparing
@@ -42,7 +42,32 @@ test "only staff can tell what a member's email address is" with scenarios {
   })
 }
 
+test "an accountant can't tell what's on a colleague's sheet" with scenarios {
+  set_time_limit(5m)
+  two_worlds.run(play, worlds => {
+    (office, (bo, bo_id)) = (open_office(), invited("bo"))
+    id = office.bank("2026-11")
+    bo.send(
+      Server.preparing.add_item(
+        office.add_account("2100", "Card", bo_id, "2026-11"),
+        entry("Hotel", 480, "2026-11-02"),
+      )
+    )
+    _ = worlds.secretly(owner: office.ann, outsiders: [bo, anonymous()], () => {
+      office.ann.post_call(Server.preparing.add_item(id, entry("Bonus", 480, "2026-11-01")))
+    })
+
+    expect bo.send(Server.sheets.get(id)) fails e and e.kind is :not_found
+    expect bo.send(attaching(id, "probe.txt")) fails e and e.kind is :not_found
+  })
+}
+
 // List what a lower role may use after `except`, so that a route that's added later is refused too.
+const closed_to_auditors = """
+  /_calls/* except /_calls/account/* /_calls/reset/* /_calls/session /_calls/sign_out /_calls/live
+  /_calls/ageing/report /_calls/board/get /_calls/ledger/list /_calls/sheets/get
+  """
+
 const only_for_admins = """
   /_calls/people/* except /_calls/people/list /_calls/people/invite /_calls/people/withdraw
   /_calls/people/set_disabled
@@ -54,13 +79,14 @@ fn set_up_users(name: Str) -> Customer {
   expect signed_out.post("/_calls/sign_out", "").status() == 204
   ((controller, _), (leaver, leaver_id)) =
     (invited("boss-{name}", :controller), invited("left-{name}", :controller))
+  (auditor, _) = invited("auditor-{name}", :auditor)
   details = Details { number: "no-{name}", name: "Bank of {name}", assignee_id: user_id }
   account_id = admin.send(Server.ledger.add(details, month("2026-11")))
   finish_november(user, controller, name, SheetId { account_id, month: month("2026-11") })
   work_on_december(user, controller, name, SheetId { account_id, month: month("2026-12") })
   Customer {
     people: [user],
-    staff: [copy admin, copy controller],  // They may see every account.
+    staff: [copy admin, copy controller, copy auditor],  // They may see every account.
     staff_only: [
       "/_calls/people/*", "/_calls/ledger/add", "/_calls/ledger/update",
       "/_calls/ledger/set_closed", "/_calls/ledger/assignees",
@@ -68,7 +94,11 @@ fn set_up_users(name: Str) -> Customer {
       "/_calls/review/send_back",
       "/_calls/rulings/*",
     ],
-    refused: [(signed_out, "/_calls/account/me"), (controller, only_for_admins)],
+    refused: [
+      (signed_out, "/_calls/account/me"),
+      (controller, only_for_admins),
+      (auditor, closed_to_auditors),
+    ],
     leavers: [(leaver, admin.new_call(Server.people.set_disabled(leaver_id, true)))],
   }
 }
