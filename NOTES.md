@@ -28,7 +28,7 @@
 - Amounts are in one currency, with two decimals. An item is positive if it makes the books higher than the statement, and is never zero.
 - An account has one unfinished sheet at a time. Accepting it starts the next month's, so no month is skipped.
 - A sheet can be handed in from its month's last day. Days are counted in UTC.
-- An item's dates can't be after its sheet's month or after tomorrow, and it can't be cleared before its first date.
+- An item's dates need a four-digit year. They can't be after its sheet's month or after tomorrow, and an item can't be cleared before its first date.
 - On a sheet, ages are counted to the month's last day. Elsewhere they're counted to today.
 - A combined age runs from the earliest first date, and includes any gap between the items. If several cleared items fit, the oldest counts.
 - The list by age keeps an item until its clearing has been accepted, and shows a new one as soon as it's entered. A look-alike takes the place of the item that it resembles, so the amount counts once. The bands' totals ignore signs.

@@ -48,7 +48,7 @@ td .ghost { color: var(--primary-text) }
 
 /* A sheet's figures read as one sum, from left to right. */
 .sums { display: grid; gap: 0.75rem; justify-items: start }
-.sums dl { display: flex; justify-content: space-between; gap: 1rem; width: 100%; margin: 0 }
+.sums dl { display: flex; flex-wrap: wrap; justify-content: space-between; gap: 1rem; width: 100%; margin: 0 }
 .sums dl > div { position: relative; flex: 1 1 auto; padding-inline-start: 2.5rem }
 @media (width >= 60rem) { .sums dl > div:first-child { padding-inline-start: 0 } }
 .sums dt { color: var(--muted-foreground); font-size: 0.875rem }

@@ -64,11 +64,20 @@ test "a mistake in an item is explained, and what was typed stays" with test_tab
     (amount, date, problem) = each(
       ("0", "2027-03-01", "Enter an amount that isn't zero, and is less than a trillion."),
       ("5", "2027-04-01", "That date is after this sheet's month."),
+      ("5", "0027-03-01", "Enter the year in full."),
       ("5", "2027-03-03", "That date is in the future."),
     )
     add_by_form(tab, "Fee", amount, date)
     expect tab.is_visible(problem) and tab.value("Description") == "Fee"
     expect office.ann.send(Server.sheets.get(office.bank("2027-03"))).open.is_empty()
+  })
+}
+
+test "the server refuses a year that isn't written in full, as the date field does" {
+  play(() => {
+    office = open_office()
+    adding = Server.preparing.add_item(office.bank("2026-11"), entry("Fee", 5, "0026-11-01"))
+    expect office.ann.send(adding) fails e and e.message == "Enter the year in full."
   })
 }
 
