@@ -26,6 +26,7 @@ test "the board shows each account's month, and what's waiting for each person" 
 
     tab = office.cora.open_tab("/")
     expect tab.is_visible("Where each account stands for February 2027")
+    expect tab.texts(css(".stats dd")) == ["0 of 3", "0", "0", "3"]
     tab.type("Month", "December 2026")
     expect tab.texts(css(".stats dd")) == ["1 of 3", "1", "0", "1"]
     expect rows(tab, ".sheets", columns: 7) == [
@@ -34,6 +35,10 @@ test "the board shows each account's month, and what's waiting for each person" 
       "Card | 2100 | ann | In preparation Still on October 2026 | – | 0 | –",
     ]
     expect tab.texts(css(".waiting li")) == ["Bank Review December 2026 1 look-alike"]
+
+    tab.click("Earlier month")
+    tab.click("Earlier month")
+    expect tab.texts(css(".stats dd")) == ["0 of 1", "0", "1", "0"]
 
     anns = office.ann.open_tab("/")
     expect anns.texts(css(".waiting li")) == ["Card Prepare October 2026"]

@@ -74,6 +74,17 @@ test "a controller who has touched a sheet can't accept it, but another can" wit
   })
 }
 
+test "a controller is warned before they work on someone else's sheet" with test_tabs {
+  play(() => {
+    office = open_office()
+    tab = sheet_tab(office.cora, office.bank("2026-11"))
+    expect tab.has_text(css(".next-step"), "If you change it, someone else will have to accept it.")
+    tab.click("Work on it anyway")
+    add_by_form(tab, "Fee", "25", "2026-11-03")
+    expect tab.is_visible("Account 1010 · Prepared by cora")
+  })
+}
+
 test "saving the balances as they were doesn't make a controller a preparer" {
   play(() => {
     office = open_office()

@@ -35,6 +35,13 @@ test "a sheet adds up only when its open items match the difference to the cent"
   expect sheet.adds_up()
 }
 
+test "a sheet can be handed in on its month's last day, and not before" {
+  var sheet = january()
+  sheet.work.balances = Balances { books: 404.75, statement: 0 }
+  expect sheet.obstacle(day("2027-01-30")) is not none
+  expect sheet.obstacle(day("2027-01-31")) is none
+}
+
 test "the next month opens with the items that weren't cleared, and the new ones" {
   var sheet = january()
   clear(edit sheet, "check")
