@@ -7,7 +7,7 @@
 
 ## Rules that must always hold
 1. A sheet is handed in only when its open items add up exactly to the books' balance less the statement's.
-2. Whoever prepared a sheet never accepts it. Anyone who has ever changed it or handed it in has prepared it.
+2. Whoever prepared a sheet never accepts it. Anyone who has ever changed its balances, items or files, or handed it in, has prepared it.
 3. Only a controller or an admin accepts a sheet, and only as it was handed in.
 4. An accepted sheet never changes, and no sheet is ever deleted.
 5. Every item that's open on an accepted sheet is on the next month's, with the same amount and first date. Nobody can edit or remove it there, but only mark it cleared.

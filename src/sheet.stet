@@ -99,7 +99,11 @@ pub fn Sheet.obstacle(self, today: Date) -> Str? {
   none
 }
 
-pub fn Sheet.has_items(self) -> Bool { not @opening.items.is_empty() or not @work.added.is_empty() }
+pub fn Sheet.has_items(self) -> Bool {
+  claim result == (@opening.items.size + @work.added.size > 0)
+
+  not @opening.items.is_empty() or not @work.added.is_empty()
+}
 
 // ## Look-alikes
 
