@@ -7,6 +7,7 @@ import server/private_rows { Private }
 import ./access
 import ./access { Action }
 import ./item { Remark }
+import ./month_rules
 import ./saving { save }
 import ./sheet { Sheet }
 import ./sheets { Version }
@@ -50,10 +51,16 @@ export mutation accept(user: User, edit db: State, edit tx: Tx, seen: Seen<Versi
   id = seen.value.id
   accepted = Sheet { ..sheet_as_seen(db, user, seen, :review), status: :accepted }
   account = access.account(db, user, id.account_id)
+  spec before = db
+  spec was = account
+  prove if month_rules.is_in_order(before) { account.current_month == id.month }
   save(edit db, edit tx, id, accepted, :accepted)
 
   month = accepted.month.plus_months(1) else panic("a month that has ended has another after it")
   next = Sheet { month, opening: accepted.closing() }
   db.sheets.insert((id.account_id, month), Private(id.account_id, next))
   db.accounts.put(id.account_id, Account { ..account, current_month: month })
+  proof if month_rules.is_in_order(before) {
+    month_rules.moving_on_keeps_order(before, db, id.account_id, was, month)
+  }
 }

@@ -83,6 +83,6 @@ pub fn closed_only_when_empty(before: State, after: State) -> Bool {
 }
 
 // The rules see every sheet, but nothing that they read reaches a reply.
-fn unlocked(row: Private<Sheet>) -> Sheet {
+pub fn unlocked(row: Private<Sheet>) -> Sheet {
   row.read(private_rows.read_as(row.owner)) else panic("an owner can read their own row")
 }

@@ -6,6 +6,7 @@ import server/private_rows { Private }
 import server/saved_state
 import server/store
 import ./history { Event }
+import ./month_rules
 import ./roles
 import ./roles { Role }
 import ./sheet { Sheet }
@@ -121,5 +122,33 @@ pub State is saved_state.Stored {
       history.all_old_rows(before.history, _ => false),
     )
     proved require kept_history
+
+    moves_on = month_rules.moves_on_by_acceptance(before, after)
+    tx.guard_rule("an account's first month is fixed, and only an acceptance moves it on", moves_on)
+
+    starts_right = month_rules.starts_where_the_last_ended(before, after)
+    tx.guard_rule(
+      "a sheet is under its account and month, and starts where the last ended",
+      starts_right,
+    )
+
+    // These proofs rest on the invariant below. Only a test that breaks a rule skips them.
+    if not tx.skips_proof {
+      proved require if month_rules.is_in_order(before) { moves_on }
+      proved require if month_rules.is_in_order(before) { starts_right }
+    }
+  }
+
+  // Every change is proved to keep the sheets in order, so the rows are only tested when a new
+  // release starts, which it does with an empty `before`.
+  fn invariants(before: State, after: State, edit checks: saved_state.Checks) {
+    in_order = before.accounts.size() > 0 or month_rules.all_rows_are_in_order(after)
+    checks.guard_rule(
+      "an account's sheets skip no month, and only its last is unfinished",
+      in_order,
+    )
+    proved require if month_rules.is_in_order(before) and in_order and checks.have_passed() {
+      month_rules.is_in_order(after)
+    }
   }
 }

@@ -37,8 +37,8 @@ test "only a controller can set someone else's name" {
 }
 
 test "only a controller sets up or changes an account" {
-  expect broken_rule(State {}, "cora", db => db.accounts.put("bank", bank())) is none
-  expect broken_rule(State {}, each("ann", "aldo"), db => db.accounts.put("bank", bank()))
+  expect broken_rule(State {}, "cora", db => set_up(edit db, bank(), blank("2027-01"))) is none
+  expect broken_rule(State {}, each("ann", "aldo"), db => set_up(edit db, bank(), blank("2027-01")))
     == "only a controller sets up or changes an account"
 }
 
@@ -46,10 +46,16 @@ fn put(edit db: State, sheet: Sheet) {
   db.sheets.put(("bank", sheet.month), Private("bank", sheet))
 }
 
+fn blank(which: Str) -> Sheet { Sheet { month: month(which) } }
+
+fn set_up(edit db: State, account: Account, sheet: Sheet) {
+  db.accounts.put("bank", account)
+  put(edit db, sheet)
+}
+
 fn holding(sheet: Sheet) -> State {
   var db = State {}
-  db.accounts.put("bank", bank())
-  put(edit db, sheet)
+  set_up(edit db, bank(), sheet)
   db
 }
 
@@ -164,4 +170,73 @@ test "a sheet's history is never rewritten" {
   before.history.put(key, Private("bank", event))
   expect broken_rule(before, "cora", db => db.history.remove(key))
     == "a sheet's history is never rewritten"
+}
+
+fn bank_in(current_month: Str) -> Account {
+  Account { ..bank(), current_month: month(current_month) }
+}
+
+// January has been accepted, and its items are on February's sheet.
+fn in_february() -> State {
+  var db = State {}
+  accept(edit db, prepared(:handed_in))
+  db
+}
+
+test "an account's first month is fixed, and only an acceptance moves it on" {
+  rule = "an account's first month is fixed, and only an acceptance moves it on"
+  expect broken_rule(in_february(), "cora", db => {
+    db.accounts.put("bank", Account { ..bank_in("2027-02"), name: "Savings" })
+  }) is none
+
+  moved = each(bank_in("2027-01"), bank_in("2027-03"), Account {
+    ..bank_in("2027-02"),
+    first_month: month("2027-02"),
+  })
+
+  expect broken_rule(in_february(), "cora", db => db.accounts.put("bank", moved)) == rule
+
+  // February is left behind with its items, for a March that has none.
+  expect broken_rule(
+    in_february(),
+    "cora",
+    db => set_up(edit db, bank_in("2027-03"), blank("2027-03")),
+  ) == rule
+  expect broken_rule(State {}, "cora", db => set_up(edit db, bank_in("2027-02"), blank("2027-02")))
+    == rule
+  expect broken_rule(State {}, "cora", db => db.accounts.put("bank", bank())) == rule
+}
+
+test "a sheet is under its account and month, and starts where the last ended" {
+  rule = "a sheet is under its account and month, and starts where the last ended"
+  stray = blank(each("2026-12", "2027-03", "2027-09"))
+  expect broken_rule(in_february(), "cora", db => put(edit db, stray)) == rule
+  expect broken_rule(State {}, "cora", db => set_up(edit db, bank(), january())) == rule
+  expect broken_rule(State {}, "cora", db => {
+    db.accounts.put("bank", bank())
+    db.sheets.put(("bank", month("2027-01")), Private("card", blank("2027-01")))
+  }) == rule
+}
+
+test "a release doesn't start on sheets that are out of order" {
+  var db = in_february()
+  expect month_rules.all_rows_are_in_order(db)
+  match each(0..8) {
+    0 => put(edit db, prepared(:handed_in))                             // two unfinished sheets
+    1 => put(edit db, Sheet { ..blank("2027-02"), status: :accepted })  // none
+    2 => put(edit db, blank("2027-03"))
+    3 => put(edit db, Sheet { ..blank("2026-12"), status: :accepted })
+    4 => db.sheets.remove(("bank", month(each("2027-01", "2027-02"))))
+    5 => db.accounts.remove("bank")
+    6 => db.sheets.put(
+      ("bank", month("2027-02")),
+      each(Private("card", blank("2027-02")), Private("bank", blank("2027-03"))),
+    )
+    else => {
+      db.sheets.remove(("bank", month("2027-02")))
+      set_up(edit db, bank_in("2027-03"), blank("2027-03"))
+    }
+  }
+
+  expect not month_rules.all_rows_are_in_order(db)
 }
