@@ -59,6 +59,26 @@ pub fn reviewed_by_someone_else(before: State, after: State, tx: Tx) -> Bool {
   })
 }
 
+pub fn rulings_lapse(before: State, after: State) -> Bool {
+  all_sheet_changes(before, after, (_, was, new) => {
+    was.status.is_editable() or not new.status.is_editable() or new.rulings.is_empty()
+  })
+}
+
+pub fn rulings_are_signed(before: State, after: State, tx: Tx) -> Bool {
+  all_sheet_changes(before, after, (_, was, new) => {
+    new.rulings.all(ruling => was.rulings.has(ruling) or ruling.reviewer_id == tx.user_id)
+  })
+}
+
+// A decision names the revision that it's about, so no two versions of a sheet may share one.
+pub fn revision_rises(before: State, after: State) -> Bool {
+  after.sheets.all_changes(before.sheets, (_, old_row, new_row) => {
+    was = old_row else return true
+    new_row is some(new) and unlocked(new).revision > unlocked(was).revision
+  })
+}
+
 pub fn accepted_is_final(before: State, after: State) -> Bool {
   all_sheet_changes(before, after, (_, was, _) => was.status is not :accepted)
 }

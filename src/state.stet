@@ -123,6 +123,24 @@ pub State is saved_state.Stored {
     )
     proved require kept_history
 
+    kept_lapse = tx.keeps_rule(
+      "rulings lapse when a sheet is returned or taken back",
+      sheet_rules.rulings_lapse(before, after),
+    )
+    proved require kept_lapse
+
+    kept_signed = tx.keeps_rule(
+      "a ruling names the person who made it",
+      sheet_rules.rulings_are_signed(before, after, tx),
+    )
+    proved require kept_signed
+
+    kept_revision = tx.keeps_rule(
+      "a sheet's revision rises with each change",
+      sheet_rules.revision_rises(before, after),
+    )
+    proved require kept_revision
+
     moves_on = month_rules.moves_on_by_acceptance(before, after)
     tx.guard_rule("an account's first month is fixed, and only an acceptance moves it on", moves_on)
 

@@ -42,8 +42,11 @@ test "only a controller sets up or changes an account" {
     == "only a controller sets up or changes an account"
 }
 
+// Saves the sheet with a new revision.
 fn put(edit db: State, sheet: Sheet) {
-  db.sheets.put(("bank", sheet.month), Private("bank", sheet))
+  key = ("bank", sheet.month)
+  revision = db.sheets.get(key).map(row => sheet_rules.unlocked(row).revision + 1) else 0
+  db.sheets.put(key, Private("bank", Sheet { ..sheet, revision }))
 }
 
 fn blank(which: Str) -> Sheet { Sheet { month: month(which) } }
@@ -136,6 +139,46 @@ test "only a controller who didn't prepare a sheet reviews it" {
     each(:draft, :handed_in),
     sheet => sheet.rulings.push(ruling),
   ) == rule
+}
+
+// January's sheet has been handed in, and Cora has ruled on it.
+fn ruled_on() -> Sheet {
+  Sheet {
+    ..prepared(:handed_in),
+    rulings: [Ruling { item_id: "deposit", reviewer_id: "cora", reason: "Seen" }],
+  }
+}
+
+test "rulings lapse when a sheet is returned or taken back" {
+  (user_id, status) = each(("cora", Status.returned), ("ann", Status.draft))
+  sent_back = Sheet { ..ruled_on(), status }
+  expect broken_rule(holding(ruled_on()), user_id, db => put(edit db, Sheet {
+    ..sent_back,
+    rulings: [],
+  })) is none
+
+  expect broken_rule(holding(ruled_on()), user_id, db => put(edit db, sent_back))
+    == "rulings lapse when a sheet is returned or taken back"
+}
+
+test "a ruling names the person who made it" {
+  rule = "a ruling names the person who made it"
+  expect broken_rule(holding(prepared(:handed_in)), "cleo", db => put(edit db, ruled_on())) == rule
+
+  // Cleo may add a ruling of her own beside Cora's, but can't put words in Cora's mouth.
+  var sheet = ruled_on()
+  sheet.rulings.push(Ruling { item_id: "check", reviewer_id: "cleo", reason: "Seen too" })
+  expect broken_rule(holding(ruled_on()), "cleo", db => put(edit db, sheet)) is none
+  sheet.rulings[0].reason = "Guessed"
+  expect broken_rule(holding(ruled_on()), "cleo", db => put(edit db, sheet)) == rule
+}
+
+test "a sheet's revision rises with each change" {
+  var sheet = Sheet { ..prepared(:draft), revision: each(0, -1) }
+  add(edit sheet, "fee", 5)
+  expect broken_rule(holding(prepared(:draft)), "ann", db => {
+    db.sheets.put(("bank", sheet.month), Private("bank", sheet))
+  }) == "a sheet's revision rises with each change"
 }
 
 test "an accepted sheet never changes" {
