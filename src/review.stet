@@ -52,7 +52,7 @@ export mutation accept(user: User, edit db: State, edit tx: Tx, seen: Seen<Versi
   accepted = Sheet { ..sheet_as_seen(db, user, seen, :review), status: :accepted }
   account = access.account(db, user, id.account_id)
   spec before = db
-  spec was = account
+  spec old_account = account
   prove if month_rules.is_in_order(before) { account.current_month == id.month }
   save(edit db, edit tx, id, accepted, :accepted)
 
@@ -61,6 +61,6 @@ export mutation accept(user: User, edit db: State, edit tx: Tx, seen: Seen<Versi
   db.sheets.insert((id.account_id, month), Private(id.account_id, next))
   db.accounts.put(id.account_id, Account { ..account, current_month: month })
   proof if month_rules.is_in_order(before) {
-    month_rules.moving_on_keeps_order(before, db, id.account_id, was, month)
+    month_rules.moving_on_keeps_order(before, db, id.account_id, old_account, month)
   }
 }

@@ -102,7 +102,21 @@ pub fn closed_only_when_empty(before: State, after: State) -> Bool {
   })
 }
 
+pub fn changes_are_recorded(before: State, after: State) -> Bool {
+  after.sheets.all_changes(before.sheets, (key, old_row, _) => {
+    old_row is none or after.history.count_under(key) > before.history.count_under(key)
+  })
+}
+
+pub fn history_is_signed(before: State, after: State, tx: Tx) -> Bool {
+  after.history.all_changes(before.history, (key, _, new_row) => {
+    row = new_row else return false
+    event = unlocked(row)
+    row.owner == key.0 and event.user_id == tx.user_id and event.at == tx.now
+  })
+}
+
 // The rules see every sheet, but nothing that they read reaches a reply.
-pub fn unlocked(row: Private<Sheet>) -> Sheet {
+pub fn unlocked<T: Copy + Owned>(row: Private<T>) -> T {
   row.read(private_rows.read_as(row.owner)) else panic("an owner can read their own row")
 }

@@ -123,6 +123,18 @@ pub State is saved_state.Stored {
     )
     proved require kept_history
 
+    kept_record = tx.keeps_rule(
+      "each change to a sheet adds to its history",
+      sheet_rules.changes_are_recorded(before, after),
+    )
+    proved require kept_record
+
+    kept_authors = tx.keeps_rule(
+      "a line of history is under its account, and says who made the change and when",
+      sheet_rules.history_is_signed(before, after, tx),
+    )
+    proved require kept_authors
+
     kept_lapse = tx.keeps_rule(
       "rulings lapse when a sheet is returned or taken back",
       sheet_rules.rulings_lapse(before, after),

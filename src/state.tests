@@ -16,7 +16,7 @@ fn bank() -> Account {
 
 // Returns the name of the rule that stops this edit, or none. Ann is an accountant, Aldo is an
 // auditor, and everyone else is a controller.
-fn broken_rule(before: State, user_id: Str, make_edit: fn(edit State)) -> Text? {
+fn broken_unrecorded(before: State, user_id: Str, make_edit: fn(edit State)) -> Text? {
   role: Role = match user_id {
     "ann" => :accountant
     "aldo" => :auditor
@@ -24,10 +24,23 @@ fn broken_rule(before: State, user_id: Str, make_edit: fn(edit State)) -> Text? 
   }
 
   var after = copy before
-  var tx = saved_state.fake_tx(user_id, month("2027-02").first_day().start_of_day(), role.rank())
+  var tx = saved_state.fake_tx(user_id, now(), role.rank())
   make_edit(edit after)
   saved_state.run_rules(before, after, edit tx)
   tx.broken_rule.map(broken => "{broken.text()}")
+}
+
+fn now() -> Moment { month("2027-02").first_day().start_of_day() }
+
+// The same, for an edit that comes with a new line in each sheet's history.
+fn broken_rule(before: State, user_id: Str, make_edit: fn(edit State)) -> Text? {
+  broken_unrecorded(before, user_id, db => {
+    make_edit(edit db)
+    for (account_id, which) in db.sheets.all().keys() {
+      event = Event { user_id, at: now(), deed: :commented("Done") }
+      db.history.put((account_id, which, "new"), Private(account_id, event))
+    }
+  })
 }
 
 test "only a controller can set someone else's name" {
@@ -213,6 +226,28 @@ test "a sheet's history is never rewritten" {
   before.history.put(key, Private("bank", event))
   expect broken_rule(before, "cora", db => db.history.remove(key))
     == "a sheet's history is never rewritten"
+}
+
+test "each change to a sheet adds to its history" {
+  expect broken_unrecorded(
+    holding(prepared(:draft)),
+    "ann",
+    db => put(edit db, prepared(:handed_in)),
+  ) == "each change to a sheet adds to its history"
+}
+
+test "a line of history is under its account, and says who made the change and when" {
+  key = ("bank", month("2027-01"), "1")
+  event = Event { user_id: "ann", at: now(), deed: :handed_in }
+  expect broken_unrecorded(State {}, "ann", db => db.history.put(key, Private("bank", event)))
+    is none
+  forged = each(
+    Private("card", event),
+    Private("bank", Event { ..event, user_id: "cody" }),
+    Private("bank", Event { ..event, at: now() - 24h }),
+  )
+  expect broken_unrecorded(State {}, "ann", db => db.history.put(key, forged))
+    == "a line of history is under its account, and says who made the change and when"
 }
 
 fn bank_in(current_month: Str) -> Account {
