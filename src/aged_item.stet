@@ -13,7 +13,25 @@ pub data AgedItem {
   age: Int,
 }
 
+// This is `item`, and its age on that day is the combined one.
+pub spec fn AgedItem.shows(self, item: Item, on_day: Date) -> Bool {
+  @id == item.id
+    and identical(@entry, item.entry)
+    and identical(@forerunners, item.forerunners)
+    and @aged_on == on_day
+    and @own_age == max(0, time.days_between(item.entry.first_date, on_day))
+    and @age == max(0, time.days_between(item.since(), on_day))
+}
+
 pub fn AgedItem.new(item: Item, on_day: Date) -> AgedItem {
+  claim result.shows(item, on_day)
+
+  // An item never looks younger than it is, or than any that it stands in for.
+  claim result.age >= result.own_age
+  claim every earlier in item.forerunners {
+    result.age >= time.days_between(earlier.entry.first_date, on_day)
+  }
+
   AgedItem {
     id: item.id,
     entry: item.entry,

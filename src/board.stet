@@ -63,6 +63,11 @@ fn is_waiting_for(user: User, account: Account, sheet: Sheet, today: Date) -> Bo
 }
 
 fn summary(db: State, id: SheetId, account: Account, sheet: Sheet) -> Summary {
+  claim every item in sheet.open_items() {
+    result.oldest_age is some(age)
+      and age >= time.days_between(item.since(), sheet.month.last_day())
+  }
+
   items = sheet.open_items().map(item => AgedItem(item, sheet.month.last_day()))
   Summary {
     id,

@@ -176,6 +176,11 @@ pub fn Sheet.closing(self) -> Opening {
 
   claim result.items.sum(it => it.entry.amount) == @open_total()
 
+  // They're the open items that the sheet showed, and no others.
+  claim result.items == @open_items()
+  claim result.items.size
+    == @opening.items.count(carried => not @work.clearings.has(carried.id)) + @work.added.size
+
   // A cleared item is watched for a year, unless it has been ruled settled or has come back.
   claim every it in @suspects() {
     if it.month.months_until(@month) < 12 {

@@ -11,6 +11,7 @@ import ./history { Deed }
 import ./item { Clearing, Entry, Item, Remark }
 import ./saving
 import ./sheet { Balances, Ruling, Sheet, SheetId, Status }
+import ./sheet_rules { unlocked }
 import ./state { State }
 
 // The sheet as someone saw it when they decided on it.
@@ -51,6 +52,19 @@ pub data ShownSheet {
   is_mine: Bool,
 }
 
+// The revision goes with these figures, and every open or cleared item has its combined age.
+spec fn ShownSheet.shows(self, id: SheetId, sheet: Sheet) -> Bool {
+  (open, cleared) = (sheet.open_items(), sheet.newly_cleared())
+  @version == Version { id, revision: sheet.revision }
+    and @sums.balances == sheet.work.balances
+    and @open.size == open.size
+    and (every i in 0..open.size { @open[i].item.shows(open[i], id.month.last_day()) })
+    and @cleared.size == cleared.size
+    and every i in 0..cleared.size {
+      @cleared[i].item.shows(cleared[i].item, cleared[i].clearing.date)
+    }
+}
+
 fn sums_of(sheet: Sheet) -> Sums {
   Sums {
     balances: sheet.work.balances,
@@ -79,6 +93,10 @@ fn shown_ruling(db: State, sheet: Sheet, ruling: Ruling) -> ShownRuling {
 }
 
 export query get(user: User, db: State, now: Now, id: SheetId) -> ShownSheet {
+  claim if succeeds {
+    db.sheets.row((id.account_id, id.month)) is some(row) and result.shows(id, unlocked(row))
+  }
+
   account = access.account(db, user, id.account_id)
   sheet = access.sheet(db, user, id, :read)
   history = access.history(db, user, id)
