@@ -6,14 +6,22 @@ import server/private_rows { Private }
 import ./history { Event }
 import ./roles
 import ./sheet { Sheet, SheetId, Status }
+import ./sheet_rules { unlocked }
 import ./state { Account, State }
 
 fn may_see(user: User, account: Account) -> Bool {
   roles.sees_every_account(user.role) or account.assignee_id == user.id
 }
 
+// The claims use this and not `may_see`, so that a slip in one shows up against the other.
+pub spec fn is_open_to(user: User, account: Account) -> Bool {
+  account.assignee_id == user.id or user.role >= roles.Role.auditor.rank()
+}
+
 // Returns the accounts that the user may see, each with its id, in the order of their numbers.
 pub fn accounts(db: State, user: User) -> List<(Text, Account)> {
+  claim is_permutation(result, db.accounts.entries().filter(((_, it)) => is_open_to(user, it)))
+
   db.accounts.all()
     .to_list()
     .filter(((_, account)) => may_see(user, account))
@@ -90,7 +98,24 @@ pub fn sheet(db: State, user: User, id: SheetId, action: Action) -> Sheet {
 // An account, and the sheet of it that's next to be accepted.
 pub data Current { id: SheetId, account: Account, sheet: Sheet }
 
+// This is what's saved for an account that the user may see.
+pub spec fn Current.is_saved(self, db: State, user: User) -> Bool {
+  identical(db.accounts.row(@id.account_id), some(@account))
+    and is_open_to(user, @account)
+    and @id.month == @account.current_month
+    and db.sheets.row((@id.account_id, @id.month)) is some(row)
+    and identical(unlocked(row), @sheet)
+}
+
 pub fn current_sheets(db: State, user: User) -> List<Current> {
+  claim result.size == db.accounts.entries().count(((_, it)) => is_open_to(user, it))
+  claim every current in result { current.is_saved(db, user) }
+  claim every id: Text {
+    if db.accounts.row(id) is some(it) and is_open_to(user, it) {
+      any current in result { current.id.account_id == id }
+    }
+  }
+
   accounts(db, user).map(((account_id, account)) => {
     id = SheetId { account_id, month: account.current_month }
     row = db.sheets.get((account_id, id.month)) else panic("an account always has a current sheet")

@@ -7,7 +7,9 @@ import ./access
 import ./access { Current }
 import ./account { name_of }
 import ./aged_item { AgedItem }
+import ./item { Item }
 import ./sheet { Sheet, SheetId }
+import ./sheet_rules { unlocked }
 import ./state { State }
 
 // An item stays listed until its clearing is accepted, so a preparer can't hide it with a draft.
@@ -27,28 +29,87 @@ pub OpenItem is fields.Fields
 pub data Report { today: Date, items: List<OpenItem> }
 
 export query report(user: User, db: State, now: Now) -> Report {
+  claim succeeds
+    and result.today == time.date(now)
+    and is_the_list(result.items, db, user, result.today)
+
   today = time.date(now)
   Report { today, items: open_items(db, user, today) }
 }
 
-// The oldest come first.
+// This is `item`, from that sheet, with its combined age and the band for that.
+spec fn OpenItem.shows(self, sheet_id: SheetId, item: Item, today: Date) -> Bool {
+  @sheet_id == sheet_id and @item.shows(item, today) and @band == band_of(@item.age)
+}
+
+// The list has each outstanding item of each account that the user may see, and nothing else.
+pub spec fn is_the_list(items: [OpenItem], db: State, user: User, today: Date) -> Bool {
+  (every account_id: Text {
+    if db.accounts.row(account_id) is some(account)
+        and access.is_open_to(user, account)
+        and db.sheets.row((account_id, account.current_month)) is some(row) {
+      every item in unlocked(row).outstanding() {
+        any it in items {
+          it.shows(SheetId { account_id, month: account.current_month }, item, today)
+        }
+      }
+    }
+  })
+    and every it in items {
+      db.accounts.row(it.sheet_id.account_id) is some(account)
+        and access.is_open_to(user, account)
+        and db.sheets.row((it.sheet_id.account_id, account.current_month)) is some(row)
+        and any item in unlocked(row).outstanding() { it.shows(it.sheet_id, item, today) }
+    }
+}
+
 pub fn open_items(db: State, user: User, today: Date) -> List<OpenItem> {
-  var items = List<OpenItem>()
-  for Current { id: sheet_id, account, sheet } in access.current_sheets(db, user) {
-    for saved in sheet.outstanding() {
-      item = AgedItem(saved, today)
-      items.push(OpenItem {
-        item,
-        band: band_of(item.age),
-        standing: standing_of(sheet, item.id),
-        sheet_id,
-        account: "{account.number} {account.name}",
-        assignee: name_of(db, account.assignee_id),
-      })
+  claim is_the_list(result, db, user, today)
+  claim result.size == access.current_sheets(db, user).sum(it => it.sheet.outstanding().size)
+  claim every i in 1..result.size { result[i - 1].item.age >= result[i].item.age }
+
+  sheets = access.current_sheets(db, user)
+  items = sheets.flat_map(current => items_of(db, current, today))
+  prove every current in sheets {
+    every it in items_of(db, current, today) { items.has(it) }
+  }
+
+  prove every current in sheets {
+    every item in current.sheet.outstanding() {
+      any it in items { it.shows(current.id, item, today) }
     }
   }
 
+  prove every current in sheets {
+    items_of(db, current, today).size == current.sheet.outstanding().size
+  }
+
+  prove items.size == sheets.sum(it => items_of(db, it, today).size)
+  prove items.size == sheets.sum(it => it.sheet.outstanding().size)
+  prove is_the_list(items, db, user, today)
   items.sorted_by(open => -open.item.age)
+}
+
+fn items_of(db: State, current: Current, today: Date) -> List<OpenItem> {
+  spec outstanding = current.sheet.outstanding()
+  claim result.size == outstanding.size
+  claim every i in 0..result.size { result[i].shows(current.id, outstanding[i], today) }
+  claim every item in outstanding {
+    any it in result { it.shows(current.id, item, today) }
+  }
+
+  Current { id: sheet_id, account, sheet } = current
+  sheet.outstanding().map(saved => {
+    item = AgedItem(saved, today)
+    OpenItem {
+      item,
+      band: band_of(item.age),
+      standing: standing_of(sheet, item.id),
+      sheet_id,
+      account: "{account.number} {account.name}",
+      assignee: name_of(db, account.assignee_id),
+    }
+  })
 }
 
 fn standing_of(sheet: Sheet, item_id: Str) -> Standing {
