@@ -11,7 +11,7 @@
 3. Only a controller or an admin accepts a sheet, and only as it was handed in.
 4. An accepted sheet never changes, and no sheet is ever deleted.
 5. Every item that's open on an accepted sheet is on the next month's, with the same amount and first date. Nobody can edit or remove it there, but only mark it cleared.
-6. A new item with the amount of one that was cleared is pointed out, and its age counts from the older one's first date. Only a reviewer who didn't prepare the sheet can rule that out.
+6. A new item with the amount of a watched one is pointed out, and its age counts from the older one's first date. An item is watched on the sheet that clears it and the twelve after, until a sheet is accepted with its look-alike or with a ruling on it. Only a reviewer who didn't prepare the sheet can make a ruling, and it names them.
 7. An account isn't closed while it has items.
 8. A sheet's history is never rewritten.
 9. An accountant sees only the accounts that are assigned to them, and someone who isn't signed in sees nothing.
@@ -31,6 +31,7 @@
 - An item's dates need a four-digit year. They can't be after its sheet's month or after tomorrow, and an item can't be cleared before its first date.
 - On a sheet, ages are counted to the month's last day. Elsewhere they're counted to today.
 - A combined age runs from the earliest first date, and includes any gap between the items. If several cleared items fit, the oldest counts.
+- Once a look-alike has been accepted, it carries the old item's age. While it's open, another item of that amount on a later sheet isn't pointed out. When it's cleared, it's watched in its turn.
 - The list by age keeps an item until its clearing has been accepted, and shows a new one as soon as it's entered. A look-alike takes the place of the item that it resembles, so the amount counts once. The bands' totals ignore signs.
 - Returning a sheet takes a reason. Rulings lapse when a sheet is returned or taken back.
 - An account's number is unique. Its first month is this one or in the last three years, and can't be changed. A closed account that's reopened goes on from the month where it stopped.

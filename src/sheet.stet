@@ -155,6 +155,13 @@ pub fn Sheet.outstanding(self) -> List<Item> {
     }
   }
 
+  // Each new item is there, and nothing is that isn't new or carried.
+  claim every new in @work.added {
+    any listed in result { listed.id == new.id and listed.entry == new.entry }
+  }
+
+  claim every listed in result { @opening.items.has(listed) or @new_items().has(listed) }
+
   matched = @matched_items()
   @opening.items.filter(carried => not matched.has(carried)) + @new_items()
 }
@@ -218,5 +225,35 @@ pub proof fn age_survives_a_gap(sheet: Sheet, earlier: Cleared, new: NewItem) {
 
   claim any kept in sheet.closing().items {
     kept.id == new.id and not kept.forerunners.is_empty() and kept.since() <= earlier.item.since()
+  }
+}
+
+// A clearing is remembered from its own sheet, and for the twelve after it. Until a reviewer rules
+// on the item, it's either still watched, or an open one of its amount is at least as old.
+pub proof fn clearing_is_remembered(sheet: Sheet, earlier: Cleared) {
+  require if earlier.month == sheet.month {
+    sheet.opening.items.has(earlier.item)
+      and sheet.work.clearings.get(earlier.item.id) == earlier.clearing
+  } else {
+    sheet.opening.watched.has(earlier) and earlier.month.months_until(sheet.month) < 12
+  }
+
+  require every ruling in sheet.rulings { ruling.item_id != earlier.item.id }
+
+  claim sheet.closing().watched.has(earlier) or any kept in sheet.closing().items {
+    kept.entry.amount == earlier.item.entry.amount and kept.since() <= earlier.item.since()
+  }
+}
+
+// An honest new item isn't pointed out, and is no older than its own first date.
+pub proof fn new_amount_is_left_alone(sheet: Sheet, new: NewItem) {
+  require sheet.work.added.has(new)
+  require every it in sheet.opening.watched { it.item.entry.amount != new.entry.amount }
+  require every it in sheet.opening.items {
+    not sheet.work.clearings.has(it.id) or it.entry.amount != new.entry.amount
+  }
+
+  claim any kept in sheet.closing().items {
+    kept.id == new.id and kept.entry == new.entry and kept.forerunners.is_empty()
   }
 }

@@ -73,6 +73,20 @@ test "an item that's still open has no look-alike" {
   expect sheet.new_items()[0].forerunners.is_empty()
 }
 
+test "while a look-alike is open, a later item of that amount isn't pointed out" {
+  var sheet = january()
+  clear(edit sheet, "deposit")
+  add(edit sheet, "again", 480.00)
+  sheet = next_of(sheet)
+  add(edit sheet, "another", 480.00)
+  expect sheet.open_items().map(it => (copy it.id, it.since()))[1..]
+    == [("again", day("2026-06-01")), ("another", day("2027-02-28"))]
+
+  // Once the look-alike is cleared, it passes June's date on.
+  clear(edit sheet, "again")
+  expect sheet.new_items()[0].since() == day("2026-06-01")
+}
+
 test "a cleared item isn't watched once it has come back, or has been ruled settled" {
   var sheet = january()
   clear(edit sheet, "deposit")
