@@ -8,11 +8,11 @@ import ./evidence { attaching }
 import ./item { entry }
 import ./ledger { Details }
 import ./main { play }
-import ./office { hand_in, month, open_office, seen }
+import ./office { hand_in, month, Office, open_office, seen }
 import ./people { invited }
 import ./sheet { NewItem, SheetId }
 import ./preparing
-import ./sheets
+import ./sheets { Version }
 import ./review
 import ./rulings
 import ./pasting
@@ -32,13 +32,26 @@ test "each route keeps users apart" with scenarios {
 test "only staff can tell what a member's email address is" with scenarios {
   set_time_limit(5m)
   two_worlds.run(play, worlds => {
-    (admin, (bo, _)) = (signed_in("admin"), invited("bo"))
+    (admin, (bo, bo_id)) = (signed_in("admin"), invited("bo"))
+    details = Details { number: "2100", name: "Card", assignee_id: bo_id }
+    card = SheetId {
+      account_id: admin.send(Server.ledger.add(details, month("2026-11"))),
+      month: month("2026-11"),
+    }
+
     _ = worlds.secretly_either(
       owner: admin,
       outsiders: [bo, anonymous()],
       () => admin.post_call(Server.people.invite("Ann", "ann@example.com", :accountant)),
       () => admin.post_call(Server.people.invite("Ann", "amy@example.com", :accountant)),
     )
+
+    // two_worlds can't make these calls up.
+    bo.send(Server.preparing.add_item(card, entry("ann@example.com", 5, "2026-11-01")))
+    bo.send(attaching(card, "ann@example.com"))
+    file = "/files/{card.account_id}/{card.month}/{bo.send(Server.sheets.get(card)).files[0].id}"
+    expect bo.get(file).status() == 200 and anonymous().get(file).status() == 401
+    expect anonymous().post_call(attaching(card, "ann@example.com")).status() == 401
   })
 }
 
@@ -59,7 +72,68 @@ test "an accountant can't tell what's on a colleague's sheet" with scenarios {
 
     expect bo.send(Server.sheets.get(id)) fails e and e.kind is :not_found
     expect bo.send(attaching(id, "probe.txt")) fails e and e.kind is :not_found
+    try_sheet(bo, id, "none")
   })
+}
+
+// two_worlds can't make up an upload or a file's address, and may miss the arguments that find a
+// sheet. So the outsiders send these themselves, and it compares what they get.
+fn try_sheet(colleague: TestClient, id: SheetId, file_id: Str) {
+  for (outsider, status) in [(colleague, 404), (anonymous(), 401)] {
+    replies = [
+      outsider.get("/files/{id.account_id}/{id.month}/{file_id}"),
+      outsider.post_call(attaching(id, "statement.txt")),
+      outsider.post_call(Server.evidence.detach(id, file_id)),
+      outsider.post_call(Server.sheets.get(id)),
+      outsider.post_call(Server.preparing.add_item(id, entry("Probe", 480, "2026-11-01"))),
+      outsider.post_call(Server.pasting.add_items(id, "Probe\t480\t2026-11-01")),
+      outsider.post_call(Server.review.hand_in(Seen.of(Version { id, revision: 1 }))),
+    ]
+    expect replies.all(reply => reply.status() == status)
+  }
+}
+
+test "an accountant learns nothing of a colleague's sheet from the routes for files"
+    with scenarios {
+  set_time_limit(5m)
+  is_new_account = each(true, false)
+  two_worlds.run(play, worlds => {
+    (office, (bo, bo_id)) = (open_office(), invited("bo"))
+    card = office.add_account("2100", "Card", bo_id, "2026-11")
+
+    // A server's very first upload takes a few milliseconds longer, which would show in its id.
+    bo.send(attaching(card, "first.txt", content: "Opening balance"))
+    shown = worlds.secretly(owner: office.ann, outsiders: [bo, anonymous()], () => {
+      id = if is_new_account { new_account_with_file(office) } else { full_december(office) }
+      office.ann.post_call(Server.sheets.get(id))
+    })
+
+    account_id = shown.text_at("version.id.account_id")
+    file_id = shown.text_at("files.0.id")
+    for which in ["2026-11", "2026-12"] {
+      try_sheet(bo, SheetId { account_id, month: month(which) }, file_id)
+    }
+
+    // Nor does it help to send the same file to his own sheet, or to ask there for Ann's.
+    bo.send(attaching(card, "statement.txt"))
+    expect bo.get("/files/{card.account_id}/{card.month}/{file_id}").status() == 404
+    expect bo.post_call(Server.evidence.detach(card, file_id)).status() == 404
+  })
+}
+
+fn new_account_with_file(office: Office) -> SheetId {
+  id = office.add_account("1020", "Cash", office.ann_id, "2026-11")
+  office.ann.send(attaching(id, "statement.txt"))
+  id
+}
+
+// Ann herself would now be told that November is accepted, and that December is handed in or full.
+fn full_december(office: Office) -> SheetId {
+  office.finish(office.bank("2026-11"))
+  id = office.bank("2026-12")
+  for _ in 0..10 { office.ann.send(attaching(id, "statement.txt")) }
+  hand_in(office.ann, id)
+  id
 }
 
 // List what a lower role may use after `except`, so that a route that's added later is refused too.

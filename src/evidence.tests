@@ -7,11 +7,11 @@ import ./sheets
 
 with scenarios
 
-pub fn attaching(id: SheetId, name: Str) -> calls.ExportCall<()> {
+pub fn attaching(id: SheetId, name: Str, content: Str = "Closing balance") -> calls.ExportCall<()> {
   Server.evidence.attach(id, Upload {
     client_file_name: name,
     client_content_type: "text/plain",
-    bytes: "Closing balance".bytes,
+    bytes: content.bytes,
   })
 }
 
