@@ -48,6 +48,8 @@ test "only staff can tell what a member's email address is" with scenarios {
 
     // two_worlds can't make these calls up.
     bo.send(Server.preparing.add_item(card, entry("ann@example.com", 5, "2026-11-01")))
+    item = bo.send(Server.sheets.get(card)).open[0].item
+    _ = bo.send(Server.preparing.edit_item(card, item.id, Edit.of(item.entry, item.entry)))
     bo.send(attaching(card, "ann@example.com"))
     file = "/files/{card.account_id}/{card.month}/{bo.send(Server.sheets.get(card)).files[0].id}"
     expect bo.get(file).status() == 200 and anonymous().get(file).status() == 401
