@@ -12,9 +12,9 @@ import ./state { database, State }
 
 const max_files = 10
 
-data NewFile { id: SheetId, upload: Upload<10_000_000> }
+pub data NewFile { id: SheetId, upload: Upload<10_000_000> }
 
-NewFile is backend_uploads.Change {
+pub NewFile is backend_uploads.Change {
   fn save(self, user: User, edit db: State, edit tx: Tx, file: SavedFile) {
     sheet = access.sheet(db, user, @id, :prepare)
     if sheet.work.files.size >= max_files {
@@ -50,9 +50,13 @@ pub fn send(
 ) {
   folder = database.upload_folder()
   backend_uploads.send(request, caller, database.state(), folder, edit out, (db, user) => {
-    sheet = access.sheet(db, user, SheetId { account_id, month }, :read)
-    copy sheet.work.files[find_file(sheet, file_id)].file
+    saved_file(db, user, SheetId { account_id, month }, file_id)
   })
+}
+
+pub fn saved_file(db: State, user: User, id: SheetId, file_id: Str) -> SavedFile {
+  sheet = access.sheet(db, user, id, :read)
+  copy sheet.work.files[find_file(sheet, file_id)].file
 }
 
 fn find_file(sheet: Sheet, file_id: Str) -> Size {

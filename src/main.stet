@@ -14,6 +14,7 @@ import server/private_rows
 import server/saved_state
 import ./access
 import ./people
+import ./access_proofs  // so that stet proves it
 import ./review_proofs  // so that stet proves it
 import ./routes
 import ./state { database }
