@@ -1,0 +1,172 @@
+// Plays generated months on the server and on a plain model of NOTES.md, and compares the ages that
+// the sheet, the board, the list by age and its download show. The model calls none of the app.
+import csv
+import time { Date }
+import server/scenarios { kill, start }
+import ../share/money { Money }
+import ./carried { clearing_on }
+import ./item { day, entry }
+import ./main { play }
+import ./office { hand_in, Office, open_office, seen }
+import ./sheet { SheetId }
+import ./ageing
+import ./board
+import ./preparing
+import ./review
+import ./rulings
+import ./sheets
+
+// With so few amounts, items often look alike.
+table Amount | value: Money {
+  deposit    | 480.00
+  refund     | -480.00
+}
+
+type Review = accept | rule | rule_and_return | crash
+type Additions = List<(Amount, u8)> where it.size <= 3  // each with how many days old it is
+
+data Plan { clears: [Bool; 3], adds: Additions, review: Review }
+type Plans = List<Plan> where it.size <= 5
+
+data Tracked { name: Text, amount: Money, since: Date, cleared_in: Int? = none }
+
+// `items` has those from earlier sheets that are open or watched. Months are counted from 0.
+type Model { items: List<Tracked> = [], added: List<Tracked> = [], month: Int = 0 }
+
+fn Model.oldest_cleared(self, amount: Money) -> Tracked? {
+  @items
+    .filter(it => it.cleared_in is not none and it.amount == amount)
+    .min_by(it => (it.since, it.cleared_in else 0))
+}
+
+fn Model.open(self) -> List<Tracked> {
+  @items.filter(it => it.cleared_in is none) + @added.map(new => Tracked {
+    ..new,
+    since: min(new.since, @oldest_cleared(new.amount)?.since else new.since),
+  })
+}
+
+fn Model.has_come_back(self, item: Tracked) -> Bool {
+  @added.any(new => @oldest_cleared(new.amount) == item)
+}
+
+// `settled` is the item that has been ruled on, which stays listed if this sheet cleared it.
+fn Model.listed(self, settled: Tracked?) -> List<Tracked> {
+  waiting = @items.filter(it => it.cleared_in == @month and not @has_come_back(it))
+  @open() + waiting + if settled is some(it) and it.cleared_in == @month { [it] } else { [] }
+}
+
+fn Model.accept(edit self) {
+  watched = @items.filter(
+    it => it.cleared_in is some(month) and @month - month < 12 and not @has_come_back(it)
+  )
+  @items = watched + @open()
+  @added = []
+  @month += 1
+}
+
+fn ages(items: [Tracked], on_day: Date) -> List<Text> {
+  items.map(it => "{it.name} {it.amount} {time.days_between(it.since, on_day)}").sorted()
+}
+
+fn compare(office: Office, id: SheetId, model: Model, settled: Tracked? = none) {
+  lines = office.ann.send(Server.sheets.get(id)).open
+  expect lines
+      .map(it => "{it.item.entry.description} {it.item.entry.amount} {it.item.age}")
+      .sorted()
+    == ages(model.open(), id.month.last_day())
+  expect office.cora.send(Server.board.get(id.month)).sheets[0].oldest_age
+    == model.open().map(it => time.days_between(it.since, id.month.last_day())).max()
+
+  listed = ages(model.listed(settled), day("2027-03-01"))
+  report = office.cora.send(Server.ageing.report()).items
+  expect report
+      .map(it => "{it.item.entry.description} {it.item.entry.amount} {it.item.age}")
+      .sorted()
+    == listed
+  rows = csv.rows(office.cora.get("/open-items.csv").body, ',')
+  expect rows[1..].map(cells => "{cells[2]} {cells[3]} {cells[6]}").sorted() == listed
+}
+
+fn id_of(office: Office, id: SheetId, name: Str) -> Text {
+  lines = office.ann.send(Server.sheets.get(id)).open
+  copy (lines.first_where(it => it.item.entry.description == name)
+    else panic("it isn't open")).item.id
+}
+
+fn prepare(office: Office, id: SheetId, edit model: Model, plan: Plan) {
+  var position = 0
+  for edit item in model.items {
+    if item.cleared_in is not none { continue }
+    if plan.clears[position % 3] {
+      office.ann.send(clearing_on(id, id_of(office, id, item.name), "{id.month.last_day()}"))
+      item.cleared_in = model.month
+    }
+
+    position += 1
+  }
+
+  for i, (amount, days) in plan.adds {
+    name = "item-{model.month}-{i}"
+    since = id.month.last_day().plus_days(-Int(days)) else panic("that's in range")
+    office.ann.send(Server.preparing.add_item(id, entry(name, amount.value, "{since}")))
+    model.added.push(Tracked { name, amount: amount.value, since })
+  }
+}
+
+// Cora rules on the first look-alike, if there's one.
+fn rule(office: Office, id: SheetId, edit model: Model) {
+  new = copy model.added.first_where(it => model.oldest_cleared(it.amount) is not none) else return
+  settled = model.oldest_cleared(new.amount)
+  office.cora.send(
+    Server.rulings.rule_settled(seen(office.cora, id), id_of(office, id, new.name), "Seen")
+  )
+  model.items.retain(it => some(it) != settled)
+  compare(office, id, model, settled: settled)
+}
+
+fn play_months(plans: [Plan]) {
+  play(() => {
+    office = open_office("2025-01")
+    var id = office.bank("2025-01"), model = Model {}
+    for plan in plans {
+      prepare(office, id, edit model, plan)
+      compare(office, id, model)
+      hand_in(office.ann, id)
+      match plan.review {
+        :accept => {}
+        :rule => rule(office, id, edit model)
+        :rule_and_return => {
+          var lapsing = copy model
+          rule(office, id, edit lapsing)
+          office.cora.send(Server.review.send_back(seen(office.cora, id), "Again"))
+          hand_in(office.ann, id)
+        }
+        :crash => {
+          kill()
+          start([])
+        }
+      }
+
+      office.cora.send(Server.review.accept(seen(office.cora, id)))
+      model.accept()
+      id.month = id.month.plus_months(1) else panic("that's in range")
+      compare(office, id, model)
+    }
+  })
+}
+
+test "the ages that the server shows agree with a plain model" (plans: Plans) with scenarios {
+  set_time_limit(2m)
+  play_months(plans)
+}
+
+// Generated plans are too short to reach the end of the year.
+test "they also agree when an amount comes back after twelve months, or thirteen" with scenarios {
+  set_time_limit(2m)
+  quiet = Plan { clears: [false; 3], adds: [], review: :accept }
+  adding = Plan { ..quiet, adds: [(:deposit, 5)] }
+  var plans: List<Plan> = [adding, Plan { ..quiet, clears: [true; 3] }]
+  for _ in 1..each(12, 13) { plans.push(quiet) }
+  play_months(plans + [adding])
+}
