@@ -170,3 +170,16 @@ test "they also agree when an amount comes back after twelve months, or thirteen
   for _ in 1..each(12, 13) { plans.push(quiet) }
   play_months(plans + [adding])
 }
+
+// A quick run draws few plans, so this one has each thing that can happen to a look-alike.
+test "they also agree over five busy months" with scenarios {
+  set_time_limit(2m)
+  (keep, first, all) = ([false; 3], [true, false, false], [true; 3])
+  play_months([
+    Plan { clears: keep, adds: [(:deposit, 200), (:deposit, 90), (:refund, 40)], review: :accept },
+    Plan { clears: first, adds: [(:deposit, 1)], review: :rule_and_return },
+    Plan { clears: keep, adds: [(:deposit, 2)], review: :crash },
+    Plan { clears: all, adds: [(:deposit, 3), (:deposit, 4)], review: :rule },
+    Plan { clears: keep, adds: [(:refund, 5), (:deposit, 6)], review: :accept },
+  ])
+}
