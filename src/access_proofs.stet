@@ -77,6 +77,8 @@ pub fn stranger_learns_nothing(
 
   var empty = State {}
   refusal = refusal_of(attempt, user, edit db, edit tx)
+
+  // allow(lost-edit): only the answer matters.
   from_empty = refusal_of(attempt, user, edit empty, edit tx)
   proof_only(refusal is not none and identical(refusal, from_empty))
 }
