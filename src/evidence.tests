@@ -59,3 +59,15 @@ test "a sheet takes ten files" {
       and e.message == "A sheet takes up to 10 files."
   })
 }
+
+test "a file may have 10 MB, and no more" {
+  set_time_limit(2m)
+  play(() => {
+    office = open_office()
+    id = office.bank("2026-11")
+    expect office.ann.send(attaching(id, "over.txt", content: "x".repeat(10_000_001))) fails e
+      and e.message == "That file is too large."
+    office.ann.send(attaching(id, "full.txt", content: "x".repeat(10_000_000)))
+    expect office.ann.send(Server.sheets.get(id)).files.map(it => it.name) == ["full.txt"]
+  })
+}

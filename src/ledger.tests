@@ -1,5 +1,7 @@
+import tasks
 import test_tabs { css }
 import server/scenarios
+import ./account { signed_in }
 import ./carried { clearing_on }
 import ./main { play }
 import ./office { enter_balances, hand_in, month, office_with_deposit, open_office }
@@ -46,6 +48,23 @@ test "an account needs a number of its own, a preparer and a recent first month"
     expect office.ann.send(Server.ledger.add(good, month("2027-03"))) fails e
       and e.kind is :forbidden
     _ = office.cora.send(Server.ledger.add(good, month("2027-03")))
+  })
+}
+
+test "an account can't be given another's number, even at the same moment" {
+  play(() => {
+    (office, admin) = (open_office(), signed_in("admin"))
+    bank = office.cora.send(Server.ledger.list())[0].details
+    card = Details { ..bank, number: "2100", name: "Card" }
+    replies = simulate(only: [], () => tasks.map_index(2, i => if i == 0 {
+      office.cora.post_call(Server.ledger.add(card, month("2027-01")))
+    } else {
+      admin.post_call(Server.ledger.update(office.bank_id, Edit.of(bank, card)))
+    }))
+
+    expect replies.count(reply => reply.status() == 200) == 1
+    expect replies.count(reply => reply.contains("Another account has that number.")) == 1
+    expect admin.send(Server.ledger.list()).count(it => it.details.number == "2100") == 1
   })
 }
 

@@ -155,6 +155,28 @@ test "if two controllers decide as the preparer takes a sheet back, just one of 
   })
 }
 
+test "if an item is added as a sheet is handed in, just one of those succeeds" {
+  play(() => {
+    office = open_office()
+    id = office.bank("2026-11")
+    enter_balances(office.ann, id, 0)
+    attempts = [
+      (office.ann, Server.review.hand_in(seen(office.ann, id))),
+      (office.cora, Server.preparing.add_item(id, entry("Late", 5, "2026-11-30"))),
+    ]
+    replies =
+      simulate(only: [], () => tasks.map_index(2, i => attempts[i].0.post_call(attempts[i].1)))
+    sheet = office.ann.send(Server.sheets.get(id))
+    if replies[0].status() == 200 {
+      expect replies[1].contains("take it back first")
+      expect sheet.status is :handed_in and sheet.open.is_empty()
+    } else {
+      expect replies[0].text_at("code") == "changed_elsewhere" and replies[1].status() == 200
+      expect sheet.status is :draft and sheet.open.size == 1
+    }
+  })
+}
+
 test "a sheet is accepted once, with its items carried, even if the server crashes or its disk fails" {
   play(() => {
     office = open_office()
