@@ -63,6 +63,7 @@ pub spec fn is_the_list(items: [OpenItem], db: State, user: User, today: Date) -
     }
 }
 
+// The oldest come first.
 pub fn open_items(db: State, user: User, today: Date) -> List<OpenItem> {
   claim is_the_list(result, db, user, today)
   claim result.size == access.current_sheets(db, user).sum(it => it.sheet.outstanding().size)
@@ -70,6 +71,8 @@ pub fn open_items(db: State, user: User, today: Date) -> List<OpenItem> {
 
   sheets = access.current_sheets(db, user)
   items = sheets.flat_map(current => items_of(db, current, today))
+
+  // Each sheet's items are all in the joined list, and then it has no more than those.
   prove every current in sheets {
     every it in items_of(db, current, today) { items.has(it) }
   }

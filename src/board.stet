@@ -63,9 +63,16 @@ fn is_waiting_for(user: User, account: Account, sheet: Sheet, today: Date) -> Bo
 }
 
 fn summary(db: State, id: SheetId, account: Account, sheet: Sheet) -> Summary {
+  // The oldest age is the combined age of one open item, and none is older.
   claim every item in sheet.open_items() {
     result.oldest_age is some(age)
       and age >= time.days_between(item.since(), sheet.month.last_day())
+  }
+
+  claim if result.oldest_age is some(age) {
+    any item in sheet.open_items() {
+      age == max(0, time.days_between(item.since(), sheet.month.last_day()))
+    }
   }
 
   items = sheet.open_items().map(item => AgedItem(item, sheet.month.last_day()))

@@ -13,8 +13,8 @@ import server/http
 import server/private_rows
 import server/saved_state
 import ./access
-import ./people
 import ./access_proofs  // so that stet proves it
+import ./people
 import ./review_proofs  // so that stet proves it
 import ./routes
 import ./state { database }

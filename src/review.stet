@@ -51,6 +51,8 @@ export mutation accept(user: User, edit db: State, edit tx: Tx, seen: Seen<Versi
   id = seen.value.id
   accepted = Sheet { ..sheet_as_seen(db, user, seen, :review), status: :accepted }
   account = access.account(db, user, id.account_id)
+
+  // For the proof that the sheets stay in order: an unfinished sheet is its account's current one.
   spec before = db
   spec old_account = account
   prove if month_rules.is_in_order(before) { account.current_month == id.month }

@@ -116,7 +116,7 @@ pub fn history_is_signed(before: State, after: State, tx: Tx) -> Bool {
   })
 }
 
-// The rules see every sheet, but nothing that they read reaches a reply.
+// Rules and claims see every row. The claim in main.stet stops a query or a mutation calling this.
 pub fn unlocked<T: Copy + Owned>(row: Private<T>) -> T {
   row.read(private_rows.read_as(row.owner)) else panic("an owner can read their own row")
 }

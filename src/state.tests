@@ -318,3 +318,10 @@ test "a release doesn't start on sheets that are out of order" {
 
   expect not month_rules.all_rows_are_in_order(db)
 }
+
+test "the invariants test every row when there were no accounts before, as at a start" {
+  var stray = State {}
+  put(edit stray, blank("2027-01"))
+  expect broken_unrecorded(stray, "cora", db => db.names.put("cora", "Cora"))
+    == "an account's sheets skip no month, and only its last is unfinished"
+}
