@@ -8,13 +8,14 @@
 ## Rules that must always hold
 1. A sheet is handed in only when its open items add up exactly to the books' balance less the statement's.
 2. Whoever prepared a sheet never accepts it. Anyone who has ever changed its balances, items or files, or handed it in, has prepared it.
-3. Only a controller or an admin accepts a sheet, and only as it was handed in.
+3. Only a controller or an admin accepts a sheet, and only as it was handed in and as they last saw it.
 4. An accepted sheet never changes, and no sheet is ever deleted.
 5. Every item that's open on an accepted sheet is on the next month's, with the same amount and first date. Nobody can edit or remove it there, but only mark it cleared.
-6. A new item with the amount of a watched one is pointed out, and its age counts from the older one's first date. An item is watched on the sheet that clears it and the twelve after, until a sheet is accepted with its look-alike or with a ruling on it. Only a reviewer who didn't prepare the sheet can make a ruling, and it names them.
+6. A new item with the amount of a watched one is pointed out, and its age counts from the older one's first date. An item is watched on the sheet that clears it and the twelve after, until a sheet is accepted with its look-alike or with a ruling on it. Only a reviewer who didn't prepare the sheet can make a ruling, which names them, and lapses if the sheet is returned or taken back.
 7. An account isn't closed while it has items.
-8. A sheet's history is never rewritten.
+8. Each change to a sheet is recorded in its history, in the name of whoever made it. A history is never rewritten.
 9. An accountant sees only the accounts that are assigned to them, and someone who isn't signed in sees nothing.
+10. An account has one unfinished sheet at a time. Accepting it starts the next month's, so no month is skipped. Its first month can't be changed.
 
 | Who | Sees | May |
 |-|-|-|
@@ -26,14 +27,13 @@
 ## Other rules
 - Nobody joins by themselves. People are invited by email.
 - Amounts are in one currency, with two decimals. An item is positive if it makes the books higher than the statement, and is never zero.
-- An account has one unfinished sheet at a time. Accepting it starts the next month's, so no month is skipped.
 - A sheet can be handed in from its month's last day. Days are counted in UTC.
 - An item's dates need a four-digit year. They can't be after its sheet's month or after tomorrow, and an item can't be cleared before its first date.
 - On a sheet, ages are counted to the month's last day. Elsewhere they're counted to today.
 - A combined age runs from the earliest first date, and includes any gap between the items. If several cleared items fit, the oldest counts.
 - Once a look-alike has been accepted, it carries the old item's age. While it's open, another item of that amount on a later sheet isn't pointed out. When it's cleared, it's watched in its turn.
 - The list by age keeps an item until its clearing has been accepted, and shows a new one as soon as it's entered. A look-alike takes the place of the item that it resembles, so the amount counts once. The bands' totals ignore signs.
-- Returning a sheet takes a reason. Rulings lapse when a sheet is returned or taken back.
-- An account's number is unique. Its first month is this one or in the last three years, and can't be changed. A closed account that's reopened goes on from the month where it stopped.
+- Returning a sheet takes a reason.
+- An account's number is unique. Its first month is this one or in the last three years. A closed account that's reopened goes on from the month where it stopped.
 - Pasted rows are added all together or not at all. Their dates are written as 2027-01-31, and a comma in an amount can only mark thousands.
 - A sheet takes up to 500 new items, and up to 10 files of 10 MB each.
