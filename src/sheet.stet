@@ -183,11 +183,6 @@ pub fn Sheet.closing(self) -> Opening {
 
   claim result.items.sum(it => it.entry.amount) == @open_total()
 
-  // They're the open items that the sheet showed, and no others.
-  claim result.items == @open_items()
-  claim result.items.size
-    == @opening.items.count(carried => not @work.clearings.has(carried.id)) + @work.added.size
-
   // A cleared item is watched for a year, unless it has been ruled settled or has come back.
   claim every it in @suspects() {
     if it.month.months_until(@month) < 12 {
@@ -202,6 +197,13 @@ pub fn Sheet.closing(self) -> Opening {
   })
 
   Opening { items: @open_items(), watched }
+}
+
+// What carries forward is the open items that the sheet showed, and no others.
+pub proof fn only_open_items_carry(sheet: Sheet) {
+  claim sheet.closing().items == sheet.open_items()
+  claim sheet.closing().items.size
+    == sheet.opening.items.count(it => not sheet.work.clearings.has(it.id)) + sheet.work.added.size
 }
 
 // An old problem can't pass as a new one. If an item is cleared and one of the same amount is
