@@ -245,6 +245,9 @@ pub proof fn clearing_is_remembered(sheet: Sheet, earlier: Cleared) {
   claim sheet.closing().watched.has(earlier) or any kept in sheet.closing().items {
     kept.entry.amount == earlier.item.entry.amount and kept.since() <= earlier.item.since()
   }
+
+  prove sheet.suspects().has(earlier)
+  prove every new in sheet.new_items() { sheet.closing().items.has(new) }
 }
 
 // An honest new item isn't pointed out, and is no older than its own first date.
