@@ -24,6 +24,10 @@ test "amounts are read as a spreadsheet writes them" {
   ) is none
 }
 
+test "a comma that doesn't mark thousands is refused, as it is in the form" {
+  expect read_amount(each("0,250", ",500", "1234,567", "(0,250)", "00,500.10")) is none
+}
+
 test "rows are pasted all together or not at all" with scenarios, test_tabs {
   play(() => {
     office = open_office()
