@@ -28,6 +28,18 @@ test "a comma that doesn't mark thousands is refused, as it is in the form" {
   expect read_amount(each("0,250", ",500", "1234,567", "(0,250)", "00,500.10")) is none
 }
 
+test "digits with commas are read just when their number is written that way" {
+  var texts: List<Text> = [""]
+  for _ in 0..9 {
+    texts = texts.flat_map(text => ["{text}0", "{text}7", "{text},"])
+    for text in texts.filter(it => it.has(',')) {
+      number = text.replace(",", "").to_int() else 0
+      expected = if number.with_commas() == text { some(number * 100) } else { none }
+      expect (text, read_amount(text)?.units) == (text, expected)
+    }
+  }
+}
+
 test "rows are pasted all together or not at all" with scenarios, test_tabs {
   play(() => {
     office = open_office()
