@@ -60,3 +60,15 @@ test "an admin can disable another, even the first, but not themselves" with sce
     expect ann.send(Server.people.set_disabled(ann_id, true)) fails e and e.kind is :forbidden
   })
 }
+
+test "a controller can't make an invited auditor an accountant by inviting them again"
+    with scenarios {
+  play(() => {
+    ((cora, _), admin) = (invited("cora", :controller), signed_in("admin"))
+    admin.send(Server.people.invite("aldo", "aldo@example.com", :auditor))
+    expect cora.send(Server.people.invite("Al", "aldo@example.com", :accountant)) fails e
+      and e.kind is :forbidden
+    aldo = admin.send(Server.people.list()).first_where(it => it.email == "aldo@example.com")
+    expect aldo?.role == :auditor and aldo?.name == "aldo"
+  })
+}
