@@ -21,11 +21,11 @@
 |-|-|-|
 | Accountant | The accounts assigned to them | Prepare, hand in, take back and comment on those accounts' sheets |
 | Auditor | Every account | Change nothing |
-| Controller | Every account | Do that on any account, accept or return a sheet, set up and assign accounts, and invite accountants, and disable accountants and auditors |
+| Controller | Every account | Do that on any account, accept or return a sheet, set up and assign accounts, invite accountants, and disable or enable accountants and auditors, or withdraw their invitations |
 | Admin | Every account | Do what a controller does, and give roles |
 
 ## Other rules
-- Nobody joins by themselves. People are invited by email.
+- Nobody joins by themselves. People are invited by email. Inviting someone again sends a new link, and only an admin can change their role that way.
 - Amounts are in one currency, with two decimals. An item is positive if it makes the books higher than the statement, and is never zero.
 - A sheet can be handed in from its month's last day. Days are counted in UTC.
 - An item's dates need a four-digit year. They can't be after its sheet's month or after tomorrow, and an item can't be cleared before its first date.

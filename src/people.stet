@@ -63,7 +63,9 @@ Invitation is backend.Change {
   fn save(self, staff: Staff, edit db: State, edit tx: Tx) {
     if @role is not :accountant { roles.check_at_least(staff.role, :admin) }
     member = password_reset.invite(edit tx, @email, members.as_staff(staff), database)
-    members.set_role(edit tx, member.id, @role.rank(), members.as_staff(staff), database)
+
+    // A new member is an accountant, but one who is invited again may have another role.
+    if member.role != @role.rank() { give_role(staff, edit tx, member.id, @role) }
     db.names.put(member.id, @name)
   }
 }

@@ -72,3 +72,18 @@ test "a controller can't make an invited auditor an accountant by inviting them 
     expect aldo?.role == :auditor and aldo?.name == "aldo"
   })
 }
+
+test "a controller can invite an accountant again, and an admin can change an invitation's role"
+    with scenarios {
+  play(() => {
+    ((cora, _), admin) = (invited("cora", :controller), signed_in("admin"))
+    for _ in 0..2 {
+      cora.send(Server.people.invite("bo", "bo@example.com", :accountant))
+    }
+
+    for role in [Role.auditor, Role.accountant] {
+      admin.send(Server.people.invite("bo", "bo@example.com", role))
+      expect admin.send(Server.people.list()).first_where(it => it.name == "bo")?.role == role
+    }
+  })
+}
