@@ -92,3 +92,19 @@ test "a preparer can't rule, and a ruling lapses if the sheet goes back" with te
     expect ages(ann, id) == [213]
   })
 }
+
+test "a reviewer who rules on one look-alike is told that another loses its age too"
+    with test_tabs {
+  play(() => {
+    office = office_with_look_alike()
+    id = office.bank("2026-12")
+    office.ann.send(Server.preparing.add_item(id, entry("Fee", 480, "2026-12-31")))
+    hand_in(office.ann, id)
+    tab = sheet_tab(office.cora, id)
+    tab.click("Rule on Fee")
+    expect tab.has_text(css("dialog"), "“Timing” and “Fee” won't take on the age of “Deposit”.")
+    tab.type("How do you know?", "It's on page 2.")
+    tab.click("Rule that it was settled")
+    expect ages(office.ann, id) == [10, 0]
+  })
+}
