@@ -108,3 +108,43 @@ test "a reviewer who rules on one look-alike is told that another loses its age 
     expect ages(office.ann, id) == [10, 0]
   })
 }
+
+// Each open item's name, with those of the items whose age it has taken on.
+fn chains(person: TestClient, id: SheetId) -> List<(Text, List<Text>)> {
+  person.send(Server.sheets.get(id)).open.map(
+    line => (
+      "{line.item.entry.description}",
+      line.item.forerunners.map(it => "{it.entry.description}"),
+    )
+  )
+}
+
+test "before a ruling, the reviewer is told of just the items that it will part" with test_tabs {
+  set_time_limit(2m)
+  play(() => {
+    office = office_with_look_alike()
+    ann = office.ann
+    var id = office.bank("2026-12")
+    ann.send(Server.preparing.add_item(id, entry("Twin", 480, "2026-12-22")))
+
+    // A month later, Timing has come back in its turn, and Twin is a look-alike that's carried.
+    if each(false, true) {
+      office.finish(id)
+      id = office.bank("2027-01")
+      ann.send(clearing_on(id, ann.send(Server.sheets.get(id)).open[0].item.id, "2027-01-10"))
+    }
+
+    ann.send(Server.preparing.add_item(id, entry("Fee", 480, "2026-12-31")))
+    ann.send(Server.preparing.add_item(id, entry("Other", each(480, 25), "2026-12-31")))
+    hand_in(ann, id)
+    (before, tab) = (chains(ann, id), sheet_tab(office.cora, id))
+    tab.click("Rule on Fee")
+    told = tab.texts(css("dialog p")).join(" ")
+    tab.type("How do you know?", "It's on page 2.")
+    tab.click("Rule that it was settled")
+    after = chains(ann, id)
+    parted = before.filter(it => not after.has(it)).flat_map(((name, earlier)) => [name] + earlier)
+    names: List<Text> = ["Deposit", "Timing", "Twin", "Fee", "Other"]
+    expect names.filter(name => told.contains("“{name}”")) == names.filter(name => parted.has(name))
+  })
+}
