@@ -1,6 +1,8 @@
 // A sheet's look-alikes, and the reviewer's rulings on them.
 import calls
+import locale
 import ../../src/aged_item { AgedItem }
+import ../../src/item { Entry }
 import ../../src/rulings
 import ../../src/sheets { ShownRuling, ShownSheet }
 import ./look_alike_card { LookAlikeCard }
@@ -35,7 +37,7 @@ view RulingButton(sheet: ShownSheet, item: AgedItem) {
   if @is_asking and item.forerunners.last() is some(earlier) {
     <RemarkDialog
       title="Was the old item really settled?"
-      detail="If so, “{item.entry.description}” won't take on the age of “{earlier.entry.description}”. Your name and reason stay on the sheet."
+      detail={consequences(sheet, item, earlier.entry)}
       label="How do you know?"
       button="Rule that it was settled"
       on.send={await Server.rulings.rule_settled(@decision.seen, item.id, value)}
@@ -43,6 +45,20 @@ view RulingButton(sheet: ShownSheet, item: AgedItem) {
     />
   }
 }
+
+// A ruling is about the cleared item, so it frees every new one of that amount. They also lose
+// whatever age the cleared item had taken on.
+fn consequences(sheet: ShownSheet, item: AgedItem, cleared: Entry) -> Text {
+  freed = sheet.open
+    .filter(line => not line.is_carried and line.item.entry.amount == cleared.amount)
+    .map(line => quoted(line.item.entry))
+  older = item.forerunners[..item.forerunners.size - 1].map(it => quoted(it.entry))
+  var text = "If so, {locale.list(freed)} won't take on the age of {quoted(cleared)}"
+  if not older.is_empty() { text += ", or of {locale.list(older)} before it" }
+  text + ". Your name and reason stay on the sheet."
+}
+
+fn quoted(entry: Entry) -> Text { "“{entry.description}”" }
 
 view RulingRow(sheet: ShownSheet, ruling: ShownRuling) {
   live decision = calls.deciding_on(sheet.version)
