@@ -1,3 +1,4 @@
+import sim
 import ./item { day, entry }
 import ./office { month }
 
@@ -100,4 +101,24 @@ test "a cleared item isn't watched once it has come back, or has been ruled sett
   })
 
   expect sheet.closing().watched.is_empty() and sheet.new_items()[0].since() == day("2027-01-31")
+}
+
+// In each month, every carried item is cleared, and `count` are added with a few amounts among
+// them.
+fn busy_sheet(months: Int, count: Int, amounts: Int) -> Sheet {
+  var sheet = Sheet { month: month("2026-01") }
+  for number in 0..months {
+    if number > 0 { sheet = next_of(sheet) }
+    for id in sheet.opening.items.map(it => copy it.id) { clear(edit sheet, id) }
+    for i in 0..count {
+      add(edit sheet, "{number}-{i}", Money.units(999 + i % amounts))
+    }
+  }
+
+  sheet
+}
+
+test "a full sheet of one amount is closed without copying every cleared item for each new one" {
+  sheet = busy_sheet(3, 500, 1)
+  expect sim.bytes_allocated(() => _ = sheet.closing()) < 10_000_000
 }
