@@ -122,3 +122,22 @@ test "a full sheet of one amount is closed without copying every cleared item fo
   sheet = busy_sheet(3, 500, 1)
   expect sim.bytes_allocated(() => _ = sheet.closing()) < 10_000_000
 }
+
+type Months = Int where 1 <= it <= 14
+type Count = Int where 100 <= it <= 200
+type Amounts = Int where 1 <= it <= 200
+
+test "working out a sheet's items takes a few copies of it, however its amounts repeat" (
+  months: Months,
+  count: Count,
+  amounts: Amounts,
+) {
+  set_time_limit(2m)
+  sheet = busy_sheet(months, count, amounts)
+  closing = sheet.closing()
+  var copies = List<(Sheet, Opening)>()
+  one_copy = sim.bytes_allocated(() => copies.push((copy sheet, copy closing)))
+  expect sim.bytes_allocated(() => _ = sheet.open_items()) < 10 * one_copy
+  expect sim.bytes_allocated(() => _ = sheet.outstanding()) < 10 * one_copy
+  expect sim.bytes_allocated(() => _ = sheet.closing()) < 10 * one_copy
+}
