@@ -54,7 +54,22 @@ pub fn look_alike(entry: Entry, candidates: [Cleared]) -> Cleared? {
     }
   }
 
-  candidates.filter(it => it.item.entry.amount == entry.amount).min_by(it => it.item.since())
+  // This runs for each new item, so it doesn't use `filter`, which would copy every match.
+  var oldest = try candidates.find_where(it => it.item.entry.amount == entry.amount)
+  var since = candidates[oldest].item.since()
+  for at, it in candidates {
+    invariant oldest < candidates.size and candidates[oldest].item.entry.amount == entry.amount
+    invariant since == candidates[oldest].item.since()
+    invariant every passed in candidates[..at] {
+      if passed.item.entry.amount == entry.amount { since <= passed.item.since() }
+    }
+
+    if it.item.entry.amount == entry.amount and it.item.since() < since {
+      (oldest, since) = (at, it.item.since())
+    }
+  }
+
+  candidates[oldest]
 }
 
 // Makes a new item, which takes on the history of its look-alike if it has one.
