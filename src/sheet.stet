@@ -155,6 +155,9 @@ pub fn Sheet.outstanding(self) -> List<Item> {
     }
   }
 
+  // An item that isn't marked cleared is there itself, even beside an older one of its amount.
+  claim every carried in @opening.items { @work.clearings.has(carried.id) or result.has(carried) }
+
   // Each new item is there, and nothing is that isn't new or carried.
   claim every new in @work.added {
     any listed in result { listed.id == new.id and listed.entry == new.entry }
@@ -163,7 +166,8 @@ pub fn Sheet.outstanding(self) -> List<Item> {
   claim every listed in result { @opening.items.has(listed) or @new_items().has(listed) }
 
   matched = @matched_items()
-  @opening.items.filter(carried => not matched.has(carried)) + @new_items()
+  @opening.items.filter(carried => not (@work.clearings.has(carried.id) and matched.has(carried)))
+    + @new_items()
 }
 
 // ## The next month
