@@ -51,3 +51,17 @@ test "a comment doesn't make a reviewer a preparer, and an auditor can't leave o
     expect aldo.send(Server.sheets.get(office.bank("2026-12"))).history.is_empty()
   })
 }
+
+test "comments can't make an accepted sheet too large to open" {
+  set_time_limit(2m)
+  play(() => {
+    office = open_office()
+    id = office.bank("2026-11")
+    office.finish(id)
+    for _ in 0..200 {
+      office.ann.send(Server.sheets.comment(id, "x".repeat(1_000)))
+    }
+
+    expect office.cora.post_call(Server.sheets.get(id)).body.size < 150_000
+  })
+}
