@@ -1,9 +1,15 @@
 import calls { Edit }
 import test_tabs { css }
 import server/scenarios
+import ./ageing
+import ./board
+import ./carried
 import ./item { entry }
+import ./ledger
 import ./main { play }
-import ./office { hand_in, open_office, seen, sheet_tab }
+import ./office {
+  enter_balances, hand_in, Office, office_with_deposit, open_office, seen, sheet_tab,
+}
 import ./people { invited }
 import ./preparing
 import ./review
@@ -63,5 +69,54 @@ test "comments can't make an accepted sheet too large to open" {
     }
 
     expect office.cora.post_call(Server.sheets.get(id)).body.size < 150_000
+  })
+}
+
+// What a preparer can do any number of times, and leave the sheet as it was.
+type Churn = comment | note | balances | hand_in
+
+fn churn(office: Office, id: SheetId, item_id: Str, kind: Churn) {
+  ann = office.ann
+  for _ in 0..55 {
+    match kind {
+      :comment => for text in ["One", "Two"] { ann.send(Server.sheets.comment(id, text)) }
+      :note => {
+        _ = ann.send(Server.carried.set_note(id, item_id, Edit.of(none, some("Chased"))))
+        _ = ann.send(Server.carried.set_note(id, item_id, Edit.of(some("Chased"), none)))
+      }
+      :balances => {
+        enter_balances(ann, id, 1)
+        enter_balances(ann, id, 2)
+      }
+      :hand_in => {
+        hand_in(ann, id)
+        ann.send(Server.review.take_back(seen(ann, id)))
+      }
+    }
+  }
+}
+
+fn reply_sizes(office: Office, id: SheetId) -> List<Int> {
+  replies = [
+    office.cora.post_call(Server.sheets.get(id)),
+    office.cora.post_call(Server.board.get(none)),
+    office.cora.post_call(Server.ageing.report()),
+    office.cora.post_call(Server.ledger.list()),
+  ]
+  expect replies.all(reply => reply.status() == 200)
+  replies.map(reply => Int(reply.body.size))
+}
+
+test "no screen's reply goes on growing as a sheet is worked on" {
+  set_time_limit(5m)
+  play(() => {
+    (office, item_id) = office_with_deposit()
+    (id, kind) = (office.bank("2026-12"), each(Churn.all))
+    churn(office, id, item_id, kind)
+    before = reply_sizes(office, id)
+    churn(office, id, item_id, kind)
+
+    // A time is written shorter if it ends in zeros.
+    for i, size in reply_sizes(office, id) { expect size <= before[i] + 100 }
   })
 }
