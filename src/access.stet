@@ -3,6 +3,7 @@
 import calls
 import server/backend { User }
 import server/private_rows { Private }
+import server/store
 import ./history { Event }
 import ./roles
 import ./sheet { Sheet, SheetId, Status }
@@ -123,12 +124,24 @@ pub fn current_sheets(db: State, user: User) -> List<Current> {
   })
 }
 
-// Returns what has happened to a sheet, from first to last.
-pub fn history(db: State, user: User, id: SheetId) -> List<Event> {
+const events_per_page = 100
+
+// Returns what has happened to a sheet, newest first. A history has no limit, so it's read a page
+// at a time. The first page's cursor is "".
+pub fn history(db: State, user: User, id: SheetId, cursor: Str) -> store.Page<Event> {
   db.history.all()
     .under((id.account_id, id.month))
-    .values()
-    .filter_map(row => copy open(db, user, row))
+    .reversed()
+    .page(cursor, events_per_page, (_, row) => copy open(db, user, row))
+}
+
+// Returns the last event that changed a sheet's status, however far back that is.
+pub fn last_step(db: State, user: User, id: SheetId) -> Event? {
+  for row in db.history.all().under((id.account_id, id.month)).reversed() {
+    if open(db, user, row.value()) is some(event) and event.deed.changes_status() { return event }
+  }
+
+  none
 }
 
 // This is the only way for a query or a mutation to look inside a sheet or its history.

@@ -50,6 +50,8 @@ test "only staff can tell what a member's email address is" with scenarios {
     bo.send(Server.preparing.add_item(card, entry("ann@example.com", 5, "2026-11-01")))
     item = bo.send(Server.sheets.get(card)).open[0].item
     _ = bo.send(Server.preparing.edit_item(card, item.id, Edit.of(item.entry, item.entry)))
+    _ = bo.send(Server.sheets.earlier_history(card, "ann@example.com"))
+    expect anonymous().post_call(Server.sheets.earlier_history(card, "")).status() == 401
     bo.send(attaching(card, "ann@example.com"))
     file = "/files/{card.account_id}/{card.month}/{bo.send(Server.sheets.get(card)).files[0].id}"
     expect bo.get(file).status() == 200 and anonymous().get(file).status() == 401
@@ -87,6 +89,7 @@ fn try_sheet(colleague: TestClient, id: SheetId, file_id: Str) {
       outsider.post_call(attaching(id, "statement.txt")),
       outsider.post_call(Server.evidence.detach(id, file_id)),
       outsider.post_call(Server.sheets.get(id)),
+      outsider.post_call(Server.sheets.earlier_history(id, "")),
       outsider.post_call(Server.preparing.add_item(id, entry("Probe", 480, "2026-11-01"))),
       outsider.post_call(Server.pasting.add_items(id, "Probe\t480\t2026-11-01")),
       outsider.post_call(Server.review.hand_in(Seen.of(Version { id, revision: 1 }))),
@@ -142,6 +145,7 @@ fn full_december(office: Office) -> SheetId {
 const closed_to_auditors = """
   /_calls/* except /_calls/account/* /_calls/reset/* /_calls/session /_calls/sign_out /_calls/live
   /_calls/ageing/report /_calls/board/get /_calls/ledger/list /_calls/sheets/get
+  /_calls/sheets/earlier_history
   """
 
 const only_for_admins = """

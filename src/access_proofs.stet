@@ -32,13 +32,18 @@ pub proof fn who_may_do_what(user: User, account: Account, sheet: Sheet, action:
 pub type Attempt =
   | open_sheet(id: SheetId, action: Action)
   | show_sheet(id: SheetId, now: Now)
+  | show_history(id: SheetId, cursor: Text)
   | download(id: SheetId, file_id: Text)
   | upload(change: NewFile, file: SavedFile)
   | detach(id: SheetId, file_id: Text)
 
 fn Attempt.account_id(self) -> Text {
   match self {
-    :open_sheet(id, _) | :show_sheet(id, _) | :download(id, _) | :detach(id, _) => id.account_id
+    :open_sheet(id, _)
+      | :show_sheet(id, _)
+      | :show_history(id, _)
+      | :download(id, _)
+      | :detach(id, _) => id.account_id
     :upload(change, _) => change.id.account_id
   }
 }
@@ -48,6 +53,7 @@ fn refusal_of(attempt: Attempt, user: User, edit db: State, edit tx: Tx) -> Call
     match attempt {
       :open_sheet(id, action) => _ = access.sheet(db, user, id, action)
       :show_sheet(id, now) => _ = sheets.get(user, db, now, id)
+      :show_history(id, cursor) => _ = sheets.earlier_history(user, db, id, cursor)
       :download(id, file_id) => _ = evidence.saved_file(db, user, id, file_id)
       :upload(change, file) => change.save(user, edit db, edit tx, file)
       :detach(id, file_id) => evidence.detach(user, edit db, edit tx, id, file_id)

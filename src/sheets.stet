@@ -7,7 +7,7 @@ import ./access
 import ./access { Action }
 import ./account { name_of }
 import ./aged_item { AgedItem }
-import ./history { Deed }
+import ./history { Deed, Event }
 import ./item { Clearing, Entry, Item, Remark }
 import ./saving
 import ./sheet { Balances, Ruling, Sheet, SheetId, Status }
@@ -29,6 +29,9 @@ pub data ShownRuling { key item_id: Text, entry: Entry, reviewer: Text, reason: 
 pub data ShownFile { key id: Text, name: Text }
 pub data ShownEvent { who: Text, at: Moment, deed: Deed }
 
+// The newest event comes first. If there are more, `earlier` is the cursor for their page.
+pub data HistoryPage { events: List<ShownEvent>, earlier: Text? }
+
 pub data ShownSheet {
   version: Version,
   account_number: Text,
@@ -45,7 +48,7 @@ pub data ShownSheet {
   cleared: List<ClearedLine>,
   rulings: List<ShownRuling>,
   files: List<ShownFile>,
-  history: List<ShownEvent>,
+  history: HistoryPage,
   allowed: List<Action>,
   // Whether the user is assigned the account or has worked on this sheet. Anyone else is asked
   // before they begin, since they could no longer accept it.
@@ -92,6 +95,15 @@ fn shown_ruling(db: State, sheet: Sheet, ruling: Ruling) -> ShownRuling {
   }
 }
 
+fn shown_event(db: State, event: Event) -> ShownEvent {
+  ShownEvent { who: name_of(db, event.user_id), at: event.at, deed: event.deed }
+}
+
+fn history_page(db: State, user: User, id: SheetId, cursor: Str) -> HistoryPage {
+  page = access.history(db, user, id, cursor)
+  HistoryPage { events: page.items.map(event => shown_event(db, event)), earlier: page.next }
+}
+
 export query get(user: User, db: State, now: Now, id: SheetId) -> ShownSheet {
   claim if succeeds {
     db.sheets.row((id.account_id, id.month)) is some(row) and result.shows(id, unlocked(row))
@@ -99,8 +111,6 @@ export query get(user: User, db: State, now: Now, id: SheetId) -> ShownSheet {
 
   account = access.account(db, user, id.account_id)
   sheet = access.sheet(db, user, id, :read)
-  history = access.history(db, user, id)
-    .map(event => ShownEvent { who: name_of(db, event.user_id), at: event.at, deed: event.deed })
   ShownSheet {
     version: Version { id, revision: sheet.revision },
     account_number: account.number,
@@ -109,7 +119,7 @@ export query get(user: User, db: State, now: Now, id: SheetId) -> ShownSheet {
     is_closed: account.is_closed,
     months: account.first_month.through(account.current_month),
     status: sheet.status,
-    last_step: history.last_where(event => event.deed.changes_status()),
+    last_step: access.last_step(db, user, id).map(event => shown_event(db, event)),
     obstacle: sheet.obstacle(time.date(now)),
     preparers: sheet.preparer_ids.map(preparer_id => name_of(db, preparer_id)),
     sums: sums_of(sheet),
@@ -118,10 +128,15 @@ export query get(user: User, db: State, now: Now, id: SheetId) -> ShownSheet {
       .map(it => ClearedLine { item: AgedItem(it.item, it.clearing.date), clearing: it.clearing }),
     rulings: sheet.rulings.map(ruling => shown_ruling(db, sheet, ruling)),
     files: sheet.work.files.map(it => ShownFile { id: it.id, name: it.file.name }),
-    history,
+    history: history_page(db, user, id, ""),
     allowed: Action.all.filter(action => access.refusal(user, account, sheet, action) is none),
     is_mine: access.is_involved(user, account, sheet),
   }
+}
+
+export query earlier_history(user: User, db: State, id: SheetId, cursor: Text) -> HistoryPage {
+  _ = access.sheet(db, user, id, :read)
+  history_page(db, user, id, cursor)
 }
 
 // A comment isn't part of the sheet, so it can follow the acceptance, and makes nobody a preparer.

@@ -54,7 +54,7 @@ test "a comment doesn't make a reviewer a preparer, and an auditor can't leave o
     office.finish(id)
     office.cora.send(Server.sheets.comment(id, "Thanks."))
     expect aldo.send(Server.sheets.comment(id, "Hello.")) fails e and e.kind is :forbidden
-    expect aldo.send(Server.sheets.get(office.bank("2026-12"))).history.is_empty()
+    expect aldo.send(Server.sheets.get(office.bank("2026-12"))).history.events.is_empty()
   })
 }
 
@@ -69,6 +69,33 @@ test "comments can't make an accepted sheet too large to open" {
     }
 
     expect office.cora.post_call(Server.sheets.get(id)).body.size < 150_000
+  })
+}
+
+test "a long history is shown a page at a time, and nothing in it is lost" with test_tabs {
+  set_time_limit(2m)
+  play(() => {
+    office = open_office()
+    id = office.bank("2026-11")
+    office.finish(id)
+    for number in 1..=200 { office.ann.send(Server.sheets.comment(id, "{number}")) }
+    tab = sheet_tab(office.cora, id)
+    expect tab.is_visible("Accepted by cora on Mar 1, 2027. It can no longer change.")
+    tab.click("Show 94 earlier")
+    tab.click("Show earlier")
+
+    // A new line moves each page's edge.
+    tab.type("Your comment", "Enough.")
+    tab.click("Comment")
+    tab.click("Show earlier")
+    lines = tab.texts(css(".history li p"))
+    expect lines[0] == "cora commented: Enough." and not tab.is_visible("Show earlier")
+    expect lines[1..201] == List.filled_by(200, i => "ann commented: {200 - i}")
+    expect lines[201..] == [
+      "cora accepted the sheet",
+      "ann handed the sheet in",
+      "ann entered 10,000.00 for the books and 10,000.00 for the statement",
+    ]
   })
 }
 

@@ -3,14 +3,16 @@ import avatar { Avatar }
 import widgets/relative_time { RelativeTime }
 import ../../src/history { Deed }
 import ../../src/item { Entry }
-import ../../src/sheets { ShownSheet }
+import ../../src/sheet { SheetId }
+import ../../src/sheets { ShownEvent, ShownSheet }
 import ./wording
 
 const shown_at_first = 6
 
 pub view History(sheet: ShownSheet) {
   var shows_all = false
-  live hidden_count = if @shows_all { 0 } else { max(0, sheet.history.size - shown_at_first) }
+  live events = sheet.history.events
+  live hidden_count = if @shows_all { 0 } else { max(0, @events.size - shown_at_first) }
 
   <section class="history wide">
     <h2>"History"</h2>
@@ -33,20 +35,46 @@ pub view History(sheet: ShownSheet) {
         <button>"Comment"</button>
       </form>
     }
-    if sheet.history.is_empty() { <p class="muted">"Nobody has worked on this sheet yet."</p> }
-    <ul class="list">
-      for i, event in sheet.history[@hidden_count..].reversed() key i {
-        <li>
-          <Avatar name={event.who}/>
-          <p><strong>{event.who}</strong> " {describe(event.deed)}"</p>
-          <small class="muted"><RelativeTime at={event.at} is_past={true}/></small>
-        </li>
-      }
-    </ul>
+    if @events.is_empty() { <p class="muted">"Nobody has worked on this sheet yet."</p> }
+    <Events events={@events[..@events.size - @hidden_count]}/>
     if @hidden_count > 0 {
       <button class="link" on.click={@shows_all = true}>"Show {@hidden_count} earlier"</button>
+    } else if sheet.history.earlier is some(cursor) {
+      <Earlier id={sheet.version.id} cursor={cursor}/>
     }
   </section>
+}
+
+view Events(events: [ShownEvent]) {
+  <ul class="list">
+    for i, event in events key i {
+      <li>
+        <Avatar name={event.who}/>
+        <p><strong>{event.who}</strong> " {describe(event.deed)}"</p>
+        <small class="muted"><RelativeTime at={event.at} is_past={true}/></small>
+      </li>
+    }
+  </ul>
+}
+
+// A page of the history is only fetched once it's asked for.
+view Earlier(id: SheetId, cursor: Text) {
+  var is_shown = false
+
+  if @is_shown {
+    <EarlierPage id={id} cursor={cursor}/>
+  } else {
+    <button class="link" on.click={@is_shown = true}>"Show earlier"</button>
+  }
+}
+
+view EarlierPage(id: SheetId, cursor: Text) {
+  live page = Server.sheets.earlier_history(id, cursor)
+
+  if @page is some(loaded) {
+    <Events events={loaded.events}/>
+    if loaded.earlier is some(next) { <Earlier id={id} cursor={next}/> }
+  }
 }
 
 fn describe(deed: Deed) -> Text {
