@@ -50,6 +50,7 @@ test "only staff can tell what a member's email address is" with scenarios {
     bo.send(Server.preparing.add_item(card, entry("ann@example.com", 5, "2026-11-01")))
     item = bo.send(Server.sheets.get(card)).open[0].item
     _ = bo.send(Server.preparing.edit_item(card, item.id, Edit.of(item.entry, item.entry)))
+    bo.send(Server.pasting.add_items(card, "ann@example.com\t5\t2026-11-01"))
     _ = bo.send(Server.sheets.earlier_history(card, "ann@example.com"))
     expect anonymous().post_call(Server.sheets.earlier_history(card, "")).status() == 401
     bo.send(attaching(card, "ann@example.com"))
