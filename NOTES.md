@@ -1,9 +1,14 @@
 # Notes
 
 ## Open questions
-- **How far does the app look for an item that came back?** The brief sets no limit. It looks in the same account, at what was cleared on the same sheet or on the twelve before it. It doesn't look across accounts, at an amount that was split up, or at a new item that was accepted before the old one was cleared.
-- **What if a look-alike is a coincidence,** such as a monthly fee? We let the reviewer rule that the old item was really settled, with a reason that stays on the sheet. Without a ruling, the new item keeps the combined age for good.
+- **Should an item that's entered before the old one is cleared be pointed out?** Today it isn't, so an accountant can make an old item young with no ruling. With 480.00 open from June, they add 480.00 and -480.00 in December, and clear the old item and the -480.00 in January. The balances needn't change, and the 480.00 that's left dates from December. The same happens if it's added while an accepted look-alike is open, and that is cleared later. The app could instead pass a cleared item's age to any younger open one of its amount. That would also flag honest pairs, such as two equal deposits that clear a month apart.
+- **How far does the app look for an item that came back?** The brief sets no limit. It looks in the same account, at what was cleared on the same sheet or on the twelve before it. So 480.00 passes as new if it comes back on the thirteenth, in another account, or as 479.00 and 1.00. Looking further would flag more coincidences.
+- **What if a look-alike is a coincidence,** such as a monthly fee? We let the reviewer rule that the old item was really settled, with a reason that stays on the sheet. Without a ruling, the new item keeps the combined age for good. A controller who cleared the old item on an earlier sheet may make that ruling. Should it take someone else?
+- **Should a controller be able to invite people alone?** Today they can, so one who invites a second address of their own can prepare with that and accept with the first. They can even give it a colleague's name, and sheets show only names. An admin could approve each invitation instead.
 - **Can an accepted mistake be put right?** Not by editing. The item is cleared on a later sheet, and a correct one is added.
+- **May a clearing be dated before a sheet that accepted the item as open?** Today it may, since people find out late. An item from June 1 that's cleared in December "on June 1" then shows as cleared at 0 days, though a look-alike still gets its full age. The date could be kept within the sheet's month instead.
+- **May an account be closed while its balances differ?** Today it may, if no item has been entered. Closing, renaming and reassigning leave no line in a history, and accepted sheets show the account's new name and number.
+- **Should one person's use be limited?** Nothing limits comments or edits, and their lines stay in memory, so a script could add about 400 MB a day. An account that clears 500 items a month, with every text at its longest in four-byte letters, is too large to accept by its eighth sheet. A quota could stop both, but might refuse honest work.
 
 ## Rules that must always hold
 1. A sheet is handed in only when its open items add up exactly to the books' balance less the statement's.
@@ -29,11 +34,13 @@
 - Amounts are in one currency, with two decimals. An item is positive if it makes the books higher than the statement, and is never zero.
 - A sheet can be handed in from its month's last day. Days are counted in UTC.
 - An item's dates need a four-digit year. They can't be after its sheet's month or after tomorrow, and an item can't be cleared before its first date.
-- On a sheet, ages are counted to the month's last day. Elsewhere they're counted to today.
+- On a sheet and on the board, ages are counted to the month's last day, and a cleared item's to the day that it cleared. Elsewhere they're counted to today.
 - A combined age runs from the earliest first date, and includes any gap between the items. If several cleared items fit, the oldest counts.
 - Once a look-alike has been accepted, it carries the old item's age. While it's open, another item of that amount on a later sheet isn't pointed out. When it's cleared, it's watched in its turn.
-- The list by age keeps an item until its clearing has been accepted, and shows a new one as soon as it's entered. A look-alike takes the place of the item that it resembles, so the amount counts once. The bands' totals ignore signs.
+- The list by age keeps an item until its clearing has been accepted, and shows a new one as soon as it's entered. A look-alike takes the place of the item that it resembles, so the amount counts once. If several of one amount are marked cleared, only the oldest gives way, so the others are listed too until the sheet is accepted. The bands' totals ignore signs.
+- A ruling is about the cleared item, so it frees every new item of that amount on the sheet, from that item's age and any that it had taken on. The reviewer is told which before they rule.
 - Returning a sheet takes a reason.
+- A sheet's history is shown newest first, up to 100 lines at a time.
 - An account's number is unique. Its first month is this one or in the last three years. A closed account that's reopened goes on from the month where it stopped.
 - Pasted rows are added all together or not at all. Their dates are written as 2027-01-31, and a comma in an amount can only mark thousands.
 - A sheet takes up to 500 new items, and up to 10 files of 10 MB each.

@@ -2,7 +2,7 @@
 
 pub type Money = Decimal(2)
 
-// The limits leave room to add up any number of items that a sheet could have.
+// The limits leave room to add up 92,000 items of the largest amount.
 pub type Balance = Money
   where -999_999_999_999.99 <= it <= 999_999_999_999.99, "Enter an amount of less than a trillion."
 
