@@ -1,7 +1,7 @@
 // An item explains part of the difference between an account's books and its statement. This file
 // says how old one is, and which cleared item it may be standing in for.
 import time { Date, YearMonth }
-import ../share/money { ItemAmount }
+import ../share/money { ItemAmount, Money }
 
 // A form shows the message that follows each `where`.
 pub type Description = Text
@@ -40,50 +40,43 @@ pub fn Item.since(self) -> Date {
   }
 }
 
-// Returns the oldest of the cleared items that have this entry's amount. Taking the oldest means
-// that a younger decoy can't make an old problem look young.
-pub fn look_alike(entry: Entry, candidates: [Cleared]) -> Cleared? {
-  claim (result is none) == every it in candidates { it.item.entry.amount != entry.amount }
-  claim if result is some(found) {
-    candidates.has(found) and found.item.entry.amount == entry.amount
+// Returns the oldest cleared item of each amount, or the first of those that tie. Taking the oldest
+// means that a younger decoy can't make an old problem look young.
+pub fn oldest_by_amount(take candidates: List<Cleared>) -> Map<Money, Cleared> {
+  claim every amount, found in result {
+    (old candidates).has(found) and found.item.entry.amount == amount
   }
 
-  claim every it in candidates {
-    if it.item.entry.amount == entry.amount {
-      result is some(found) and found.item.since() <= it.item.since()
-    }
+  claim every it in old candidates {
+    result.get(it.item.entry.amount) is some(found) and found.item.since() <= it.item.since()
   }
 
-  // This runs for each new item, so it doesn't use `filter`, which would copy every match.
-  var oldest = try candidates.find_where(it => it.item.entry.amount == entry.amount)
-  var since = candidates[oldest].item.since()
-  for at, it in candidates {
-    invariant oldest < candidates.size and candidates[oldest].item.entry.amount == entry.amount
-    invariant since == candidates[oldest].item.since()
-    invariant every passed in candidates[..at] {
-      if passed.item.entry.amount == entry.amount { since <= passed.item.since() }
+  spec all = candidates
+  var oldest = Map<Money, Cleared>()
+  for at, it in take candidates {
+    invariant every amount, found in oldest { all.has(found) and found.item.entry.amount == amount }
+    invariant every passed in all[..at] {
+      oldest.get(passed.item.entry.amount) is some(found)
+        and found.item.since() <= passed.item.since()
     }
 
-    if it.item.entry.amount == entry.amount and it.item.since() < since {
-      (oldest, since) = (at, it.item.since())
-    }
+    amount = it.item.entry.amount
+    if oldest.get(amount) is some(found) and found.item.since() <= it.item.since() { continue }
+    oldest[amount] = it
   }
 
-  candidates[oldest]
+  oldest
 }
 
-// Makes a new item, which takes on the history of its look-alike if it has one.
-pub fn traced(id: Str, entry: Entry, candidates: [Cleared]) -> Item {
+// Makes a new item, which takes on the history of the cleared one of its amount, if there's one.
+pub fn traced(id: Str, entry: Entry, oldest: Map<Money, Cleared>) -> Item {
   claim result.id == id and identical(result.entry, entry)
-  claim result.forerunners.is_empty()
-    == every it in candidates { it.item.entry.amount != entry.amount }
+  claim result.forerunners.is_empty() == not oldest.has(entry.amount)
 
   // Clearing an item and entering it again never makes it younger.
-  claim every it in candidates {
-    if it.item.entry.amount == entry.amount { result.since() <= it.item.since() }
-  }
+  claim if oldest.get(entry.amount) is some(it) { result.since() <= it.item.since() }
 
-  earlier = look_alike(entry, candidates) else return Item { id, entry }
+  earlier = oldest.get(entry.amount) else return Item { id, entry }
   var forerunners = earlier.item.forerunners
   forerunners.push(Forerunner { entry: earlier.item.entry, clearing: earlier.clearing })
   Item { id, entry, forerunners }

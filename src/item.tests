@@ -19,11 +19,18 @@ fn cleared_entry(description: Str, amount: Money, first_date: Str) -> Cleared {
   cleared(Item { id: description, entry: entry(description, amount, first_date) })
 }
 
+// Enters an item while those candidates are watched.
+fn entered(entry: Entry, candidates: [Cleared]) -> Item {
+  traced("new", entry, oldest_by_amount(candidates))
+}
+
 test "only the very same amount is a look-alike" {
-  candidates = [cleared_entry("Deposit", 480.00, "2026-06-01")]
-  expect look_alike(entry("New", 480.00, "2027-01-25"), candidates) == candidates[0]
-  expect look_alike(entry("New", each(480.01, -480.00), "2027-01-25"), candidates) is none
-  expect look_alike(entry("New", 480.00, "2027-01-25"), []) is none
+  deposit = cleared_entry("Deposit", 480.00, "2026-06-01")
+  expect entered(entry("New", 480.00, "2027-01-25"), [deposit]).forerunners
+    == [Forerunner { entry: deposit.item.entry, clearing: deposit.clearing }]
+  expect entered(entry("New", each(480.01, -480.00), "2027-01-25"), [deposit]).forerunners
+    .is_empty()
+  expect entered(entry("New", 480.00, "2027-01-25"), []).forerunners.is_empty()
 }
 
 test "of several look-alikes, the oldest counts, wherever it's listed" {
@@ -33,19 +40,18 @@ test "of several look-alikes, the oldest counts, wherever it's listed" {
     cleared_entry("Older, but another amount", 9.00, "2025-01-01"),
     cleared_entry("Another decoy", 480.00, "2026-11-01"),
   ]
-  expect traced("new", entry("New", 480.00, "2027-01-25"), candidates).since() == day("2026-06-01")
+  expect entered(entry("New", 480.00, "2027-01-25"), candidates).since() == day("2026-06-01")
 }
 
 test "an item that comes back twice keeps the first one's date" {
-  second = traced("2", entry("Second", 480.00, "2026-10-01"), [
-    cleared_entry("First", 480.00, "2026-06-01"),
-  ])
-  third = traced("3", entry("Third", 480.00, "2027-01-25"), [cleared(second)])
+  second =
+    entered(entry("Second", 480.00, "2026-10-01"), [cleared_entry("First", 480.00, "2026-06-01")])
+  third = entered(entry("Third", 480.00, "2027-01-25"), [cleared(second)])
   expect third.since() == day("2026-06-01")
   expect third.forerunners.map(it => "{it.entry.description}") == ["First", "Second"]
 }
 
 test "an item that's older than its look-alike keeps its own date" {
   candidates = [cleared_entry("Deposit", 480.00, "2026-06-01")]
-  expect traced("new", entry("New", 480.00, "2026-01-01"), candidates).since() == day("2026-01-01")
+  expect entered(entry("New", 480.00, "2026-01-01"), candidates).since() == day("2026-01-01")
 }

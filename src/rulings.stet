@@ -22,8 +22,8 @@ export mutation rule_settled(
   sheet = sheet_as_seen(db, user, seen, :review)
   new = sheet.work.added.first_where(it => it.id == new_item_id)
     else fail calls.not_found("That item wasn't added on this sheet.")
-  earlier = item.look_alike(new.entry, sheet.suspects())
-    else fail calls.invalid("That item has no look-alike.")
+  oldest = item.oldest_by_amount(sheet.suspects())
+  earlier = oldest.get(new.entry.amount) else fail calls.invalid("That item has no look-alike.")
   var rulings = sheet.rulings
   rulings.push(Ruling { item_id: earlier.item.id, reviewer_id: user.id, reason })
   save(

@@ -129,8 +129,8 @@ pub fn Sheet.suspects(self) -> List<Cleared> {
 
 // The items that were added on this sheet, each with its forerunners.
 pub fn Sheet.new_items(self) -> List<Item> {
-  suspects = @suspects()
-  @work.added.map(new => item.traced(new.id, new.entry, suspects))
+  oldest = item.oldest_by_amount(@suspects())
+  @work.added.map(new => item.traced(new.id, new.entry, oldest))
 }
 
 // The cleared items that a new one has been matched with.
@@ -141,8 +141,8 @@ pub fn Sheet.matched_items(self) -> List<Item> {
     }
   }
 
-  suspects = @suspects()
-  @work.added.filter_map(new => item.look_alike(new.entry, suspects)?.item)
+  oldest = item.oldest_by_amount(@suspects())
+  @work.added.filter_map(new => oldest.get(new.entry.amount)?.item)
 }
 
 // The items that count as open until this sheet is accepted. One that's only marked cleared is
