@@ -88,18 +88,12 @@ fn compare(office: Office, id: SheetId, model: Model, settled: Tracked? = none) 
   expect rows[1..].map(cells => "{cells[2]} {cells[3]} {cells[6]}").sorted() == listed
 }
 
-fn id_of(office: Office, id: SheetId, name: Str) -> Text {
-  lines = office.ann.send(Server.sheets.get(id)).open
-  copy (lines.first_where(it => it.item.entry.description == name)
-    else panic("it isn't open")).item.id
-}
-
 fn prepare(office: Office, id: SheetId, edit model: Model, plan: Plan) {
   var position = 0
   for edit item in model.items {
     if item.cleared_in is not none { continue }
     if plan.clears[position % 3] {
-      office.ann.send(clearing_on(id, id_of(office, id, item.name), "{id.month.last_day()}"))
+      office.ann.send(clearing_on(id, office.id_of(id, item.name), "{id.month.last_day()}"))
       item.cleared_in = model.month
     }
 
@@ -119,7 +113,7 @@ fn rule(office: Office, id: SheetId, edit model: Model) {
   new = copy model.added.first_where(it => model.oldest_cleared(it.amount) is not none) else return
   settled = model.oldest_cleared(new.amount)
   office.cora.send(
-    Server.rulings.rule_settled(seen(office.cora, id), id_of(office, id, new.name), "Seen")
+    Server.rulings.rule_settled(seen(office.cora, id), office.id_of(id, new.name), "Seen")
   )
   model.items.retain(it => some(it) != settled)
   compare(office, id, model, settled: settled)

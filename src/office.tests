@@ -1,14 +1,17 @@
 // The people and the account that most scenes start with.
 import calls { Edit, Seen }
+import csv
 import test_tabs { BrowserTab, css }
 import time { YearMonth }
-import server/scenarios { TestClient }
+import server/scenarios { move_clock, TestClient }
 import ../share/money { Money }
+import ./carried { clearing_on }
 import ./item { entry }
 import ./ledger { Details }
 import ./people { invited }
 import ./sheet { Balances, SheetId }
 import ./sheets { Version }
+import ./ageing
 import ./preparing
 import ./review
 
@@ -21,6 +24,12 @@ pub fn open_office(first_month: Str = "2026-11") -> Office {
   details = Details { number: "1010", name: "Bank", assignee_id: ann_id }
   bank_id = cora.send(Server.ledger.add(details, month(first_month)))
   Office { ann, ann_id, cora, cora_id, bank_id }
+}
+
+// The same, with the clock put back to January 8, 2027.
+pub fn office_in_january(first_month: Str) -> Office {
+  move_clock(24h * -52)
+  open_office(first_month)
 }
 
 // November has been accepted with a deposit of 480.00 from June 1, whose id this also returns.
@@ -74,6 +83,30 @@ pub fn hand_in(person: TestClient, id: SheetId) {
 pub fn Office.finish(self, id: SheetId) {
   hand_in(@ann, id)
   @cora.send(Server.review.accept(seen(@cora, id)))
+}
+
+// Ann adds an item to the bank's sheet for that month.
+pub fn Office.enter(self, which: Str, name: Str, first_date: Str, amount: Money = 480) {
+  @ann.send(Server.preparing.add_item(@bank(which), entry(name, amount, first_date)))
+}
+
+pub fn Office.clear(self, which: Str, name: Str, date: Str) {
+  @ann.send(clearing_on(@bank(which), @id_of(@bank(which), name), date))
+}
+
+pub fn Office.id_of(self, id: SheetId, name: Str) -> Text {
+  lines = @ann.send(Server.sheets.get(id)).open
+  copy (lines.first_where(it => it.item.entry.description == name)
+    else panic("it isn't open")).item.id
+}
+
+// Each item of the list by age, with its combined age. The download has to agree.
+pub fn Office.list_by_age(self) -> List<Text> {
+  items = @cora.send(Server.ageing.report()).items
+  listed = items.map(it => "{it.item.entry.description} {it.item.age}")
+  downloaded = csv.rows(@cora.get("/open-items.csv").body, ',')
+  expect downloaded[1..].map(cells => "{cells[2]} {cells[6]}") == listed
+  listed
 }
 
 pub fn sheet_tab(person: TestClient, id: SheetId) -> BrowserTab {

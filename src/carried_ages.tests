@@ -1,0 +1,44 @@
+// Scenes in which a cleared item passes its age to one that was carried onto the same sheet.
+import server/scenarios
+import ./main { play }
+import ./office { month, Office, office_in_january }
+import ./board
+import ./sheets
+
+with scenarios
+
+// Ann enters a pair that cancels out in November, and clears the old item and half of the pair in
+// December. The difference is 480.00 throughout.
+fn office_with_twin() -> Office {
+  office = office_in_january("2026-10")
+  office.enter("2026-10", "Old", "2026-06-01")
+  office.finish(office.bank("2026-10"))
+  office.enter("2026-11", "Twin", "2026-11-20")
+  office.enter("2026-11", "Offset", "2026-11-20", amount: -480)
+  office.finish(office.bank("2026-11"))
+  for name in ["Old", "Offset"] { office.clear("2026-12", name, "2026-12-03") }
+  office
+}
+
+// Each open item with its combined age, and the items whose age it has taken on.
+fn shown(office: Office, which: Str) -> List<Text> {
+  office.ann.send(Server.sheets.get(office.bank(which))).open.map(line => {
+    earlier = line.item.forerunners.map(it => ", after {it.entry.description}").join("")
+    "{line.item.entry.description} {line.item.age}{earlier}"
+  })
+}
+
+test "an item that was entered before the old one was cleared takes on its age" {
+  play(() => {
+    office = office_with_twin()
+    expect office.list_by_age() == ["Old 221", "Twin 221", "Offset 49"]
+    expect shown(office, "2026-12") == ["Twin 213, after Old"]
+    summary = office.cora.send(Server.board.get(month("2026-12"))).sheets[0]
+    expect summary.look_alike_count == 1 and summary.oldest_age == 213
+
+    office.finish(office.bank("2026-12"))
+    expect office.list_by_age() == ["Twin 221"]
+    expect shown(office, "2026-11") == ["Old 182", "Twin 10", "Offset 10"]
+    expect shown(office, "2026-12") == ["Twin 213, after Old"]
+  })
+}
