@@ -22,7 +22,7 @@ table Amount | value: Money {
   refund     | -480.00
 }
 
-type Review = accept | rule | rule_and_return | crash
+type Review = accept | rule | rule_on_carried | rule_and_return | crash
 type Additions = List<(Amount, u8)> where it.size <= 3  // each with how many days old it is
 
 data Plan { clears: [Bool; 3], adds: Additions, review: Review }
@@ -39,8 +39,20 @@ fn Model.oldest_cleared(self, amount: Money) -> Tracked? {
     .min_by(it => (it.since, it.cleared_in else 0))
 }
 
+// The oldest item that this sheet cleared, of those that have this one's amount and are older.
+fn Model.older_twin(self, carried: Tracked) -> Tracked? {
+  @items
+    .filter(
+      it => it.cleared_in == @month and it.amount == carried.amount and it.since < carried.since
+    )
+    .min_by(it => it.since)
+}
+
 fn Model.open(self) -> List<Tracked> {
-  @items.filter(it => it.cleared_in is none) + @added.map(new => Tracked {
+  carried = @items
+    .filter(it => it.cleared_in is none)
+    .map(it => Tracked { ..it, since: @older_twin(it)?.since else it.since })
+  carried + @added.map(new => Tracked {
     ..new,
     since: min(new.since, @oldest_cleared(new.amount)?.since else new.since),
   })
@@ -108,12 +120,24 @@ fn prepare(office: Office, id: SheetId, edit model: Model, plan: Plan) {
   }
 }
 
-// Cora rules on the first look-alike, if there's one.
+// Cora rules on the first new look-alike, or else on a carried one.
 fn rule(office: Office, id: SheetId, edit model: Model) {
-  new = copy model.added.first_where(it => model.oldest_cleared(it.amount) is not none) else return
-  settled = model.oldest_cleared(new.amount)
+  new = copy model.added.first_where(it => model.oldest_cleared(it.amount) is not none)
+    else return rule_on_carried(office, id, edit model)
+  settle(office, id, edit model, new.name, model.oldest_cleared(new.amount))
+}
+
+// Cora rules on the first carried item that has taken on an age this month, if there's one.
+fn rule_on_carried(office: Office, id: SheetId, edit model: Model) {
+  carried = copy model.items.first_where(
+    it => it.cleared_in is none and model.older_twin(it) is not none
+  ) else return
+  settle(office, id, edit model, carried.name, model.older_twin(carried))
+}
+
+fn settle(office: Office, id: SheetId, edit model: Model, look_alike: Str, settled: Tracked?) {
   office.cora.send(
-    Server.rulings.rule_settled(seen(office.cora, id), office.id_of(id, new.name), "Seen")
+    Server.rulings.rule_settled(seen(office.cora, id), office.id_of(id, look_alike), "Seen")
   )
   model.items.retain(it => some(it) != settled)
   compare(office, id, model, settled: settled)
@@ -130,6 +154,7 @@ fn play_months(plans: [Plan]) {
       match plan.review {
         :accept => {}
         :rule => rule(office, id, edit model)
+        :rule_on_carried => rule_on_carried(office, id, edit model)
         :rule_and_return => {
           var lapsing = copy model
           rule(office, id, edit lapsing)
@@ -175,5 +200,18 @@ test "they also agree over five busy months" with scenarios {
     Plan { clears: keep, adds: [(:deposit, 2)], review: :crash },
     Plan { clears: all, adds: [(:deposit, 3), (:deposit, 4)], review: :rule },
     Plan { clears: keep, adds: [(:refund, 5), (:deposit, 6)], review: :accept },
+  ])
+}
+
+test "they also agree when two older items are cleared beside a carried one" with scenarios {
+  set_time_limit(2m)
+  play_months([
+    Plan {
+      clears: [false; 3],
+      adds: [(:deposit, 90), (:deposit, 5), (:deposit, 200)],
+      review: :accept,
+    },
+    Plan { clears: [true, false, true], adds: [], review: each(Review.all) },
+    Plan { clears: [false; 3], adds: [(:deposit, 1)], review: :accept },
   ])
 }

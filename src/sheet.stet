@@ -223,7 +223,18 @@ pub proof fn age_survives_clearing(sheet: Sheet, old_item: Item, new: NewItem) {
   }
 }
 
-// The same holds if the item was cleared on an earlier sheet, and is still watched.
+// Whichever was entered first, a clearing leaves nothing of its amount open at a younger age.
+pub proof fn nothing_younger_stays_open(sheet: Sheet, old_item: Item) {
+  require sheet.status is not :accepted
+  require sheet.opening.items.has(old_item) and sheet.work.clearings.has(old_item.id)
+  require every ruling in sheet.rulings { ruling.item_id != old_item.id }
+
+  claim every open in sheet.open_items() {
+    if open.entry.amount == old_item.entry.amount { open.since() <= old_item.since() }
+  }
+}
+
+// A new item also takes on the age of one that was cleared on an earlier sheet, and is still watched.
 pub proof fn age_survives_a_gap(sheet: Sheet, earlier: Cleared, new: NewItem) {
   require sheet.opening.watched.has(earlier)
   require sheet.work.added.has(new) and new.entry.amount == earlier.item.entry.amount
