@@ -1,7 +1,6 @@
 # Notes
 
 ## Open questions
-- **Should an item that's entered before the old one is cleared be pointed out?** Today it isn't, so an accountant can make an old item young with no ruling. With 480.00 open from June, they add 480.00 and -480.00 in December, and clear the old item and the -480.00 in January. The balances needn't change, and the 480.00 that's left dates from December. The same happens if it's added while an accepted look-alike is open, and that is cleared later. The app could instead pass a cleared item's age to any younger open one of its amount. That would also flag honest pairs, such as two equal deposits that clear a month apart.
 - **How far does the app look for an item that came back?** The brief sets no limit. It looks in the same account, at what was cleared on the same sheet or on the twelve before it. So 480.00 passes as new if it comes back on the thirteenth, in another account, or as 479.00 and 1.00. Looking further would flag more coincidences.
 - **What if a look-alike is a coincidence,** such as a monthly fee? We let the reviewer rule that the old item was really settled, with a reason that stays on the sheet. Without a ruling, the new item keeps the combined age for good. A controller who cleared the old item on an earlier sheet may make that ruling. Should it take someone else?
 - **Should a controller be able to invite people alone?** Today they can, so one who invites a second address of their own can prepare with that and accept with the first. They can even give it a colleague's name, and sheets show only names. An admin could approve each invitation instead.
@@ -16,11 +15,13 @@
 3. Only a controller or an admin accepts a sheet, and only as it was handed in and as they last saw it.
 4. An accepted sheet never changes, and no sheet is ever deleted.
 5. Every item that's open on an accepted sheet is on the next month's, with the same amount and first date. Nobody can edit or remove it there, but only mark it cleared.
-6. A new item with the amount of a watched one is pointed out, and its age counts from the older one's first date. An item is watched on the sheet that clears it and the twelve after, until a sheet is accepted with its look-alike or with a ruling on it. Only a reviewer who didn't prepare the sheet can make a ruling, which names them, and lapses if the sheet is returned or taken back.
+6. A new item with the amount of a watched one is pointed out, and its age counts from the older one's first date. An item is watched on the sheet that clears it and the twelve after, until a sheet is accepted with a new look-alike of it or with a ruling on it. Only a reviewer who didn't prepare the sheet can make a ruling, which names them, and lapses if the sheet is returned or taken back.
 7. An account isn't closed while it has items.
 8. Each change to a sheet is recorded in its history, in the name of whoever made it. A history is never rewritten.
 9. An accountant sees only the accounts that are assigned to them, and someone who isn't signed in sees nothing.
 10. An account has one unfinished sheet at a time. Accepting it starts the next month's, so no month is skipped. Its first month can't be changed.
+11. Clearing an item never leaves a younger one of the same amount open on that sheet at a younger age, whichever was entered first, unless a reviewer has ruled on it.
+12. Taking on an age never changes an item's own amount or first date, or what an accepted sheet shows.
 
 | Who | Sees | May |
 |-|-|-|
@@ -36,7 +37,8 @@
 - An item's dates need a four-digit year. They can't be after its sheet's month or after tomorrow, and an item can't be cleared before its first date.
 - On a sheet and on the board, ages are counted to the month's last day, and a cleared item's to the day that it cleared. Elsewhere they're counted to today.
 - A combined age runs from the earliest first date, and includes any gap between the items. If several cleared items fit, the oldest counts.
-- Once a look-alike has been accepted, it carries the old item's age. While it's open, another item of that amount on a later sheet isn't pointed out. When it's cleared, it's watched in its turn.
+- A carried item becomes a look-alike when its sheet clears one of its amount with a greater combined age. An item that's only watched from an earlier sheet passes its age to new items alone. Sheets that were accepted before this rule show what they showed then, and those that were unfinished follow it.
+- Once a look-alike has been accepted, it carries the old item's age, and is watched in its turn when it's cleared. A new look-alike ends the watch on the oldest cleared item of its amount, and a carried one ends none.
 - The list by age keeps an item until its clearing has been accepted, and shows a new one as soon as it's entered. A look-alike takes the place of the item that it resembles, so the amount counts once. If several of one amount are marked cleared, only the oldest gives way, so the others are listed too until the sheet is accepted. The bands' totals ignore signs.
 - A ruling is about the cleared item, so it frees every new item of that amount on the sheet, from that item's age and any that it had taken on. The reviewer is told which before they rule.
 - Returning a sheet takes a reason.

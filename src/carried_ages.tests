@@ -42,3 +42,54 @@ test "an item that was entered before the old one was cleared takes on its age" 
     expect shown(office, "2026-12") == ["Twin 213, after Old"]
   })
 }
+
+// A from June 1, and B, are carried onto November's sheet.
+fn office_with_pair(second_date: Str = "2026-08-01") -> Office {
+  office = office_in_january("2026-10")
+  office.enter("2026-10", "A", "2026-06-01")
+  office.enter("2026-10", "B", second_date)
+  office.finish(office.bank("2026-10"))
+  office
+}
+
+test "clearing the younger of two items, or one of two that are as old, points out nothing" {
+  (second_date, cleared, left) =
+    each(("2026-08-01", "B", "A 213"), ("2026-06-01", "B", "A 213"), ("2026-06-01", "A", "B 213"))
+  play(() => {
+    office = office_with_pair(second_date)
+    office.finish(office.bank("2026-11"))
+    office.clear("2026-12", cleared, "2026-12-03")
+    expect shown(office, "2026-12") == [left]
+  })
+}
+
+test "a look-alike that's cleared passes its combined age to a carried item" {
+  play(() => {
+    office = office_in_january("2026-09")
+    office.enter("2026-09", "Old", "2026-06-01")
+    office.finish(office.bank("2026-09"))
+    office.clear("2026-10", "Old", "2026-10-03")
+    office.enter("2026-10", "B", "2026-10-20")
+    office.finish(office.bank("2026-10"))
+    office.enter("2026-11", "C", "2026-11-20")
+    office.enter("2026-11", "Offset", "2026-11-20", amount: -480)
+    office.finish(office.bank("2026-11"))
+    expect shown(office, "2026-11") == ["B 182, after Old", "C 10", "Offset 10"]
+
+    for name in ["B", "Offset"] { office.clear("2026-12", name, "2026-12-03") }
+    expect shown(office, "2026-12") == ["C 213, after Old, after B"]
+  })
+}
+
+test "an item that has passed its age to a carried one is still watched" {
+  play(() => {
+    office = office_with_pair()
+    office.clear("2026-11", "A", "2026-11-03")
+    office.finish(office.bank("2026-11"))
+    expect shown(office, "2026-11") == ["B 182, after A"]
+
+    office.enter("2026-12", "C", "2026-12-10")
+    expect shown(office, "2026-12") == ["B 213, after A", "C 213, after A"]
+    expect office.ann.send(Server.sheets.get(office.bank("2026-12"))).open[1].item.own_age == 21
+  })
+}

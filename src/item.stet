@@ -15,7 +15,7 @@ pub data Entry { description: Description, amount: ItemAmount, first_date: Date 
 
 pub data Clearing { date: Date, reason: Remark }
 
-// An earlier item of the same amount, which was cleared before this one appeared.
+// A cleared item of the same amount, whose age this one has taken on.
 pub data Forerunner { entry: Entry, clearing: Clearing }
 
 // An item may have come back several times, so it lists its forerunners, from the first to the
@@ -38,6 +38,11 @@ pub fn Item.since(self) -> Date {
   } else {
     @entry.first_date
   }
+}
+
+// This is the same item, with the same amount and first date, and it's no younger.
+pub spec fn Item.continues(self, was: Item) -> Bool {
+  @id == was.id and @entry == was.entry and @since() <= was.since()
 }
 
 // Returns the oldest cleared item of each amount, or the first of those that tie. Taking the oldest
@@ -68,6 +73,13 @@ pub fn oldest_by_amount(take candidates: List<Cleared>) -> Map<Money, Cleared> {
   oldest
 }
 
+// The forerunners that a cleared item passes on, which end with itself.
+fn Cleared.history(self) -> List<Forerunner> {
+  var forerunners = @item.forerunners
+  forerunners.push(Forerunner { entry: @item.entry, clearing: @clearing })
+  forerunners
+}
+
 // Makes a new item, which takes on the history of the cleared one of its amount, if there's one.
 pub fn traced(id: Str, entry: Entry, oldest: Map<Money, Cleared>) -> Item {
   claim result.id == id and identical(result.entry, entry)
@@ -77,7 +89,31 @@ pub fn traced(id: Str, entry: Entry, oldest: Map<Money, Cleared>) -> Item {
   claim if oldest.get(entry.amount) is some(it) { result.since() <= it.item.since() }
 
   earlier = oldest.get(entry.amount) else return Item { id, entry }
-  var forerunners = earlier.item.forerunners
-  forerunners.push(Forerunner { entry: earlier.item.entry, clearing: earlier.clearing })
-  Item { id, entry, forerunners }
+  Item { id, entry, forerunners: earlier.history() }
+}
+
+// Returns the cleared item whose age a carried one takes on, which has to be older than it.
+pub fn older_twin(carried: Item, oldest: Map<Money, Cleared>) -> read Cleared? {
+  from oldest
+
+  earlier = try oldest.get(carried.entry.amount)
+  if earlier.item.since() < carried.since() { earlier } else { none }
+}
+
+// Gives a carried item the history of its older twin, if it has one, ahead of its own.
+pub fn retraced(take carried: Item, oldest: Map<Money, Cleared>) -> Item {
+  claim result.id == old carried.id and identical(result.entry, old carried.entry)
+  claim if oldest.get(result.entry.amount) is some(it) and it.item.since() < (old carried).since() {
+    result.since() == it.item.since() and not result.forerunners.is_empty()
+  } else {
+    identical(result, old carried)
+  }
+
+  earlier = older_twin(carried, oldest) else return carried
+  var forerunners = earlier.history()
+
+  // The two may share forerunners, and repeating those could double a history again and again.
+  own = carried.forerunners.filter(it => not forerunners.has(it))
+  forerunners.append(own)
+  Item { ..carried, forerunners }
 }

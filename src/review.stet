@@ -49,7 +49,12 @@ export mutation send_back(
 // Accepting a sheet also starts the next month's, so its open items always have somewhere to go.
 export mutation accept(user: User, edit db: State, edit tx: Tx, seen: Seen<Version>) {
   id = seen.value.id
-  accepted = Sheet { ..sheet_as_seen(db, user, seen, :review), status: :accepted }
+  accepted = Sheet {
+    ..sheet_as_seen(db, user, seen, :review),
+    status: :accepted,
+    passed_ages_on: true,
+  }
+
   account = access.account(db, user, id.account_id)
 
   // For the proof that the sheets stay in order: an unfinished sheet is its account's current one.
@@ -59,6 +64,7 @@ export mutation accept(user: User, edit db: State, edit tx: Tx, seen: Seen<Versi
   save(edit db, edit tx, id, accepted, :accepted)
 
   month = accepted.month.plus_months(1) else panic("a month that has ended has another after it")
+  prove id.month < month
   next = Sheet { month, opening: accepted.closing() }
   db.sheets.insert((id.account_id, month), Private(id.account_id, next))
   db.accounts.put(id.account_id, Account { ..account, current_month: month })

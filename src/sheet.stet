@@ -47,6 +47,8 @@ pub data Sheet {
   preparer_ids: List<Text> = [],
   rulings: List<Ruling> = [],
   revision: Int = 0,
+  // Accepting sets this, so it's missing where a release from before `passes_ages_on` did that.
+  passed_ages_on: Bool = false,
 }
 
 pub fn Sheet.preparers_with(self, user_id: Str) -> List<Text> {
@@ -123,14 +125,48 @@ pub fn Sheet.cleared_entry(self, item_id: Str) -> Entry {
 }
 
 // The cleared items that a new one could be standing in for.
-pub fn Sheet.suspects(self) -> List<Cleared> {
-  @cleared().filter(cleared => not @rulings.any(ruling => ruling.item_id == cleared.item.id))
+pub fn Sheet.suspects(self) -> List<Cleared> { @cleared().filter(it => not @is_settled(it)) }
+
+fn Sheet.is_settled(self, cleared: Cleared) -> Bool {
+  @rulings.any(ruling => ruling.item_id == cleared.item.id)
+}
+
+// Whether a clearing passes its item's age to carried ones. A sheet that was accepted before that
+// was the rule goes on showing what its reviewer saw.
+pub fn Sheet.passes_ages_on(self) -> Bool { @status is not :accepted or @passed_ages_on }
+
+// The cleared items that a carried one could be standing in for, which are only this sheet's.
+fn Sheet.oldest_newly_cleared(self) -> Map<Money, Cleared> {
+  if not @passes_ages_on() { return Map() }
+  item.oldest_by_amount(@newly_cleared().filter(it => not @is_settled(it)))
+}
+
+// The carried items that stay open, each with any age that it takes on here.
+pub fn Sheet.carried_items(self) -> List<Item> {
+  oldest = @oldest_newly_cleared()
+  @still_open().map(carried => item.retraced(carried, oldest))
 }
 
 // The items that were added on this sheet, each with its forerunners.
 pub fn Sheet.new_items(self) -> List<Item> {
   oldest = item.oldest_by_amount(@suspects())
   @work.added.map(new => item.traced(new.id, new.entry, oldest))
+}
+
+// By the id of each item that takes on an age on this sheet, the id of the cleared item that it's
+// from. These are the look-alikes that a reviewer can rule on.
+pub fn Sheet.age_sources(self) -> Map<Text, Text> {
+  (for_carried, for_new) = (@oldest_newly_cleared(), item.oldest_by_amount(@suspects()))
+  var sources = Map<Text, Text>()
+  for carried in @still_open() {
+    if item.older_twin(carried, for_carried) is some(it) { sources[carried.id] = it.item.id }
+  }
+
+  for new in @work.added {
+    if for_new.get(new.entry.amount) is some(it) { sources[new.id] = it.item.id }
+  }
+
+  sources
 }
 
 // The cleared items that a new one has been matched with.
@@ -156,29 +192,40 @@ pub fn Sheet.outstanding(self) -> List<Item> {
   }
 
   // An item that isn't marked cleared is there itself, even beside an older one of its amount.
-  claim every carried in @opening.items { @work.clearings.has(carried.id) or result.has(carried) }
+  claim every carried in @opening.items {
+    @work.clearings.has(carried.id) or any listed in result { listed.continues(carried) }
+  }
+
+  // It has the age that the sheet gives it.
+  claim every carried in @carried_items() { result.has(carried) }
 
   // Each new item is there, and nothing is that isn't new or carried.
   claim every new in @work.added {
     any listed in result { listed.id == new.id and listed.entry == new.entry }
   }
 
-  claim every listed in result { @opening.items.has(listed) or @new_items().has(listed) }
+  claim every listed in result {
+    @open_items().has(listed) or (@opening.items.has(listed) and @work.clearings.has(listed.id))
+  }
 
-  matched = @matched_items()
-  @opening.items.filter(carried => not (@work.clearings.has(carried.id) and matched.has(carried)))
-    + @new_items()
+  (matched, oldest) = (@matched_items(), @oldest_newly_cleared())
+  carried_on = @opening.items.filter_map(carried => {
+    if not @work.clearings.has(carried.id) { return some(item.retraced(carried, oldest)) }
+    if matched.has(carried) { none } else { some(carried) }
+  })
+
+  carried_on + @new_items()
 }
 
 // ## The next month
 
-pub fn Sheet.open_items(self) -> List<Item> { @still_open() + @new_items() }
+pub fn Sheet.open_items(self) -> List<Item> { @carried_items() + @new_items() }
 
 // What the next month's sheet opens with.
 pub fn Sheet.closing(self) -> Opening {
-  // No item is lost or changed on the way.
+  // No item is lost, changed or made younger on the way.
   claim every carried in @opening.items {
-    @work.clearings.has(carried.id) or result.items.has(carried)
+    @work.clearings.has(carried.id) or any kept in result.items { kept.continues(carried) }
   }
 
   claim every new in @work.added {
@@ -225,7 +272,7 @@ pub proof fn age_survives_clearing(sheet: Sheet, old_item: Item, new: NewItem) {
 
 // Whichever was entered first, a clearing leaves nothing of its amount open at a younger age.
 pub proof fn nothing_younger_stays_open(sheet: Sheet, old_item: Item) {
-  require sheet.status is not :accepted
+  require sheet.status is not :accepted or sheet.passed_ages_on
   require sheet.opening.items.has(old_item) and sheet.work.clearings.has(old_item.id)
   require every ruling in sheet.rulings { ruling.item_id != old_item.id }
 
@@ -234,7 +281,8 @@ pub proof fn nothing_younger_stays_open(sheet: Sheet, old_item: Item) {
   }
 }
 
-// A new item also takes on the age of one that was cleared on an earlier sheet, and is still watched.
+// A new item also takes on the age of one that was cleared on an earlier sheet, and is still
+// watched.
 pub proof fn age_survives_a_gap(sheet: Sheet, earlier: Cleared, new: NewItem) {
   require sheet.opening.watched.has(earlier)
   require sheet.work.added.has(new) and new.entry.amount == earlier.item.entry.amount
@@ -276,4 +324,40 @@ pub proof fn new_amount_is_left_alone(sheet: Sheet, new: NewItem) {
   claim any kept in sheet.closing().items {
     kept.id == new.id and kept.entry == new.entry and kept.forerunners.is_empty()
   }
+
+  prove every it in sheet.suspects() { it.item.entry.amount != new.entry.amount }
+  prove not item.oldest_by_amount(sheet.suspects()).has(new.entry.amount)
+}
+
+// A carried item is as it came, unless this sheet clears an older one of its amount with no ruling.
+pub proof fn carried_item_is_left_alone(sheet: Sheet, carried: Item) {
+  require sheet.opening.items.has(carried) and not sheet.work.clearings.has(carried.id)
+  require every it in sheet.opening.items {
+    if sheet.work.clearings.has(it.id) and it.entry.amount == carried.entry.amount {
+      carried.since() <= it.since() or any ruling in sheet.rulings { ruling.item_id == it.id }
+    }
+  }
+
+  claim sheet.closing().items.has(carried)
+
+  prove every it in sheet.newly_cleared() {
+    sheet.opening.items.has(it.item) and sheet.work.clearings.has(it.item.id)
+  }
+
+  prove if sheet.oldest_newly_cleared().get(carried.entry.amount) is some(it) {
+    sheet.newly_cleared().has(it)
+      and not sheet.is_settled(it)
+      and carried.since() <= it.item.since()
+  }
+
+  prove item.retraced(carried, sheet.oldest_newly_cleared()) == carried
+  prove sheet.carried_items().has(carried)
+}
+
+// No carried item takes on an age on a sheet that an earlier release accepted.
+pub proof fn earlier_acceptances_stand(sheet: Sheet) {
+  require sheet.status is :accepted and not sheet.passed_ages_on
+
+  claim sheet.carried_items()
+    == sheet.opening.items.filter(it => not sheet.work.clearings.has(it.id))
 }

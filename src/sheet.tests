@@ -103,6 +103,52 @@ test "a cleared item isn't watched once it has come back, or has been ruled sett
   expect sheet.closing().watched.is_empty() and sheet.new_items()[0].since() == day("2027-01-31")
 }
 
+// February's sheet clears the deposit from June, beside a twin from January 31.
+fn february_with_twin() -> Sheet {
+  var sheet = january()
+  add(edit sheet, "twin", 480.00)
+  sheet = next_of(sheet)
+  clear(edit sheet, "deposit")
+  sheet
+}
+
+test "a sheet that an earlier release accepted passes no age to a carried item, then or later" {
+  accepted = Sheet { ..february_with_twin(), status: :accepted }
+  twin = Item { id: "twin", entry: entry("twin", 480.00, "2027-01-31") }
+  expect accepted.open_items()[1..] == [twin]
+  expect next_of(accepted).outstanding()[1..] == [twin]
+}
+
+test "a sheet that an earlier release left unfinished does pass it on" {
+  sheet = Sheet { ..february_with_twin(), status: each(:draft, :returned, :handed_in) }
+  expect sheet.open_items()[1].since() == day("2026-06-01")
+}
+
+fn history_of(item: Item) -> List<Text> { item.forerunners.map(it => "{it.entry.description}") }
+
+test "a carried look-alike keeps its own history, and a ruling takes it back to that" {
+  var sheet = january()
+  sheet.opening.items.push(Item { id: "older", entry: entry("Older", 480.00, "2026-02-01") })
+  clear(edit sheet, "deposit")
+  add(edit sheet, "again", 480.00)
+  sheet = next_of(sheet)
+  clear(edit sheet, "older")
+  expect history_of(sheet.open_items()[1]) == ["Older", "Deposit"]
+
+  sheet.rulings.push(Ruling { item_id: "older", reviewer_id: "cora", reason: "Seen" })
+  expect sheet.open_items()[1].since() == day("2026-06-01")
+}
+
+test "a forerunner that two items share is listed once" {
+  var sheet = january()
+  clear(edit sheet, "deposit")
+  add(edit sheet, "again", 480.00)
+  sheet.work.added.push(NewItem { id: "older", entry: entry("Older", 480.00, "2026-02-01") })
+  sheet = next_of(sheet)
+  clear(edit sheet, "older")
+  expect history_of(sheet.open_items()[1]) == ["Deposit", "Older"]
+}
+
 // In each month, every carried item is cleared, and `count` are added with a few amounts among
 // them.
 fn busy_sheet(months: Int, count: Int, amounts: Int) -> Sheet {

@@ -83,6 +83,11 @@ pub fn accepted_is_final(before: State, after: State) -> Bool {
   all_sheet_changes(before, after, (_, was, _) => was.status is not :accepted)
 }
 
+// Only an earlier release may have left a sheet whose clearings pass no age to its carried items.
+pub fn ages_survive_acceptance(before: State, after: State) -> Bool {
+  all_sheet_changes(before, after, (_, _, new) => new.passes_ages_on())
+}
+
 pub fn open_items_carry_forward(before: State, after: State) -> Bool {
   all_sheet_changes(before, after, (account_id, was, new) => {
     if new.opening != was.opening or new.month != was.month { return false }

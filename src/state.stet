@@ -111,6 +111,12 @@ pub State is saved_state.Stored {
     )
     proved require kept_items
 
+    kept_ages = tx.keeps_rule(
+      "a sheet is accepted with the ages that it showed",
+      sheet_rules.ages_survive_acceptance(before, after),
+    )
+    proved require kept_ages
+
     kept_open = tx.keeps_rule(
       "an account with items is never closed or removed",
       sheet_rules.closed_only_when_empty(before, after),

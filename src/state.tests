@@ -90,7 +90,7 @@ fn broken_by(user_id: Str, status: Status, make_edit: fn(edit Sheet)) -> Text? {
 }
 
 fn accept(edit db: State, sheet: Sheet) {
-  put(edit db, Sheet { ..sheet, status: :accepted })
+  put(edit db, Sheet { ..sheet, status: :accepted, passed_ages_on: true })
   put(edit db, next_of(sheet))
   db.accounts.put("bank", Account { ..bank(), current_month: month("2027-02") })
 }
@@ -208,6 +208,13 @@ test "open items carry forward unchanged" {
     accept(edit db, prepared(:handed_in))
     put(edit db, Sheet { month: month("2027-02") })
   }) == rule
+}
+
+test "a sheet is accepted with the ages that it showed" {
+  expect broken_rule(holding(prepared(:handed_in)), "cora", db => {
+    accept(edit db, prepared(:handed_in))
+    put(edit db, prepared(:accepted))
+  }) == "a sheet is accepted with the ages that it showed"
 }
 
 test "an account with items is never closed or removed" {
