@@ -1,8 +1,11 @@
 // Scenes in which a cleared item passes its age to one that was carried onto the same sheet.
+import test_tabs { BrowserTab, css }
 import server/scenarios
 import ./main { play }
-import ./office { month, Office, office_in_january }
+import ./office { hand_in, month, Office, office_in_january, rows, seen, sheet_tab }
 import ./board
+import ./review
+import ./rulings
 import ./sheets
 
 with scenarios
@@ -91,5 +94,110 @@ test "an item that has passed its age to a carried one is still watched" {
     office.enter("2026-12", "C", "2026-12-10")
     expect shown(office, "2026-12") == ["B 213, after A", "C 213, after A"]
     expect office.ann.send(Server.sheets.get(office.bank("2026-12"))).open[1].item.own_age == 21
+  })
+}
+
+test "each screen points out a carried look-alike, which keeps its own first date" with test_tabs {
+  play(() => {
+    office = office_with_twin()
+    tab = sheet_tab(office.cora, office.bank("2026-12"))
+    expect tab.is_visible("Combined age 213 days, against 41 days on its own")
+    expect tab.texts(css(".look-alike li"))
+      == ["Old Jun 1, 2026 to Dec 3, 2026. Cleared: Credited", "Twin Open since Nov 20, 2026"]
+    expect rows(tab, ".open-items") == ["Twin | Nov 20, 2026 | 213 days combined | 480.00"]
+    tab.visit("/")
+    expect rows(tab, ".sheets", columns: 7)
+      == ["Bank 1 look-alike | 1010 | ann | In preparation | – | 1 | 213 days"]
+    tab.visit("/look-alikes")
+    expect tab.is_visible("Combined age 221 days, against 49 days on its own")
+
+    office.finish(office.bank("2026-12"))
+    tab.visit("/ages")
+    expect rows(tab, "main", columns: 6)
+      == ["Twin | 1010 Bank | ann | Nov 20, 2026 | 221 days combined | 480.00"]
+  })
+}
+
+// Makes a ruling from that look-alike's card, and returns what the dialog said that it would do.
+fn rule_from(tab: BrowserTab, name: Str) -> Text {
+  tab.click("Rule on {name}")
+  told = tab.texts(css("dialog p")).join(" ")
+  tab.type("How do you know?", "It's on page 2.")
+  tab.click("Rule that it was settled")
+  told.replace(" Your name and reason stay on the sheet.", "")
+}
+
+test "a ruling frees a carried look-alike, for good if the sheet is then accepted" with test_tabs {
+  play(() => {
+    office = office_with_twin()
+    (cora, id) = (office.cora, office.bank("2026-12"))
+    hand_in(office.ann, id)
+    expect rule_from(sheet_tab(cora, id), "Twin") == "If so, “Twin” won't take on the age of “Old”."
+    expect shown(office, "2026-12") == ["Twin 41"]
+    if each(true, false) {
+      cora.send(Server.review.accept(seen(cora, id)))
+      expect office.list_by_age() == ["Twin 49"] and shown(office, "2026-12") == ["Twin 41"]
+    } else {
+      cora.send(Server.review.send_back(seen(cora, id), "Not yet."))
+      expect shown(office, "2026-12") == ["Twin 213, after Old"]
+      sheet_tab(office.ann, id).click("Reopen Old")
+      expect shown(office, "2026-12") == ["Old 213", "Twin 41"]
+    }
+  })
+}
+
+test "a ruling's dialog names the carried and new items that it frees, and no others"
+    with test_tabs {
+  play(() => {
+    office = office_with_pair()
+    office.enter("2026-11", "Older", "2026-05-01")
+    office.enter("2026-11", "C", "2026-11-20")
+    office.finish(office.bank("2026-11"))
+    for name in ["A", "B"] { office.clear("2026-12", name, "2026-12-03") }
+    office.enter("2026-12", "D", "2026-12-10")
+    hand_in(office.ann, office.bank("2026-12"))
+    expect shown(office, "2026-12") == ["Older 244", "C 213, after A", "D 213, after A"]
+
+    tab = sheet_tab(office.cora, office.bank("2026-12"))
+    expect rule_from(tab, "D") == "If so, “C” and “D” won't take on the age of “A”."
+    expect shown(office, "2026-12") == ["Older 244", "C 152, after B", "D 152, after B"]
+    expect rule_from(tab, "C") == "If so, “C” and “D” won't take on the age of “B”."
+    expect shown(office, "2026-12") == ["Older 244", "C 41", "D 21"]
+  })
+}
+
+test "a ruling on a later sheet leaves the age that an item was carried in with" with test_tabs {
+  play(() => {
+    office = office_with_pair()
+    (cora, id) = (office.cora, office.bank("2026-12"))
+    office.clear("2026-11", "A", "2026-11-03")
+    office.finish(office.bank("2026-11"))
+    office.enter("2026-12", "C", "2026-12-10")
+    hand_in(office.ann, id)
+
+    tab = sheet_tab(cora, id)
+    expect not tab.is_visible("Rule on B")
+    expect cora.send(
+      Server.rulings.rule_settled(seen(cora, id), office.id_of(id, "B"), "Seen")
+    ) fails e and e.message == "That item has no look-alike to rule on."
+    expect rule_from(tab, "C") == "If so, “C” won't take on the age of “A”."
+    expect shown(office, "2026-12") == ["B 213, after A", "C 21"]
+  })
+}
+
+test "a ruling takes a carried look-alike back to the age that it was carried in with"
+    with test_tabs {
+  play(() => {
+    office = office_with_pair()
+    office.clear("2026-11", "B", "2026-11-03")
+    office.enter("2026-11", "C", "2026-11-20")
+    office.finish(office.bank("2026-11"))
+    office.clear("2026-12", "A", "2026-12-03")
+    hand_in(office.ann, office.bank("2026-12"))
+    expect shown(office, "2026-12") == ["C 213, after A, after B"]
+
+    tab = sheet_tab(office.cora, office.bank("2026-12"))
+    expect rule_from(tab, "C") == "If so, “C” won't take on the age of “A”."
+    expect shown(office, "2026-12") == ["C 152, after B"]
   })
 }

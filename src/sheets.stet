@@ -19,7 +19,8 @@ pub data Version { id: SheetId, revision: Int }
 
 pub data Sums { balances: Balances?, difference: Money?, open_total: Money, unexplained: Money? }
 
-pub data Line { item: AgedItem, is_carried: Bool, note: Remark? }
+// If the item takes on an age on this sheet, `age_source` is the id of the cleared item that it's from.
+pub data Line { item: AgedItem, is_carried: Bool, note: Remark?, age_source: Text? }
 pub data ClearedLine { item: AgedItem, clearing: Clearing }
 
 pub Line is fields.Fields
@@ -77,11 +78,12 @@ fn sums_of(sheet: Sheet) -> Sums {
   }
 }
 
-fn line_of(sheet: Sheet, item: Item) -> Line {
+fn line_of(sheet: Sheet, item: Item, age_sources: Map<Text, Text>) -> Line {
   Line {
     item: AgedItem(item, sheet.month.last_day()),
     is_carried: not sheet.work.added.any(new => new.id == item.id),
     note: sheet.work.notes.get(item.id),
+    age_source: age_sources.get(item.id),
   }
 }
 
@@ -111,6 +113,7 @@ export query get(user: User, db: State, now: Now, id: SheetId) -> ShownSheet {
 
   account = access.account(db, user, id.account_id)
   sheet = access.sheet(db, user, id, :read)
+  age_sources = sheet.age_sources()
   ShownSheet {
     version: Version { id, revision: sheet.revision },
     account_number: account.number,
@@ -123,7 +126,7 @@ export query get(user: User, db: State, now: Now, id: SheetId) -> ShownSheet {
     obstacle: sheet.obstacle(time.date(now)),
     preparers: sheet.preparer_ids.map(preparer_id => name_of(db, preparer_id)),
     sums: sums_of(sheet),
-    open: sheet.open_items().map(item => line_of(sheet, item)),
+    open: sheet.open_items().map(item => line_of(sheet, item, age_sources)),
     cleared: sheet.newly_cleared()
       .map(it => ClearedLine { item: AgedItem(it.item, it.clearing.date), clearing: it.clearing }),
     rulings: sheet.rulings.map(ruling => shown_ruling(db, sheet, ruling)),

@@ -14,7 +14,7 @@ view LookAlikesScreen() at "/look-alikes" in Shell {
     <hgroup>
       <h1>"Look-alikes"</h1>
       <p>
-        "Open items that appeared after one of the same amount was cleared, as of {wording.day(@report.today)}"
+        "Open items that may be standing in for a cleared one of the same amount, as of {wording.day(@report.today)}"
       </p>
     </hgroup>
   </header>
