@@ -3,9 +3,10 @@ import test_tabs { css }
 import server/scenarios
 import ./account { signed_in }
 import ./carried { clearing_on }
+import ./carried_ages { office_with_pair }
 import ./item { entry }
 import ./main { play }
-import ./office { Office, office_with_deposit, rows }
+import ./office { Office, office_with_deposit, rows, sheet_tab }
 import ./people { invited }
 import ./rulings { office_with_look_alike }
 import ./preparing
@@ -77,6 +78,22 @@ test "an item that's marked cleared stays listed until the sheet is accepted" wi
     office.finish(office.bank("2026-12"))
     tab.reload()
     expect tab.is_visible("No account has an open item.")
+  })
+}
+
+test "two items that are cleared and entered again are listed as two" with test_tabs {
+  play(() => {
+    office = office_with_pair()
+    for name in ["A", "B"] { office.clear("2026-11", name, "2026-11-03") }
+    for name in ["C", "D"] { office.enter("2026-11", name, "2026-11-20") }
+    expect office.list_by_age() == ["C 221", "D 221"]
+    expect office.cora.open_tab("/ages").texts(css(".bands .band-4"))
+      == ["Over 180 days 960.00 2 items"]
+
+    tab = sheet_tab(office.ann, office.bank("2026-11"))
+    tab.click("Remove D")
+    tab.click(css("dialog button", text: "Remove"))
+    expect office.list_by_age() == ["C 221", "B 160"]
   })
 }
 

@@ -47,7 +47,7 @@ test "an item that was entered before the old one was cleared takes on its age" 
 }
 
 // A from June 1, and B, are carried onto November's sheet.
-fn office_with_pair(second_date: Str = "2026-08-01") -> Office {
+pub fn office_with_pair(second_date: Str = "2026-08-01") -> Office {
   office = office_in_january("2026-10")
   office.enter("2026-10", "A", "2026-06-01")
   office.enter("2026-10", "B", second_date)
