@@ -62,9 +62,17 @@ fn Model.has_come_back(self, item: Tracked) -> Bool {
   @added.any(new => @oldest_cleared(new.amount) == item)
 }
 
+// Cleared items queue up by age, and each new item of their amount takes the place of one.
+fn Model.gives_way(self, item: Tracked) -> Bool {
+  queue = @items
+    .filter(it => it.cleared_in is not none and it.amount == item.amount)
+    .sorted_by(it => (it.since, it.cleared_in else 0))
+  queue.find(item) is some(place) and place < @added.count(new => new.amount == item.amount)
+}
+
 // `settled` is the item that has been ruled on, which stays listed if this sheet cleared it.
 fn Model.listed(self, settled: Tracked?) -> List<Tracked> {
-  waiting = @items.filter(it => it.cleared_in == @month and not @has_come_back(it))
+  waiting = @items.filter(it => it.cleared_in == @month and not @gives_way(it))
   @open() + waiting + if settled is some(it) and it.cleared_in == @month { [it] } else { [] }
 }
 
@@ -213,5 +221,24 @@ test "they also agree when two older items are cleared beside a carried one" wit
     },
     Plan { clears: [true, false, true], adds: [], review: each(Review.all) },
     Plan { clears: [false; 3], adds: [(:deposit, 1)], review: :accept },
+  ])
+}
+
+test "they also agree when watched and newly cleared items both give way" with scenarios {
+  set_time_limit(2m)
+  first_cleared = each(0..3)
+  play_months([
+    Plan {
+      clears: [false; 3],
+      adds: [(:deposit, 90), (:deposit, 5), (:deposit, 200)],
+      review: :accept,
+    },
+    Plan {
+      clears: [first_cleared == 0, first_cleared == 1, first_cleared == 2],
+      adds: [],
+      review: :accept,
+    },
+    Plan { clears: [true; 3], adds: [(:deposit, 1), (:deposit, 2)], review: each(:accept, :rule) },
+    Plan { clears: [false; 3], adds: [(:deposit, 3)], review: :accept },
   ])
 }

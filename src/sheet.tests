@@ -149,6 +149,30 @@ test "a forerunner that two items share is listed once" {
   expect history_of(sheet.open_items()[1]) == ["Deposit", "Older"]
 }
 
+type Fate = stays_open | is_cleared | is_new
+
+test "the list by age has an amount once for each item, however many were entered again" (
+  items: List<(Fate, Bool, u8)>,
+) {
+  var sheet = Sheet { month: month("2027-01") }
+  for i, (fate, is_deposit, days) in items {
+    amount: Money = if is_deposit { 480.00 } else { -480.00 }
+    if fate is :is_new {
+      add(edit sheet, "{i}", amount)
+      continue
+    }
+
+    first_date = day("2026-12-31").plus_days(-Int(days)) else panic("that's in range")
+    sheet.opening.items.push(Item { id: "{i}", entry: entry("Old", amount, "{first_date}") })
+    if fate is :is_cleared { clear(edit sheet, "{i}") }
+  }
+
+  deposits = items.filter(it => it.1).map(it => it.0)
+  expect sheet.outstanding().count(it => it.entry.amount == 480.00)
+    == deposits.count(it => it is :stays_open)
+      + max(deposits.count(it => it is :is_cleared), deposits.count(it => it is :is_new))
+}
+
 // In each month, every carried item is cleared, and `count` are added with a few amounts among
 // them.
 fn busy_sheet(months: Int, count: Int, amounts: Int) -> Sheet {
