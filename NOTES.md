@@ -39,7 +39,7 @@
 - A combined age runs from the earliest first date, and includes any gap between the items. If several cleared items fit, the oldest counts.
 - A carried item becomes a look-alike when its sheet clears one of its amount with a greater combined age. An item that's only watched from an earlier sheet passes its age to new items alone. Sheets that were accepted before this rule show what they showed then, and those that were unfinished follow it.
 - Once a look-alike has been accepted, it carries the old item's age, and is watched in its turn when it's cleared. A new look-alike ends the watch on the oldest cleared item of its amount, and a carried one ends none.
-- The list by age keeps an item until its clearing has been accepted, and shows a new one as soon as it's entered. A look-alike takes the place of the item that it resembles, so the amount counts once. If several of one amount are marked cleared, only the oldest gives way, so the others are listed too until the sheet is accepted. The bands' totals ignore signs.
+- The list by age keeps an item until its clearing has been accepted, and shows a new one as soon as it's entered. For each new look-alike, one cleared item of its amount gives way, oldest first by combined age, so the amount counts once. One that's watched from an earlier sheet takes its turn, and goes first in a tie, though it's already off the list. One that has been ruled on takes no turn, and none gives way to a carried look-alike. The bands' totals ignore signs.
 - A ruling is about the cleared item, so it frees every item that takes on its age on that sheet, new or carried, from that item's age and any that it had taken on. The reviewer is told which before they rule. A carried item goes back to the age that it was carried in with. If another cleared item fits, they take on its age, and that needs its own ruling.
 - Returning a sheet takes a reason.
 - A sheet's history is shown newest first, up to 100 lines at a time.

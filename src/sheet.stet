@@ -169,20 +169,44 @@ pub fn Sheet.age_sources(self) -> Map<Text, Text> {
   sources
 }
 
+// A new item has this one's amount, and is at least as old.
+spec fn Sheet.has_come_back(self, cleared: Item) -> Bool {
+  any new in @new_items() {
+    new.entry.amount == cleared.entry.amount and new.since() <= cleared.since()
+  }
+}
+
 // The cleared items that a new one has been matched with.
 pub fn Sheet.matched_items(self) -> List<Item> {
-  claim every matched in result {
-    any new in @new_items() {
-      new.entry.amount == matched.entry.amount and new.since() <= matched.since()
-    }
-  }
+  claim every matched in result { @has_come_back(matched) }
 
   oldest = item.oldest_by_amount(@suspects())
   @work.added.filter_map(new => oldest.get(new.entry.amount)?.item)
 }
 
+// The cleared items whose places new ones take. Each new item takes one, and the oldest go first.
+fn Sheet.replaced_items(self) -> List<Item> {
+  claim every it in result { @has_come_back(it) }
+
+  var suspects = @suspects(), replaced = List<Item>()
+  var unplaced = @work.added.map(new => new.entry.amount)
+  suspects.sort_by(it => it.item.since())
+  for cleared in suspects {
+    invariant every amount in unplaced {
+      any new in @work.added { new.entry.amount == amount }
+    }
+
+    invariant every it in replaced { @has_come_back(it) }
+
+    _ = unplaced.swap_remove(unplaced.find(cleared.item.entry.amount) else continue)
+    replaced.push(cleared.item)
+  }
+
+  replaced
+}
+
 // The items that count as open until this sheet is accepted. One that's only marked cleared is
-// still among them, unless a look-alike stands in for it, which would count its amount twice.
+// still among them, unless a new one takes its place, which would count its amount twice.
 pub fn Sheet.outstanding(self) -> List<Item> {
   // Nothing that a preparer does can take an old amount off this list, or make it younger.
   claim every carried in @opening.items {
@@ -208,10 +232,10 @@ pub fn Sheet.outstanding(self) -> List<Item> {
     @open_items().has(listed) or (@opening.items.has(listed) and @work.clearings.has(listed.id))
   }
 
-  (matched, oldest) = (@matched_items(), @oldest_newly_cleared())
+  (replaced, oldest) = (@replaced_items(), @oldest_newly_cleared())
   carried_on = @opening.items.filter_map(carried => {
     if not @work.clearings.has(carried.id) { return some(item.retraced(carried, oldest)) }
-    if matched.has(carried) { none } else { some(carried) }
+    if replaced.has(carried) { none } else { some(carried) }
   })
 
   carried_on + @new_items()
