@@ -67,6 +67,25 @@ test "an item is cleared once, between its first date and the month's end" {
   })
 }
 
+test "a clearing can't be dated before its sheet's month" with test_tabs {
+  play(() => {
+    (office, _) = office_with_deposit()
+    tab = sheet_tab(office.ann, office.bank("2026-12"))
+    tab.click("Clear Deposit")
+    tab.type("How it cleared", "Credited in June")
+    tab.type("Cleared on", each("2026-06-01", "2026-11-30"))
+    tab.click("Mark cleared")
+    expect tab.is_visible(
+      "The earliest day for this sheet is December 1, 2026. If it cleared before then, say so under “How it cleared”."
+    )
+
+    tab.type("Cleared on", "2026-12-01")
+    tab.click("Mark cleared")
+    expect rows(tab, ".cleared-items")
+      == ["Deposit Credited in June | Dec 1, 2026 | 183 days | 480.00"]
+  })
+}
+
 pub fn clearing_on(id: SheetId, item_id: Str, date: Str) -> calls.ExportCall<()> {
   Server.carried.clear(id, item_id, Clearing { date: day(date), reason: "Credited" })
 }
