@@ -40,6 +40,16 @@ pub fn handed_in_only_when_right(before: State, after: State, tx: Tx) -> Bool {
   })
 }
 
+// One that an earlier release saved may stay as it is.
+pub fn cleared_within_the_month(before: State, after: State) -> Bool {
+  all_sheet_changes(before, after, (_, was, new) => {
+    new.work.clearings.all((item_id, clearing) => {
+      was.work.clearings.get(item_id) == clearing
+        or new.month.first_day() <= clearing.date <= new.month.last_day()
+    })
+  })
+}
+
 pub fn preparers_are_remembered(before: State, after: State, tx: Tx) -> Bool {
   all_sheet_changes(before, after, (_, was, new) => {
     is_preparing =

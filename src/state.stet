@@ -89,6 +89,12 @@ pub State is saved_state.Stored {
     )
     proved require kept_sums
 
+    kept_dates = tx.keeps_rule(
+      "a new clearing is dated in its sheet's month",
+      sheet_rules.cleared_within_the_month(before, after),
+    )
+    proved require kept_dates
+
     kept_preparers = tx.keeps_rule(
       "whoever works on a sheet stays one of its preparers",
       sheet_rules.preparers_are_remembered(before, after, tx),

@@ -1,6 +1,6 @@
 // These tests break each rule in `State.rules` on purpose. The mutations never do, so nothing else
 // would notice if a rule were weakened or removed.
-import ./item { entry }
+import ./item { Clearing, day, entry }
 import ./office { month }
 import ./sheet { add, Balances, january, next_of, Ruling, Status }
 
@@ -128,6 +128,28 @@ test "a sheet is handed in only when it adds up and its month is over" {
     ..february,
     status: :handed_in,
   })) == rule
+}
+
+fn clear_on(edit sheet: Sheet, date: Str) {
+  sheet.work.clearings["deposit"] = Clearing { date: day(date), reason: "Credited" }
+}
+
+test "a new clearing is dated in its sheet's month" {
+  rule = "a new clearing is dated in its sheet's month"
+  (inside, outside) = each(("2027-01-01", "2026-12-31"), ("2027-01-31", "2027-02-01"))
+  expect broken_by("ann", :draft, sheet => clear_on(edit sheet, inside)) is none
+  expect broken_by("ann", :draft, sheet => clear_on(edit sheet, outside)) == rule
+
+  // A backdated one that's already saved doesn't hold its sheet up, but can't be moved.
+  var saved = prepared(:draft)
+  clear_on(edit saved, "2026-07-01")
+  var sheet = copy saved
+  add(edit sheet, "fee", 5)
+  expect broken_rule(holding(saved), "ann", db => put(edit db, sheet)) is none
+  clear_on(edit sheet, "2026-06-01")
+  expect broken_rule(holding(saved), "ann", db => put(edit db, sheet)) == rule
+  saved.status = :handed_in
+  expect broken_rule(holding(saved), "cora", db => accept(edit db, saved)) is none
 }
 
 test "whoever works on a sheet stays one of its preparers" {
