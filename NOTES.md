@@ -34,7 +34,7 @@
 - Nobody joins by themselves. People are invited by email. Inviting someone again sends a new link, and only an admin can change their role that way.
 - Amounts are in one currency, with two decimals. An item is positive if it makes the books higher than the statement, and is never zero.
 - A sheet can be handed in from its month's last day. Days are counted in UTC.
-- An item's dates need a four-digit year. They can't be after its sheet's month or after tomorrow, and an item can't be cleared before its first date.
+- An item's dates need a four-digit year. They can't be after its sheet's month or after tomorrow. A clearing can't be dated before its sheet's month, though its reason may give an earlier day in words. One that was saved before this rule stays.
 - On a sheet and on the board, ages are counted to the month's last day, and a cleared item's to the day that it cleared. Elsewhere they're counted to today.
 - A combined age runs from the earliest first date, and includes any gap between the items. If several cleared items fit, the oldest counts.
 - A carried item becomes a look-alike when its sheet clears one of its amount with a greater combined age. An item that's only watched from an earlier sheet passes its age to new items alone. Sheets that were accepted before this rule show what they showed then, and those that were unfinished follow it.

@@ -1,6 +1,7 @@
 // What a preparer can do to an item from an earlier month. Its amount, first date and description
 // are fixed, so they can only mark it cleared, or say what's being done about it.
 import calls { Edit, Seen }
+import time
 import server/backend { Tx, User }
 import ./access
 import ./item { Clearing, Entry, Remark }
@@ -28,11 +29,17 @@ export mutation clear(
     fail calls.invalid("That item has already been marked cleared.")
   }
 
-  check_date(clearing.date, sheet, tx.now, "date")
-  if clearing.date < entry.first_date {
-    fail calls.invalid("It can't have cleared before its first date.", field: "date")
+  // A carried item dates from an earlier month, so this also keeps a clearing after its first date.
+  earliest = sheet.month.first_day()
+  if clearing.date < earliest {
+    day = "{time.month_names[earliest.month - 1]} 1, {earliest.year}"
+    fail calls.invalid(
+      "The earliest day for this sheet is {day}. If it cleared before then, say so under “How it cleared”.",
+      field: "date",
+    )
   }
 
+  check_date(clearing.date, sheet, tx.now, "date")
   var work = copy sheet.work
   work.clearings[item_id] = clearing
   save_work(edit db, edit tx, id, sheet, work, :cleared(entry, clearing))

@@ -50,12 +50,12 @@ test "an accepted item can't be edited or removed, on its own sheet or a later o
   })
 }
 
-test "an item is cleared once, between its first date and the month's end" {
+test "an item is cleared once, on a day in its sheet's month" {
   play(() => {
     (office, item_id) = office_with_deposit()
     (ann, id) = (office.ann, office.bank("2026-12"))
     expect ann.send(clearing_on(id, item_id, "2026-05-31")) fails e
-      and e.message.contains("before its first date")
+      and e.message.contains("The earliest day for this sheet is December 1, 2026.")
     expect ann.send(clearing_on(id, item_id, "2027-01-01")) fails e
       and e.message.contains("after this sheet's month")
     expect ann.send(clearing_on(id, "other", "2026-12-31")) fails e and e.kind is :not_found
