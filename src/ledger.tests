@@ -6,7 +6,9 @@ import ./carried { clearing_on }
 import ./main { play }
 import ./office { enter_balances, hand_in, month, office_with_deposit, open_office }
 import ./people { invited }
+import ./sheet { Balances }
 import ./board
+import ./preparing
 
 with scenarios
 
@@ -94,5 +96,29 @@ test "an account is closed only once its last item's clearing has been accepted"
     closing = Server.ledger.set_closed(Seen.of(office.cora.send(Server.ledger.list())[0]), true)
     expect office.cora.send(closing) fails e and e.message.contains("waiting for a review")
     expect office.ann.send(closing) fails e and e.kind is :forbidden
+  })
+}
+
+test "an account can't be closed while its balances differ" with test_tabs {
+  play(() => {
+    office = open_office("2026-12")
+    (id, unequal) = (office.bank("2026-12"), Balances { books: 1_480.00, statement: 1_000.00 })
+    _ = office.ann.send(Server.preparing.set_balances(id, Edit.of(none, some(unequal))))
+    tab = office.cora.open_tab("/accounts")
+    tab.click("Close Bank")
+    tab.click("Close account")
+    expect office.cora.send(Server.board.get(id.month)).sheets.map(it => it.difference)
+      == [some(480.00)]
+    expect tab.has_text(
+      css("body"),
+      "This account can't be closed while the balances on its current sheet differ.",
+    )
+
+    equal = Balances { ..unequal, books: 1_000.00 }
+    _ = office.ann.send(Server.preparing.set_balances(id, Edit.of(some(unequal), some(equal))))
+    tab.reload()
+    tab.click("Close Bank")
+    tab.click("Close account")
+    expect tab.is_visible("Closed")
   })
 }
