@@ -109,12 +109,21 @@ pub fn open_items_carry_forward(before: State, after: State) -> Bool {
   })
 }
 
-pub fn closed_only_when_empty(before: State, after: State) -> Bool {
+// Tests the current sheet of each account that's being closed. No account may be removed.
+fn all_closings(before: State, after: State, rule: fn(Sheet) -> Bool) -> Bool {
   after.accounts.all_changes(before.accounts, (id, was, new) => {
     account = new else return false
     if not account.is_closed or was?.is_closed == true { return true }
-    after.sheets.get((id, account.current_month)) is some(row) and not unlocked(row).has_items()
+    after.sheets.get((id, account.current_month)) is some(row) and rule(unlocked(row))
   })
+}
+
+pub fn closed_only_when_empty(before: State, after: State) -> Bool {
+  all_closings(before, after, sheet => not sheet.has_items())
+}
+
+pub fn closed_only_when_balanced(before: State, after: State) -> Bool {
+  all_closings(before, after, sheet => sheet.work.balances?.books == sheet.work.balances?.statement)
 }
 
 pub fn changes_are_recorded(before: State, after: State) -> Bool {

@@ -129,6 +129,12 @@ pub State is saved_state.Stored {
     )
     proved require kept_open
 
+    kept_difference = tx.keeps_rule(
+      "an account isn't closed while its balances differ",
+      sheet_rules.closed_only_when_balanced(before, after),
+    )
+    proved require kept_difference
+
     kept_history = tx.keeps_rule(
       "a sheet's history is never rewritten",
       history.all_old_rows(before.history, _ => false),

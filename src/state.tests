@@ -248,6 +248,22 @@ test "an account with items is never closed or removed" {
   expect broken_rule(holding(january()), "cora", db => db.accounts.remove("bank")) == rule
 }
 
+test "an account isn't closed while its balances differ" {
+  closed = Account { ..bank(), is_closed: true }
+  var sheet = blank("2027-01")
+  sheet.work.balances = Balances { books: 1_000.00, statement: 1_000.00 }
+  expect broken_rule(holding(sheet), "cora", db => db.accounts.put("bank", closed)) is none
+  sheet.work.balances = Balances { books: each(999.99, 1_000.01), statement: 1_000.00 }
+  expect broken_rule(holding(sheet), "cora", db => db.accounts.put("bank", closed))
+    == "an account isn't closed while its balances differ"
+
+  // One that's already closed stays so, and can still be renamed.
+  var before = State {}
+  set_up(edit before, closed, sheet)
+  renamed = Account { ..closed, name: "Savings" }
+  expect broken_rule(before, "cora", db => db.accounts.put("bank", renamed)) is none
+}
+
 test "a sheet's history is never rewritten" {
   key = ("bank", month("2027-01"), "1")
   event = Event { user_id: "ann", at: Moment.epoch(), deed: :handed_in }
