@@ -16,7 +16,7 @@
 4. An accepted sheet never changes, and no sheet is ever deleted.
 5. Every item that's open on an accepted sheet is on the next month's, with the same amount and first date. Nobody can edit or remove it there, but only mark it cleared.
 6. A new item with the amount of a watched one is pointed out, and its age counts from the older one's first date. An item is watched on the sheet that clears it and the twelve after, until a sheet is accepted with a new look-alike of it or with a ruling on it. Only a reviewer who didn't prepare the sheet can make a ruling, which names them, and lapses if the sheet is returned or taken back.
-7. An account isn't closed while it has items.
+7. An account isn't closed while it has items, or while its current sheet's balances differ. One that was closed before that rule stays closed.
 8. Each change to a sheet is recorded in its history, in the name of whoever made it. A history is never rewritten.
 9. An accountant sees only the accounts that are assigned to them, and someone who isn't signed in sees nothing.
 10. An account has one unfinished sheet at a time. Accepting it starts the next month's, so no month is skipped. Its first month can't be changed.

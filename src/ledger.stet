@@ -97,7 +97,7 @@ export mutation update(
   details
 }
 
-// A closed account gets no more sheets, so closing one that has items would bury them.
+// A closed account gets no more sheets, so closing one would bury its items or its difference.
 export mutation set_closed(
   staff: Staff,
   edit db: State,
@@ -116,6 +116,12 @@ export mutation set_closed(
 
   if is_closed and current.status is :handed_in {
     fail calls.invalid("This account has a sheet that's waiting for a review.")
+  }
+
+  if is_closed and current.difference() is some(difference) and difference != 0 {
+    fail calls.invalid(
+      "This account can't be closed while the balances on its current sheet differ. That would hide the difference."
+    )
   }
 
   db.accounts.put(id, Account { ..saved, is_closed })

@@ -122,3 +122,21 @@ test "an account can't be closed while its balances differ" with test_tabs {
     expect tab.is_visible("Closed")
   })
 }
+
+test "a difference that's entered just as its account is closed isn't buried" {
+  play(() => {
+    office = open_office("2026-12")
+    unequal = Edit.of(none, some(Balances { books: 1_000.00, statement: 1_480.00 }))
+    bank = Seen.of(office.cora.send(Server.ledger.list())[0])
+    closer = each(0, 1)
+    replies = simulate(only: [], () => tasks.map_index(2, i => if i == closer {
+      office.cora.post_call(Server.ledger.set_closed(bank, true))
+    } else {
+      office.ann.post_call(Server.preparing.set_balances(office.bank("2026-12"), unequal))
+    }))
+
+    expect replies.count(reply => reply.status() == 200) == 1
+    expect replies[closer].contains("sheet differ.")
+      or replies[1 - closer].contains("This account has been closed.")
+  })
+}
