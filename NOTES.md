@@ -1,13 +1,7 @@
 # Notes
 
 ## Open questions
-- **How far does the app look for an item that came back?** The brief sets no limit. It looks in the same account, at what was cleared on the same sheet or on the twelve before it. So 480.00 passes as new if it comes back on the thirteenth, in another account, or as 479.00 and 1.00. Looking further would flag more coincidences.
-- **What if a look-alike is a coincidence,** such as a monthly fee? We let the reviewer rule that the old item was really settled, with a reason that stays on the sheet. Without a ruling, the new item keeps the combined age for good. A controller who cleared the old item on an earlier sheet may make that ruling. Should it take someone else?
-- **Should a controller be able to invite people alone?** Today they can, so one who invites a second address of their own can prepare with that and accept with the first. They can even give it a colleague's name, and sheets show only names. An admin could approve each invitation instead.
-- **Can an accepted mistake be put right?** Not by editing. The item is cleared on a later sheet, and a correct one is added.
-- **May a clearing be dated before a sheet that accepted the item as open?** Today it may, since people find out late. An item from June 1 that's cleared in December "on June 1" then shows as cleared at 0 days, though a look-alike still gets its full age. The date could be kept within the sheet's month instead.
-- **May an account be closed while its balances differ?** Today it may, if no item has been entered. Closing, renaming and reassigning leave no line in a history, and accepted sheets show the account's new name and number.
-- **Should one person's use be limited?** Nothing limits comments or edits, and their lines stay in memory, so a script could add about 400 MB a day. An account that clears 500 items a month, with every text at its longest in four-byte letters, is too large to accept by its eighth sheet. A quota could stop both, but might refuse honest work.
+None.
 
 ## Rules that must always hold
 1. A sheet is handed in only when its open items add up exactly to the books' balance less the statement's.
@@ -41,6 +35,7 @@
 - Once a look-alike has been accepted, it carries the old item's age, and is watched in its turn when it's cleared. A new look-alike ends the watch on the oldest cleared item of its amount, and a carried one ends none.
 - The list by age keeps an item until its clearing has been accepted, and shows a new one as soon as it's entered. For each new look-alike, one cleared item of its amount gives way, oldest first by combined age, so the amount counts once. One that's watched from an earlier sheet takes its turn, and goes first in a tie, though it's already off the list. One that has been ruled on takes no turn, and none gives way to a carried look-alike. The bands' totals ignore signs.
 - A ruling is about the cleared item, so it frees every item that takes on its age on that sheet, new or carried, from that item's age and any that it had taken on. The reviewer is told which before they rule. A carried item goes back to the age that it was carried in with. If another cleared item fits, they take on its age, and that needs its own ruling.
+- Any reviewer of a sheet may rule, even one who cleared the item on an earlier sheet.
 - Returning a sheet takes a reason.
 - A sheet's history is shown newest first, up to 100 lines at a time.
 - An account's number is unique. Its first month is this one or in the last three years. A closed account that's reopened goes on from the month where it stopped.
