@@ -6,7 +6,7 @@ import server/backend { Tx, User }
 import ./access
 import ./item { Clearing, Entry, Remark }
 import ./preparing { check_date }
-import ./saving { save_work }
+import ./saving { save_changed_work, save_work }
 import ./sheet { Sheet, SheetId }
 import ./state { State }
 
@@ -42,7 +42,7 @@ export mutation clear(
   check_date(clearing.date, sheet, tx.now, "date")
   var work = copy sheet.work
   work.clearings[item_id] = clearing
-  save_work(edit db, edit tx, id, sheet, work, :cleared(entry, clearing))
+  save_changed_work(edit db, edit tx, id, sheet, work, :cleared(entry, clearing))
 }
 
 export mutation reopen(

@@ -17,14 +17,21 @@ pub fn save(edit db: State, edit tx: Tx, id: SheetId, sheet: Sheet, deed: Deed) 
   record(edit db, edit tx, id, deed)
 }
 
+// Saves work that the caller knows has changed, and makes the user one of the sheet's preparers.
+pub fn save_changed_work(
+  edit db: State,
+  edit tx: Tx,
+  id: SheetId,
+  sheet: Sheet,
+  work: Work,
+  deed: Deed,
+) {
+  prepared = Sheet { ..sheet, work, preparer_ids: sheet.preparers_with(tx.user_id) }
+  save(edit db, edit tx, id, prepared, deed)
+}
+
 // A form that's saved as it was changes nothing, so it doesn't make a reviewer into a preparer.
 pub fn save_work(edit db: State, edit tx: Tx, id: SheetId, sheet: Sheet, work: Work, deed: Deed) {
   if work == sheet.work { return }
-  save(
-    edit db,
-    edit tx,
-    id,
-    Sheet { ..sheet, work, preparer_ids: sheet.preparers_with(tx.user_id) },
-    deed,
-  )
+  save_changed_work(edit db, edit tx, id, sheet, work, deed)
 }
