@@ -19,7 +19,8 @@ pub data Version { id: SheetId, revision: Int }
 
 pub data Sums { balances: Balances?, difference: Money?, open_total: Money, unexplained: Money? }
 
-// If the item takes on an age on this sheet, `age_source` is the id of the cleared item that it's from.
+// If the item takes on an age on this sheet, `age_source` is the id of the cleared item that it's
+// from.
 pub data Line { item: AgedItem, is_carried: Bool, note: Remark?, age_source: Text? }
 pub data ClearedLine { item: AgedItem, clearing: Clearing }
 

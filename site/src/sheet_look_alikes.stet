@@ -30,7 +30,11 @@ view RulingButton(sheet: ShownSheet, line: Line) {
   live decision = calls.deciding_on(sheet.version)
   var is_asking = false
 
-  <button class="small" aria-label="Rule on {line.item.entry.description}" on.click={@is_asking = true}>
+  <button
+    class="small"
+    aria-label="Rule on {line.item.entry.description}"
+    on.click={@is_asking = true}
+  >
     "It's a coincidence"
   </button>
   if @is_asking {
