@@ -1,5 +1,5 @@
 // An item explains part of the difference between an account's books and its statement. This file
-// says how old one is, and which cleared item it may be standing in for.
+// says how much of one is open, how old it is, and which cleared item it may be standing in for.
 import time { Date, YearMonth }
 import ../share/money { ItemAmount, Money }
 
@@ -13,17 +13,38 @@ pub type Remark = Text
 // What the preparer enters. The amount is positive if it makes the books higher than the statement.
 pub data Entry { description: Description, amount: ItemAmount, first_date: Date }
 
-pub data Clearing { date: Date, reason: Remark }
+// How much of an item cleared. Once one part has, the last is a part too. It has the item's sign.
+pub type Portion = whole | part(ItemAmount)
+
+pub data Clearing { date: Date, reason: Remark, portion: Portion = :whole }
+
+// A part that has been cleared from an item that's still open.
+pub data Part { amount: ItemAmount, date: Date, reason: Remark }
 
 // A cleared item of the same amount, whose age this one has taken on.
 pub data Forerunner { entry: Entry, clearing: Clearing }
 
 // An item may have come back several times, so it lists its forerunners, from the first to the
-// last.
-pub data Item { id: Text, entry: Entry, forerunners: List<Forerunner> = [] }
+// last. Its entry keeps the amount that was accepted, whatever parts have been cleared since.
+pub data Item { id: Text, entry: Entry, forerunners: List<Forerunner> = [], parts: List<Part> = [] }
 
 // An item that was marked cleared on the sheet for `month`.
 pub data Cleared { item: Item, clearing: Clearing, month: YearMonth }
+
+// ## Parts
+
+pub fn Item.open_amount(self) -> Money { @entry.amount - @parts.sum(part => part.amount) }
+
+// Returns what stays open after a clearing, or none if nothing does.
+pub fn Item.rest(self, clearing: Clearing) -> Item? {
+  :part(amount) = clearing.portion else return none
+  if amount == @open_amount() { return none }
+  var parts = @parts
+  parts.push(Part { amount, date: clearing.date, reason: clearing.reason })
+  Item { ..self, parts }
+}
+
+// ## Ages
 
 // The day that the item's combined age is counted from.
 pub fn Item.since(self) -> Date {
@@ -40,7 +61,7 @@ pub fn Item.since(self) -> Date {
   }
 }
 
-// This is the same item, with the same amount and first date, and it's no younger.
+// This is the same item, with the same original amount and first date, and it's no younger.
 pub spec fn Item.continues(self, was: Item) -> Bool {
   @id == was.id and @entry == was.entry and @since() <= was.since()
 }

@@ -63,12 +63,27 @@ pub fn Sheet.difference(self) -> Money? {
   @work.balances.map(balances => balances.books - balances.statement)
 }
 
-pub fn Sheet.still_open(self) -> List<Item> {
-  @opening.items.filter(carried => not @work.clearings.has(carried.id))
+// Returns what this sheet leaves open of a carried item, or none if it clears all of it.
+fn Sheet.rest_of(self, carried: Item) -> Item? {
+  carried.rest(@work.clearings.get(carried.id) else return carried)
 }
 
+pub fn Sheet.still_open(self) -> List<Item> { @opening.items.filter_map(it => @rest_of(it)) }
+
 pub fn Sheet.open_total(self) -> Money {
-  @still_open().sum(carried => carried.entry.amount) + @work.added.sum(new => new.entry.amount)
+  @still_open().sum(carried => carried.open_amount()) + @work.added.sum(new => new.entry.amount)
+}
+
+// How much of a carried item is open after these clearings. The claims use this and not `rest_of`,
+// so that a slip in one shows up against the other.
+spec fn left_open(carried: Item, clearings: Map<Text, Clearing>) -> Money {
+  brought_in = carried.entry.amount - carried.parts.sum(it => it.amount)
+  clearing = clearings.get(carried.id) else return brought_in
+  if clearing.portion is :part(amount) { brought_in - amount } else { 0 }
+}
+
+spec fn Sheet.keeps_open(self, carried: Item) -> Bool {
+  not @work.clearings.has(carried.id) or left_open(carried, @work.clearings) != 0
 }
 
 // The part of the difference that no item explains. It's none until the balances are entered.
@@ -79,7 +94,7 @@ pub fn Sheet.adds_up(self) -> Bool {
   claim result
     == (@work.balances is some(balances)
       and balances.books - balances.statement
-        == @opening.items.filter(it => not @work.clearings.has(it.id)).sum(it => it.entry.amount)
+        == @opening.items.sum(it => left_open(it, @work.clearings))
           + @work.added.sum(it => it.entry.amount))
 
   @unexplained() == some(0)
@@ -247,16 +262,20 @@ pub fn Sheet.open_items(self) -> List<Item> { @carried_items() + @new_items() }
 
 // What the next month's sheet opens with.
 pub fn Sheet.closing(self) -> Opening {
-  // No item is lost, changed or made younger on the way.
+  // No item is lost, changed or made younger on the way, and just what was cleared comes off it.
   claim every carried in @opening.items {
-    @work.clearings.has(carried.id) or any kept in result.items { kept.continues(carried) }
+    if @keeps_open(carried) {
+      any kept in result.items {
+        kept.continues(carried) and kept.open_amount() == left_open(carried, @work.clearings)
+      }
+    }
   }
 
   claim every new in @work.added {
     any kept in result.items { kept.id == new.id and kept.entry == new.entry }
   }
 
-  claim result.items.sum(it => it.entry.amount) == @open_total()
+  claim result.items.sum(it => it.open_amount()) == @open_total()
 
   // A cleared item is watched for a year, unless it has been ruled settled or has come back.
   claim every it in @suspects() {
@@ -278,7 +297,7 @@ pub fn Sheet.closing(self) -> Opening {
 pub proof fn only_open_items_carry(sheet: Sheet) {
   claim sheet.closing().items == sheet.open_items()
   claim sheet.closing().items.size
-    == sheet.opening.items.count(it => not sheet.work.clearings.has(it.id)) + sheet.work.added.size
+    == sheet.opening.items.count(it => sheet.keeps_open(it)) + sheet.work.added.size
 }
 
 // An old problem can't pass as a new one. If an item is cleared and one of the same amount is
@@ -378,9 +397,11 @@ pub proof fn carried_item_is_left_alone(sheet: Sheet, carried: Item) {
   prove sheet.carried_items().has(carried)
 }
 
-// No carried item takes on an age on a sheet that an earlier release accepted.
+// No carried item takes on an age on a sheet that an earlier release accepted. That only cleared
+// whole items.
 pub proof fn earlier_acceptances_stand(sheet: Sheet) {
   require sheet.status is :accepted and not sheet.passed_ages_on
+  require every _, clearing in sheet.work.clearings { clearing.portion is :whole }
 
   claim sheet.carried_items()
     == sheet.opening.items.filter(it => not sheet.work.clearings.has(it.id))

@@ -19,6 +19,14 @@ pub fn clear(edit sheet: Sheet, id: Str) {
   sheet.work.clearings[id] = Clearing { date: sheet.month.first_day(), reason: "Found" }
 }
 
+pub fn clear_part(edit sheet: Sheet, id: Str, amount: Money) {
+  sheet.work.clearings[id] = Clearing {
+    date: sheet.month.first_day(),
+    reason: "Paid",
+    portion: :part(amount),
+  }
+}
+
 pub fn add(edit sheet: Sheet, id: Str, amount: Money) {
   sheet.work.added.push(NewItem { id, entry: entry(id, amount, "{sheet.month.last_day()}") })
 }
@@ -49,6 +57,33 @@ test "the next month opens with the items that weren't cleared, and the new ones
   add(edit sheet, "fee", 12.00)
   expect sheet.closing().items.map(it => it.id) == ["deposit", "fee"]
   expect sheet.closing().items[0] == january().opening.items[0]
+}
+
+test "only the rest of an item counts toward the difference" {
+  var sheet = january()
+  clear_part(edit sheet, "deposit", 300.00)
+  clear_part(edit sheet, "check", -0.25)
+  sheet.work.balances = Balances { books: 1_404.75, statement: 1_000.00 }
+  expect not sheet.adds_up()
+  sheet.work.balances = Balances { books: 1_105.00, statement: 1_000.00 }
+  expect sheet.adds_up()
+}
+
+test "the rest of an item carries forward with its entry and its parts, until nothing is left" {
+  var sheet = january()
+  instalments: List<Money> = [300.00, 179.99]
+  for amount in instalments {
+    clear_part(edit sheet, "deposit", amount)
+    sheet = next_of(sheet)
+  }
+
+  rest = copy sheet.opening.items[0]
+  expect rest.entry == january().opening.items[0].entry and rest.open_amount() == 0.01
+  expect rest.parts.map(it => "{it.amount} {it.date} {it.reason}")
+    == ["300.00 2027-01-01 Paid", "179.99 2027-02-01 Paid"]
+
+  clear_part(edit sheet, "deposit", 0.01)
+  expect sheet.closing().items.map(it => it.id) == ["check"] and sheet.open_total() == -75.25
 }
 
 test "a cleared item is recognized for twelve more months" {
