@@ -21,14 +21,14 @@ pub data Clearing { date: Date, reason: Remark, portion: Portion = :whole }
 // A part that has been cleared from an item that's still open.
 pub data Part { amount: ItemAmount, date: Date, reason: Remark }
 
-// A cleared item of the same amount, whose age this one has taken on.
+// A cleared item or part of the same amount, whose age this one has taken on.
 pub data Forerunner { entry: Entry, clearing: Clearing }
 
 // An item may have come back several times, so it lists its forerunners, from the first to the
 // last. Its entry keeps the amount that was accepted, whatever parts have been cleared since.
 pub data Item { id: Text, entry: Entry, forerunners: List<Forerunner> = [], parts: List<Part> = [] }
 
-// An item that was marked cleared on the sheet for `month`.
+// An item, as it was carried onto the sheet for `month`, of which all or a part was cleared there.
 pub data Cleared { item: Item, clearing: Clearing, month: YearMonth }
 
 // ## Parts
@@ -42,6 +42,19 @@ pub fn Item.rest(self, clearing: Clearing) -> Item? {
   var parts = @parts
   parts.push(Part { amount, date: clearing.date, reason: clearing.reason })
   Item { ..self, parts }
+}
+
+// A part counts as a cleared item of its own amount.
+pub fn Cleared.amount(self) -> Money {
+  if @clearing.portion is :part(amount) { amount } else { @item.entry.amount }
+}
+
+// Each part is watched by itself, so none needs a copy of those before it.
+pub fn Cleared.as_watched(self) -> Cleared { Cleared { ..self, item: Item { ..@item, parts: [] } } }
+
+fn Item.has_had_cleared(self, earlier: Forerunner) -> Bool {
+  Clearing { date, reason, portion } = earlier.clearing
+  portion is :part(amount) and earlier.entry == @entry and @parts.has(Part { amount, date, reason })
 }
 
 // ## Ages
@@ -69,24 +82,21 @@ pub spec fn Item.continues(self, was: Item) -> Bool {
 // Returns the oldest cleared item of each amount, or the first of those that tie. Taking the oldest
 // means that a younger decoy can't make an old problem look young.
 pub fn oldest_by_amount(take candidates: List<Cleared>) -> Map<Money, Cleared> {
-  claim every amount, found in result {
-    (old candidates).has(found) and found.item.entry.amount == amount
-  }
+  claim every amount, found in result { (old candidates).has(found) and found.amount() == amount }
 
   claim every it in old candidates {
-    result.get(it.item.entry.amount) is some(found) and found.item.since() <= it.item.since()
+    result.get(it.amount()) is some(found) and found.item.since() <= it.item.since()
   }
 
   spec all = candidates
   var oldest = Map<Money, Cleared>()
   for at, it in take candidates {
-    invariant every amount, found in oldest { all.has(found) and found.item.entry.amount == amount }
+    invariant every amount, found in oldest { all.has(found) and found.amount() == amount }
     invariant every passed in all[..at] {
-      oldest.get(passed.item.entry.amount) is some(found)
-        and found.item.since() <= passed.item.since()
+      oldest.get(passed.amount()) is some(found) and found.item.since() <= passed.item.since()
     }
 
-    amount = it.item.entry.amount
+    amount = it.amount()
     if oldest.get(amount) is some(found) and found.item.since() <= it.item.since() { continue }
     oldest[amount] = it
   }
@@ -94,16 +104,20 @@ pub fn oldest_by_amount(take candidates: List<Cleared>) -> Map<Money, Cleared> {
   oldest
 }
 
+pub fn Cleared.as_forerunner(self) -> Forerunner {
+  Forerunner { entry: @item.entry, clearing: @clearing }
+}
+
 // The forerunners that a cleared item passes on, which end with itself.
 fn Cleared.history(self) -> List<Forerunner> {
   var forerunners = @item.forerunners
-  forerunners.push(Forerunner { entry: @item.entry, clearing: @clearing })
+  forerunners.push(@as_forerunner())
   forerunners
 }
 
 // Makes a new item, which takes on the history of the cleared one of its amount, if there's one.
 pub fn traced(id: Str, entry: Entry, oldest: Map<Money, Cleared>) -> Item {
-  claim result.id == id and identical(result.entry, entry)
+  claim result.id == id and identical(result.entry, entry) and result.parts.is_empty()
   claim result.forerunners.is_empty() == not oldest.has(entry.amount)
 
   // Clearing an item and entering it again never makes it younger.
@@ -113,25 +127,31 @@ pub fn traced(id: Str, entry: Entry, oldest: Map<Money, Cleared>) -> Item {
   Item { id, entry, forerunners: earlier.history() }
 }
 
-// Returns the cleared item whose age a carried one takes on, which has to be older than it.
+// Returns the cleared item whose age a carried one takes on, which has to be older than it. Its own
+// part never is, since that has the age that it was carried in with.
 pub fn older_twin(carried: Item, oldest: Map<Money, Cleared>) -> read Cleared? {
   from oldest
 
-  earlier = try oldest.get(carried.entry.amount)
+  earlier = try oldest.get(carried.open_amount())
   if earlier.item.since() < carried.since() { earlier } else { none }
 }
 
 // Gives a carried item the history of its older twin, if it has one, ahead of its own.
 pub fn retraced(take carried: Item, oldest: Map<Money, Cleared>) -> Item {
   claim result.id == old carried.id and identical(result.entry, old carried.entry)
-  claim if oldest.get(result.entry.amount) is some(it) and it.item.since() < (old carried).since() {
+  claim identical(result.parts, old carried.parts)
+  claim if oldest.get(result.open_amount()) is some(it)
+      and it.item.since() < (old carried).since() {
     result.since() == it.item.since() and not result.forerunners.is_empty()
   } else {
     identical(result, old carried)
   }
 
   earlier = older_twin(carried, oldest) else return carried
-  var forerunners = earlier.history()
+
+  // The twin may once have taken on the age of this item's own part.
+  var forerunners = earlier.item.forerunners.filter(it => not carried.has_had_cleared(it))
+  forerunners.push(earlier.as_forerunner())
 
   // The two may share forerunners, and repeating those could double a history again and again.
   own = carried.forerunners.filter(it => not forerunners.has(it))

@@ -18,8 +18,8 @@ pub fn Status.is_editable(self) -> Bool {
   self is :draft | :returned
 }
 
-// What a sheet takes over from the month before. `watched` has the items that were cleared in the
-// last year, and haven't come back or been ruled settled.
+// What a sheet takes over from the month before. `watched` has the items and parts that were
+// cleared in the last year, and haven't come back or been ruled settled.
 pub data Opening { items: List<Item> = [], watched: List<Cleared> = [] }
 
 pub data Balances { books: Balance, statement: Balance }
@@ -185,25 +185,25 @@ pub fn Sheet.age_sources(self) -> Map<Text, Text> {
 }
 
 // A new item has this one's amount, and is at least as old.
-spec fn Sheet.has_come_back(self, cleared: Item) -> Bool {
+spec fn Sheet.has_come_back(self, cleared: Cleared) -> Bool {
   any new in @new_items() {
-    new.entry.amount == cleared.entry.amount and new.since() <= cleared.since()
+    new.entry.amount == cleared.amount() and new.since() <= cleared.item.since()
   }
 }
 
 // The cleared items that a new one has been matched with.
-pub fn Sheet.matched_items(self) -> List<Item> {
+pub fn Sheet.matched_items(self) -> List<Cleared> {
   claim every matched in result { @has_come_back(matched) }
 
   oldest = item.oldest_by_amount(@suspects())
-  @work.added.filter_map(new => oldest.get(new.entry.amount)?.item)
+  @work.added.filter_map(new => oldest.get(new.entry.amount))
 }
 
 // The cleared items whose places new ones take. Each new item takes one, and the oldest go first.
-fn Sheet.replaced_items(self) -> List<Item> {
+fn Sheet.replaced_items(self) -> List<Cleared> {
   claim every it in result { @has_come_back(it) }
 
-  var suspects = @suspects(), replaced = List<Item>()
+  var suspects = @suspects(), replaced = List<Cleared>()
   var unplaced = @work.added.map(new => new.entry.amount)
   suspects.sort_by(it => it.item.since())
   for cleared in suspects {
@@ -213,8 +213,8 @@ fn Sheet.replaced_items(self) -> List<Item> {
 
     invariant every it in replaced { @has_come_back(it) }
 
-    _ = unplaced.swap_remove(unplaced.find(cleared.item.entry.amount) else continue)
-    replaced.push(cleared.item)
+    _ = unplaced.swap_remove(unplaced.find(cleared.amount()) else continue)
+    replaced.push(cleared)
   }
 
   replaced
@@ -250,7 +250,7 @@ pub fn Sheet.outstanding(self) -> List<Item> {
   (replaced, oldest) = (@replaced_items(), @oldest_newly_cleared())
   carried_on = @opening.items.filter_map(carried => {
     if not @work.clearings.has(carried.id) { return some(item.retraced(carried, oldest)) }
-    if replaced.has(carried) { none } else { some(carried) }
+    if replaced.any(it => it.item == carried) { none } else { some(carried) }
   })
 
   carried_on + @new_items()
@@ -280,17 +280,17 @@ pub fn Sheet.closing(self) -> Opening {
   // A cleared item is watched for a year, unless it has been ruled settled or has come back.
   claim every it in @suspects() {
     if it.month.months_until(@month) < 12 {
-      result.watched.has(it) or @matched_items().has(it.item)
+      result.watched.has(it.as_watched()) or @matched_items().has(it)
     }
   }
 
   // A matched item is no longer watched, since its look-alike now carries its age.
   matched = @matched_items()
   watched = @suspects().filter(cleared => {
-    not matched.has(cleared.item) and cleared.month.months_until(@month) < months_watched
+    not matched.has(cleared) and cleared.month.months_until(@month) < months_watched
   })
 
-  Opening { items: @open_items(), watched }
+  Opening { items: @open_items(), watched: watched.map(it => it.as_watched()) }
 }
 
 // What carries forward is the open items that the sheet showed, and no others.
@@ -300,12 +300,18 @@ pub proof fn only_open_items_carry(sheet: Sheet) {
     == sheet.opening.items.count(it => sheet.keeps_open(it)) + sheet.work.added.size
 }
 
-// An old problem can't pass as a new one. If an item is cleared and one of the same amount is
-// added, next month's sheet has that as at least as old as the first, unless a reviewer has ruled
-// on it.
+// This sheet clears that amount of a carried item, or all of it.
+spec fn Sheet.clears(self, carried: Item, amount: Money) -> Bool {
+  @work.clearings.get(carried.id) is some(clearing)
+    and amount == if clearing.portion is :part(part) { part } else { carried.entry.amount }
+}
+
+// An old problem can't pass as a new one. If an item or a part is cleared and one of the same
+// amount is added, next month's sheet has that as at least as old as the first, unless a reviewer
+// has ruled on it.
 pub proof fn age_survives_clearing(sheet: Sheet, old_item: Item, new: NewItem) {
-  require sheet.opening.items.has(old_item) and sheet.work.clearings.has(old_item.id)
-  require sheet.work.added.has(new) and new.entry.amount == old_item.entry.amount
+  require sheet.opening.items.has(old_item) and sheet.clears(old_item, new.entry.amount)
+  require sheet.work.added.has(new)
   require every ruling in sheet.rulings { ruling.item_id != old_item.id }
 
   claim any kept in sheet.closing().items {
@@ -314,13 +320,13 @@ pub proof fn age_survives_clearing(sheet: Sheet, old_item: Item, new: NewItem) {
 }
 
 // Whichever was entered first, a clearing leaves nothing of its amount open at a younger age.
-pub proof fn nothing_younger_stays_open(sheet: Sheet, old_item: Item) {
+pub proof fn nothing_younger_stays_open(sheet: Sheet, old_item: Item, amount: Money) {
   require sheet.status is not :accepted or sheet.passed_ages_on
-  require sheet.opening.items.has(old_item) and sheet.work.clearings.has(old_item.id)
+  require sheet.opening.items.has(old_item) and sheet.clears(old_item, amount)
   require every ruling in sheet.rulings { ruling.item_id != old_item.id }
 
   claim every open in sheet.open_items() {
-    if open.entry.amount == old_item.entry.amount { open.since() <= old_item.since() }
+    if open.open_amount() == amount { open.since() <= old_item.since() }
   }
 }
 
@@ -328,7 +334,7 @@ pub proof fn nothing_younger_stays_open(sheet: Sheet, old_item: Item) {
 // watched.
 pub proof fn age_survives_a_gap(sheet: Sheet, earlier: Cleared, new: NewItem) {
   require sheet.opening.watched.has(earlier)
-  require sheet.work.added.has(new) and new.entry.amount == earlier.item.entry.amount
+  require sheet.work.added.has(new) and new.entry.amount == earlier.amount()
   require every ruling in sheet.rulings { ruling.item_id != earlier.item.id }
 
   claim any kept in sheet.closing().items {
@@ -348,8 +354,8 @@ pub proof fn clearing_is_remembered(sheet: Sheet, earlier: Cleared) {
 
   require every ruling in sheet.rulings { ruling.item_id != earlier.item.id }
 
-  claim sheet.closing().watched.has(earlier) or any kept in sheet.closing().items {
-    kept.entry.amount == earlier.item.entry.amount and kept.since() <= earlier.item.since()
+  claim sheet.closing().watched.has(earlier.as_watched()) or any kept in sheet.closing().items {
+    kept.open_amount() == earlier.amount() and kept.since() <= earlier.item.since()
   }
 
   prove sheet.suspects().has(earlier)
@@ -359,42 +365,40 @@ pub proof fn clearing_is_remembered(sheet: Sheet, earlier: Cleared) {
 // An honest new item isn't pointed out, and is no older than its own first date.
 pub proof fn new_amount_is_left_alone(sheet: Sheet, new: NewItem) {
   require sheet.work.added.has(new)
-  require every it in sheet.opening.watched { it.item.entry.amount != new.entry.amount }
-  require every it in sheet.opening.items {
-    not sheet.work.clearings.has(it.id) or it.entry.amount != new.entry.amount
-  }
+  require every it in sheet.opening.watched { it.amount() != new.entry.amount }
+  require every it in sheet.opening.items { not sheet.clears(it, new.entry.amount) }
 
   claim any kept in sheet.closing().items {
     kept.id == new.id and kept.entry == new.entry and kept.forerunners.is_empty()
   }
 
-  prove every it in sheet.suspects() { it.item.entry.amount != new.entry.amount }
+  prove every it in sheet.suspects() { it.amount() != new.entry.amount }
   prove not item.oldest_by_amount(sheet.suspects()).has(new.entry.amount)
 }
 
-// A carried item is as it came, unless this sheet clears an older one of its amount with no ruling.
-pub proof fn carried_item_is_left_alone(sheet: Sheet, carried: Item) {
-  require sheet.opening.items.has(carried) and not sheet.work.clearings.has(carried.id)
+// What's open of a carried item is as it came, unless this sheet clears an older one of that amount
+// with no ruling. So it's never the look-alike of its own part, which is just as old.
+pub proof fn carried_item_is_left_alone(sheet: Sheet, carried: Item, rest: Item) {
+  require sheet.opening.items.has(carried) and sheet.rest_of(carried) == rest
   require every it in sheet.opening.items {
-    if sheet.work.clearings.has(it.id) and it.entry.amount == carried.entry.amount {
+    if sheet.clears(it, rest.open_amount()) {
       carried.since() <= it.since() or any ruling in sheet.rulings { ruling.item_id == it.id }
     }
   }
 
-  claim sheet.closing().items.has(carried)
+  claim sheet.closing().items.has(rest) and rest.forerunners == carried.forerunners
+  claim sheet.work.clearings.has(carried.id) or rest == carried
 
   prove every it in sheet.newly_cleared() {
-    sheet.opening.items.has(it.item) and sheet.work.clearings.has(it.item.id)
+    sheet.opening.items.has(it.item) and sheet.clears(it.item, it.amount())
   }
 
-  prove if sheet.oldest_newly_cleared().get(carried.entry.amount) is some(it) {
-    sheet.newly_cleared().has(it)
-      and not sheet.is_settled(it)
-      and carried.since() <= it.item.since()
+  prove if sheet.oldest_newly_cleared().get(rest.open_amount()) is some(it) {
+    sheet.newly_cleared().has(it) and not sheet.is_settled(it) and rest.since() <= it.item.since()
   }
 
-  prove item.retraced(carried, sheet.oldest_newly_cleared()) == carried
-  prove sheet.carried_items().has(carried)
+  prove item.retraced(rest, sheet.oldest_newly_cleared()) == rest
+  prove sheet.carried_items().has(rest)
 }
 
 // No carried item takes on an age on a sheet that an earlier release accepted. That only cleared

@@ -184,6 +184,45 @@ test "a forerunner that two items share is listed once" {
   expect history_of(sheet.open_items()[1]) == ["Deposit", "Older"]
 }
 
+test "a part passes its age to a new item of its own amount, for twelve more months" {
+  gap = each(0, 12, 13)
+  amount: Money = each(300.00, 180.00, 480.00)
+  var sheet = january()
+  clear_part(edit sheet, "deposit", 300.00)
+  for _ in 0..gap { sheet = next_of(sheet) }
+  add(edit sheet, "again", amount)
+  expect sheet.new_items()[0].since()
+    == if gap <= 12 and amount == 300.00 { day("2026-06-01") } else { sheet.month.last_day() }
+}
+
+test "a new look-alike ends the watch on one of two equal parts" {
+  var sheet = january()
+  clear_part(edit sheet, "deposit", 100.00)
+  sheet = next_of(sheet)
+  clear_part(edit sheet, "deposit", 100.00)
+  add(edit sheet, "again", 100.00)
+  expect sheet.closing().watched.map(it => it.month) == [month("2027-02")]
+}
+
+test "a carried item is compared by what's open of it after the sheet's clearing" {
+  var sheet = february_with_twin()
+  clear_part(edit sheet, "twin", 20.00)
+  expect sheet.open_items()[1].since() == day("2027-01-31")
+  clear_part(edit sheet, "deposit", 460.00)
+  expect sheet.open_items().last()?.since() == day("2026-06-01")
+}
+
+test "the rest isn't its own part's look-alike, even by way of an item that was" {
+  var sheet = january()
+  clear_part(edit sheet, "deposit", 240.00)
+  expect sheet.open_items()[0].forerunners.is_empty()
+  sheet.work.added.push(NewItem { id: "older", entry: entry("Older", 240.00, "2026-02-01") })
+  sheet = next_of(sheet)
+  expect history_of(sheet.open_items()[2]) == ["Deposit"]
+  clear(edit sheet, "older")
+  expect history_of(sheet.open_items()[0]) == ["Older"]
+}
+
 type Fate = stays_open | is_cleared | is_new
 
 test "the list by age has an amount once for each item, however many were entered again" (
