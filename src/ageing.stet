@@ -7,8 +7,7 @@ import ./access
 import ./access { Current }
 import ./account { name_of }
 import ./aged_item { AgedItem }
-import ./item { Item }
-import ./sheet { Sheet, SheetId }
+import ./sheet { Outstanding, Sheet, SheetId }
 import ./sheet_rules { unlocked }
 import ./state { State }
 
@@ -37,9 +36,11 @@ export query report(user: User, db: State, now: Now) -> Report {
   Report { today, items: open_items(db, user, today) }
 }
 
-// This is `item`, from that sheet, with its combined age and the band for that.
-spec fn OpenItem.shows(self, sheet_id: SheetId, item: Item, today: Date) -> Bool {
-  @sheet_id == sheet_id and @item.shows(item, today) and @band == band_of(@item.age)
+// This is `listed`, from that sheet, with its amount, its combined age and the band for that.
+spec fn OpenItem.shows(self, sheet_id: SheetId, listed: Outstanding, today: Date) -> Bool {
+  @sheet_id == sheet_id
+    and @item.shows(listed.item, listed.amount, today)
+    and @band == band_of(@item.age)
 }
 
 // The list has each outstanding item of each account that the user may see, and nothing else.
@@ -102,12 +103,12 @@ fn items_of(db: State, current: Current, today: Date) -> List<OpenItem> {
   }
 
   Current { id: sheet_id, account, sheet } = current
-  sheet.outstanding().map(saved => {
-    item = AgedItem(saved, today)
+  sheet.outstanding().map(listed => {
+    item = AgedItem(listed.item, listed.amount, today)
     OpenItem {
       item,
       band: band_of(item.age),
-      standing: standing_of(sheet, item.id),
+      standing: standing_of(sheet, listed),
       sheet_id,
       account: "{account.number} {account.name}",
       assignee: name_of(db, account.assignee_id),
@@ -115,7 +116,7 @@ fn items_of(db: State, current: Current, today: Date) -> List<OpenItem> {
   })
 }
 
-fn standing_of(sheet: Sheet, item_id: Str) -> Standing {
-  if sheet.work.clearings.has(item_id) { return :marked_cleared }
-  if sheet.work.added.any(new => new.id == item_id) { :new } else { :carried }
+fn standing_of(sheet: Sheet, listed: Outstanding) -> Standing {
+  if listed.is_marked_cleared { return :marked_cleared }
+  if sheet.work.added.any(new => new.id == listed.item.id) { :new } else { :carried }
 }

@@ -100,10 +100,11 @@ test "two items that are cleared and entered again are listed as two" with test_
 test "the download has the same items, and only the user's own" {
   play(() => {
     office = busy_office()
+    expect downloaded(office.ann)[0].ends_with("|Band|Standing|Original amount")
     expect downloaded(office.ann)[1..]
-      == ["1010 Bank|ann|Timing|480.00|2026-12-21|70|273|Over 180 days|Not yet accepted"]
+      == ["1010 Bank|ann|Timing|480.00|2026-12-21|70|273|Over 180 days|Not yet accepted|480.00"]
     expect downloaded(office.cora)[2]
-      == "2100 Card|bo|Taxi|-20.00|2027-01-01|59|59|31–60 days|Not yet accepted"
+      == "2100 Card|bo|Taxi|-20.00|2027-01-01|59|59|31–60 days|Not yet accepted|-20.00"
   })
 }
 

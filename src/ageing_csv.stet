@@ -10,7 +10,7 @@ import ./state { database, State }
 
 const headings: List<Text> = [
   "Account", "Assigned to", "Item", "Amount", "First date", "Own age", "Combined age", "Band",
-  "Standing",
+  "Standing", "Original amount",
 ]
 
 table label(standing: Standing) -> Str {
@@ -33,7 +33,8 @@ fn rows(db: State, user: User, today: Date) -> List<List<Text>> {
   spec items = ageing.open_items(db, user, today)
   claim result.size == items.size
   claim every i in 0..items.size {
-    says(result[i], "Amount", "{items[i].item.entry.amount}")
+    says(result[i], "Amount", "{items[i].item.amount}")
+      and says(result[i], "Original amount", "{items[i].item.entry.amount}")
       and says(result[i], "First date", "{items[i].item.entry.first_date}")
       and says(result[i], "Own age", "{items[i].item.own_age}")
       and says(result[i], "Combined age", "{items[i].item.age}")
@@ -53,11 +54,12 @@ fn cells(open: OpenItem) -> List<Text> {
     open.account,
     open.assignee,
     "{item.entry.description}",
-    "{item.entry.amount}",
+    "{item.amount}",
     "{item.entry.first_date}",
     "{item.own_age}",
     "{item.age}",
     "{open.band.label}",
     "{label(open.standing)}",
+    "{item.entry.amount}",
   ]
 }

@@ -75,7 +75,7 @@ fn summary(db: State, id: SheetId, account: Account, sheet: Sheet) -> Summary {
     }
   }
 
-  items = sheet.open_items().map(item => AgedItem(item, sheet.month.last_day()))
+  items = sheet.open_items().map(item => AgedItem(item, item.open_amount(), sheet.month.last_day()))
   Summary {
     id,
     number: account.number,

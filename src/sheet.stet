@@ -86,6 +86,15 @@ spec fn Sheet.keeps_open(self, carried: Item) -> Bool {
   not @work.clearings.has(carried.id) or left_open(carried, @work.clearings) != 0
 }
 
+spec fn amount_cleared(carried: Item, clearing: Clearing) -> Money {
+  if clearing.portion is :part(amount) { amount } else { carried.entry.amount }
+}
+
+// This sheet clears that amount of a carried item, which may be all of it.
+spec fn Sheet.clears(self, carried: Item, amount: Money) -> Bool {
+  @work.clearings.get(carried.id) is some(clearing) and amount == amount_cleared(carried, clearing)
+}
+
 // The part of the difference that no item explains. It's none until the balances are entered.
 pub fn Sheet.unexplained(self) -> Money? { (try @difference()) - @open_total() }
 
@@ -124,11 +133,13 @@ pub fn Sheet.has_items(self) -> Bool {
 
 // ## Look-alikes
 
+fn Sheet.cleared_of(self, carried: Item) -> Cleared? {
+  clearing = try @work.clearings.get(carried.id)
+  Cleared { item: carried, clearing, month: @month }
+}
+
 pub fn Sheet.newly_cleared(self) -> List<Cleared> {
-  @opening.items.filter_map(carried => {
-    clearing = try @work.clearings.get(carried.id)
-    some(Cleared { item: carried, clearing, month: @month })
-  })
+  @opening.items.filter_map(it => @cleared_of(it))
 }
 
 // Every item that was cleared on this sheet or is still watched from an earlier one.
@@ -220,40 +231,68 @@ fn Sheet.replaced_items(self) -> List<Cleared> {
   replaced
 }
 
-// The items that count as open until this sheet is accepted. One that's only marked cleared is
-// still among them, unless a new one takes its place, which would count its amount twice.
-pub fn Sheet.outstanding(self) -> List<Item> {
+// A row of the list by age. Its amount is what's open of the item, or else what's marked cleared.
+pub data Outstanding { item: Item, amount: Money, is_marked_cleared: Bool }
+
+fn open_row(item: Item) -> Outstanding {
+  Outstanding { item, amount: item.open_amount(), is_marked_cleared: false }
+}
+
+fn cleared_row(cleared: Cleared) -> Outstanding {
+  Outstanding { item: cleared.item, amount: cleared.amount(), is_marked_cleared: true }
+}
+
+// What counts as open until this sheet is accepted. An item or a part that's only marked cleared is
+// still among it, unless a new item takes its place, which would count its amount twice.
+pub fn Sheet.outstanding(self) -> List<Outstanding> {
   // Nothing that a preparer does can take an old amount off this list, or make it younger.
   claim every carried in @opening.items {
-    any listed in result {
-      listed.entry.amount == carried.entry.amount and listed.since() <= carried.since()
+    if @work.clearings.get(carried.id) is some(clearing) {
+      any listed in result {
+        listed.amount == amount_cleared(carried, clearing)
+          and listed.item.since() <= carried.since()
+      }
     }
   }
 
-  // An item that isn't marked cleared is there itself, even beside an older one of its amount.
+  // What isn't marked cleared is there itself, even beside an older item of its amount.
   claim every carried in @opening.items {
-    @work.clearings.has(carried.id) or any listed in result { listed.continues(carried) }
+    if @keeps_open(carried) {
+      any listed in result {
+        listed.item.continues(carried) and listed.amount == left_open(carried, @work.clearings)
+      }
+    }
   }
 
   // It has the age that the sheet gives it.
-  claim every carried in @carried_items() { result.has(carried) }
+  claim every carried in @carried_items() { result.has(open_row(carried)) }
 
   // Each new item is there, and nothing is that isn't new or carried.
   claim every new in @work.added {
-    any listed in result { listed.id == new.id and listed.entry == new.entry }
+    any listed in result {
+      listed.item.id == new.id
+        and listed.item.entry == new.entry
+        and listed.amount == new.entry.amount
+    }
   }
 
   claim every listed in result {
-    @open_items().has(listed) or (@opening.items.has(listed) and @work.clearings.has(listed.id))
+    if listed.is_marked_cleared {
+      @opening.items.has(listed.item) and @clears(listed.item, listed.amount)
+    } else {
+      @open_items().has(listed.item) and listed.amount == listed.item.open_amount()
+    }
   }
 
   (replaced, oldest) = (@replaced_items(), @oldest_newly_cleared())
-  carried_on = @opening.items.filter_map(carried => {
-    if not @work.clearings.has(carried.id) { return some(item.retraced(carried, oldest)) }
-    if replaced.any(it => it.item == carried) { none } else { some(carried) }
+  carried_on = @opening.items.flat_map(carried => {
+    var rows = List<Outstanding>()
+    if @rest_of(carried) is some(rest) { rows.push(open_row(item.retraced(rest, oldest))) }
+    if @cleared_of(carried) is some(it) and not replaced.has(it) { rows.push(cleared_row(it)) }
+    rows
   })
 
-  carried_on + @new_items()
+  carried_on + @new_items().map(new => open_row(new))
 }
 
 // ## The next month
@@ -298,12 +337,6 @@ pub proof fn only_open_items_carry(sheet: Sheet) {
   claim sheet.closing().items == sheet.open_items()
   claim sheet.closing().items.size
     == sheet.opening.items.count(it => sheet.keeps_open(it)) + sheet.work.added.size
-}
-
-// This sheet clears that amount of a carried item, or all of it.
-spec fn Sheet.clears(self, carried: Item, amount: Money) -> Bool {
-  @work.clearings.get(carried.id) is some(clearing)
-    and amount == if clearing.portion is :part(part) { part } else { carried.entry.amount }
 }
 
 // An old problem can't pass as a new one. If an item or a part is cleared and one of the same

@@ -151,7 +151,7 @@ test "a sheet that an earlier release accepted passes no age to a carried item, 
   accepted = Sheet { ..february_with_twin(), status: :accepted }
   twin = Item { id: "twin", entry: entry("twin", 480.00, "2027-01-31") }
   expect accepted.open_items()[1..] == [twin]
-  expect next_of(accepted).outstanding()[1..] == [twin]
+  expect next_of(accepted).outstanding()[1..].map(it => it.item) == [twin]
 }
 
 test "a sheet that an earlier release left unfinished does pass it on" {
@@ -223,6 +223,20 @@ test "the rest isn't its own part's look-alike, even by way of an item that was"
   expect history_of(sheet.open_items()[0]) == ["Older"]
 }
 
+fn rows_of(sheet: Sheet) -> List<Text> {
+  sheet.outstanding()
+    .map(it => "{it.item.id} {it.amount}{if it.is_marked_cleared { " cleared" } else { "" }}")
+}
+
+test "a part is listed beside the rest, until a new item takes its place or it's accepted" {
+  var sheet = january()
+  clear_part(edit sheet, "deposit", 240.00)
+  expect rows_of(sheet) == ["deposit 240.00", "deposit 240.00 cleared", "check -75.25"]
+  expect rows_of(next_of(sheet)) == ["deposit 240.00", "check -75.25"]
+  add(edit sheet, "again", 240.00)
+  expect rows_of(sheet) == ["deposit 240.00", "check -75.25", "again 240.00"]
+}
+
 type Fate = stays_open | is_cleared | is_new
 
 test "the list by age has an amount once for each item, however many were entered again" (
@@ -242,7 +256,7 @@ test "the list by age has an amount once for each item, however many were entere
   }
 
   deposits = items.filter(it => it.1).map(it => it.0)
-  expect sheet.outstanding().count(it => it.entry.amount == 480.00)
+  expect sheet.outstanding().count(it => it.amount == 480.00)
     == deposits.count(it => it is :stays_open)
       + max(deposits.count(it => it is :is_cleared), deposits.count(it => it is :is_new))
 }

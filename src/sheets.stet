@@ -57,16 +57,17 @@ pub data ShownSheet {
   is_mine: Bool,
 }
 
-// The revision goes with these figures, and every open or cleared item has its combined age.
+// The revision goes with these figures, and every open or cleared item has its amount and its
+// combined age.
 spec fn ShownSheet.shows(self, id: SheetId, sheet: Sheet) -> Bool {
   (open, cleared) = (sheet.open_items(), sheet.newly_cleared())
   @version == Version { id, revision: sheet.revision }
     and @sums.balances == sheet.work.balances
     and @open.size == open.size
-    and (every i in 0..open.size { @open[i].item.shows(open[i], id.month.last_day()) })
+    and (every i in 0..open.size { @open[i].item.shows(open[i], open[i].open_amount(), id.month.last_day()) })
     and @cleared.size == cleared.size
     and every i in 0..cleared.size {
-      @cleared[i].item.shows(cleared[i].item, cleared[i].clearing.date)
+      @cleared[i].item.shows(cleared[i].item, cleared[i].amount(), cleared[i].clearing.date)
     }
 }
 
@@ -81,7 +82,7 @@ fn sums_of(sheet: Sheet) -> Sums {
 
 fn line_of(sheet: Sheet, item: Item, age_sources: Map<Text, Text>) -> Line {
   Line {
-    item: AgedItem(item, sheet.month.last_day()),
+    item: AgedItem(item, item.open_amount(), sheet.month.last_day()),
     is_carried: not sheet.work.added.any(new => new.id == item.id),
     note: sheet.work.notes.get(item.id),
     age_source: age_sources.get(item.id),
@@ -129,7 +130,7 @@ export query get(user: User, db: State, now: Now, id: SheetId) -> ShownSheet {
     sums: sums_of(sheet),
     open: sheet.open_items().map(item => line_of(sheet, item, age_sources)),
     cleared: sheet.newly_cleared()
-      .map(it => ClearedLine { item: AgedItem(it.item, it.clearing.date), clearing: it.clearing }),
+      .map(it => ClearedLine { item: AgedItem(it.item, it.amount(), it.clearing.date), clearing: it.clearing }),
     rulings: sheet.rulings.map(ruling => shown_ruling(db, sheet, ruling)),
     files: sheet.work.files.map(it => ShownFile { id: it.id, name: it.file.name }),
     history: history_page(db, user, id, ""),
