@@ -1,33 +1,71 @@
 // What a preparer can do to an item from an earlier month. Its amount, first date and description
-// are fixed, so they can only mark it cleared, or say what's being done about it.
+// are fixed, so they can only mark all or part of it cleared, or say what's being done about it.
 import calls { Edit, Seen }
-import time
+import time { Date }
 import server/backend { Tx, User }
+import ../share/money { read_unsigned }
 import ./access
-import ./item { Clearing, Entry, Remark }
+import ./history { Deed }
+import ./item { Clearing, Item, Part, Portion, Remark }
 import ./preparing { check_date }
 import ./saving { save_changed_work, save_work }
 import ./sheet { Sheet, SheetId }
 import ./state { State }
 
-fn carried_entry(sheet: Sheet, item_id: Str) -> Entry {
-  sheet.opening.items.first_where(carried => carried.id == item_id)?.entry
-    else fail calls.not_found("That item wasn't carried onto this sheet.")
+fn carried_item(sheet: Sheet, item_id: Str) -> Item {
+  sheet.carried(item_id) else fail calls.not_found("That item wasn't carried onto this sheet.")
 }
 
+fn read_portion(item: Item, typed: Str) -> Portion {
+  claim if succeeds { item.can_give(result) }
+
+  if read_unsigned(typed.trim()) is some(amount) and item.portion_of(amount) is some(portion) {
+    return portion
+  }
+
+  (open, most) =
+    (item.open_amount().text().with_commas(), item.open_amount().abs().text().with_commas())
+  fail calls.invalid(
+    "{open} is open, so enter from 0.01 to {most}, with no sign and up to two decimals.",
+    field: "amount",
+  )
+}
+
+fn clearing_deed(item: Item, clearing: Clearing) -> Deed {
+  :part(amount) = clearing.portion else return :cleared(item.entry, clearing)
+  part = Part { amount, date: clearing.date, reason: clearing.reason }
+  :cleared_part(item.entry, part, item.open_amount() - amount)
+}
+
+fn reopening_deed(item: Item, clearing: Clearing) -> Deed {
+  :part(amount) = clearing.portion else return :reopened(item.entry)
+  :reopened_part(item.entry, amount, item.open_amount())
+}
+
+// `amount` comes as it was typed, so that any mistake in it is answered with how much is open.
 export mutation clear(
   user: User,
   edit db: State,
   edit tx: Tx,
   id: SheetId,
   item_id: Text,
-  clearing: Clearing,
+  amount: Text,
+  date: Date,
+  reason: Remark,
 ) {
   sheet = access.sheet(db, user, id, :prepare)
-  entry = carried_entry(sheet, item_id)
-  if sheet.work.clearings.has(item_id) {
-    fail calls.invalid("That item has already been marked cleared.")
+  item = carried_item(sheet, item_id)
+  if sheet.work.clearings.get(item_id) is some(earlier) {
+    if earlier.portion is :whole {
+      fail calls.invalid("That item has already been marked cleared.")
+    }
+
+    fail calls.invalid(
+      "A part of that item has already been marked cleared on this sheet. Reopen it, and enter their sum."
+    )
   }
+
+  clearing = Clearing { date, reason, portion: read_portion(item, amount) }
 
   // A carried item dates from an earlier month, so this also keeps a clearing after its first date.
   earliest = sheet.month.first_day()
@@ -42,7 +80,7 @@ export mutation clear(
   check_date(clearing.date, sheet, tx.now, "date")
   var work = copy sheet.work
   work.clearings[item_id] = clearing
-  save_changed_work(edit db, edit tx, id, sheet, work, :cleared(entry, clearing))
+  save_changed_work(edit db, edit tx, id, sheet, work, clearing_deed(item, clearing))
 }
 
 export mutation reopen(
@@ -54,10 +92,11 @@ export mutation reopen(
   seen: Seen<Clearing>,
 ) {
   sheet = access.sheet(db, user, id, :prepare)
-  entry = carried_entry(sheet, item_id)
+  item = carried_item(sheet, item_id)
   var work = copy sheet.work
-  seen.check_unchanged(work.clearings.swap_remove(item_id) else return)
-  save_work(edit db, edit tx, id, sheet, work, :reopened(entry))
+  clearing = work.clearings.swap_remove(item_id) else return
+  seen.check_unchanged(clearing)
+  save_work(edit db, edit tx, id, sheet, work, reopening_deed(item, clearing))
 }
 
 export mutation set_note(
@@ -69,7 +108,7 @@ export mutation set_note(
   change: Edit<Remark?>,
 ) -> Remark? {
   sheet = access.sheet(db, user, id, :prepare)
-  entry = carried_entry(sheet, item_id)
+  entry = carried_item(sheet, item_id).entry
   note = change.over(sheet.work.notes.get(item_id))
   var work = copy sheet.work
   if note is some(text) { work.notes[item_id] = text } else { _ = work.notes.swap_remove(item_id) }

@@ -86,6 +86,11 @@ test "a clearing can't be dated before its sheet's month" with test_tabs {
   })
 }
 
-pub fn clearing_on(id: SheetId, item_id: Str, date: Str) -> calls.ExportCall<()> {
-  Server.carried.clear(id, item_id, Clearing { date: day(date), reason: "Credited" })
+pub fn clearing_on(
+  id: SheetId,
+  item_id: Str,
+  date: Str,
+  amount: Str = "480",
+) -> calls.ExportCall<()> {
+  Server.carried.clear(id, item_id, amount, day(date), "Credited")
 }

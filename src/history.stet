@@ -1,5 +1,6 @@
 // The record of who did what to a sheet.
-import ./item { Clearing, Entry, Remark }
+import ../share/money { Money }
+import ./item { Clearing, Entry, Part, Remark }
 import ./sheet { Balances }
 
 pub type Deed =
@@ -20,6 +21,8 @@ pub type Deed =
   | ruled(entry: Entry, reason: Remark)
   | withdrew_ruling(Entry)
   | commented(Remark)
+  | cleared_part(entry: Entry, part: Part, left: Money)
+  | reopened_part(entry: Entry, amount: Money, left: Money)
 
 pub fn Deed.changes_status(self) -> Bool {
   self is :handed_in | :took_back | :returned(_) | :accepted

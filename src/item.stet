@@ -35,6 +35,43 @@ pub data Cleared { item: Item, clearing: Clearing, month: YearMonth }
 
 pub fn Item.open_amount(self) -> Money { @entry.amount - @parts.sum(part => part.amount) }
 
+// Whether that can be cleared from this item. All of it at once is the whole, and never a part.
+pub fn Item.can_give(self, portion: Portion) -> Bool {
+  open = @open_amount()
+  match portion {
+    :whole => @parts.is_empty()
+    :part(amount) => amount != @entry.amount and (0 < amount <= open or open <= amount < 0)
+  }
+}
+
+// Returns the portion for an amount that was typed without its sign, if that much is open.
+pub fn Item.portion_of(self, unsigned: Money) -> Portion? {
+  claim if result is some(portion) { @can_give(portion) }
+  claim if @is_sound() {
+    (result is not none) == (0 < unsigned <= @open_amount().abs())
+  }
+
+  claim match result {
+    some(:part(amount)) => amount.abs() == unsigned
+    some(_) => @entry.amount.abs() == unsigned
+    none => true
+  }
+
+  if unsigned <= 0 { return none }
+  amount = try ItemAmount.of(if @entry.amount < 0 { -unsigned } else { unsigned })
+  portion: Portion = if amount == @entry.amount { :whole } else { :part(amount) }
+  if @can_give(portion) { portion } else { none }
+}
+
+// What's open of the item, and each part that was cleared from it, has the accepted amount's sign.
+pub spec fn Item.is_sound(self) -> Bool {
+  if @entry.amount > 0 {
+    0 < @open_amount() <= @entry.amount and every part in @parts { part.amount > 0 }
+  } else {
+    @entry.amount <= @open_amount() < 0 and every part in @parts { part.amount < 0 }
+  }
+}
+
 // Returns what stays open after a clearing, or none if nothing does.
 pub fn Item.rest(self, clearing: Clearing) -> Item? {
   :part(amount) = clearing.portion else return none

@@ -5,6 +5,7 @@ import test_tabs { BrowserTab, css }
 import time { YearMonth }
 import server/scenarios { move_clock, TestClient }
 import ../share/money { Money }
+import ./aged_item { AgedItem }
 import ./carried { clearing_on }
 import ./item { entry }
 import ./ledger { Details }
@@ -26,9 +27,9 @@ pub fn open_office(first_month: Str = "2026-11") -> Office {
   Office { ann, ann_id, cora, cora_id, bank_id }
 }
 
-// The same, with the clock put back to January 8, 2027.
-pub fn office_in_january(first_month: Str) -> Office {
-  move_clock(24h * -52)
+// The same, with the clock put back to that day of January 2027.
+pub fn office_in_january(first_month: Str, day: Int = 8) -> Office {
+  move_clock(24h * (day - 60))
   open_office(first_month)
 }
 
@@ -90,15 +91,19 @@ pub fn Office.enter(self, which: Str, name: Str, first_date: Str, amount: Money 
   @ann.send(Server.preparing.add_item(@bank(which), entry(name, amount, first_date)))
 }
 
-pub fn Office.clear(self, which: Str, name: Str, date: Str) {
-  @ann.send(clearing_on(@bank(which), @id_of(@bank(which), name), date))
+// Ann clears that amount of an item, or else all that's open.
+pub fn Office.clear(self, which: Str, name: Str, date: Str, amount: Str? = none) {
+  item = @open_item(@bank(which), name)
+  all = "{item.amount.abs()}"
+  @ann.send(clearing_on(@bank(which), item.id, date, amount: amount else all))
 }
 
-pub fn Office.id_of(self, id: SheetId, name: Str) -> Text {
+fn Office.open_item(self, id: SheetId, name: Str) -> AgedItem {
   lines = @ann.send(Server.sheets.get(id)).open
-  copy (lines.first_where(it => it.item.entry.description == name)
-    else panic("it isn't open")).item.id
+  (lines.first_where(it => it.item.entry.description == name) else panic("it isn't open")).item
 }
+
+pub fn Office.id_of(self, id: SheetId, name: Str) -> Text { @open_item(id, name).id }
 
 // Each item of the list by age, with its combined age. The download has to agree.
 pub fn Office.list_by_age(self) -> List<Text> {

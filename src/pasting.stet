@@ -2,7 +2,7 @@
 import calls { CallError }
 import time { Date }
 import server/backend { Tx, User }
-import ../share/money { ItemAmount, Money }
+import ../share/money { ItemAmount, read_unsigned }
 import ./access
 import ./item { Description, Entry }
 import ./preparing { check_room, date_problem }
@@ -56,21 +56,4 @@ fn read_amount(text: Str) -> ItemAmount? {
   negated = text.strip_prefix("-") else text.strip_prefix("(")?.strip_suffix(")")
   if negated is some(digits) { return ItemAmount.of(-(try read_unsigned(digits))) }
   ItemAmount.of(try read_unsigned(text))
-}
-
-// A comma has to mark thousands, and a point cents. Some countries have them the other way round,
-// and their 12,50, 0,250 or 1.250 mustn't be misread.
-fn read_unsigned(text: Str) -> Money? {
-  if not text.bytes.all(byte => byte is '0'..='9' | ',' | '.') { return none }
-  (whole, fraction) = text.cut('.')
-  if fraction is some(cents) and (cents.size > 2 or cents.has(',')) { return none }
-  if whole.has(',') and not is_in_thousands(whole) { return none }
-  Money.read(text.replace(",", ""))
-}
-
-fn is_in_thousands(digits: Str) -> Bool {
-  groups = digits.split(',').list()
-  1 <= groups[0].size <= 3
-    and not digits.starts_with("0")
-    and groups[1..].all(group => group.size == 3)
 }

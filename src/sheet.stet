@@ -57,6 +57,10 @@ pub fn Sheet.preparers_with(self, user_id: Str) -> List<Text> {
   ids
 }
 
+pub fn Sheet.carried(self, item_id: Str) -> read Item? {
+  @opening.items.first_where(it => it.id == item_id)
+}
+
 // ## The sums
 
 pub fn Sheet.difference(self) -> Money? {

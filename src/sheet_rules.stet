@@ -50,6 +50,15 @@ pub fn cleared_within_the_month(before: State, after: State) -> Bool {
   })
 }
 
+pub fn cleared_only_what_is_open(before: State, after: State) -> Bool {
+  all_sheet_changes(before, after, (_, was, new) => {
+    new.work.clearings.all((item_id, clearing) => {
+      was.work.clearings.get(item_id) == clearing
+        or (new.carried(item_id) is some(item) and item.can_give(clearing.portion))
+    })
+  })
+}
+
 pub fn preparers_are_remembered(before: State, after: State, tx: Tx) -> Bool {
   all_sheet_changes(before, after, (_, was, new) => {
     is_preparing =

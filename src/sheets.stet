@@ -64,7 +64,9 @@ spec fn ShownSheet.shows(self, id: SheetId, sheet: Sheet) -> Bool {
   @version == Version { id, revision: sheet.revision }
     and @sums.balances == sheet.work.balances
     and @open.size == open.size
-    and (every i in 0..open.size { @open[i].item.shows(open[i], open[i].open_amount(), id.month.last_day()) })
+    and (every i in 0..open.size {
+      @open[i].item.shows(open[i], open[i].open_amount(), id.month.last_day())
+    })
     and @cleared.size == cleared.size
     and every i in 0..cleared.size {
       @cleared[i].item.shows(cleared[i].item, cleared[i].amount(), cleared[i].clearing.date)
@@ -129,8 +131,10 @@ export query get(user: User, db: State, now: Now, id: SheetId) -> ShownSheet {
     preparers: sheet.preparer_ids.map(preparer_id => name_of(db, preparer_id)),
     sums: sums_of(sheet),
     open: sheet.open_items().map(item => line_of(sheet, item, age_sources)),
-    cleared: sheet.newly_cleared()
-      .map(it => ClearedLine { item: AgedItem(it.item, it.amount(), it.clearing.date), clearing: it.clearing }),
+    cleared: sheet.newly_cleared().map(it => ClearedLine {
+      item: AgedItem(it.item, it.amount(), it.clearing.date),
+      clearing: it.clearing,
+    }),
     rulings: sheet.rulings.map(ruling => shown_ruling(db, sheet, ruling)),
     files: sheet.work.files.map(it => ShownFile { id: it.id, name: it.file.name }),
     history: history_page(db, user, id, ""),

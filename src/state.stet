@@ -95,6 +95,12 @@ pub State is saved_state.Stored {
     )
     proved require kept_dates
 
+    kept_parts = tx.keeps_rule(
+      "a new clearing has its item's sign, and takes no more than is open",
+      sheet_rules.cleared_only_what_is_open(before, after),
+    )
+    proved require kept_parts
+
     kept_preparers = tx.keeps_rule(
       "whoever works on a sheet stays one of its preparers",
       sheet_rules.preparers_are_remembered(before, after, tx),

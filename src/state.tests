@@ -1,8 +1,9 @@
 // These tests break each rule in `State.rules` on purpose. The mutations never do, so nothing else
 // would notice if a rule were weakened or removed.
+import ../share/money { Money }
 import ./item { Clearing, day, entry }
 import ./office { month }
-import ./sheet { add, Balances, january, next_of, Ruling, Status }
+import ./sheet { add, Balances, clear, clear_part, january, next_of, Ruling, Status }
 
 fn bank() -> Account {
   Account {
@@ -150,6 +151,36 @@ test "a new clearing is dated in its sheet's month" {
   expect broken_rule(holding(saved), "ann", db => put(edit db, sheet)) == rule
   saved.status = :handed_in
   expect broken_rule(holding(saved), "cora", db => accept(edit db, saved)) is none
+}
+
+test "a new clearing has its item's sign, and takes no more than is open" {
+  rule = "a new clearing has its item's sign, and takes no more than is open"
+  expect broken_by("ann", :draft, sheet => clear_part(edit sheet, "deposit", 479.99)) is none
+  expect broken_by("ann", :draft, sheet => clear_part(edit sheet, "check", -75.24)) is none
+  wrong: List<(Text, Money)> = [
+    ("deposit", 480.01), ("deposit", 480.00), ("deposit", -5.00),
+    ("check", -75.26), ("check", 5.00), ("other", 5.00),
+  ]
+  for (id, amount) in wrong {
+    expect broken_by("ann", :draft, sheet => clear_part(edit sheet, id, amount)) == rule
+  }
+}
+
+test "once a part of an item has been cleared, only the rest can be" {
+  rule = "a new clearing has its item's sign, and takes no more than is open"
+  var first = prepared(:draft)
+  clear_part(edit first, "deposit", 300.00)
+  saved = Sheet { ..prepared(:draft), opening: first.closing() }
+  var sheet = copy saved
+  clear_part(edit sheet, "deposit", 180.00)
+  expect broken_rule(holding(saved), "ann", db => put(edit db, sheet)) is none
+  if each(true, false) {
+    clear(edit sheet, "deposit")
+  } else {
+    clear_part(edit sheet, "deposit", 180.01)
+  }
+
+  expect broken_rule(holding(saved), "ann", db => put(edit db, sheet)) == rule
 }
 
 test "whoever works on a sheet stays one of its preparers" {

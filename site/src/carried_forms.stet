@@ -18,6 +18,7 @@ pub view ClearingDialog(id: SheetId, line: Line, on.close) {
   <Dialog aria-label="Mark as cleared" on.close={on.close()}>
     <h2>"Mark as cleared"</h2>
     <EntrySummary entry={line.item.entry}/>
+    // allow(unchecked-edit): the amount is only suggested, and what was carried in can't change.
     <form
       key={line.item.id}
       on.submit={
@@ -25,6 +26,13 @@ pub view ClearingDialog(id: SheetId, line: Line, on.close) {
         await on.close()
       }
     >
+      <Field
+        label="Amount cleared"
+        hint="Without a sign. If only a part cleared, the rest stays open and keeps its age."
+        name="amount"
+        value="{line.item.amount.abs()}"
+        inputmode="decimal"
+      />
       <Field
         label="How it cleared"
         name="reason"

@@ -86,6 +86,8 @@ fn describe(deed: Deed) -> Text {
     :removed(entry) => "removed {dated(entry)}"
     :cleared(entry, clearing) => "cleared {wording.entry(entry)}: {clearing.reason}"
     :reopened(entry) => "reopened {wording.entry(entry)}"
+    :cleared_part(entry, part, left) => "cleared {wording.amount(part.amount)} of {wording.entry(entry)}, leaving {wording.amount(left)}: {part.reason}"
+    :reopened_part(entry, amount, left) => "reopened {wording.amount(amount)} of {wording.entry(entry)}, leaving {wording.amount(left)} open"
     :noted(entry, some(note)) => "noted on {wording.entry(entry)}: {note}"
     :noted(entry, none) => "removed the note on {wording.entry(entry)}"
     :attached(name) => "attached {name}"

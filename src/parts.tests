@@ -1,0 +1,191 @@
+// Scenes in which an item is cleared in parts. Today is January 9, 2027.
+import calls { Seen }
+import csv
+import tasks
+import test_tabs { css }
+import server/scenarios
+import ../share/money { Money }
+import ./aged_item { AgedItem }
+import ./carried { clearing_on }
+import ./main { play }
+import ./office { enter_balances, month, Office, office_in_january, seen, sheet_tab }
+import ./ageing
+import ./board
+import ./review
+import ./sheets
+
+with scenarios
+
+// Old is 480.00 from June 1. It's carried onto November's sheet, with the others from August 1.
+pub fn office_with_old(others: [(Text, Money)] = []) -> Office {
+  office = office_in_january("2026-10", day: 9)
+  office.enter("2026-10", "Old", "2026-06-01")
+  for (name, amount) in others { office.enter("2026-10", name, "2026-08-01", amount: amount) }
+  office.finish(office.bank("2026-10"))
+  office
+}
+
+// November clears 300.00 of Old, and is accepted.
+pub fn office_with_rest() -> Office {
+  office = office_with_old()
+  office.clear("2026-11", "Old", "2026-11-10", amount: "300.00")
+  office.finish(office.bank("2026-11"))
+  office
+}
+
+// A look-alike's own age follows its combined one.
+fn told(item: AgedItem) -> Text {
+  original = if item.amount == item.entry.amount { "" } else { " of {item.entry.amount}" }
+  own = if item.forerunners.is_empty() { "" } else { ", {item.own_age} on its own" }
+  "{item.entry.description} {item.amount}{original} at {item.age}{own}"
+}
+
+pub fn open_on(office: Office, which: Str) -> List<Text> {
+  office.ann.send(Server.sheets.get(office.bank(which))).open.map(line => told(line.item))
+}
+
+pub fn cleared_on(office: Office, which: Str) -> List<Text> {
+  office.ann.send(Server.sheets.get(office.bank(which))).cleared.map(line => told(line.item))
+}
+
+// The list by age. The download has to agree.
+pub fn listed(office: Office) -> List<Text> {
+  items = office.cora.send(Server.ageing.report()).items
+  rows = csv.rows(office.cora.get("/open-items.csv").body, ',')
+  expect rows[1..].map(cells => "{cells[3]} {cells[6]} {cells[9]}")
+    == items.map(it => "{it.item.amount} {it.item.age} {it.item.entry.amount}")
+  items.map(it => {
+    mark = if it.standing is :marked_cleared { ", cleared" } else { "" }
+    "{it.item.entry.description} {it.item.amount} at {it.item.age}{mark}"
+  })
+}
+
+test "a part is cleared, and the rest stays open at its age" {
+  play(() => {
+    office = office_with_old()
+    (ann, id) = (office.ann, office.bank("2026-11"))
+    office.clear("2026-11", "Old", "2026-11-10", amount: "300.00")
+    expect open_on(office, "2026-11") == ["Old 180.00 of 480.00 at 182"]
+    expect cleared_on(office, "2026-11") == ["Old 300.00 of 480.00 at 162"]
+    summary = office.cora.send(Server.board.get(month("2026-11"))).sheets[0]
+    expect summary.open_count == 1 and summary.look_alike_count == 0
+    expect listed(office) == ["Old 180.00 at 222", "Old 300.00 at 222, cleared"]
+
+    enter_balances(ann, id, 480.00)
+    expect ann.send(Server.review.hand_in(seen(ann, id))) fails e and e.message.contains("add up")
+    enter_balances(ann, id, 180.00)
+    ann.send(Server.review.hand_in(seen(ann, id)))
+    office.cora.send(Server.review.accept(seen(ann, id)))
+    expect listed(office) == ["Old 180.00 at 222"]
+    expect csv.rows(ann.get("/open-items.csv").body, ',')[1].join("|")
+      == "1010 Bank|ann|Old|180.00|2026-06-01|222|222|Over 180 days|Accepted as open|480.00"
+    expect open_on(office, "2026-12") == ["Old 180.00 of 480.00 at 213"]
+    expect open_on(office, "2026-10") == ["Old 480.00 at 152"]
+  })
+}
+
+test "an amount that can't be cleared is refused, with how much is open" {
+  play(() => {
+    office = office_with_old()
+    for amount in ["0.00", "-5.00", "1.005", "480.01", "", "+5", "12,50", "1e2", "1000000000000"] {
+      expect office.clear("2026-11", "Old", "2026-11-10", amount: amount) fails e
+        and e.message
+          == "480.00 is open, so enter from 0.01 to 480.00, with no sign and up to two decimals."
+    }
+
+    expect office.clear("2026-11", "Old", "2026-10-31", amount: "300.00") fails e
+      and e.message.contains("The earliest day for this sheet is November 1, 2026.")
+    expect open_on(office, "2026-11") == ["Old 480.00 at 182"]
+  })
+}
+
+test "a later sheet can clear no more than is left" {
+  play(() => {
+    office = office_with_rest()
+    expect office.clear("2026-12", "Old", "2026-12-03", amount: each("180.01", "480.00")) fails e
+      and e.message.starts_with("180.00 is open")
+    office.clear("2026-12", "Old", "2026-12-03", amount: "180.00")
+    office.finish(office.bank("2026-12"))
+    expect open_on(office, "2027-01").is_empty() and listed(office).is_empty()
+  })
+}
+
+test "a part takes its item's sign" {
+  play(() => {
+    office = office_with_old(others: [("Cheque", -1_250.00)])
+    expect office.clear("2026-11", "Cheque", "2026-11-10", amount: "-250.00") fails e
+      and e.message.starts_with("-1,250.00 is open, so enter from 0.01 to 1,250.00,")
+    office.clear("2026-11", "Cheque", "2026-11-10", amount: "250.00")
+    expect open_on(office, "2026-11")[1] == "Cheque -1000.00 of -1250.00 at 121"
+    expect cleared_on(office, "2026-11") == ["Cheque -250.00 of -1250.00 at 101"]
+  })
+}
+
+test "an item has one clearing on a sheet, which can be undone" with test_tabs {
+  play(() => {
+    office = office_with_old()
+    office.clear("2026-11", "Old", "2026-11-10", amount: "300.00")
+    expect office.clear("2026-11", "Old", "2026-11-12", amount: "50.00") fails e
+      and e.message.contains("Reopen it, and enter their sum.")
+    tab = sheet_tab(office.ann, office.bank("2026-11"))
+    tab.click("Reopen Old")
+    expect open_on(office, "2026-11") == ["Old 480.00 at 182"]
+
+    office.clear("2026-11", "Old", "2026-11-10", amount: "480.00")
+    expect cleared_on(office, "2026-11") == ["Old 480.00 at 162"]
+    tab.reload()
+    expect tab.texts(css(".history li p")) == [
+      "ann cleared “Old” (480.00): Credited",
+      "ann reopened 300.00 of “Old” (480.00), leaving 480.00 open",
+      "ann cleared 300.00 of “Old” (480.00), leaving 180.00: Credited",
+    ]
+  })
+}
+
+test "an old screen can't undo a part whose amount has changed since" {
+  play(() => {
+    office = office_with_old()
+    (ann, id) = (office.ann, office.bank("2026-11"))
+    office.clear("2026-11", "Old", "2026-11-10", amount: "300.00")
+    line = copy ann.send(Server.sheets.get(id)).cleared[0]
+    ann.send(Server.carried.reopen(id, line.item.id, Seen.of(line.clearing)))
+    office.clear("2026-11", "Old", "2026-11-10", amount: "350.00")
+    expect ann.send(Server.carried.reopen(id, line.item.id, Seen.of(line.clearing))) fails _
+    expect open_on(office, "2026-11") == ["Old 130.00 of 480.00 at 182"]
+  })
+}
+
+test "of two people who clear a part at once, one does, and has then prepared the sheet" {
+  play(() => {
+    office = office_with_old()
+    id = office.bank("2026-11")
+    (item_id, people) = (office.id_of(id, "Old"), [copy office.ann, copy office.cora])
+    clearing = clearing_on(id, item_id, "2026-11-10", amount: "300.00")
+    statuses =
+      simulate(only: [], () => tasks.map_index(2, i => people[i].post_call(clearing).status()))
+    expect statuses.sorted() == [200, 400]
+    expect open_on(office, "2026-11") == ["Old 180.00 of 480.00 at 182"]
+    expect office.ann.send(Server.sheets.get(id)).preparers
+      == [if statuses[0] == 200 { "ann" } else { "cora" }]
+  })
+}
+
+test "the form starts with all that's open, and says so if more is typed" with test_tabs {
+  play(() => {
+    office = office_with_rest()
+    tab = sheet_tab(office.ann, office.bank("2026-12"))
+    tab.click("Clear Old")
+    expect tab.value("Amount cleared") == "180.00"
+    tab.type("Amount cleared", "180.01")
+    tab.type("How it cleared", "Second payment")
+    tab.type("Cleared on", "2026-12-03")
+    tab.click("Mark cleared")
+    expect tab.texts(css(".field-error"))
+      == ["180.00 is open, so enter from 0.01 to 180.00, with no sign and up to two decimals."]
+
+    tab.type("Amount cleared", "80")
+    tab.click("Mark cleared")
+    expect open_on(office, "2026-12") == ["Old 100.00 of 480.00 at 213"]
+    expect tab.is_visible("ann cleared 80.00 of “Old” (480.00), leaving 100.00: Second payment")
+  })
+}
