@@ -20,6 +20,8 @@ h1 .badge { margin-inline-start: 0.25rem; vertical-align: middle; font-family: v
 .hint { margin-top: 0.25rem }
 td .ghost { color: var(--primary-text) }
 .item-title { margin-inline-end: 0.25rem; font-weight: 500; overflow-wrap: anywhere }
+.parts { margin: 0.25rem 0 0; padding: 0 0 0 0.5rem; border-inline-start: 2px solid var(--border); list-style: none }
+.parts li { margin: 0; color: var(--muted-foreground); font-size: 0.8rem; font-weight: normal; overflow-wrap: anywhere }
 
 /* Age runs from a calm blue, through amber, to red. */
 .band-0 { --band: light-dark(#8fb3d1, #5b87ad) }

@@ -8,7 +8,7 @@ import ../share/money { Money }
 import ./aged_item { AgedItem }
 import ./carried { clearing_on }
 import ./main { play }
-import ./office { enter_balances, month, Office, office_in_january, seen, sheet_tab }
+import ./office { enter_balances, month, Office, office_in_january, rows, seen, sheet_tab }
 import ./ageing
 import ./board
 import ./review
@@ -187,5 +187,55 @@ test "the form starts with all that's open, and says so if more is typed" with t
     tab.click("Mark cleared")
     expect open_on(office, "2026-12") == ["Old 100.00 of 480.00 at 213"]
     expect tab.is_visible("ann cleared 80.00 of “Old” (480.00), leaving 100.00: Second payment")
+  })
+}
+
+test "each sheet shows what's open of an item, and the parts that have been cleared from it"
+    with test_tabs {
+  play(() => {
+    office = office_with_old()
+    office.clear("2026-11", "Old", "2026-11-10", amount: "300.00")
+    tab = sheet_tab(office.ann, office.bank("2026-11"))
+    expect not tab.is_visible("Clear Old") and tab.texts(css(".sums dd"))[3] == "180.00"
+    tab.click("Note on Old")
+    expect tab.is_visible("Old: 180.00 of 480.00, from Jun 1, 2026")
+    tab.type("What's being done about it?", "Chased.")
+    tab.click("Save note")
+    part = "300.00 cleared on Nov 10, 2026: Credited"
+    expect rows(tab, ".open-items")
+      == ["Old Chased. {part} | Jun 1, 2026 | 182 days | 180.00 of 480.00"]
+    expect rows(tab, ".cleared-items")
+      == ["Old Credited | Nov 10, 2026 | 162 days | 300.00 of 480.00"]
+
+    office.finish(office.bank("2026-11"))
+    tab.click("Earlier month")
+    expect rows(tab, ".open-items") == ["Old New | Jun 1, 2026 | 152 days | 480.00"]
+    tab.visit("/accounts/{office.bank_id}/2026-12")
+    expect rows(tab, ".open-items") == ["Old {part} | Jun 1, 2026 | 213 days | 180.00 of 480.00"]
+
+    tab.click("Clear Old")
+    tab.type("How it cleared", "Paid off")
+    tab.type("Cleared on", "2026-12-03")
+    tab.click("Mark cleared")
+    expect tab.is_visible("This sheet has no open items.")
+    expect rows(tab, ".cleared-items")
+      == ["Old Paid off {part} | Dec 3, 2026 | 185 days | 180.00 of 480.00"]
+  })
+}
+
+test "the list by age counts a part beside the rest only until it's accepted" with test_tabs {
+  play(() => {
+    office = office_with_old()
+    office.clear("2026-11", "Old", "2026-11-10", amount: "300.00")
+    tab = office.cora.open_tab("/ages")
+    rest = "Old | 1010 Bank | ann | Jun 1, 2026 | 222 days | 180.00 of 480.00"
+    expect rows(tab, "main", columns: 6)
+      == [rest, "Old Marked cleared | 1010 Bank | ann | Jun 1, 2026 | 222 days | 300.00 of 480.00"]
+    expect tab.texts(css(".bands .band-4")) == ["Over 180 days 480.00 2 items"]
+
+    office.finish(office.bank("2026-11"))
+    tab.reload()
+    expect rows(tab, "main", columns: 6) == [rest]
+    expect tab.texts(css(".bands .band-4")) == ["Over 180 days 180.00 1 item"]
   })
 }

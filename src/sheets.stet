@@ -21,7 +21,14 @@ pub data Sums { balances: Balances?, difference: Money?, open_total: Money, unex
 
 // If the item takes on an age on this sheet, `age_source` is the id of the cleared item that it's
 // from.
-pub data Line { item: AgedItem, is_carried: Bool, note: Remark?, age_source: Text? }
+pub data Line {
+  item: AgedItem,
+  is_carried: Bool,
+  has_clearing: Bool,
+  note: Remark?,
+  age_source: Text?,
+}
+
 pub data ClearedLine { item: AgedItem, clearing: Clearing }
 
 pub Line is fields.Fields
@@ -86,6 +93,7 @@ fn line_of(sheet: Sheet, item: Item, age_sources: Map<Text, Text>) -> Line {
   Line {
     item: AgedItem(item, item.open_amount(), sheet.month.last_day()),
     is_carried: not sheet.work.added.any(new => new.id == item.id),
+    has_clearing: sheet.work.clearings.has(item.id),
     note: sheet.work.notes.get(item.id),
     age_source: age_sources.get(item.id),
   }

@@ -5,6 +5,7 @@ import ../../share/ages { Band }
 import ../../share/money { Money }
 import ../../src/ageing { OpenItem }
 import ./badges { AgeBadge, StandingBadge }
+import ./item_amounts { Amount }
 import ./layout { Shell }
 import ./wording
 
@@ -31,12 +32,12 @@ view AgesScreen(
     data_table.column("assignee", "Assigned to", filter: true),
     data_table.column("item.entry.first_date", "First date"),
     data_table.column("item.age", "Age today", searchable: false),
-    data_table.column("item.entry.amount", "Amount"),
+    data_table.column("item.amount", "Amount", also_shows: ["item.entry.amount"]),
     data_table.column("band", "Band", options: @bands, hidden: true, searchable: false),
   ]
   live table = data_table.table(
     @report.items,
-    open => open.item.id,
+    row_id,
     @columns,
     @query,
     default_sort: "-item.age",
@@ -74,7 +75,7 @@ view AgesScreen(
         }
         "item.entry.first_date" => "{wording.day(open.item.entry.first_date)}"
         "item.age" => <AgeBadge item={open.item}/>
-        "item.entry.amount" => "{wording.amount(open.item.entry.amount)}"
+        "item.amount" => <Amount item={open.item}/>
         "band" => "{open.band.label}"
         else => "{@table.cell_text(open, field)}"
       }
@@ -82,9 +83,12 @@ view AgesScreen(
   </DataTable>
 }
 
+// A part that's marked cleared has a row beside the rest of its item.
+fn row_id(open: OpenItem) -> Text { "{open.item.id} {open.standing.name}" }
+
 // Signs are ignored, or an old debit and an old credit would hide each other.
 fn gross(items: [OpenItem], band: Band) -> Money {
-  items.filter(open => open.band == band).sum(open => open.item.entry.amount.abs())
+  items.filter(open => open.band == band).sum(open => open.item.amount.abs())
 }
 
 // Each band is a bar, and a button that narrows the list to it. Pressing it again chooses "".

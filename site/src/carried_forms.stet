@@ -1,23 +1,25 @@
 // The dialogs for an item from an earlier month.
 import editing { Draft }
 import widgets/dialog { Dialog }
+import ../../src/aged_item { AgedItem }
 import ../../src/carried
-import ../../src/item { Entry }
 import ../../src/sheet { SheetId }
 import ../../src/sheets { Line }
 import ./layout { Field, FormButtons }
 import ./wording
 
-view EntrySummary(entry: Entry) {
+view ItemSummary(item: AgedItem) {
+  entry = item.entry
+
   <p class="muted">
-    "{entry.description}: {wording.amount(entry.amount)}, from {wording.day(entry.first_date)}"
+    "{entry.description}: {wording.share(item.amount, entry.amount)}, from {wording.day(entry.first_date)}"
   </p>
 }
 
 pub view ClearingDialog(id: SheetId, line: Line, on.close) {
   <Dialog aria-label="Mark as cleared" on.close={on.close()}>
     <h2>"Mark as cleared"</h2>
-    <EntrySummary entry={line.item.entry}/>
+    <ItemSummary item={line.item}/>
     // allow(unchecked-edit): the amount is only suggested, and what was carried in can't change.
     <form
       key={line.item.id}
@@ -51,7 +53,7 @@ pub view NoteDialog(id: SheetId, line: Line, on.close) {
 
   <Dialog aria-label="This month's note" on.close={on.close()}>
     <h2>"This month's note"</h2>
-    <EntrySummary entry={line.item.entry}/>
+    <ItemSummary item={line.item}/>
     <form
       edits={edit @draft}
       key={line.item.id}

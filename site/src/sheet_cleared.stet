@@ -1,10 +1,11 @@
-// The table of the items that were marked cleared on a sheet.
+// The table of the items and parts that were marked cleared on a sheet.
 import calls
 import extra/data_table
 import ../../src/carried
 import ../../src/sheet { SheetId }
 import ../../src/sheets { ClearedLine, ShownSheet }
 import ./badges { AgeBadge }
+import ./item_amounts { Amount, Parts }
 import ./wording
 
 pub view ClearedItems(sheet: ShownSheet, is_editing: Bool) {
@@ -12,7 +13,7 @@ pub view ClearedItems(sheet: ShownSheet, is_editing: Bool) {
     data_table.column("item.entry.description", "Item", cell_class: "wrap"),
     data_table.column("clearing.date", "Cleared on", width: 130),
     data_table.column("item.age", "Age when cleared", width: 170),
-    data_table.column("item.entry.amount", "Amount", width: 160),
+    data_table.column("item.amount", "Amount", width: 160),
     data_table.actions_column("Actions", width: 170),
   ].filter(column => is_editing or not column.is_actions)
   live table = data_table.table(
@@ -31,15 +32,21 @@ pub view ClearedItems(sheet: ShownSheet, is_editing: Bool) {
           "item.entry.description" => {
             <span class="item-title">"{line.item.entry.description} "</span>
             <small class="under">{line.clearing.reason}</small>
+            if leaves_nothing(line) { <Parts item={line.item}/> }
           }
           "clearing.date" => "{wording.day(line.clearing.date)}"
           "item.age" => <AgeBadge item={line.item}/>
-          "item.entry.amount" => "{wording.amount(line.item.entry.amount)}"
+          "item.amount" => <Amount item={line.item}/>
           else => <ReopenButton id={sheet.version.id} line={line}/>
         }
       }
     </data_table.Table>
   </section>
+}
+
+// While any of the item is open, its parts are listed there.
+fn leaves_nothing(line: ClearedLine) -> Bool {
+  line.item.parts.sum(part => part.amount) + line.item.amount == line.item.entry.amount
 }
 
 view ReopenButton(id: SheetId, line: ClearedLine) {

@@ -7,6 +7,7 @@ import ../../src/sheet { NewItem, SheetId }
 import ../../src/sheets { Line, ShownSheet }
 import ./badges { AgeBadge }
 import ./carried_forms { ClearingDialog, NoteDialog }
+import ./item_amounts { Amount, Parts }
 import ./item_forms { EntryEditor, NewEntryDialog, PasteDialog }
 import ./wording
 import ../../src/preparing
@@ -24,7 +25,7 @@ pub view OpenItems(sheet: ShownSheet, is_editing: Bool) {
     data_table.column("item.entry.description", "Item", cell_class: "wrap"),
     data_table.column("item.entry.first_date", "First date", width: 130),
     data_table.column("item.age", "Age at month end", width: 170),
-    data_table.column("item.entry.amount", "Amount", width: 160),
+    data_table.column("item.amount", "Amount", width: 160),
     data_table.actions_column("Actions", width: 170),
   ].filter(column => is_editing or not column.is_actions)
   live table = data_table.table(
@@ -49,7 +50,7 @@ pub view OpenItems(sheet: ShownSheet, is_editing: Bool) {
           "item.entry.description" => <ItemTitle line={line}/>
           "item.entry.first_date" => "{wording.day(line.item.entry.first_date)}"
           "item.age" => <AgeBadge item={line.item}/>
-          "item.entry.amount" => "{wording.amount(line.item.entry.amount)}"
+          "item.amount" => <Amount item={line.item}/>
           "actions" if line.is_carried => <CarriedItemButtons
             line={line}
             on.open={@form_open = value}
@@ -72,6 +73,7 @@ view ItemTitle(line: Line) {
   <span class="item-title">"{line.item.entry.description} "</span>
   if not line.is_carried { <span class="badge">"New"</span> }
   if line.note is some(note) { <small class="under">{note}</small> }
+  <Parts item={line.item}/>
 }
 
 view CarriedItemButtons(line: Line, on.open: Form) {
@@ -80,13 +82,15 @@ view CarriedItemButtons(line: Line, on.open: Form) {
   <button class="ghost small" aria-label="Note on {@name}" on.click={on.open(:note(line.item.id))}>
     "Note"
   </button>
-  <button
-    class="ghost small"
-    aria-label="Clear {@name}"
-    on.click={on.open(:clearing(line.item.id))}
-  >
-    "Clear"
-  </button>
+  if not line.has_clearing {
+    <button
+      class="ghost small"
+      aria-label="Clear {@name}"
+      on.click={on.open(:clearing(line.item.id))}
+    >
+      "Clear"
+    </button>
+  }
 }
 
 view NewItemButtons(id: SheetId, line: Line, on.open: Form) {

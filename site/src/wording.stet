@@ -10,6 +10,11 @@ pub fn day(date: Date) -> Text { locale.date(date) }
 pub fn amount(money: Money) -> Text { locale.number(money, decimals: 2) }
 pub fn optional_amount(money: Money?) -> Text { money.map(amount) else "–" }
 
+// This gives "180.00 of 480.00", or just "480.00" if that's all of it.
+pub fn share(money: Money, original: Money) -> Text {
+  if money == original { amount(money) } else { "{amount(money)} of {amount(original)}" }
+}
+
 pub fn days(count: Int) -> Text { count.with_noun("day", "days") }
 
 pub fn entry(entry: Entry) -> Text { "“{entry.description}” ({amount(entry.amount)})" }
