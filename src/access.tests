@@ -5,7 +5,7 @@ import server/two_worlds
 import ./account { joined, signed_in }
 import ./carried { clearing_on }
 import ./evidence { attaching }
-import ./item { entry }
+import ./item { ClearedId, entry }
 import ./ledger { Details }
 import ./main { play }
 import ./office { hand_in, month, Office, open_office, seen }
@@ -212,7 +212,7 @@ fn work_on_december(user: TestClient, controller: TestClient, name: Str, id: She
   hand_in(user, id)
   new_id = user.send(Server.sheets.get(id)).open[0].item.id
   controller.send(Server.rulings.rule_settled(seen(user, id), new_id, "Fine, {name}."))
-  controller.send(Server.rulings.withdraw(seen(user, id), deposit_id))
+  controller.send(Server.rulings.withdraw(seen(user, id), ClearedId { item_id: deposit_id }))
   user.send(Server.review.take_back(seen(user, id)))
   user.send(Server.pasting.add_items(id, "Fee of {name}\t25\t2026-12-01"))
   user.send(attaching(id, "{name}.txt"))

@@ -119,7 +119,7 @@ test "each screen points out a carried look-alike, which keeps its own first dat
 }
 
 // Makes a ruling from that look-alike's card, and returns what the dialog said that it would do.
-fn rule_from(tab: BrowserTab, name: Str) -> Text {
+pub fn rule_from(tab: BrowserTab, name: Str) -> Text {
   tab.click("Rule on {name}")
   told = tab.texts(css("dialog p")).join(" ")
   tab.type("How do you know?", "It's on page 2.")

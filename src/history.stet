@@ -1,6 +1,6 @@
 // The record of who did what to a sheet.
 import ../share/money { Money }
-import ./item { Clearing, Entry, Part, Remark }
+import ./item { Clearing, Entry, Forerunner, Part, Remark }
 import ./sheet { Balances }
 
 pub type Deed =
@@ -23,6 +23,8 @@ pub type Deed =
   | commented(Remark)
   | cleared_part(entry: Entry, part: Part, left: Money)
   | reopened_part(entry: Entry, amount: Money, left: Money)
+  | ruled_on_part(cleared: Forerunner, reason: Remark)
+  | withdrew_ruling_on_part(Forerunner)
 
 pub fn Deed.changes_status(self) -> Bool {
   self is :handed_in | :took_back | :returned(_) | :accepted

@@ -31,6 +31,9 @@ pub data Item { id: Text, entry: Entry, forerunners: List<Forerunner> = [], part
 // An item, as it was carried onto the sheet for `month`, of which all or a part was cleared there.
 pub data Cleared { item: Item, clearing: Clearing, month: YearMonth }
 
+// An item has one clearing on a sheet at most, so the month tells its parts apart.
+pub data ClearedId { item_id: Text, part_month: YearMonth? = none }
+
 // ## Parts
 
 pub fn Item.open_amount(self) -> Money { @entry.amount - @parts.sum(part => part.amount) }
@@ -85,6 +88,12 @@ pub fn Item.rest(self, clearing: Clearing) -> Item? {
 pub fn Cleared.amount(self) -> Money {
   if @clearing.portion is :part(amount) { amount } else { @item.entry.amount }
 }
+
+pub fn Cleared.part_month(self) -> YearMonth? {
+  if @clearing.portion is :part(_) { @month } else { none }
+}
+
+pub fn Cleared.id(self) -> ClearedId { ClearedId { item_id: @item.id, part_month: @part_month() } }
 
 // Each part is watched by itself, so none needs a copy of those before it.
 pub fn Cleared.as_watched(self) -> Cleared { Cleared { ..self, item: Item { ..@item, parts: [] } } }

@@ -1,14 +1,25 @@
 // A reviewer can rule that a look-alike is a coincidence, because the old item really was settled.
 import calls { Seen }
 import server/backend { Tx, User }
-import ./item { Remark }
+import ./history { Deed }
+import ./item { ClearedId, Forerunner, Remark }
 import ./review { sheet_as_seen }
 import ./saving { save }
 import ./sheet { Ruling, Sheet }
 import ./sheets { Version }
 import ./state { State }
 
-// The ruling is about the cleared item whose age this one takes on. If another cleared item fits,
+fn ruling_deed(cleared: Forerunner, reason: Remark) -> Deed {
+  if cleared.clearing.portion is :whole { return :ruled(cleared.entry, reason) }
+  :ruled_on_part(cleared, reason)
+}
+
+fn withdrawing_deed(cleared: Forerunner) -> Deed {
+  if cleared.clearing.portion is :whole { return :withdrew_ruling(cleared.entry) }
+  :withdrew_ruling_on_part(cleared)
+}
+
+// The ruling is about the cleared item or part whose age this one takes on. If another fits,
 // this one then takes on the age of that.
 export mutation rule_settled(
   user: User,
@@ -27,9 +38,15 @@ export mutation rule_settled(
   cleared_id =
     sources.get(item_id) else fail calls.invalid("That item has no look-alike to rule on.")
   var rulings = sheet.rulings
-  rulings.push(Ruling { item_id: cleared_id, reviewer_id: user.id, reason })
-  entry = sheet.cleared_entry(cleared_id)
-  save(edit db, edit tx, seen.value.id, Sheet { ..sheet, rulings }, :ruled(entry, reason))
+  rulings.push(Ruling {
+    item_id: cleared_id.item_id,
+    part_month: cleared_id.part_month,
+    reviewer_id: user.id,
+    reason,
+  })
+
+  deed = ruling_deed(sheet.ruled_on(cleared_id), reason)
+  save(edit db, edit tx, seen.value.id, Sheet { ..sheet, rulings }, deed)
 }
 
 export mutation withdraw(
@@ -37,11 +54,11 @@ export mutation withdraw(
   edit db: State,
   edit tx: Tx,
   seen: Seen<Version>,
-  item_id: Text,
+  cleared_id: ClearedId,
 ) {
   sheet = sheet_as_seen(db, user, seen, :review)
-  rulings = sheet.rulings.filter(ruling => ruling.item_id != item_id)
+  rulings = sheet.rulings.filter(ruling => ruling.cleared_id() != cleared_id)
   if rulings.size == sheet.rulings.size { fail calls.not_found("There's no ruling on that item.") }
-  entry = sheet.cleared_entry(item_id)
-  save(edit db, edit tx, seen.value.id, Sheet { ..sheet, rulings }, :withdrew_ruling(entry))
+  deed = withdrawing_deed(sheet.ruled_on(cleared_id))
+  save(edit db, edit tx, seen.value.id, Sheet { ..sheet, rulings }, deed)
 }

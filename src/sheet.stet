@@ -3,7 +3,7 @@ import time { Date, YearMonth }
 import server/backend_uploads { SavedFile }
 import ../share/money { Balance, Money }
 import ./item
-import ./item { Cleared, Clearing, Entry, Item, Remark }
+import ./item { Cleared, ClearedId, Clearing, Entry, Forerunner, Item, Remark }
 
 // For how many more sheets a cleared item is compared with the new ones.
 const months_watched = 12
@@ -36,7 +36,12 @@ pub data Work {
 }
 
 // A reviewer's finding that a cleared item really was settled, so its look-alike is a coincidence.
-pub data Ruling { item_id: Text, reviewer_id: Text, reason: Remark }
+// If it's about one part of the item, `part_month` is the month of the sheet that cleared that.
+pub data Ruling { item_id: Text, reviewer_id: Text, reason: Remark, part_month: YearMonth? = none }
+
+pub fn Ruling.cleared_id(self) -> ClearedId {
+  ClearedId { item_id: @item_id, part_month: @part_month }
+}
 
 // `revision` goes up with each change, so that a decision can name the version that it's about.
 pub data Sheet {
@@ -149,8 +154,10 @@ pub fn Sheet.newly_cleared(self) -> List<Cleared> {
 // Every item that was cleared on this sheet or is still watched from an earlier one.
 pub fn Sheet.cleared(self) -> List<Cleared> { @opening.watched + @newly_cleared() }
 
-pub fn Sheet.cleared_entry(self, item_id: Str) -> Entry {
-  @cleared().first_where(it => it.item.id == item_id)?.item.entry
+pub fn Sheet.ruled_on(self, id: ClearedId) -> Forerunner {
+  @cleared()
+      .first_where(it => it.item.id == id.item_id and it.part_month() == id.part_month)
+      ?.as_forerunner()
     else panic("a ruling is about a cleared item")
 }
 
@@ -158,7 +165,9 @@ pub fn Sheet.cleared_entry(self, item_id: Str) -> Entry {
 pub fn Sheet.suspects(self) -> List<Cleared> { @cleared().filter(it => not @is_settled(it)) }
 
 fn Sheet.is_settled(self, cleared: Cleared) -> Bool {
-  @rulings.any(ruling => ruling.item_id == cleared.item.id)
+  @rulings.any(
+    ruling => ruling.item_id == cleared.item.id and ruling.part_month == cleared.part_month()
+  )
 }
 
 // Whether a clearing passes its item's age to carried ones. A sheet that was accepted before that
@@ -185,15 +194,15 @@ pub fn Sheet.new_items(self) -> List<Item> {
 
 // By the id of each item that takes on an age on this sheet, the id of the cleared item that it's
 // from. These are the look-alikes that a reviewer can rule on.
-pub fn Sheet.age_sources(self) -> Map<Text, Text> {
+pub fn Sheet.age_sources(self) -> Map<Text, ClearedId> {
   (for_carried, for_new) = (@oldest_newly_cleared(), item.oldest_by_amount(@suspects()))
-  var sources = Map<Text, Text>()
+  var sources = Map<Text, ClearedId>()
   for carried in @still_open() {
-    if item.older_twin(carried, for_carried) is some(it) { sources[carried.id] = it.item.id }
+    if item.older_twin(carried, for_carried) is some(it) { sources[carried.id] = it.id() }
   }
 
   for new in @work.added {
-    if for_new.get(new.entry.amount) is some(it) { sources[new.id] = it.item.id }
+    if for_new.get(new.entry.amount) is some(it) { sources[new.id] = it.id() }
   }
 
   sources
@@ -343,13 +352,28 @@ pub proof fn only_open_items_carry(sheet: Sheet) {
     == sheet.opening.items.count(it => sheet.keeps_open(it)) + sheet.work.added.size
 }
 
+// Nobody has ruled on the part of an item that this month cleared, or with no month, on all of it.
+spec fn Sheet.has_no_ruling(self, item_id: Text, part_month: YearMonth?) -> Bool {
+  every ruling in @rulings { ruling.item_id != item_id or ruling.part_month != part_month }
+}
+
+// This sheet clears that amount of a carried item, and nobody has ruled on that. A ruling on
+// another of its parts makes no difference.
+spec fn Sheet.passes_on(self, carried: Item, amount: Money) -> Bool {
+  clearing = @work.clearings.get(carried.id) else return false
+  if clearing.portion is :part(part) {
+    amount == part and @has_no_ruling(carried.id, @month)
+  } else {
+    amount == carried.entry.amount and @has_no_ruling(carried.id, none)
+  }
+}
+
 // An old problem can't pass as a new one. If an item or a part is cleared and one of the same
 // amount is added, next month's sheet has that as at least as old as the first, unless a reviewer
 // has ruled on it.
 pub proof fn age_survives_clearing(sheet: Sheet, old_item: Item, new: NewItem) {
-  require sheet.opening.items.has(old_item) and sheet.clears(old_item, new.entry.amount)
+  require sheet.opening.items.has(old_item) and sheet.passes_on(old_item, new.entry.amount)
   require sheet.work.added.has(new)
-  require every ruling in sheet.rulings { ruling.item_id != old_item.id }
 
   claim any kept in sheet.closing().items {
     kept.id == new.id and not kept.forerunners.is_empty() and kept.since() <= old_item.since()
@@ -359,8 +383,7 @@ pub proof fn age_survives_clearing(sheet: Sheet, old_item: Item, new: NewItem) {
 // Whichever was entered first, a clearing leaves nothing of its amount open at a younger age.
 pub proof fn nothing_younger_stays_open(sheet: Sheet, old_item: Item, amount: Money) {
   require sheet.status is not :accepted or sheet.passed_ages_on
-  require sheet.opening.items.has(old_item) and sheet.clears(old_item, amount)
-  require every ruling in sheet.rulings { ruling.item_id != old_item.id }
+  require sheet.opening.items.has(old_item) and sheet.passes_on(old_item, amount)
 
   claim every open in sheet.open_items() {
     if open.open_amount() == amount { open.since() <= old_item.since() }
@@ -372,7 +395,7 @@ pub proof fn nothing_younger_stays_open(sheet: Sheet, old_item: Item, amount: Mo
 pub proof fn age_survives_a_gap(sheet: Sheet, earlier: Cleared, new: NewItem) {
   require sheet.opening.watched.has(earlier)
   require sheet.work.added.has(new) and new.entry.amount == earlier.amount()
-  require every ruling in sheet.rulings { ruling.item_id != earlier.item.id }
+  require sheet.has_no_ruling(earlier.item.id, earlier.part_month())
 
   claim any kept in sheet.closing().items {
     kept.id == new.id and not kept.forerunners.is_empty() and kept.since() <= earlier.item.since()
@@ -389,7 +412,7 @@ pub proof fn clearing_is_remembered(sheet: Sheet, earlier: Cleared) {
     sheet.opening.watched.has(earlier) and earlier.month.months_until(sheet.month) < 12
   }
 
-  require every ruling in sheet.rulings { ruling.item_id != earlier.item.id }
+  require sheet.has_no_ruling(earlier.item.id, earlier.part_month())
 
   claim sheet.closing().watched.has(earlier.as_watched()) or any kept in sheet.closing().items {
     kept.open_amount() == earlier.amount() and kept.since() <= earlier.item.since()
@@ -403,7 +426,7 @@ pub proof fn clearing_is_remembered(sheet: Sheet, earlier: Cleared) {
 pub proof fn new_amount_is_left_alone(sheet: Sheet, new: NewItem) {
   require sheet.work.added.has(new)
   require every it in sheet.opening.watched { it.amount() != new.entry.amount }
-  require every it in sheet.opening.items { not sheet.clears(it, new.entry.amount) }
+  require every it in sheet.opening.items { not sheet.passes_on(it, new.entry.amount) }
 
   claim any kept in sheet.closing().items {
     kept.id == new.id and kept.entry == new.entry and kept.forerunners.is_empty()
@@ -418,16 +441,15 @@ pub proof fn new_amount_is_left_alone(sheet: Sheet, new: NewItem) {
 pub proof fn carried_item_is_left_alone(sheet: Sheet, carried: Item, rest: Item) {
   require sheet.opening.items.has(carried) and sheet.rest_of(carried) == rest
   require every it in sheet.opening.items {
-    if sheet.clears(it, rest.open_amount()) {
-      carried.since() <= it.since() or any ruling in sheet.rulings { ruling.item_id == it.id }
-    }
+    if sheet.passes_on(it, rest.open_amount()) { carried.since() <= it.since() }
   }
 
   claim sheet.closing().items.has(rest) and rest.forerunners == carried.forerunners
   claim sheet.work.clearings.has(carried.id) or rest == carried
 
   prove every it in sheet.newly_cleared() {
-    sheet.opening.items.has(it.item) and sheet.clears(it.item, it.amount())
+    sheet.opening.items.has(it.item)
+      and (sheet.is_settled(it) or sheet.passes_on(it.item, it.amount()))
   }
 
   prove if sheet.oldest_newly_cleared().get(rest.open_amount()) is some(it) {

@@ -8,7 +8,7 @@ import ./access { Action }
 import ./account { name_of }
 import ./aged_item { AgedItem }
 import ./history { Deed, Event }
-import ./item { Clearing, Entry, Item, Remark }
+import ./item { ClearedId, Clearing, Forerunner, Item, Remark }
 import ./saving
 import ./sheet { Balances, Ruling, Sheet, SheetId, Status }
 import ./sheet_rules { unlocked }
@@ -26,7 +26,7 @@ pub data Line {
   is_carried: Bool,
   has_clearing: Bool,
   note: Remark?,
-  age_source: Text?,
+  age_source: ClearedId?,
 }
 
 pub data ClearedLine { item: AgedItem, clearing: Clearing }
@@ -34,7 +34,7 @@ pub data ClearedLine { item: AgedItem, clearing: Clearing }
 pub Line is fields.Fields
 pub ClearedLine is fields.Fields
 
-pub data ShownRuling { key item_id: Text, entry: Entry, reviewer: Text, reason: Remark }
+pub data ShownRuling { key id: ClearedId, cleared: Forerunner, reviewer: Text, reason: Remark }
 pub data ShownFile { key id: Text, name: Text }
 pub data ShownEvent { who: Text, at: Moment, deed: Deed }
 
@@ -89,7 +89,7 @@ fn sums_of(sheet: Sheet) -> Sums {
   }
 }
 
-fn line_of(sheet: Sheet, item: Item, age_sources: Map<Text, Text>) -> Line {
+fn line_of(sheet: Sheet, item: Item, age_sources: Map<Text, ClearedId>) -> Line {
   Line {
     item: AgedItem(item, item.open_amount(), sheet.month.last_day()),
     is_carried: not sheet.work.added.any(new => new.id == item.id),
@@ -100,12 +100,12 @@ fn line_of(sheet: Sheet, item: Item, age_sources: Map<Text, Text>) -> Line {
 }
 
 fn shown_ruling(db: State, sheet: Sheet, ruling: Ruling) -> ShownRuling {
-  Ruling { item_id, reviewer_id, reason } = ruling
+  id = ruling.cleared_id()
   ShownRuling {
-    item_id,
-    entry: sheet.cleared_entry(item_id),
-    reviewer: name_of(db, reviewer_id),
-    reason,
+    id,
+    cleared: sheet.ruled_on(id),
+    reviewer: name_of(db, ruling.reviewer_id),
+    reason: ruling.reason,
   }
 }
 

@@ -98,6 +98,9 @@ fn describe(deed: Deed) -> Text {
     :accepted => "accepted the sheet"
     :ruled(entry, reason) => "ruled that {wording.entry(entry)} was really settled: {reason}"
     :withdrew_ruling(entry) => "withdrew the ruling on {wording.entry(entry)}"
+    :ruled_on_part(cleared, reason) =>
+      "ruled that {wording.settled(cleared)} was really settled: {reason}"
+    :withdrew_ruling_on_part(cleared) => "withdrew the ruling on {wording.settled(cleared)}"
     :commented(text) => "commented: {text}"
   }
 }

@@ -1,7 +1,7 @@
 // A sheet's look-alikes, and the reviewer's rulings on them.
 import calls
 import locale
-import ../../src/item { Entry }
+import ../../src/item { Entry, Forerunner }
 import ../../src/rulings
 import ../../src/sheets { Line, ShownRuling, ShownSheet }
 import ./look_alike_card { LookAlikeCard }
@@ -53,19 +53,20 @@ view RulingButton(sheet: ShownSheet, line: Line) {
 // They also lose whatever age the cleared item had taken on.
 fn consequences(sheet: ShownSheet, line: Line) -> Text {
   freed = sheet.open.filter(it => it.age_source == line.age_source).map(it => quoted(it.item.entry))
-  var older = taken_on(sheet, line).map(entry => quoted(entry))
+  var older = taken_on(sheet, line).map(it => wording.part(it) else quoted(it.entry))
   cleared = older.pop() else panic("a look-alike has a forerunner")
   var text = "If so, {locale.list(freed)} won't take on the age of {cleared}"
   if not older.is_empty() { text += ", or of {locale.list(older)} before it" }
   text + ". Your name and reason stay on the sheet."
 }
 
-// The forerunners that a look-alike takes on here, which end with the cleared item. If an earlier
-// sheet cleared that, the look-alike is new, and has no others.
-fn taken_on(sheet: ShownSheet, line: Line) -> List<Entry> {
-  source = sheet.cleared.first_where(it => line.age_source == it.item.id)
-    else return line.item.forerunners.map(it => it.entry)
-  source.item.forerunners.map(it => it.entry) + [source.item.entry]
+// The forerunners that a look-alike takes on here, which end with the cleared item or part. A new
+// look-alike has no others, and a carried one takes them from a clearing on this sheet.
+fn taken_on(sheet: ShownSheet, line: Line) -> List<Forerunner> {
+  if not line.is_carried { return line.item.forerunners }
+  source = sheet.cleared.first_where(it => line.age_source?.item_id == it.item.id)
+    else panic("only this sheet's clearings pass an age to a carried item")
+  source.item.forerunners + [Forerunner { entry: source.item.entry, clearing: source.clearing }]
 }
 
 fn quoted(entry: Entry) -> Text { "“{entry.description}”" }
@@ -75,13 +76,13 @@ view RulingRow(sheet: ShownSheet, ruling: ShownRuling) {
 
   <div class="alert next-step ruling">
     <p>
-      "{ruling.reviewer} ruled that {wording.entry(ruling.entry)} was really settled: {ruling.reason}"
+      "{ruling.reviewer} ruled that {wording.settled(ruling.cleared)} was really settled: {ruling.reason}"
     </p>
     if sheet.allowed.has(:review) {
       <button
         class="ghost small"
-        aria-label="Withdraw the ruling on {ruling.entry.description}"
-        on.click={await Server.rulings.withdraw(@decision.seen, ruling.item_id)}
+        aria-label="Withdraw the ruling on {wording.part(ruling.cleared) else ruling.cleared.entry.description}"
+        on.click={await Server.rulings.withdraw(@decision.seen, ruling.id)}
       >
         "Withdraw"
       </button>

@@ -2,7 +2,7 @@
 import locale
 import time { Date, YearMonth }
 import ../../share/money { Money }
-import ../../src/item { Entry }
+import ../../src/item { Entry, Forerunner }
 
 pub fn month(month: YearMonth) -> Text { locale.date(month.first_day(), :month_and_year) }
 pub fn day(date: Date) -> Text { locale.date(date) }
@@ -18,3 +18,15 @@ pub fn share(money: Money, original: Money) -> Text {
 pub fn days(count: Int) -> Text { count.with_noun("day", "days") }
 
 pub fn entry(entry: Entry) -> Text { "“{entry.description}” ({amount(entry.amount)})" }
+
+// Says which part of its item was cleared, or gives none if it was cleared all at once.
+pub fn part(cleared: Forerunner) -> Text? {
+  (name, date) = (cleared.entry.description, day(cleared.clearing.date))
+  match cleared.clearing.portion {
+    :whole => none
+    :part(money) => "the {amount(money)} of “{name}” that cleared on {date}"
+  }
+}
+
+// What a ruling is about.
+pub fn settled(cleared: Forerunner) -> Text { part(cleared) else entry(cleared.entry) }

@@ -1,0 +1,120 @@
+// Scenes in which a cleared part passes its age on, and a reviewer rules on that.
+import test_tabs { BrowserTab, css }
+import server/scenarios
+import ../share/money { Money }
+import ./carried_ages { rule_from }
+import ./main { play }
+import ./office { hand_in, Office, seen, sheet_tab }
+import ./parts { listed, office_with_old, open_on }
+import ./review
+
+with scenarios
+
+// Ann hands that month's sheet in, and Cora opens it.
+fn review_tab(office: Office, which: Str) -> BrowserTab {
+  hand_in(office.ann, office.bank(which))
+  sheet_tab(office.cora, office.bank(which))
+}
+
+test "a part that comes back is pointed out, and a ruling on it leaves the rest as old"
+    with test_tabs {
+  play(() => {
+    office = office_with_old()
+    office.clear("2026-11", "Old", "2026-11-10", amount: "300.00")
+    office.enter("2026-11", "New", "2026-11-20", amount: 300)
+    rest = "Old 180.00 of 480.00 at 182"
+    expect open_on(office, "2026-11") == [rest, "New 300.00 at 182, 10 on its own"]
+    expect listed(office) == ["Old 180.00 at 222", "New 300.00 at 222"]
+
+    tab = review_tab(office, "2026-11")
+    part = "the 300.00 of “Old” that cleared on Nov 10, 2026"
+    expect rule_from(tab, "New") == "If so, “New” won't take on the age of {part}."
+    expect open_on(office, "2026-11") == [rest, "New 300.00 at 10"]
+    ruled = "cora ruled that {part} was really settled: It's on page 2."
+    expect tab.texts(css(".ruling p")) == [ruled] and tab.texts(css(".history li p"))[0] == ruled
+  })
+}
+
+test "a new item with the rest's amount, or the original one, isn't pointed out" {
+  play(() => {
+    office = office_with_old()
+    amount: Money = each(180.00, 480.00)
+    office.clear("2026-11", "Old", "2026-11-10", amount: "300.00")
+    office.enter("2026-11", "New", "2026-11-20", amount: amount)
+    expect open_on(office, "2026-11")[1] == "New {amount} at 10"
+  })
+}
+
+test "a part passes its age to a carried item, but not to its own rest" {
+  play(() => {
+    office = office_with_old(others: [("Twin", 240.00)])
+    office.clear("2026-11", "Old", "2026-11-10", amount: "240.00")
+    expect open_on(office, "2026-11")
+      == ["Old 240.00 of 480.00 at 182", "Twin 240.00 at 182, 121 on its own"]
+  })
+}
+
+test "a rest can take on an age, while its part keeps the one that it was carried in with"
+    with test_tabs {
+  play(() => {
+    office = office_with_old(others: [("Young", 500.00)])
+    office.clear("2026-11", "Old", "2026-11-10")
+    office.clear("2026-11", "Young", "2026-11-10", amount: "20.00")
+    office.enter("2026-11", "Fee", "2026-11-20", amount: 20)
+    fee = "Fee 20.00 at 121, 10 on its own"
+    expect open_on(office, "2026-11") == ["Young 480.00 of 500.00 at 182, 121 on its own", fee]
+
+    expect rule_from(review_tab(office, "2026-11"), "Young")
+      == "If so, “Young” won't take on the age of “Old”."
+    expect open_on(office, "2026-11") == ["Young 480.00 of 500.00 at 121", fee]
+  })
+}
+
+// November and December each clear 100.00 of Old, and December adds that amount.
+fn office_with_equal_parts() -> Office {
+  office = office_with_old()
+  office.clear("2026-11", "Old", "2026-11-10", amount: "100.00")
+  office.finish(office.bank("2026-11"))
+  office.clear("2026-12", "Old", "2026-12-03", amount: "100.00")
+  office.enter("2026-12", "New", "2026-12-10", amount: 100)
+  office
+}
+
+test "two equal parts each need a ruling, and each ruling is withdrawn by itself" with test_tabs {
+  play(() => {
+    office = office_with_equal_parts()
+    (rest, pointed_out) = ("Old 280.00 of 480.00 at 213", "New 100.00 at 213, 21 on its own")
+    expect open_on(office, "2026-12") == [rest, pointed_out]
+
+    tab = review_tab(office, "2026-12")
+    first = "the 100.00 of “Old” that cleared on Nov 10, 2026"
+    second = "the 100.00 of “Old” that cleared on Dec 3, 2026"
+    expect rule_from(tab, "New") == "If so, “New” won't take on the age of {first}."
+    expect open_on(office, "2026-12") == [rest, pointed_out]
+    expect rule_from(tab, "New") == "If so, “New” won't take on the age of {second}."
+    expect open_on(office, "2026-12") == [rest, "New 100.00 at 21"]
+
+    tab.click("Withdraw the ruling on {first}")
+    expect open_on(office, "2026-12") == [rest, pointed_out]
+    expect tab.texts(css(".ruling p"))
+      == ["cora ruled that {second} was really settled: It's on page 2."]
+    expect tab.texts(css(".history li p"))[0] == "cora withdrew the ruling on {first}"
+  })
+}
+
+test "a part is still watched on later sheets after a ruling on another" with test_tabs {
+  play(() => {
+    office = office_with_old()
+    office.clear("2026-11", "Old", "2026-11-10", amount: "300.00")
+    office.finish(office.bank("2026-11"))
+    office.clear("2026-12", "Old", "2026-12-03", amount: "100.00")
+    office.enter("2026-12", "New", "2026-12-10", amount: 100)
+    _ = rule_from(review_tab(office, "2026-12"), "New")
+    office.cora.send(Server.review.accept(seen(office.cora, office.bank("2026-12"))))
+
+    office.enter("2027-01", "First", "2027-01-05", amount: 300)
+    office.enter("2027-01", "Second", "2027-01-05", amount: 100)
+    expect open_on(office, "2027-01")[2..]
+      == ["First 300.00 at 244, 26 on its own", "Second 100.00 at 26"]
+  })
+}
