@@ -14,7 +14,8 @@ pub type Remark = Text
 pub data Entry { description: Description, amount: ItemAmount, first_date: Date }
 
 // How much of an item cleared. Once one part has, the last is a part too. It has the item's sign.
-pub type Portion = whole | part(ItemAmount)
+// Nobody enters `all_parts`, which is the original amount that the last part also counts as.
+pub type Portion = whole | part(ItemAmount) | all_parts
 
 pub data Clearing { date: Date, reason: Remark, portion: Portion = :whole }
 
@@ -44,6 +45,7 @@ pub fn Item.can_give(self, portion: Portion) -> Bool {
   match portion {
     :whole => @parts.is_empty()
     :part(amount) => amount != @entry.amount and (0 < amount <= open or open <= amount < 0)
+    :all_parts => false
   }
 }
 
@@ -87,6 +89,13 @@ pub fn Item.rest(self, clearing: Clearing) -> Item? {
 // A part counts as a cleared item of its own amount.
 pub fn Cleared.amount(self) -> Money {
   if @clearing.portion is :part(amount) { amount } else { @item.entry.amount }
+}
+
+// If this is the last of several parts, returns the clearing of the original amount on that day.
+pub fn Cleared.all_parts(self) -> Cleared? {
+  :part(amount) = @clearing.portion else return none
+  if amount != @item.open_amount() { return none }
+  Cleared { ..self, clearing: Clearing { ..@clearing, portion: :all_parts } }
 }
 
 pub fn Cleared.part_month(self) -> YearMonth? {

@@ -5,7 +5,7 @@ import ../share/money { Money }
 import ./carried_ages { rule_from }
 import ./main { play }
 import ./office { hand_in, Office, seen, sheet_tab }
-import ./parts { listed, office_with_old, open_on }
+import ./parts { cleared_on, listed, office_with_old, office_with_rest, open_on }
 import ./review
 
 with scenarios
@@ -116,5 +116,70 @@ test "a part is still watched on later sheets after a ruling on another" with te
     office.enter("2027-01", "Second", "2027-01-05", amount: 100)
     expect open_on(office, "2027-01")[2..]
       == ["First 300.00 at 244, 26 on its own", "Second 100.00 at 26"]
+  })
+}
+
+// December clears the last 180.00 of Old, and adds items of these amounts.
+fn office_with_last_part(amounts: [Money]) -> Office {
+  office = office_with_rest()
+  office.clear("2026-12", "Old", "2026-12-03")
+  for amount in amounts {
+    office.enter("2026-12", "N{amount.units / 100}", "2026-12-10", amount: amount)
+  }
+
+  office
+}
+
+test "each part and the original amount are watched, and each is ruled on by itself"
+    with test_tabs {
+  play(() => {
+    office = office_with_last_part([300.00, 180.00, 480.00, 120.00])
+    var expected: List<Text> = [
+      "N300 300.00 at 213, 21 on its own",
+      "N180 180.00 at 213, 21 on its own",
+      "N480 480.00 at 213, 21 on its own",
+      "N120 120.00 at 21",
+    ]
+    expect open_on(office, "2026-12") == expected
+    expect cleared_on(office, "2026-12") == ["Old 180.00 of 480.00 at 185"]
+    expect listed(office)
+      == ["N300 300.00 at 222", "N180 180.00 at 222", "N480 480.00 at 222", "N120 120.00 at 30"]
+
+    (position, amount, ruled_on) = each(
+      (0, 300, "the 300.00 of “Old” that cleared on Nov 10, 2026"),
+      (1, 180, "the 180.00 of “Old” that cleared on Dec 3, 2026"),
+      (2, 480, "the full 480.00 of “Old” that finished clearing on Dec 3, 2026"),
+    )
+    tab = review_tab(office, "2026-12")
+    expect rule_from(tab, "N{amount}") == "If so, “N{amount}” won't take on the age of {ruled_on}."
+    expect tab.texts(css(".ruling p"))
+      == ["cora ruled that {ruled_on} was really settled: It's on page 2."]
+    expected[position] = "N{amount} {amount}.00 at 21"
+    expect open_on(office, "2026-12") == expected
+  })
+}
+
+test "the last part doesn't give way to a look-alike of the original amount" {
+  play(() => {
+    expect listed(office_with_last_part([480.00]))
+      == ["Old 180.00 at 222, cleared", "N480 480.00 at 222"]
+  })
+}
+
+test "the last part and the original amount each pass their age to a carried item" with test_tabs {
+  play(() => {
+    office = office_with_old(others: [("Full", 480.00), ("Last", 180.00)])
+    office.clear("2026-11", "Old", "2026-11-10", amount: "300.00")
+    office.finish(office.bank("2026-11"))
+    office.clear("2026-12", "Old", "2026-12-03")
+    last = "Last 180.00 at 213, 152 on its own"
+    expect open_on(office, "2026-12") == ["Full 480.00 at 213, 152 on its own", last]
+
+    tab = review_tab(office, "2026-12")
+    expect rule_from(tab, "Full")
+      == "If so, “Full” won't take on the age of the full 480.00 of “Old” that finished clearing on Dec 3, 2026."
+    expect open_on(office, "2026-12") == ["Full 480.00 at 152", last]
+    expect rule_from(tab, "Last")
+      == "If so, “Last” won't take on the age of the 180.00 of “Old” that cleared on Dec 3, 2026."
   })
 }

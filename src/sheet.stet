@@ -147,8 +147,16 @@ fn Sheet.cleared_of(self, carried: Item) -> Cleared? {
   Cleared { item: carried, clearing, month: @month }
 }
 
-pub fn Sheet.newly_cleared(self) -> List<Cleared> {
+// The rows of this month's cleared items.
+pub fn Sheet.marked_cleared(self) -> List<Cleared> {
   @opening.items.filter_map(it => @cleared_of(it))
+}
+
+// All that counts as cleared here. An original amount has no row to give up, so it comes first, and
+// in a tie that leaves a row in the list by age.
+fn Sheet.newly_cleared(self) -> List<Cleared> {
+  marked = @marked_cleared()
+  marked.filter_map(it => it.all_parts()) + marked
 }
 
 // Every item that was cleared on this sheet or is still watched from an earlier one.
@@ -357,15 +365,14 @@ spec fn Sheet.has_no_ruling(self, item_id: Text, part_month: YearMonth?) -> Bool
   every ruling in @rulings { ruling.item_id != item_id or ruling.part_month != part_month }
 }
 
-// This sheet clears that amount of a carried item, and nobody has ruled on that. A ruling on
-// another of its parts makes no difference.
+// This sheet clears that amount of a carried item, or the last of its parts if that's its original
+// amount, and nobody has ruled on that. A ruling on another of its parts makes no difference.
 spec fn Sheet.passes_on(self, carried: Item, amount: Money) -> Bool {
   clearing = @work.clearings.get(carried.id) else return false
-  if clearing.portion is :part(part) {
-    amount == part and @has_no_ruling(carried.id, @month)
-  } else {
-    amount == carried.entry.amount and @has_no_ruling(carried.id, none)
-  }
+  (clearing.portion is :part(part) and amount == part and @has_no_ruling(carried.id, @month))
+    or (not @keeps_open(carried)
+      and amount == carried.entry.amount
+      and @has_no_ruling(carried.id, none))
 }
 
 // An old problem can't pass as a new one. If an item or a part is cleared and one of the same
@@ -407,7 +414,11 @@ pub proof fn age_survives_a_gap(sheet: Sheet, earlier: Cleared, new: NewItem) {
 pub proof fn clearing_is_remembered(sheet: Sheet, earlier: Cleared) {
   require if earlier.month == sheet.month {
     sheet.opening.items.has(earlier.item)
-      and sheet.work.clearings.get(earlier.item.id) == earlier.clearing
+      and sheet.work.clearings.get(earlier.item.id) is some(clearing)
+      and (earlier.clearing == clearing
+        or (clearing.portion is :part(_)
+          and not sheet.keeps_open(earlier.item)
+          and earlier.clearing == Clearing { ..clearing, portion: :all_parts }))
   } else {
     sheet.opening.watched.has(earlier) and earlier.month.months_until(sheet.month) < 12
   }

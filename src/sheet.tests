@@ -237,6 +237,35 @@ test "a part is listed beside the rest, until a new item takes its place or it's
   expect rows_of(sheet) == ["deposit 240.00", "check -75.25", "again 240.00"]
 }
 
+// February's sheet clears the last 180.00 of the deposit.
+fn february_with_last_part() -> Sheet {
+  var sheet = january()
+  clear_part(edit sheet, "deposit", 300.00)
+  sheet = next_of(sheet)
+  clear_part(edit sheet, "deposit", 180.00)
+  sheet
+}
+
+test "an original amount is watched for twelve months after its last part" {
+  var sheet = february_with_last_part(), gap = each(0, 12, 13)
+  for _ in 0..gap { sheet = next_of(sheet) }
+  add(edit sheet, "again", 480.00)
+  expect sheet.new_items()[0].since()
+    == if gap <= 12 { day("2026-06-01") } else { sheet.month.last_day() }
+}
+
+test "an original amount takes its turn in giving way, and goes first in a tie" {
+  (first_date, gives_way) = each(("2026-05-31", true), ("2026-06-01", false), ("2026-06-02", false))
+  var sheet = february_with_last_part()
+  sheet.opening.items.insert(0, Item { id: "other", entry: entry("Other", 480.00, first_date) })
+  clear(edit sheet, "other")
+  add(edit sheet, "again", 480.00)
+  expect rows_of(sheet).has("other 480.00 cleared") == not gives_way
+  add(edit sheet, "and again", 480.00)
+  expect rows_of(sheet)
+    == ["deposit 180.00 cleared", "check -75.25", "again 480.00", "and again 480.00"]
+}
+
 type Fate = stays_open | is_cleared | is_new
 
 test "the list by age has an amount once for each item, however many were entered again" (

@@ -66,7 +66,12 @@ fn taken_on(sheet: ShownSheet, line: Line) -> List<Forerunner> {
   if not line.is_carried { return line.item.forerunners }
   source = sheet.cleared.first_where(it => line.age_source?.item_id == it.item.id)
     else panic("only this sheet's clearings pass an age to a carried item")
-  source.item.forerunners + [Forerunner { entry: source.item.entry, clearing: source.clearing }]
+  var clearing = source.clearing
+  if clearing.portion is :part(_) and line.age_source?.part_month is none {
+    clearing.portion = :all_parts
+  }
+
+  source.item.forerunners + [Forerunner { entry: source.item.entry, clearing }]
 }
 
 fn quoted(entry: Entry) -> Text { "“{entry.description}”" }

@@ -25,6 +25,8 @@ pub fn part(cleared: Forerunner) -> Text? {
   match cleared.clearing.portion {
     :whole => none
     :part(money) => "the {amount(money)} of “{name}” that cleared on {date}"
+    :all_parts =>
+      "the full {amount(cleared.entry.amount)} of “{name}” that finished clearing on {date}"
   }
 }
 
