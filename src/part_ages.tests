@@ -183,3 +183,51 @@ test "the last part and the original amount each pass their age to a carried ite
       == "If so, “Last” won't take on the age of the 180.00 of “Old” that cleared on Dec 3, 2026."
   })
 }
+
+test "a look-alike's card says which part it may be standing in for" with test_tabs {
+  play(() => {
+    office = office_with_last_part([300.00, 180.00, 480.00])
+    tab = if each(true, false) {
+      sheet_tab(office.cora, office.bank("2026-12"))
+    } else {
+      office.cora.open_tab("/look-alikes")
+    }
+
+    expect tab.texts(css(".look-alike h3")) == [
+      "300.00 was cleared, and came back",
+      "180.00 was cleared, and came back",
+      "480.00 was cleared, and came back",
+    ]
+    expect tab.texts(css(".look-alike li.cleared")) == [
+      "Old Jun 1, 2026 to Nov 10, 2026. Cleared 300.00 of 480.00: Credited",
+      "Old Jun 1, 2026 to Dec 3, 2026. Cleared 180.00 of 480.00: Credited",
+      "Old Jun 1, 2026 to Dec 3, 2026. Finished clearing the full 480.00: Credited",
+    ]
+  })
+}
+
+test "a look-alike stays one when a part of it clears, and the part has its combined age"
+    with test_tabs {
+  play(() => {
+    office = office_with_old()
+    office.clear("2026-11", "Old", "2026-11-10")
+    office.enter("2026-11", "B", "2026-11-20")
+    office.finish(office.bank("2026-11"))
+    office.clear("2026-12", "B", "2026-12-03", amount: "100.00")
+    tab = office.cora.open_tab("/look-alikes")
+    expect tab.texts(css(".look-alike h3")) == ["480.00 was cleared, and came back"]
+    expect tab.texts(css(".look-alike li")) == [
+      "Old Jun 1, 2026 to Nov 10, 2026. Cleared 480.00: Credited",
+      "B 380.00 of 480.00 open since Nov 20, 2026",
+    ]
+
+    office.enter("2026-12", "C", "2026-12-10", amount: 100)
+    expect open_on(office, "2026-11") == ["B 480.00 at 182, 10 on its own"]
+    expect open_on(office, "2026-12")
+      == ["B 380.00 of 480.00 at 213, 41 on its own", "C 100.00 at 213, 21 on its own"]
+    expect rule_from(review_tab(office, "2026-12"), "C")
+      == "If so, “C” won't take on the age of the 100.00 of “B” that cleared on Dec 3, 2026, or of “Old” before it."
+    expect open_on(office, "2026-12")
+      == ["B 380.00 of 480.00 at 213, 41 on its own", "C 100.00 at 21"]
+  })
+}

@@ -1,7 +1,9 @@
 // An item that may be an old one come back, drawn on one time line with those before it.
 import time { Date }
 import ../../share/ages { band_of }
+import ../../share/money { Money }
 import ../../src/aged_item { AgedItem }
+import ../../src/item { Forerunner }
 import ./wording
 
 // `children` goes in the heading, as for a button or the account's name.
@@ -9,7 +11,7 @@ pub view LookAlikeCard(item: AgedItem, children: view()) {
   <article class="card look-alike band-{Int(band_of(item.age))}">
     <header>
       <hgroup>
-        <h3>"{wording.amount(item.entry.amount)} was cleared, and came back"</h3>
+        <h3>"{wording.amount(amount_that_came_back(item))} was cleared, and came back"</h3>
         <p>
           "Combined age "
           <strong>{wording.days(item.age)}</strong>
@@ -23,7 +25,7 @@ pub view LookAlikeCard(item: AgedItem, children: view()) {
         <Span
           item={item}
           title={earlier.entry.description}
-          detail="{wording.day(earlier.entry.first_date)} to {wording.day(earlier.clearing.date)}. Cleared: {earlier.clearing.reason}"
+          detail="{wording.day(earlier.entry.first_date)} to {wording.day(earlier.clearing.date)}. {how_cleared(earlier, item)}: {earlier.clearing.reason}"
           from={earlier.entry.first_date}
           to={earlier.clearing.date}
           class="cleared"
@@ -32,13 +34,38 @@ pub view LookAlikeCard(item: AgedItem, children: view()) {
       <Span
         item={item}
         title={item.entry.description}
-        detail="Open since {wording.day(item.entry.first_date)}"
+        detail="{how_open(item)} since {wording.day(item.entry.first_date)}"
         from={item.entry.first_date}
         to={item.aged_on}
         class="open"
       />
     </ol>
   </article>
+}
+
+fn amount_of(earlier: Forerunner) -> Money {
+  if earlier.clearing.portion is :part(amount) { amount } else { earlier.entry.amount }
+}
+
+// An item stays a look-alike when a part of it clears, though what's open may then match nothing.
+fn amount_that_came_back(item: AgedItem) -> Money {
+  if item.forerunners.any(it => amount_of(it) == item.amount) { return item.amount }
+  amount_of(item.forerunners.last() else panic("a look-alike has a forerunner"))
+}
+
+fn how_cleared(earlier: Forerunner, item: AgedItem) -> Text {
+  original = earlier.entry.amount
+  match earlier.clearing.portion {
+    :whole if original == item.amount => "Cleared"
+    :whole => "Cleared {wording.amount(original)}"
+    :part(amount) => "Cleared {wording.share(amount, original)}"
+    :all_parts => "Finished clearing the full {wording.amount(original)}"
+  }
+}
+
+fn how_open(item: AgedItem) -> Text {
+  if item.amount == item.entry.amount { return "Open" }
+  "{wording.share(item.amount, item.entry.amount)} open"
 }
 
 view Span(item: AgedItem, title: Str, detail: Str, from: Date, to: Date, ...li) {

@@ -1,5 +1,6 @@
 // Every open item that may be an old one come back.
 import ../../src/ageing
+import ../../src/ageing { OpenItem }
 import ./badges { StandingBadge }
 import ./layout { Shell }
 import ./look_alike_card { LookAlikeCard }
@@ -7,7 +8,7 @@ import ./wording
 
 view LookAlikesScreen() at "/look-alikes" in Shell {
   live report = await Server.ageing.report()
-  live found = @report.items.filter(open => not open.item.forerunners.is_empty())
+  live found = look_alikes(@report.items)
 
   <title>"Look-alikes"</title>
   <header>
@@ -29,4 +30,12 @@ view LookAlikesScreen() at "/look-alikes" in Shell {
       </LookAlikeCard>
     }
   </div>
+}
+
+// An item with a part marked cleared has two rows in the list by age, and here only that of its
+// rest.
+fn look_alikes(rows: [OpenItem]) -> List<OpenItem> {
+  found = rows.filter(open => not open.item.forerunners.is_empty())
+  with_rest = Set.of(found.filter(open => open.standing is :carried).map(open => open.item.id))
+  found.filter(open => open.standing is not :marked_cleared or not with_rest.has(open.item.id))
 }
