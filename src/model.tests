@@ -1,5 +1,6 @@
-// Plays generated months on the server and on a plain model of NOTES.md, and compares the ages that
-// the sheet, the board, the list by age and its download show. The model calls none of the app.
+// Plays generated months on the server and on a plain model of NOTES.md, and compares the amounts
+// and ages that the sheet, the board, the list by age and its download show. The model calls none
+// of the app.
 import csv
 import time { Date }
 import server/scenarios { kill, start }
@@ -20,23 +21,46 @@ import ./sheets
 table Amount | value: Money {
   deposit    | 480.00
   refund     | -480.00
+  half       | 240.00
+}
+
+// A clearing takes this much, or all that's open if that's less.
+table Payment | most: Money {
+  full        | 480.00
+  half        | 240.00
+  quarter     | 120.00
 }
 
 type Review = accept | rule | rule_on_carried | rule_and_return | crash
 type Additions = List<(Amount, u8)> where it.size <= 3  // each with how many days old it is
 
-data Plan { clears: [Bool; 3], adds: Additions, review: Review }
+data Plan {
+  clears: [Bool; 3],
+  payments: [Payment; 3] = [:full; 3],
+  adds: Additions,
+  review: Review,
+}
+
 type Plans = List<Plan> where it.size <= 5
 
-data Tracked { name: Text, amount: Money, since: Date, cleared_in: Int? = none }
+// `amount` is what's open or what was cleared. An original amount that was cleared in parts has no
+// row.
+data Tracked {
+  name: Text,
+  amount: Money,
+  original: Money,
+  since: Date,
+  cleared_in: Int? = none,
+  has_row: Bool = true,
+}
+
+fn Tracked.turn(self) -> (Date, Int, Bool) { (@since, @cleared_in else 0, @has_row) }
 
 // `items` has those from earlier sheets that are open or watched. Months are counted from 0.
 type Model { items: List<Tracked> = [], added: List<Tracked> = [], month: Int = 0 }
 
 fn Model.oldest_cleared(self, amount: Money) -> Tracked? {
-  @items
-    .filter(it => it.cleared_in is not none and it.amount == amount)
-    .min_by(it => (it.since, it.cleared_in else 0))
+  @items.filter(it => it.cleared_in is not none and it.amount == amount).min_by(it => it.turn())
 }
 
 // The oldest item that this sheet cleared, of those that have this one's amount and are older.
@@ -45,7 +69,7 @@ fn Model.older_twin(self, carried: Tracked) -> Tracked? {
     .filter(
       it => it.cleared_in == @month and it.amount == carried.amount and it.since < carried.since
     )
-    .min_by(it => it.since)
+    .min_by(it => it.turn())
 }
 
 fn Model.open(self) -> List<Tracked> {
@@ -66,14 +90,15 @@ fn Model.has_come_back(self, item: Tracked) -> Bool {
 fn Model.gives_way(self, item: Tracked) -> Bool {
   queue = @items
     .filter(it => it.cleared_in is not none and it.amount == item.amount)
-    .sorted_by(it => (it.since, it.cleared_in else 0))
+    .sorted_by(it => it.turn())
   queue.find(item) is some(place) and place < @added.count(new => new.amount == item.amount)
 }
 
 // `settled` is the item that has been ruled on, which stays listed if this sheet cleared it.
 fn Model.listed(self, settled: Tracked?) -> List<Tracked> {
   waiting = @items.filter(it => it.cleared_in == @month and not @gives_way(it))
-  @open() + waiting + if settled is some(it) and it.cleared_in == @month { [it] } else { [] }
+  all = @open() + waiting + if settled is some(it) and it.cleared_in == @month { [it] } else { [] }
+  all.filter(it => it.has_row)
 }
 
 fn Model.accept(edit self) {
@@ -86,13 +111,18 @@ fn Model.accept(edit self) {
 }
 
 fn ages(items: [Tracked], on_day: Date) -> List<Text> {
-  items.map(it => "{it.name} {it.amount} {time.days_between(it.since, on_day)}").sorted()
+  items
+    .map(it => "{it.name} {it.amount} of {it.original} {time.days_between(it.since, on_day)}")
+    .sorted()
 }
 
 fn compare(office: Office, id: SheetId, model: Model, settled: Tracked? = none) {
-  lines = office.ann.send(Server.sheets.get(id)).open
-  expect lines
-      .map(it => "{it.item.entry.description} {it.item.entry.amount} {it.item.age}")
+  sheet = office.ann.send(Server.sheets.get(id))
+  expect sheet.sums.open_total == model.open().sum(it => it.amount)
+  expect sheet.open
+      .map(
+        it => "{it.item.entry.description} {it.item.amount} of {it.item.entry.amount} {it.item.age}"
+      )
       .sorted()
     == ages(model.open(), id.month.last_day())
   expect office.cora.send(Server.board.get(id.month)).sheets[0].oldest_age
@@ -101,30 +131,46 @@ fn compare(office: Office, id: SheetId, model: Model, settled: Tracked? = none) 
   listed = ages(model.listed(settled), day("2027-03-01"))
   report = office.cora.send(Server.ageing.report()).items
   expect report
-      .map(it => "{it.item.entry.description} {it.item.entry.amount} {it.item.age}")
+      .map(
+        it => "{it.item.entry.description} {it.item.amount} of {it.item.entry.amount} {it.item.age}"
+      )
       .sorted()
     == listed
   rows = csv.rows(office.cora.get("/open-items.csv").body, ',')
-  expect rows[1..].map(cells => "{cells[2]} {cells[3]} {cells[6]}").sorted() == listed
+  expect rows[1..].map(cells => "{cells[2]} {cells[3]} of {cells[9]} {cells[6]}").sorted() == listed
 }
 
 fn prepare(office: Office, id: SheetId, edit model: Model, plan: Plan) {
-  var position = 0
+  var position = 0, cleared = List<Tracked>()
   for edit item in model.items {
     if item.cleared_in is not none { continue }
     if plan.clears[position % 3] {
-      office.ann.send(clearing_on(id, office.id_of(id, item.name), "{id.month.last_day()}"))
-      item.cleared_in = model.month
+      paid = min(plan.payments[position % 3].most, item.amount.abs())
+      office.ann.send(
+        clearing_on(id, office.id_of(id, item.name), "{id.month.last_day()}", amount: "{paid}")
+      )
+      part = Tracked {
+        ..item,
+        amount: if item.amount < 0 { -paid } else { paid },
+        cleared_in: model.month,
+      }
+
+      item.amount -= part.amount
+      cleared.push(part)
+      if item.amount == 0 and part.amount != item.original {
+        cleared.push(Tracked { ..part, amount: item.original, has_row: false })
+      }
     }
 
     position += 1
   }
 
+  model.items = model.items.filter(it => it.amount != 0) + cleared
   for i, (amount, days) in plan.adds {
     name = "item-{model.month}-{i}"
     since = id.month.last_day().plus_days(-Int(days)) else panic("that's in range")
     office.ann.send(Server.preparing.add_item(id, entry(name, amount.value, "{since}")))
-    model.added.push(Tracked { name, amount: amount.value, since })
+    model.added.push(Tracked { name, amount: amount.value, original: amount.value, since })
   }
 }
 
@@ -240,5 +286,27 @@ test "they also agree when watched and newly cleared items both give way" with s
     },
     Plan { clears: [true; 3], adds: [(:deposit, 1), (:deposit, 2)], review: each(:accept, :rule) },
     Plan { clears: [false; 3], adds: [(:deposit, 3)], review: :accept },
+  ])
+}
+
+test "they also agree when items are cleared in parts that look like each other" with scenarios {
+  set_time_limit(2m)
+  (keep, all, review) = ([false; 3], [true; 3], each(Review.all))
+  play_months([
+    Plan { clears: keep, adds: [(:deposit, 200), (:deposit, 90), (:half, 40)], review: :accept },
+    Plan {
+      clears: [true, true, false],
+      payments: [:half, :quarter, :full],
+      adds: [(:refund, 1)],
+      review,
+    },
+    Plan { clears: all, payments: [:half, :quarter, :quarter], adds: [(:half, 2)], review },
+    Plan {
+      clears: all,
+      payments: [:full, :quarter, :half],
+      adds: [(:deposit, 3), (:half, 4)],
+      review,
+    },
+    Plan { clears: keep, adds: [(:deposit, 5), (:refund, 6), (:half, 7)], review },
   ])
 }
