@@ -6,7 +6,7 @@ import server/backend { Tx, User }
 import ../share/money { read_unsigned }
 import ./access
 import ./history { Deed }
-import ./item { Clearing, Item, Part, Portion, Remark }
+import ./item { Clearing, Item, Portion, Remark }
 import ./preparing { check_date }
 import ./saving { save_changed_work, save_work }
 import ./sheet { Sheet, SheetId }
@@ -31,14 +31,8 @@ fn read_portion(item: Item, typed: Str) -> Portion {
   )
 }
 
-fn clearing_deed(item: Item, clearing: Clearing) -> Deed {
-  :part(amount) = clearing.portion else return :cleared(item.entry, clearing)
-  part = Part { amount, date: clearing.date, reason: clearing.reason }
-  :cleared_part(item.entry, part, item.open_amount() - amount)
-}
-
 fn reopening_deed(item: Item, clearing: Clearing) -> Deed {
-  :part(amount) = clearing.portion else return :reopened(item.entry)
+  :part(amount, _) = clearing.portion else return :reopened(item.entry)
   :reopened_part(item.entry, amount, item.open_amount())
 }
 
@@ -80,7 +74,7 @@ export mutation clear(
   check_date(clearing.date, sheet, tx.now, "date")
   var work = copy sheet.work
   work.clearings[item_id] = clearing
-  save_changed_work(edit db, edit tx, id, sheet, work, clearing_deed(item, clearing))
+  save_changed_work(edit db, edit tx, id, sheet, work, :cleared(item.entry, clearing))
 }
 
 export mutation reopen(

@@ -1,6 +1,6 @@
 // The record of who did what to a sheet.
 import ../share/money { Money }
-import ./item { Clearing, Entry, Forerunner, Part, Remark }
+import ./item { Clearing, Entry, Forerunner, Remark }
 import ./sheet { Balances }
 
 pub type Deed =
@@ -21,7 +21,6 @@ pub type Deed =
   | ruled(entry: Entry, reason: Remark)
   | withdrew_ruling(Entry)
   | commented(Remark)
-  | cleared_part(entry: Entry, part: Part, left: Money)
   | reopened_part(entry: Entry, amount: Money, left: Money)
   | ruled_on_part(cleared: Forerunner, reason: Remark)
   | withdrew_ruling_on_part(Forerunner)

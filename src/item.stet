@@ -13,14 +13,14 @@ pub type Remark = Text
 // What the preparer enters. The amount is positive if it makes the books higher than the statement.
 pub data Entry { description: Description, amount: ItemAmount, first_date: Date }
 
-// How much of an item cleared. Once one part has, the last is a part too. It has the item's sign.
+// How much of an item cleared. A part has the item's sign, and `left` is none for the last of them.
 // Nobody enters `all_parts`, which is the original amount that the last part also counts as.
-pub type Portion = whole | part(ItemAmount) | all_parts
+pub type Portion = whole | part(amount: ItemAmount, left: ItemAmount?) | all_parts
 
 pub data Clearing { date: Date, reason: Remark, portion: Portion = :whole }
 
-// A part that has been cleared from an item that's still open.
-pub data Part { amount: ItemAmount, date: Date, reason: Remark }
+// A part that has been cleared from an item that's still open, and what it left open.
+pub data Part { amount: ItemAmount, left: ItemAmount, date: Date, reason: Remark }
 
 // A cleared item or part of the same amount, whose age this one has taken on.
 pub data Forerunner { entry: Entry, clearing: Clearing }
@@ -37,14 +37,16 @@ pub data ClearedId { item_id: Text, part_month: YearMonth? = none }
 
 // ## Parts
 
-pub fn Item.open_amount(self) -> Money { @entry.amount - @parts.sum(part => part.amount) }
+pub fn Item.open_amount(self) -> ItemAmount { @parts.last()?.left else @entry.amount }
 
 // Whether that can be cleared from this item. All of it at once is the whole, and never a part.
 pub fn Item.can_give(self, portion: Portion) -> Bool {
   open = @open_amount()
   match portion {
     :whole => @parts.is_empty()
-    :part(amount) => amount != @entry.amount and (0 < amount <= open or open <= amount < 0)
+    :part(amount, left) => amount != @entry.amount
+      and (0 < amount <= open or open <= amount < 0)
+      and amount + (left else 0) == open
     :all_parts => false
   }
 }
@@ -57,49 +59,48 @@ pub fn Item.portion_of(self, unsigned: Money) -> Portion? {
   }
 
   claim match result {
-    some(:part(amount)) => amount.abs() == unsigned
+    some(:part(amount, _)) => amount.abs() == unsigned
     some(_) => @entry.amount.abs() == unsigned
     none => true
   }
 
   if unsigned <= 0 { return none }
   amount = try ItemAmount.of(if @entry.amount < 0 { -unsigned } else { unsigned })
-  portion: Portion = if amount == @entry.amount { :whole } else { :part(amount) }
+  left = ItemAmount.of(@open_amount() - amount)
+  portion: Portion = if amount == @entry.amount { :whole } else { :part(amount, left) }
   if @can_give(portion) { portion } else { none }
 }
 
-// What's open of the item, and each part that was cleared from it, has the accepted amount's sign.
+// What's open of the item and the parts that were cleared from it add up to the amount that was
+// accepted, and all have its sign.
 pub spec fn Item.is_sound(self) -> Bool {
-  if @entry.amount > 0 {
-    0 < @open_amount() <= @entry.amount and every part in @parts { part.amount > 0 }
-  } else {
-    @entry.amount <= @open_amount() < 0 and every part in @parts { part.amount < 0 }
-  }
+  @open_amount() + @parts.sum(part => part.amount) == @entry.amount
+    and (@open_amount() > 0) == (@entry.amount > 0)
+    and (every part in @parts { (part.amount > 0) == (@entry.amount > 0) })
+    and (@parts.is_empty() or @open_amount().abs() < @entry.amount.abs())
 }
 
 // Returns what stays open after a clearing, or none if nothing does.
 pub fn Item.rest(self, clearing: Clearing) -> Item? {
-  :part(amount) = clearing.portion else return none
-  if amount == @open_amount() { return none }
+  :part(amount, some(left)) = clearing.portion else return none
   var parts = @parts
-  parts.push(Part { amount, date: clearing.date, reason: clearing.reason })
+  parts.push(Part { amount, left, date: clearing.date, reason: clearing.reason })
   Item { ..self, parts }
 }
 
 // A part counts as a cleared item of its own amount.
 pub fn Cleared.amount(self) -> Money {
-  if @clearing.portion is :part(amount) { amount } else { @item.entry.amount }
+  if @clearing.portion is :part(amount, _) { amount } else { @item.entry.amount }
 }
 
 // If this is the last of several parts, returns the clearing of the original amount on that day.
 pub fn Cleared.all_parts(self) -> Cleared? {
-  :part(amount) = @clearing.portion else return none
-  if amount != @item.open_amount() { return none }
+  if @clearing.portion is not :part(_, none) { return none }
   Cleared { ..self, clearing: Clearing { ..@clearing, portion: :all_parts } }
 }
 
 pub fn Cleared.part_month(self) -> YearMonth? {
-  if @clearing.portion is :part(_) { @month } else { none }
+  if @clearing.portion is :part(_, _) { @month } else { none }
 }
 
 pub fn Cleared.id(self) -> ClearedId { ClearedId { item_id: @item.id, part_month: @part_month() } }
@@ -109,7 +110,9 @@ pub fn Cleared.as_watched(self) -> Cleared { Cleared { ..self, item: Item { ..@i
 
 fn Item.has_had_cleared(self, earlier: Forerunner) -> Bool {
   Clearing { date, reason, portion } = earlier.clearing
-  portion is :part(amount) and earlier.entry == @entry and @parts.has(Part { amount, date, reason })
+  portion is :part(amount, some(left))
+    and earlier.entry == @entry
+    and @parts.has(Part { amount, left, date, reason })
 }
 
 // ## Ages

@@ -86,17 +86,14 @@ pub fn Sheet.open_total(self) -> Money {
 // How much of a carried item is open after these clearings. The claims use this and not `rest_of`,
 // so that a slip in one shows up against the other.
 spec fn left_open(carried: Item, clearings: Map<Text, Clearing>) -> Money {
-  brought_in = carried.entry.amount - carried.parts.sum(it => it.amount)
-  clearing = clearings.get(carried.id) else return brought_in
-  if clearing.portion is :part(amount) { brought_in - amount } else { 0 }
+  clearing = clearings.get(carried.id) else return carried.open_amount()
+  if clearing.portion is :part(_, some(left)) { left } else { 0 }
 }
 
-spec fn Sheet.keeps_open(self, carried: Item) -> Bool {
-  not @work.clearings.has(carried.id) or left_open(carried, @work.clearings) != 0
-}
+spec fn Sheet.keeps_open(self, carried: Item) -> Bool { left_open(carried, @work.clearings) != 0 }
 
 spec fn amount_cleared(carried: Item, clearing: Clearing) -> Money {
-  if clearing.portion is :part(amount) { amount } else { carried.entry.amount }
+  if clearing.portion is :part(amount, _) { amount } else { carried.entry.amount }
 }
 
 // This sheet clears that amount of a carried item, which may be all of it.
@@ -369,7 +366,7 @@ spec fn Sheet.has_no_ruling(self, item_id: Text, part_month: YearMonth?) -> Bool
 // amount, and nobody has ruled on that. A ruling on another of its parts makes no difference.
 spec fn Sheet.passes_on(self, carried: Item, amount: Money) -> Bool {
   clearing = @work.clearings.get(carried.id) else return false
-  (clearing.portion is :part(part) and amount == part and @has_no_ruling(carried.id, @month))
+  (clearing.portion is :part(part, _) and amount == part and @has_no_ruling(carried.id, @month))
     or (not @keeps_open(carried)
       and amount == carried.entry.amount
       and @has_no_ruling(carried.id, none))
@@ -416,8 +413,7 @@ pub proof fn clearing_is_remembered(sheet: Sheet, earlier: Cleared) {
     sheet.opening.items.has(earlier.item)
       and sheet.work.clearings.get(earlier.item.id) is some(clearing)
       and (earlier.clearing == clearing
-        or (clearing.portion is :part(_)
-          and not sheet.keeps_open(earlier.item)
+        or (clearing.portion is :part(_, none)
           and earlier.clearing == Clearing { ..clearing, portion: :all_parts }))
   } else {
     sheet.opening.watched.has(earlier) and earlier.month.months_until(sheet.month) < 12

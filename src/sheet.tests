@@ -1,4 +1,5 @@
 import sim
+import ../share/money { ItemAmount }
 import ./item { day, entry }
 import ./office { month }
 
@@ -20,10 +21,11 @@ pub fn clear(edit sheet: Sheet, id: Str) {
 }
 
 pub fn clear_part(edit sheet: Sheet, id: Str, amount: Money) {
+  left = ItemAmount.of((sheet.carried(id)?.open_amount() else 0) - amount)
   sheet.work.clearings[id] = Clearing {
     date: sheet.month.first_day(),
     reason: "Paid",
-    portion: :part(amount),
+    portion: :part(amount, left),
   }
 }
 

@@ -1,6 +1,6 @@
 // These tests break each rule in `State.rules` on purpose. The mutations never do, so nothing else
 // would notice if a rule were weakened or removed.
-import ../share/money { Money }
+import ../share/money { ItemAmount, Money }
 import ./item { Clearing, day, entry }
 import ./office { month }
 import ./sheet { add, Balances, clear, clear_part, january, next_of, Ruling, Status }
@@ -164,6 +164,11 @@ test "a new clearing has its item's sign, and takes no more than is open" {
   for (id, amount) in wrong {
     expect broken_by("ann", :draft, sheet => clear_part(edit sheet, id, amount)) == rule
   }
+
+  // What it leaves has to be the difference, to the cent.
+  left: ItemAmount? = each(some(179.99), some(180.01), some(-180.00), none)
+  clearing = Clearing { date: day("2027-01-10"), reason: "Paid", portion: :part(300.00, left) }
+  expect broken_by("ann", :draft, sheet => { sheet.work.clearings["deposit"] = clearing }) == rule
 }
 
 test "once a part of an item has been cleared, only the rest can be" {

@@ -44,7 +44,7 @@ pub view LookAlikeCard(item: AgedItem, children: view()) {
 }
 
 fn amount_of(earlier: Forerunner) -> Money {
-  if earlier.clearing.portion is :part(amount) { amount } else { earlier.entry.amount }
+  if earlier.clearing.portion is :part(amount, _) { amount } else { earlier.entry.amount }
 }
 
 // An item stays a look-alike when a part of it clears, though what's open may then match nothing.
@@ -58,7 +58,7 @@ fn how_cleared(earlier: Forerunner, item: AgedItem) -> Text {
   match earlier.clearing.portion {
     :whole if original == item.amount => "Cleared"
     :whole => "Cleared {wording.amount(original)}"
-    :part(amount) => "Cleared {wording.share(amount, original)}"
+    :part(amount, _) => "Cleared {wording.share(amount, original)}"
     :all_parts => "Finished clearing the full {wording.amount(original)}"
   }
 }

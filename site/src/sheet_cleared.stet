@@ -32,7 +32,8 @@ pub view ClearedItems(sheet: ShownSheet, is_editing: Bool) {
           "item.entry.description" => {
             <span class="item-title">"{line.item.entry.description} "</span>
             <small class="under">{line.clearing.reason}</small>
-            if leaves_nothing(line) { <Parts item={line.item}/> }
+            // While any of the item is open, its parts are listed there.
+            if line.clearing.portion is :part(_, none) { <Parts item={line.item}/> }
           }
           "clearing.date" => "{wording.day(line.clearing.date)}"
           "item.age" => <AgeBadge item={line.item}/>
@@ -42,11 +43,6 @@ pub view ClearedItems(sheet: ShownSheet, is_editing: Bool) {
       }
     </data_table.Table>
   </section>
-}
-
-// While any of the item is open, its parts are listed there.
-fn leaves_nothing(line: ClearedLine) -> Bool {
-  line.item.parts.sum(part => part.amount) + line.item.amount == line.item.entry.amount
 }
 
 view ReopenButton(id: SheetId, line: ClearedLine) {

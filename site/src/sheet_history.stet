@@ -2,7 +2,7 @@
 import avatar { Avatar }
 import widgets/relative_time { RelativeTime }
 import ../../src/history { Deed }
-import ../../src/item { Entry }
+import ../../src/item { Clearing, Entry }
 import ../../src/sheet { SheetId }
 import ../../src/sheets { ShownEvent, ShownSheet }
 import ./wording
@@ -84,9 +84,8 @@ fn describe(deed: Deed) -> Text {
     :pasted(count) => "pasted {count.with_noun("item", "items")}"
     :edited(before, after) => "changed {dated(before)} to {dated(after)}"
     :removed(entry) => "removed {dated(entry)}"
-    :cleared(entry, clearing) => "cleared {wording.entry(entry)}: {clearing.reason}"
+    :cleared(entry, clearing) => "cleared {cleared_share(entry, clearing)}: {clearing.reason}"
     :reopened(entry) => "reopened {wording.entry(entry)}"
-    :cleared_part(entry, part, left) => "cleared {wording.amount(part.amount)} of {wording.entry(entry)}, leaving {wording.amount(left)}: {part.reason}"
     :reopened_part(entry, amount, left) => "reopened {wording.amount(amount)} of {wording.entry(entry)}, leaving {wording.amount(left)} open"
     :noted(entry, some(note)) => "noted on {wording.entry(entry)}: {note}"
     :noted(entry, none) => "removed the note on {wording.entry(entry)}"
@@ -103,6 +102,11 @@ fn describe(deed: Deed) -> Text {
     :withdrew_ruling_on_part(cleared) => "withdrew the ruling on {wording.settled(cleared)}"
     :commented(text) => "commented: {text}"
   }
+}
+
+fn cleared_share(entry: Entry, clearing: Clearing) -> Text {
+  :part(amount, left) = clearing.portion else return wording.entry(entry)
+  "{wording.amount(amount)} of {wording.entry(entry)}, leaving {wording.amount(left else 0)}"
 }
 
 fn dated(entry: Entry) -> Text {

@@ -67,7 +67,7 @@ fn taken_on(sheet: ShownSheet, line: Line) -> List<Forerunner> {
   source = sheet.cleared.first_where(it => line.age_source?.item_id == it.item.id)
     else panic("only this sheet's clearings pass an age to a carried item")
   var clearing = source.clearing
-  if clearing.portion is :part(_) and line.age_source?.part_month is none {
+  if clearing.portion is :part(_, none) and line.age_source?.part_month is none {
     clearing.portion = :all_parts
   }
 

@@ -24,7 +24,7 @@ pub fn part(cleared: Forerunner) -> Text? {
   (name, date) = (cleared.entry.description, day(cleared.clearing.date))
   match cleared.clearing.portion {
     :whole => none
-    :part(money) => "the {amount(money)} of “{name}” that cleared on {date}"
+    :part(money, _) => "the {amount(money)} of “{name}” that cleared on {date}"
     :all_parts =>
       "the full {amount(cleared.entry.amount)} of “{name}” that finished clearing on {date}"
   }
