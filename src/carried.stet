@@ -3,7 +3,7 @@
 import calls { Edit, Seen }
 import time { Date }
 import server/backend { Tx, User }
-import ../share/money { read_unsigned }
+import ../share/money { Money }
 import ./access
 import ./history { Deed }
 import ./item { Clearing, Item, Portion, Remark }
@@ -13,15 +13,13 @@ import ./sheet { Sheet, SheetId }
 import ./state { State }
 
 fn carried_item(sheet: Sheet, item_id: Str) -> Item {
-  sheet.carried(item_id) else fail calls.not_found("That item wasn't carried onto this sheet.")
+  sheet.opening.item(item_id) else fail calls.not_found("That item wasn't carried onto this sheet.")
 }
 
-fn read_portion(item: Item, typed: Str) -> Portion {
+fn checked_portion(item: Item, typed: Money?) -> Portion {
   claim if succeeds { item.can_give(result) }
 
-  if read_unsigned(typed.trim()) is some(amount) and item.portion_of(amount) is some(portion) {
-    return portion
-  }
+  if typed is some(amount) and item.portion_of(amount) is some(portion) { return portion }
 
   (open, most) =
     (item.open_amount().text().with_commas(), item.open_amount().abs().text().with_commas())
@@ -36,14 +34,15 @@ fn reopening_deed(item: Item, clearing: Clearing) -> Deed {
   :reopened_part(item.entry, amount, item.open_amount())
 }
 
-// `amount` comes as it was typed, so that any mistake in it is answered with how much is open.
+// `amount` has no sign. It's none if what was typed isn't an amount, so that every mistake in it
+// is answered with how much is open.
 export mutation clear(
   user: User,
   edit db: State,
   edit tx: Tx,
   id: SheetId,
   item_id: Text,
-  amount: Text,
+  amount: Money?,
   date: Date,
   reason: Remark,
 ) {
@@ -59,7 +58,7 @@ export mutation clear(
     )
   }
 
-  clearing = Clearing { date, reason, portion: read_portion(item, amount) }
+  clearing = Clearing { date, reason, portion: checked_portion(item, amount) }
 
   // A carried item dates from an earlier month, so this also keeps a clearing after its first date.
   earliest = sheet.month.first_day()

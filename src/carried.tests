@@ -1,5 +1,6 @@
 import test_tabs { css }
 import server/scenarios
+import ../share/money { read_unsigned }
 import ./item { day, entry }
 import ./main { play }
 import ./office { office_with_deposit, rows, sheet_tab }
@@ -86,11 +87,12 @@ test "a clearing can't be dated before its sheet's month" with test_tabs {
   })
 }
 
+// This reads the amount as the page does.
 pub fn clearing_on(
   id: SheetId,
   item_id: Str,
   date: Str,
   amount: Str = "480",
 ) -> calls.ExportCall<()> {
-  Server.carried.clear(id, item_id, amount, day(date), "Credited")
+  Server.carried.clear(id, item_id, read_unsigned(amount), day(date), "Credited")
 }

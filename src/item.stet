@@ -198,6 +198,7 @@ pub fn older_twin(carried: Item, oldest: Map<Money, Cleared>) -> read Cleared? {
 pub fn retraced(take carried: Item, oldest: Map<Money, Cleared>) -> Item {
   claim result.id == old carried.id and identical(result.entry, old carried.entry)
   claim identical(result.parts, old carried.parts)
+    and result.open_amount() == (old carried).open_amount()
   claim if oldest.get(result.open_amount()) is some(it)
       and it.item.since() < (old carried).since() {
     result.since() == it.item.since() and not result.forerunners.is_empty()

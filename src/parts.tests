@@ -93,6 +93,12 @@ test "an amount that can't be cleared is refused, with how much is open" {
           == "480.00 is open, so enter from 0.01 to 480.00, with no sign and up to two decimals."
     }
 
+    // The page never sends a sign, but a script could.
+    id = office.bank("2026-11")
+    negative =
+      Server.carried.clear(id, office.id_of(id, "Old"), some(-5.00), id.month.last_day(), "Paid")
+    expect office.ann.send(negative) fails e and e.message.starts_with("480.00 is open")
+
     expect office.clear("2026-11", "Old", "2026-10-31", amount: "300.00") fails e
       and e.message.contains("The earliest day for this sheet is November 1, 2026.")
     expect open_on(office, "2026-11") == ["Old 480.00 at 182"]
@@ -170,18 +176,20 @@ test "of two people who clear a part at once, one does, and has then prepared th
   })
 }
 
-test "the form starts with all that's open, and says so if more is typed" with test_tabs {
+test "the form starts with all that's open, and says so if the amount won't do" with test_tabs {
   play(() => {
     office = office_with_rest()
     tab = sheet_tab(office.ann, office.bank("2026-12"))
     tab.click("Clear Old")
     expect tab.value("Amount cleared") == "180.00"
-    tab.type("Amount cleared", "180.01")
     tab.type("How it cleared", "Second payment")
     tab.type("Cleared on", "2026-12-03")
-    tab.click("Mark cleared")
-    expect tab.texts(css(".field-error"))
-      == ["180.00 is open, so enter from 0.01 to 180.00, with no sign and up to two decimals."]
+    for amount in ["180.01", "0.00", "-5.00", "1.005", ""] {
+      tab.type("Amount cleared", amount)
+      tab.click("Mark cleared")
+      expect tab.texts(css(".field-error"))
+        == ["180.00 is open, so enter from 0.01 to 180.00, with no sign and up to two decimals."]
+    }
 
     tab.type("Amount cleared", "80")
     tab.click("Mark cleared")

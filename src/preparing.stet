@@ -81,11 +81,12 @@ pub fn check_room(sheet: Sheet, wanted: Size) {
 }
 
 // A year such as 0026 is a slip, and an accepted date can't be put right. Tomorrow is allowed,
-// since it's already that day in some time zones.
+// since it's already that day in some time zones. That's tested without working out today's date,
+// which would take the rules' proofs past the prover's limit.
 pub fn date_problem(date: Date, sheet: Sheet, now: Moment) -> Str? {
   if date.year < 1000 { return "Enter the year in full." }
   if date > sheet.month.last_day() { return "That date is after this sheet's month." }
-  if time.days_between(time.date(now), date) > 1 { return "That date is in the future." }
+  if date.start_of_day() > now + 24h { return "That date is in the future." }
   none
 }
 

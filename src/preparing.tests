@@ -1,6 +1,6 @@
 import test_tabs { css }
 import server/scenarios { wait }
-import ./item { entry }
+import ./item { day, entry }
 import ./main { play }
 import ./office { add_by_form, open_office, rows, sheet_tab }
 import ./people { invited }
@@ -71,6 +71,13 @@ test "a mistake in an item is explained, and what was typed stays" with test_tab
     expect tab.is_visible(problem) and tab.value("Description") == "Fee"
     expect office.ann.send(Server.sheets.get(office.bank("2027-03"))).open.is_empty()
   })
+}
+
+test "tomorrow's date is allowed all day, and the day after's never is" {
+  sheet = Sheet { month: day("2027-03-01").year_month() }
+  now = day("2027-03-01").start_of_day() + each(0ms, 24h - 1ms)
+  expect date_problem(day("2027-03-02"), sheet, now) is none
+  expect date_problem(day("2027-03-03"), sheet, now) == "That date is in the future."
 }
 
 test "the server refuses a year that isn't written in full, as the date field does" {

@@ -3,7 +3,7 @@ import time { Date, YearMonth }
 import server/backend_uploads { SavedFile }
 import ../share/money { Balance, Money }
 import ./item
-import ./item { Cleared, ClearedId, Clearing, Entry, Forerunner, Item, Remark }
+import ./item { Cleared, ClearedId, Clearing, Entry, Forerunner, Item, Portion, Remark }
 
 // For how many more sheets a cleared item is compared with the new ones.
 const months_watched = 12
@@ -62,8 +62,10 @@ pub fn Sheet.preparers_with(self, user_id: Str) -> List<Text> {
   ids
 }
 
-pub fn Sheet.carried(self, item_id: Str) -> read Item? {
-  @opening.items.first_where(it => it.id == item_id)
+pub fn Opening.item(self, id: Str) -> read Item? { @items.first_where(it => it.id == id) }
+
+pub fn Opening.can_give(self, item_id: Str, portion: Portion) -> Bool {
+  @item(item_id) is some(carried) and carried.can_give(portion)
 }
 
 // ## The sums
@@ -74,10 +76,29 @@ pub fn Sheet.difference(self) -> Money? {
 
 // Returns what this sheet leaves open of a carried item, or none if it clears all of it.
 fn Sheet.rest_of(self, carried: Item) -> Item? {
+  claim (result?.open_amount() else 0) == left_open(carried, @work.clearings)
+  claim if result is some(rest) { rest.continues(carried) }
+
   carried.rest(@work.clearings.get(carried.id) else return carried)
 }
 
-pub fn Sheet.still_open(self) -> List<Item> { @opening.items.filter_map(it => @rest_of(it)) }
+pub fn Sheet.still_open(self) -> List<Item> {
+  claim result.sum(it => it.open_amount())
+    == @opening.items.sum(it => left_open(it, @work.clearings))
+
+  rests = @opening.items.filter_map(it => @rest_of(it))
+  proof rests_add_up(self, @opening.items)
+  rests
+}
+
+proof fn rests_add_up(sheet: Sheet, items: [Item]) {
+  require every it in items { sheet.rest_of(it) returns _ }
+
+  claim items.filter_map(it => sheet.rest_of(it)).sum(it => it.open_amount())
+    == items.sum(it => left_open(it, sheet.work.clearings))
+
+  if items.size > 0 { rests_add_up(sheet, items[..items.size - 1]) }
+}
 
 pub fn Sheet.open_total(self) -> Money {
   @still_open().sum(carried => carried.open_amount()) + @work.added.sum(new => new.entry.amount)
@@ -149,9 +170,26 @@ pub fn Sheet.marked_cleared(self) -> List<Cleared> {
   @opening.items.filter_map(it => @cleared_of(it))
 }
 
+// This sheet clears that item or part, or else it's an original amount whose last part this clears.
+spec fn Sheet.counts_as_cleared(self, it: Cleared) -> Bool {
+  it.month == @month
+    and @opening.items.has(it.item)
+    and @work.clearings.get(it.item.id) is some(clearing)
+    and (it.clearing == clearing
+      or (clearing.portion is :part(_, none)
+        and it.clearing == Clearing { ..clearing, portion: :all_parts }))
+}
+
 // All that counts as cleared here. An original amount has no row to give up, so it comes first, and
 // in a tie that leaves a row in the list by age.
 fn Sheet.newly_cleared(self) -> List<Cleared> {
+  claim every it in result { @counts_as_cleared(it) }
+  claim every carried in @opening.items {
+    if @cleared_of(carried) is some(it) {
+      result.has(it) and if it.all_parts() is some(original) { result.has(original) }
+    }
+  }
+
   marked = @marked_cleared()
   marked.filter_map(it => it.all_parts()) + marked
 }
@@ -160,6 +198,8 @@ fn Sheet.newly_cleared(self) -> List<Cleared> {
 pub fn Sheet.cleared(self) -> List<Cleared> { @opening.watched + @newly_cleared() }
 
 pub fn Sheet.ruled_on(self, id: ClearedId) -> Forerunner {
+  claim (result.clearing.portion is :part(_, _)) == (id.part_month is not none)
+
   @cleared()
       .first_where(it => it.item.id == id.item_id and it.part_month() == id.part_month)
       ?.as_forerunner()
@@ -187,12 +227,16 @@ fn Sheet.oldest_newly_cleared(self) -> Map<Money, Cleared> {
 
 // The carried items that stay open, each with any age that it takes on here.
 pub fn Sheet.carried_items(self) -> List<Item> {
+  claim result.sum(it => it.open_amount()) == @still_open().sum(it => it.open_amount())
+
   oldest = @oldest_newly_cleared()
   @still_open().map(carried => item.retraced(carried, oldest))
 }
 
 // The items that were added on this sheet, each with its forerunners.
 pub fn Sheet.new_items(self) -> List<Item> {
+  claim result.sum(it => it.open_amount()) == @work.added.sum(it => it.entry.amount)
+
   oldest = item.oldest_by_amount(@suspects())
   @work.added.map(new => item.traced(new.id, new.entry, oldest))
 }
@@ -303,14 +347,60 @@ pub fn Sheet.outstanding(self) -> List<Outstanding> {
   }
 
   (replaced, oldest) = (@replaced_items(), @oldest_newly_cleared())
-  carried_on = @opening.items.flat_map(carried => {
-    var rows = List<Outstanding>()
-    if @rest_of(carried) is some(rest) { rows.push(open_row(item.retraced(rest, oldest))) }
-    if @cleared_of(carried) is some(it) and not replaced.has(it) { rows.push(cleared_row(it)) }
-    rows
-  })
+  carried_on = @opening.items.flat_map(carried => @carried_rows(carried, replaced, oldest))
+  prove every it in @opening.items {
+    every row in @carried_rows(it, replaced, oldest) { carried_on.has(row) }
+  }
 
-  carried_on + @new_items().map(new => open_row(new))
+  prove every it in @opening.items {
+    if @rest_of(it) is some(rest) { carried_on.has(open_row(item.retraced(rest, oldest))) }
+  }
+
+  prove every rest in @still_open() { carried_on.has(open_row(item.retraced(rest, oldest))) }
+  prove every rest in @still_open() { @carried_items().has(item.retraced(rest, oldest)) }
+  prove every row in carried_on {
+    if row.is_marked_cleared {
+      @opening.items.has(row.item) and @clears(row.item, row.amount)
+    } else {
+      @carried_items().has(row.item) and row.amount == row.item.open_amount()
+    }
+  }
+
+  rows = carried_on + @new_items().map(new => open_row(new))
+  prove every it in @opening.items {
+    every row in @carried_rows(it, replaced, oldest) { rows.has(row) }
+  }
+
+  prove every new in @new_items() { rows.has(open_row(new)) }
+  prove every it in replaced {
+    any row in rows {
+      row.amount == it.amount() and row.item.since() <= it.item.since()
+    }
+  }
+
+  rows
+}
+
+fn Sheet.carried_rows(
+  self,
+  carried: Item,
+  replaced: [Cleared],
+  oldest: Map<Money, Cleared>,
+) -> List<Outstanding> {
+  claim if @rest_of(carried) is some(rest) { result.has(open_row(item.retraced(rest, oldest))) }
+  claim if @cleared_of(carried) is some(it) { replaced.has(it) or result.has(cleared_row(it)) }
+  claim every row in result {
+    if row.is_marked_cleared {
+      @cleared_of(carried) is some(it) and row == cleared_row(it)
+    } else {
+      @rest_of(carried) is some(rest) and row == open_row(item.retraced(rest, oldest))
+    }
+  }
+
+  var rows = List<Outstanding>()
+  if @rest_of(carried) is some(rest) { rows.push(open_row(item.retraced(rest, oldest))) }
+  if @cleared_of(carried) is some(it) and not replaced.has(it) { rows.push(cleared_row(it)) }
+  rows
 }
 
 // ## The next month
@@ -357,6 +447,32 @@ pub proof fn only_open_items_carry(sheet: Sheet) {
     == sheet.opening.items.count(it => sheet.keeps_open(it)) + sheet.work.added.size
 }
 
+// Clearing in parts loses no cent, makes up none and turns no sign. Each new clearing meets the
+// second condition by `State.rules`, and a first sheet has no items, so this holds month by month.
+pub proof fn parts_add_up(sheet: Sheet) {
+  require every carried in sheet.opening.items { carried.is_sound() }
+  require every carried in sheet.opening.items {
+    if sheet.work.clearings.get(carried.id) is some(it) { carried.can_give(it.portion) }
+  }
+
+  claim every kept in sheet.closing().items { kept.is_sound() }
+  claim every carried in sheet.opening.items {
+    if sheet.work.clearings.get(carried.id) is some(clearing) {
+      (before, now) = (carried.parts.sum(it => it.amount), amount_cleared(carried, clearing))
+      (now > 0) == (carried.entry.amount > 0)
+        and before + now + left_open(carried, sheet.work.clearings) == carried.entry.amount
+    }
+  }
+
+  prove every carried in sheet.opening.items {
+    if sheet.rest_of(carried) is some(rest) { rest.is_sound() }
+  }
+
+  prove every rest in sheet.still_open() { rest.is_sound() }
+  prove every kept in sheet.carried_items() { kept.is_sound() }
+  prove every new in sheet.new_items() { new.is_sound() }
+}
+
 // Nobody has ruled on the part of an item that this month cleared, or with no month, on all of it.
 spec fn Sheet.has_no_ruling(self, item_id: Text, part_month: YearMonth?) -> Bool {
   every ruling in @rulings { ruling.item_id != item_id or ruling.part_month != part_month }
@@ -372,6 +488,19 @@ spec fn Sheet.passes_on(self, carried: Item, amount: Money) -> Bool {
       and @has_no_ruling(carried.id, none))
 }
 
+proof fn passing_on_makes_a_suspect(sheet: Sheet, carried: Item, amount: Money) {
+  require sheet.opening.items.has(carried) and sheet.passes_on(carried, amount)
+
+  claim any it in sheet.newly_cleared() {
+    it.item == carried and it.amount() == amount and not sheet.is_settled(it)
+  }
+
+  if sheet.cleared_of(carried) is some(it) {
+    prove sheet.newly_cleared().has(it)
+    if it.all_parts() is some(original) { prove sheet.newly_cleared().has(original) }
+  }
+}
+
 // An old problem can't pass as a new one. If an item or a part is cleared and one of the same
 // amount is added, next month's sheet has that as at least as old as the first, unless a reviewer
 // has ruled on it.
@@ -382,6 +511,9 @@ pub proof fn age_survives_clearing(sheet: Sheet, old_item: Item, new: NewItem) {
   claim any kept in sheet.closing().items {
     kept.id == new.id and not kept.forerunners.is_empty() and kept.since() <= old_item.since()
   }
+
+  passing_on_makes_a_suspect(sheet, old_item, new.entry.amount)
+  prove any it in sheet.suspects() { it.item == old_item and it.amount() == new.entry.amount }
 }
 
 // Whichever was entered first, a clearing leaves nothing of its amount open at a younger age.
@@ -390,6 +522,19 @@ pub proof fn nothing_younger_stays_open(sheet: Sheet, old_item: Item, amount: Mo
   require sheet.opening.items.has(old_item) and sheet.passes_on(old_item, amount)
 
   claim every open in sheet.open_items() {
+    if open.open_amount() == amount { open.since() <= old_item.since() }
+  }
+
+  passing_on_makes_a_suspect(sheet, old_item, amount)
+  prove any it in sheet.suspects() { it.item == old_item and it.amount() == amount }
+  prove sheet.oldest_newly_cleared().get(amount) is some(it) and it.item.since() <= old_item.since()
+  prove item.oldest_by_amount(sheet.suspects()).get(amount) is some(it)
+    and it.item.since() <= old_item.since()
+  prove every open in sheet.carried_items() {
+    if open.open_amount() == amount { open.since() <= old_item.since() }
+  }
+
+  prove every open in sheet.new_items() {
     if open.open_amount() == amount { open.since() <= old_item.since() }
   }
 }
@@ -410,11 +555,7 @@ pub proof fn age_survives_a_gap(sheet: Sheet, earlier: Cleared, new: NewItem) {
 // on the item, it's either still watched, or an open one of its amount is at least as old.
 pub proof fn clearing_is_remembered(sheet: Sheet, earlier: Cleared) {
   require if earlier.month == sheet.month {
-    sheet.opening.items.has(earlier.item)
-      and sheet.work.clearings.get(earlier.item.id) is some(clearing)
-      and (earlier.clearing == clearing
-        or (clearing.portion is :part(_, none)
-          and earlier.clearing == Clearing { ..clearing, portion: :all_parts }))
+    sheet.counts_as_cleared(earlier)
   } else {
     sheet.opening.watched.has(earlier) and earlier.month.months_until(sheet.month) < 12
   }

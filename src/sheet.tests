@@ -21,7 +21,7 @@ pub fn clear(edit sheet: Sheet, id: Str) {
 }
 
 pub fn clear_part(edit sheet: Sheet, id: Str, amount: Money) {
-  left = ItemAmount.of((sheet.carried(id)?.open_amount() else 0) - amount)
+  left = ItemAmount.of((sheet.opening.item(id)?.open_amount() else 0) - amount)
   sheet.work.clearings[id] = Clearing {
     date: sheet.month.first_day(),
     reason: "Paid",

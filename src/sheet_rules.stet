@@ -21,8 +21,17 @@ fn all_sheet_changes(before: State, after: State, rule: fn(Text, Sheet, Sheet) -
   })
 }
 
+// The same, for a rule that doesn't ask what the sheet was. This is cheaper to prove, and the
+// rules' proof for `accept` is near the prover's limit.
+fn all_changed_sheets(before: State, after: State, rule: fn(Text, Sheet) -> Bool) -> Bool {
+  after.sheets.all_changes(
+    before.sheets,
+    (key, _, new_row) => rule(key.0, unlocked(new_row else return false)),
+  )
+}
+
 pub fn only_by_its_people(before: State, after: State, tx: Tx) -> Bool {
-  all_sheet_changes(before, after, (account_id, _, _) => {
+  all_changed_sheets(before, after, (account_id, _) => {
     account = after.accounts.get(account_id) else return false
     is_assigned = account.assignee_id == tx.user_id and roles.may_prepare(tx.role)
     not account.is_closed and (is_assigned or roles.may_review(tx.role))
@@ -53,8 +62,7 @@ pub fn cleared_within_the_month(before: State, after: State) -> Bool {
 pub fn cleared_only_what_is_open(before: State, after: State) -> Bool {
   all_sheet_changes(before, after, (_, was, new) => {
     new.work.clearings.all((item_id, clearing) => {
-      was.work.clearings.get(item_id) == clearing
-        or (new.carried(item_id) is some(item) and item.can_give(clearing.portion))
+      was.work.clearings.get(item_id) == clearing or new.opening.can_give(item_id, clearing.portion)
     })
   })
 }
@@ -104,12 +112,16 @@ pub fn accepted_is_final(before: State, after: State) -> Bool {
 
 // Only an earlier release may have left a sheet whose clearings pass no age to its carried items.
 pub fn ages_survive_acceptance(before: State, after: State) -> Bool {
-  all_sheet_changes(before, after, (_, _, new) => new.passes_ages_on())
+  all_changed_sheets(before, after, (_, new) => new.passes_ages_on())
 }
 
 pub fn open_items_carry_forward(before: State, after: State) -> Bool {
-  all_sheet_changes(before, after, (account_id, was, new) => {
-    if new.opening != was.opening or new.month != was.month { return false }
+  opens_as_before = all_sheet_changes(
+    before,
+    after,
+    (_, was, new) => new.opening == was.opening and new.month == was.month,
+  )
+  opens_as_before and all_changed_sheets(before, after, (account_id, new) => {
     if new.status is not :accepted { return true }
     next_month = new.month.plus_months(1) else return false
     next = after.sheets.get((account_id, next_month)) else return false

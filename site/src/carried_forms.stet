@@ -1,8 +1,11 @@
 // The dialogs for an item from an earlier month.
 import editing { Draft }
+import time { Date }
 import widgets/dialog { Dialog }
+import ../../share/money { read_unsigned }
 import ../../src/aged_item { AgedItem }
 import ../../src/carried
+import ../../src/item { Remark }
 import ../../src/sheet { SheetId }
 import ../../src/sheets { Line }
 import ./layout { Field, FormButtons }
@@ -17,17 +20,16 @@ view ItemSummary(item: AgedItem) {
 }
 
 pub view ClearingDialog(id: SheetId, line: Line, on.close) {
+  fn clear(amount: Text, date: Date, reason: Remark) {
+    await Server.carried.clear(id, line.item.id, read_unsigned(amount.trim()), date, reason)
+    await on.close()
+  }
+
   <Dialog aria-label="Mark as cleared" on.close={on.close()}>
     <h2>"Mark as cleared"</h2>
     <ItemSummary item={line.item}/>
     // allow(unchecked-edit): the amount is only suggested, and what was carried in can't change.
-    <form
-      key={line.item.id}
-      on.submit={
-        await Server.carried.clear(id, line.item.id, form)
-        await on.close()
-      }
-    >
+    <form key={line.item.id} on.submit={await clear(form)}>
       <Field
         label="Amount cleared"
         hint="Without a sign. If only a part cleared, the rest stays open and keeps its age."
