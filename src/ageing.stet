@@ -89,7 +89,6 @@ pub fn open_items(db: State, user: User, today: Date) -> List<OpenItem> {
   }
 
   prove items.size == sheets.sum(it => items_of(db, it, today).size)
-  prove items.size == sheets.sum(it => it.sheet.outstanding().size)
   prove is_the_list(items, db, user, today)
   items.sorted_by(open => -open.item.age)
 }

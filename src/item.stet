@@ -149,6 +149,7 @@ pub fn oldest_by_amount(take candidates: List<Cleared>) -> Map<Money, Cleared> {
   spec all = candidates
   var oldest = Map<Money, Cleared>()
   for at, it in take candidates {
+    // Each one that's kept is a candidate, and none so far of its amount is older.
     invariant every amount, found in oldest { all.has(found) and found.amount() == amount }
     invariant every passed in all[..at] {
       oldest.get(passed.amount()) is some(found) and found.item.since() <= passed.item.since()

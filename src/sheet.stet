@@ -348,6 +348,8 @@ pub fn Sheet.outstanding(self) -> List<Outstanding> {
 
   (replaced, oldest) = (@replaced_items(), @oldest_newly_cleared())
   carried_on = @opening.items.flat_map(carried => @carried_rows(carried, replaced, oldest))
+
+  // Each carried item's rows are in the joined list, which has no others.
   prove every it in @opening.items {
     every row in @carried_rows(it, replaced, oldest) { carried_on.has(row) }
   }
@@ -494,11 +496,6 @@ proof fn passing_on_makes_a_suspect(sheet: Sheet, carried: Item, amount: Money) 
   claim any it in sheet.newly_cleared() {
     it.item == carried and it.amount() == amount and not sheet.is_settled(it)
   }
-
-  if sheet.cleared_of(carried) is some(it) {
-    prove sheet.newly_cleared().has(it)
-    if it.all_parts() is some(original) { prove sheet.newly_cleared().has(original) }
-  }
 }
 
 // An old problem can't pass as a new one. If an item or a part is cleared and one of the same
@@ -526,7 +523,6 @@ pub proof fn nothing_younger_stays_open(sheet: Sheet, old_item: Item, amount: Mo
   }
 
   passing_on_makes_a_suspect(sheet, old_item, amount)
-  prove any it in sheet.suspects() { it.item == old_item and it.amount() == amount }
   prove sheet.oldest_newly_cleared().get(amount) is some(it) and it.item.since() <= old_item.since()
   prove item.oldest_by_amount(sheet.suspects()).get(amount) is some(it)
     and it.item.since() <= old_item.since()
@@ -567,7 +563,6 @@ pub proof fn clearing_is_remembered(sheet: Sheet, earlier: Cleared) {
   }
 
   prove sheet.suspects().has(earlier)
-  prove every new in sheet.new_items() { sheet.closing().items.has(new) }
 }
 
 // An honest new item isn't pointed out, and is no older than its own first date.
