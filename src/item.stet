@@ -108,6 +108,12 @@ pub fn Cleared.id(self) -> ClearedId { ClearedId { item_id: @item.id, part_month
 // Each part is watched by itself, so none needs a copy of those before it.
 pub fn Cleared.as_watched(self) -> Cleared { Cleared { ..self, item: Item { ..@item, parts: [] } } }
 
+pub proof fn watching_loses_nothing(cleared: Cleared) {
+  claim cleared.as_watched().amount() == cleared.amount()
+  claim cleared.as_watched().item.since() == cleared.item.since()
+  claim cleared.as_watched().id() == cleared.id() and cleared.as_watched().month == cleared.month
+}
+
 fn Item.has_had_cleared(self, earlier: Forerunner) -> Bool {
   Clearing { date, reason, portion } = earlier.clearing
   portion is :part(amount, some(left))
