@@ -30,13 +30,15 @@ export mutation rule_settled(
   reason: Remark,
 ) {
   sheet = sheet_as_seen(db, user, seen, :review)
-  if not sheet.open_items().any(it => it.id == item_id) {
-    fail calls.not_found("That item isn't open on this sheet.")
+  sources = sheet.age_sources()
+  cleared_id = sources.get(item_id) else {
+    if not sheet.open_items().any(it => it.id == item_id) {
+      fail calls.not_found("That item isn't open on this sheet.")
+    }
+
+    fail calls.invalid("That item has no look-alike to rule on.")
   }
 
-  sources = sheet.age_sources()
-  cleared_id =
-    sources.get(item_id) else fail calls.invalid("That item has no look-alike to rule on.")
   var rulings = sheet.rulings
   rulings.push(Ruling {
     item_id: cleared_id.item_id,

@@ -207,7 +207,13 @@ pub fn Sheet.ruled_on(self, id: ClearedId) -> Forerunner {
 }
 
 // The cleared items that a new one could be standing in for.
-pub fn Sheet.suspects(self) -> List<Cleared> { @cleared().filter(it => not @is_settled(it)) }
+pub fn Sheet.suspects(self) -> List<Cleared> { @unsettled(@cleared()) }
+
+// This works in place, since a sheet's cleared items are costly to copy.
+fn Sheet.unsettled(self, take cleared: List<Cleared>) -> List<Cleared> {
+  cleared.retain(it => not @is_settled(it))
+  cleared
+}
 
 fn Sheet.is_settled(self, cleared: Cleared) -> Bool {
   @rulings.any(
@@ -222,7 +228,7 @@ pub fn Sheet.passes_ages_on(self) -> Bool { @status is not :accepted or @passed_
 // The cleared items that a carried one could be standing in for, which are only this sheet's.
 fn Sheet.oldest_newly_cleared(self) -> Map<Money, Cleared> {
   if not @passes_ages_on() { return Map() }
-  item.oldest_by_amount(@newly_cleared().filter(it => not @is_settled(it)))
+  item.oldest_by_amount(@unsettled(@newly_cleared()))
 }
 
 // The carried items that stay open, each with any age that it takes on here.

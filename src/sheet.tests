@@ -316,17 +316,25 @@ type Months = Int where 1 <= it <= 14
 type Count = Int where 100 <= it <= 200
 type Amounts = Int where 1 <= it <= 200
 
-test "working out a sheet's items takes a few copies of it, however its amounts repeat" (
-  months: Months,
-  count: Count,
-  amounts: Amounts,
-) {
-  set_time_limit(2m)
-  sheet = busy_sheet(months, count, amounts)
+fn expect_a_few_copies(sheet: Sheet) {
   closing = sheet.closing()
   var copies = List<(Sheet, Opening)>()
   one_copy = sim.bytes_allocated(() => copies.push((copy sheet, copy closing)))
   expect sim.bytes_allocated(() => _ = sheet.open_items()) < 10 * one_copy
   expect sim.bytes_allocated(() => _ = sheet.outstanding()) < 10 * one_copy
   expect sim.bytes_allocated(() => _ = sheet.closing()) < 10 * one_copy
+}
+
+test "working out a sheet's items takes a few copies of it, however its amounts repeat" (
+  months: Months,
+  count: Count,
+  amounts: Amounts,
+) {
+  set_time_limit(2m)
+  expect_a_few_copies(busy_sheet(months, count, amounts))
+}
+
+// These are the costliest that are known, since 129 items have just outgrown a list's room.
+test "it takes no more with 129 items a month" {
+  expect_a_few_copies(busy_sheet(2, 129, each(109, 129)))
 }
