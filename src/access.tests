@@ -53,6 +53,8 @@ test "only staff can tell what a member's email address is" with scenarios {
     bo.send(Server.pasting.add_items(card, "ann@example.com\t5\t2026-11-01"))
     _ = bo.send(Server.sheets.earlier_history(card, "ann@example.com"))
     expect anonymous().post_call(Server.sheets.earlier_history(card, "")).status() == 401
+    expect bo.post_call(withdrawing(card, "ann@example.com")).status() == 403
+    expect anonymous().post_call(withdrawing(card, "ann@example.com")).status() == 401
     bo.send(attaching(card, "ann@example.com"))
     file = "/files/{card.account_id}/{card.month}/{bo.send(Server.sheets.get(card)).files[0].id}"
     expect bo.get(file).status() == 200 and anonymous().get(file).status() == 401
@@ -81,6 +83,10 @@ test "an accountant can't tell what's on a colleague's sheet" with scenarios {
   })
 }
 
+fn withdrawing(id: SheetId, item_id: Str) -> calls.ExportCall<()> {
+  Server.rulings.withdraw(Seen.of(Version { id, revision: 1 }), ClearedId { item_id })
+}
+
 // two_worlds can't make up an upload or a file's address, and may miss the arguments that find a
 // sheet. So the outsiders send these themselves, and it compares what they get.
 fn try_sheet(colleague: TestClient, id: SheetId, file_id: Str) {
@@ -94,6 +100,7 @@ fn try_sheet(colleague: TestClient, id: SheetId, file_id: Str) {
       outsider.post_call(Server.preparing.add_item(id, entry("Probe", 480, "2026-11-01"))),
       outsider.post_call(Server.pasting.add_items(id, "Probe\t480\t2026-11-01")),
       outsider.post_call(Server.review.hand_in(Seen.of(Version { id, revision: 1 }))),
+      outsider.post_call(withdrawing(id, "probe")),
     ]
     expect replies.all(reply => reply.status() == status)
   }
