@@ -1,7 +1,7 @@
 # Notes
 
 ## Open questions
-- Should the rest of an item keep an age that it would have taken on, had no part of it been cleared on that sheet? Say that a sheet clears a 480.00 from June, and a carried 480.00 from August takes on its age. If 20.00 of that is cleared too, the 460.00 looks like nothing, and is from August again. The ticket says to compare what's open after the sheet's clearing, so the app does, and reads "never makes the rest younger" as "than it was carried in". June's 480.00 is still watched.
+None.
 
 ## Rules that must always hold
 1. A sheet is handed in only when what's open of its items adds up exactly to the books' balance less the statement's.
