@@ -1,7 +1,7 @@
 # Notes
 
 ## Open questions
-None.
+- Should the rest of an item be clearable by ticking on the sheet that cleared a part of it? The ticket gives every carried open item a tick box, but an item has one clearing on a sheet at most, and replacing the part would lose its date and reason. So the rest has a box, and the box for all ticks it too, but the clearing is refused by name until it's unticked or its part is reopened.
 
 ## Rules that must always hold
 1. A sheet is handed in only when what's open of its items adds up exactly to the books' balance less the statement's.
@@ -20,6 +20,8 @@ None.
 14. Clearing a part never makes the rest younger than it was carried in, or changes the item's original amount, its first date or an accepted sheet. The rest is never its own part's look-alike.
 15. In rules 6 and 11, an open item's amount is what's open of it after its sheet's clearing. Each part that's cleared, including the last, counts as a cleared item of that amount, with the combined age that its item was carried in with. The last of several parts also counts as clearing the original amount on that day.
 16. A ruling is about one whole item, one part, or the original amount of an item that was cleared in parts. It leaves the item's other parts watched, and never makes its rest younger.
+17. Either every ticked item is cleared, or none is.
+18. Clearing the ticked items never clears one that wasn't ticked.
 
 | Who | Sees | May |
 |-|-|-|
@@ -35,6 +37,9 @@ None.
 - An item's dates need a four-digit year. They can't be after its sheet's month or after tomorrow. A clearing can't be dated before its sheet's month, though its reason may give an earlier day in words. One that was saved before this rule stays.
 - A clearing's amount starts as all that's open. It's typed without a sign, with up to two decimals, and a comma can only mark thousands. It can't be zero or more than is open, and each refusal says how much is open.
 - An item has one clearing on a sheet at most. Its line in the history gives the part and what's left, and so does the line for undoing it.
+- Ticked items are cleared with one date and one reason, which have the limits of any clearing. Each is cleared of all that's open, so the rest of an item from an earlier sheet clears as its last part, and counts in the total by what's open. The history gets one line, with the number, the total, the date and the reason.
+- Only carried items can be ticked, by someone who may prepare the sheet. Ticks aren't saved. An item loses its tick when it leaves the open items, and all do when the sheet is handed in.
+- The dialog for ticked items is about those that were ticked when it opened, with the amounts that they had then. If one has since been cleared, or what's open of it has changed, the refusal names the first such item.
 - An item that's partly cleared is shown as "180.00 of 480.00", with each part's amount, date and reason, and can still take a note. The sheet that clears its last part shows the earlier ones with that.
 - On a sheet and on the board, ages are counted to the month's last day, and a cleared item's to the day that it cleared. Elsewhere they're counted to today.
 - A combined age runs from the earliest first date, and includes any gap between the items. If several cleared items fit, the oldest counts.
