@@ -3,7 +3,7 @@ import server/access_test { Customer }
 import server/scenarios { TestClient, anonymous }
 import server/two_worlds
 import ./account { joined, signed_in }
-import ./carried { clearing_on }
+import ./carried { clearing_on, clearing_ticked }
 import ./evidence { attaching }
 import ./item { ClearedId, entry }
 import ./ledger { Details }
@@ -101,6 +101,7 @@ fn try_sheet(colleague: TestClient, id: SheetId, file_id: Str) {
       outsider.post_call(Server.pasting.add_items(id, "Probe\t480\t2026-11-01")),
       outsider.post_call(Server.review.hand_in(Seen.of(Version { id, revision: 1 }))),
       outsider.post_call(withdrawing(id, "probe")),
+      outsider.post_call(clearing_ticked(id, [("probe", 480.00)])),
     ]
     expect replies.all(reply => reply.status() == status)
   }
@@ -214,7 +215,7 @@ fn work_on_december(user: TestClient, controller: TestClient, name: Str, id: She
   clearing = user.send(Server.sheets.get(id)).cleared[0].clearing
   user.send(Server.carried.reopen(id, deposit_id, Seen.of(clearing)))
 
-  user.send(clearing_on(id, deposit_id, "2026-12-10"))
+  user.send(clearing_ticked(id, [(deposit_id, 480.00)], date: "2026-12-10"))
   user.send(Server.preparing.add_item(id, entry("Timing of {name}", 480, "2026-12-21")))
   hand_in(user, id)
   new_id = user.send(Server.sheets.get(id)).open[0].item.id

@@ -1,6 +1,6 @@
 // What a preparer can do to an item from an earlier month. Its amount, first date and description
 // are fixed, so they can only mark all or part of it cleared, or say what's being done about it.
-import calls { Edit, Seen }
+import calls { CallError, Edit, Seen }
 import time { Date }
 import server/backend { Tx, User }
 import ../share/money { Money }
@@ -9,7 +9,7 @@ import ./history { Deed }
 import ./item { Clearing, Item, Portion, Remark }
 import ./preparing { check_date }
 import ./saving { save_changed_work, save_work }
-import ./sheet { Sheet, SheetId }
+import ./sheet { Sheet, SheetId, Work }
 import ./state { State }
 
 fn carried_item(sheet: Sheet, item_id: Str) -> Item {
@@ -27,6 +27,20 @@ fn checked_portion(item: Item, typed: Money?) -> Portion {
     "{open} is open, so enter from 0.01 to {most}, with no sign and up to two decimals.",
     field: "amount",
   )
+}
+
+fn check_clearing_date(date: Date, sheet: Sheet, now: Moment) {
+  // A carried item dates from an earlier month, so this also keeps a clearing after its first date.
+  earliest = sheet.month.first_day()
+  if date < earliest {
+    day = "{time.month_names[earliest.month - 1]} 1, {earliest.year}"
+    fail calls.invalid(
+      "The earliest day for this sheet is {day}. If it cleared before then, say so under “How it cleared”.",
+      field: "date",
+    )
+  }
+
+  check_date(date, sheet, now, "date")
 }
 
 fn reopening_deed(item: Item, clearing: Clearing) -> Deed {
@@ -59,21 +73,68 @@ export mutation clear(
   }
 
   clearing = Clearing { date, reason, portion: checked_portion(item, amount) }
-
-  // A carried item dates from an earlier month, so this also keeps a clearing after its first date.
-  earliest = sheet.month.first_day()
-  if clearing.date < earliest {
-    day = "{time.month_names[earliest.month - 1]} 1, {earliest.year}"
-    fail calls.invalid(
-      "The earliest day for this sheet is {day}. If it cleared before then, say so under “How it cleared”.",
-      field: "date",
-    )
-  }
-
-  check_date(clearing.date, sheet, tx.now, "date")
+  check_clearing_date(date, sheet, tx.now)
   var work = copy sheet.work
   work.clearings[item_id] = clearing
   save_changed_work(edit db, edit tx, id, sheet, work, :cleared(item.entry, clearing))
+}
+
+// Returns all that's open of a ticked item, if that's the amount that the person was shown.
+fn ticked_portion(sheet: Sheet, item_id: Str, shown: Money) -> Portion {
+  item = carried_item(sheet, item_id)
+  if sheet.work.clearings.get(item_id) is some(earlier) {
+    if earlier.portion is :part(_, some(_)) {
+      fail item_refusal(
+        item,
+        "has already had a part cleared on this sheet. Untick it, or reopen that part.",
+      )
+    }
+
+    fail item_refusal(item, "has already been marked cleared.")
+  }
+
+  if item.open_amount() != shown {
+    fail item_refusal(item, "now has {item.open_amount().text().with_commas()} open.")
+  }
+
+  checked_portion(item, item.open_amount().abs())
+}
+
+fn item_refusal(item: Item, problem: Str) -> CallError {
+  (name, amount) = (item.entry.description, item.entry.amount.text().with_commas())
+  calls.invalid("Nothing was cleared. “{name}” ({amount}) {problem}")
+}
+
+fn with_ticked_cleared(sheet: Sheet, ticked: Map<Text, Money>, date: Date, reason: Remark) -> Work {
+  var work = copy sheet.work
+  for item_id, shown in ticked {
+    work.clearings[item_id] = Clearing {
+      date,
+      reason,
+      portion: ticked_portion(sheet, item_id, shown),
+    }
+  }
+
+  work
+}
+
+// By each item's id, `ticked` has what the person was shown as open, so that the total that's
+// cleared is the one that they checked.
+export mutation clear_ticked(
+  user: User,
+  edit db: State,
+  edit tx: Tx,
+  id: SheetId,
+  ticked: Map<Text, Money>,
+  date: Date,
+  reason: Remark,
+) {
+  sheet = access.sheet(db, user, id, :prepare)
+  if ticked.is_empty() { fail calls.invalid("Tick at least one item.") }
+  work = with_ticked_cleared(sheet, ticked, date, reason)
+  check_clearing_date(date, sheet, tx.now)
+  deed: Deed = :cleared_ticked(ticked.size, ticked.values().sum(), date, reason)
+  save_changed_work(edit db, edit tx, id, sheet, work, deed)
 }
 
 export mutation reopen(

@@ -96,3 +96,12 @@ pub fn clearing_on(
 ) -> calls.ExportCall<()> {
   Server.carried.clear(id, item_id, read_unsigned(amount), day(date), "Credited")
 }
+
+// Each item is given by its id, and what was shown as open of it.
+pub fn clearing_ticked(
+  id: SheetId,
+  items: [(Text, Money)],
+  date: Str = "2026-11-10",
+) -> calls.ExportCall<()> {
+  Server.carried.clear_ticked(id, Map.of(items, it => it), day(date), "November statement")
+}

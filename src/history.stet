@@ -1,4 +1,5 @@
 // The record of who did what to a sheet.
+import time { Date }
 import ../share/money { Money }
 import ./item { Clearing, Entry, Forerunner, Remark }
 import ./sheet { Balances }
@@ -24,6 +25,7 @@ pub type Deed =
   | reopened_part(entry: Entry, amount: Money, left: Money)
   | ruled_on_part(cleared: Forerunner, reason: Remark)
   | withdrew_ruling_on_part(Forerunner)
+  | cleared_ticked(count: Int, total: Money, date: Date, reason: Remark)
 
 pub fn Deed.changes_status(self) -> Bool {
   self is :handed_in | :took_back | :returned(_) | :accepted

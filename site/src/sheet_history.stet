@@ -85,6 +85,8 @@ fn describe(deed: Deed) -> Text {
     :edited(before, after) => "changed {dated(before)} to {dated(after)}"
     :removed(entry) => "removed {dated(entry)}"
     :cleared(entry, clearing) => "cleared {cleared_share(entry, clearing)}: {clearing.reason}"
+    :cleared_ticked(count, total, date, reason) =>
+      "cleared {wording.items_in_all(count, total)}, on {wording.day(date)}: {reason}"
     :reopened(entry) => "reopened {wording.entry(entry)}"
     :reopened_part(entry, amount, left) => "reopened {wording.amount(amount)} of {wording.entry(entry)}, leaving {wording.amount(left)} open"
     :noted(entry, some(note)) => "noted on {wording.entry(entry)}: {note}"

@@ -17,6 +17,10 @@ pub fn share(money: Money, original: Money) -> Text {
 
 pub fn days(count: Int) -> Text { count.with_noun("day", "days") }
 
+pub fn items_in_all(count: Int, total: Money) -> Text {
+  "{count.with_noun("item", "items")}, {amount(total)} in all"
+}
+
 pub fn entry(entry: Entry) -> Text { "“{entry.description}” ({amount(entry.amount)})" }
 
 // Says which part of its item was cleared, or gives none if it was cleared all at once.
