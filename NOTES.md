@@ -38,7 +38,7 @@
 - A clearing's amount starts as all that's open. It's typed without a sign, with up to two decimals, and a comma can only mark thousands. It can't be zero or more than is open, and each refusal says how much is open.
 - An item has one clearing on a sheet at most. Its line in the history gives the part and what's left, and so does the line for undoing it.
 - Ticked items are cleared with one date and one reason, which have the limits of any clearing. Each is cleared of all that's open, so the rest of an item from an earlier sheet clears as its last part, and counts in the total by what's open. The history gets one line, with the number, the total, the date and the reason.
-- Only carried items can be ticked, by someone who may prepare the sheet. Ticks aren't saved. An item loses its tick when it leaves the open items, and all do when the sheet is handed in.
+- Only carried items can be ticked, by someone who may prepare the sheet. Ticks aren't saved. An item loses its tick when it leaves the open items, and all do when the sheet is handed in. Enter on an item's box does what “Clear ticked” does.
 - The dialog for ticked items is about those that were ticked when it opened, with the amounts that they had then. If one has since been cleared, or what's open of it has changed, the refusal names the first such item.
 - An item that's partly cleared is shown as "180.00 of 480.00", with each part's amount, date and reason, and can still take a note. The sheet that clears its last part shows the earlier ones with that.
 - On a sheet and on the board, ages are counted to the month's last day, and a cleared item's to the day that it cleared. Elsewhere they're counted to today.

@@ -23,6 +23,15 @@ td .ghost { color: var(--primary-text) }
 .parts { margin: 0.25rem 0 0; padding: 0 0 0 0.5rem; border-inline-start: 2px solid var(--border); list-style: none }
 .parts li { margin: 0; color: var(--muted-foreground); font-size: 0.8rem; font-weight: normal; overflow-wrap: anywhere }
 
+/* The bar stays in view under the shell's header, and each box has room round it for a thumb. */
+.tick-bar { position: sticky; top: 3.25rem; z-index: 3; min-height: 3rem; margin: 0 -0.75rem; padding-inline: 0.75rem; background: var(--background) }
+.tick-bar + * :is(input, button) { scroll-margin-top: 4rem }
+.tick { display: flex; align-items: start }
+.tick > label { flex: none; margin: -0.75rem; margin-inline-end: 0; padding: 0.75rem; gap: 0 }
+.tick > div { min-width: 0 }
+.ticked-total { display: block; color: var(--foreground); font-size: 1.1rem }
+@media print { .tick-bar, .tick > label { display: none } }
+
 /* Age runs from a calm blue, through amber, to red. */
 .band-0 { --band: light-dark(#8fb3d1, #5b87ad) }
 .band-1 { --band: light-dark(#4f83b0, #8db8de) }

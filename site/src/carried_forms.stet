@@ -1,4 +1,4 @@
-// The dialogs for an item from an earlier month.
+// The dialogs for items from an earlier month.
 import editing { Draft }
 import time { Date }
 import widgets/dialog { Dialog }
@@ -19,6 +19,17 @@ view ItemSummary(item: AgedItem) {
   </p>
 }
 
+view ClearingFields() {
+  <Field
+    label="How it cleared"
+    name="reason"
+    placeholder="On the statement, line 14"
+    required
+    autofocus
+  />
+  <Field label="Cleared on" name="date" type="date" required/>
+}
+
 pub view ClearingDialog(id: SheetId, line: Line, on.close) {
   fn clear(amount: Text, date: Date, reason: Remark) {
     await Server.carried.clear(id, line.item.id, read_unsigned(amount.trim()), date, reason)
@@ -37,14 +48,29 @@ pub view ClearingDialog(id: SheetId, line: Line, on.close) {
         value="{line.item.amount.abs()}"
         inputmode="decimal"
       />
-      <Field
-        label="How it cleared"
-        name="reason"
-        placeholder="On the statement, line 14"
-        required
-        autofocus
-      />
-      <Field label="Cleared on" name="date" type="date" required/>
+      <ClearingFields/>
+      <FormButtons label="Mark cleared" on.cancel={on.close()}/>
+    </form>
+  </Dialog>
+}
+
+pub view TickedDialog(id: SheetId, items: [AgedItem], on.close) {
+  <Dialog aria-label="Clear ticked items" on.close={on.close()}>
+    <h2>"Clear ticked items"</h2>
+    <p>
+      <strong class="ticked-total">
+        {wording.items_in_all(items.size, items.sum(item => item.amount))}
+      </strong>
+      " Each is cleared in full, with this reason and date."
+    </p>
+    <form
+      key={id}
+      on.submit={
+        await Server.carried.clear_ticked(id, Map.of(items, item => (item.id, item.amount)), form)
+        await on.close()
+      }
+    >
+      <ClearingFields/>
       <FormButtons label="Mark cleared" on.cancel={on.close()}/>
     </form>
   </Dialog>

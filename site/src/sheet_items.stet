@@ -2,13 +2,16 @@
 import calls
 import icons { Icon }
 import extra/data_table
+import extra/data_table/selection
 import widgets/dialog
+import ../../src/aged_item { AgedItem }
 import ../../src/sheet { NewItem, SheetId }
 import ../../src/sheets { Line, ShownSheet }
 import ./badges { AgeBadge }
-import ./carried_forms { ClearingDialog, NoteDialog }
+import ./carried_forms { ClearingDialog, NoteDialog, TickedDialog }
 import ./item_amounts { Amount, Parts }
 import ./item_forms { EntryEditor, NewEntryDialog, PasteDialog }
+import ./sheet_ticks { TickBar, TickBox, Ticks }
 import ./wording
 import ../../src/preparing
 
@@ -20,6 +23,24 @@ pub view OpenItems(sheet: ShownSheet, is_editing: Bool) {
   var is_adding = false
   var is_pasting = false
   var form_open: Form? = none
+
+  var ticks: Ticks = selection.empty()
+  live tickable = sheet.open.filter(line => is_editing and line.is_carried).map(line => line.item)
+
+  // The dialog keeps the items that it opened with, so that a change from another tab is refused,
+  // and doesn't quietly alter a total that has been checked.
+  var being_cleared: List<AgedItem> = []
+
+  fn ask_to_clear() {
+    @being_cleared = @tickable.filter(item => @ticks.picked.has(item.id))
+  }
+
+  // An item that's cleared and then reopened comes back unticked.
+  task drop_old_ticks {
+    restart on @tickable
+
+    @ticks.keep_only(Set.of(@tickable.map(item => item.id)))
+  }
 
   live columns = [
     data_table.column("item.entry.description", "Item", cell_class: "wrap"),
@@ -36,7 +57,7 @@ pub view OpenItems(sheet: ShownSheet, is_editing: Bool) {
     is_paged: false,
   )
 
-  <section class="open-items">
+  <section class="open-items" tabindex="-1">
     <header>
       <h2>"Open items"</h2>
       if is_editing {
@@ -44,9 +65,17 @@ pub view OpenItems(sheet: ShownSheet, is_editing: Bool) {
         <button on.click={@is_adding = true}><Icon name={icons.plus}/>"Add item"</button>
       }
     </header>
+    if not @tickable.is_empty() {
+      <TickBar items={@tickable} ticks={edit @ticks} on.clear={ask_to_clear()}/>
+    }
     <data_table.Table table={@table} label="Open items" empty="This sheet has no open items.">
       view cell(line, field) {
         match field {
+          "item.entry.description" if is_editing and line.is_carried => {
+            <TickBox item={line.item} ticks={edit @ticks} on.clear={ask_to_clear()}>
+              <ItemTitle line={line}/>
+            </TickBox>
+          }
           "item.entry.description" => <ItemTitle line={line}/>
           "item.entry.first_date" => "{wording.day(line.item.entry.first_date)}"
           "item.age" => <AgeBadge item={line.item}/>
@@ -64,6 +93,9 @@ pub view OpenItems(sheet: ShownSheet, is_editing: Bool) {
     <NewEntryDialog sheet={sheet} on.close={@is_adding = false}/>
   }
   if @is_pasting { <PasteDialog id={@id} on.close={@is_pasting = false}/> }
+  if not @being_cleared.is_empty() {
+    <TickedDialog id={@id} items={@being_cleared} on.close={@being_cleared = []}/>
+  }
   if @form_open is some(open) {
     <ItemDialog sheet={sheet} open={open} on.close={@form_open = none}/>
   }
