@@ -5,7 +5,7 @@ import csv
 import time { Date }
 import server/scenarios { kill, start }
 import ../share/money { Money }
-import ./carried { clearing_on }
+import ./carried { clearing_on, clearing_ticked }
 import ./item { day, entry }
 import ./main { play }
 import ./office { hand_in, Office, open_office, seen }
@@ -34,9 +34,11 @@ table Payment | most: Money {
 type Review = accept | rule | rule_on_carried | rule_and_return | crash
 type Additions = List<(Amount, u8)> where it.size <= 3  // each with how many days old it is
 
+// With `ticks`, the items of which all that's open clears are ticked, and cleared together.
 data Plan {
   clears: [Bool; 3],
   payments: [Payment; 3] = [:full; 3],
+  ticks: Bool = false,
   adds: Additions,
   review: Review,
 }
@@ -141,14 +143,19 @@ fn compare(office: Office, id: SheetId, model: Model, settled: Tracked? = none) 
 }
 
 fn prepare(office: Office, id: SheetId, edit model: Model, plan: Plan) {
-  var position = 0, cleared = List<Tracked>()
+  last_day = "{id.month.last_day()}"
+  var position = 0, cleared = List<Tracked>(), ticked = List<(Text, Money)>()
   for edit item in model.items {
     if item.cleared_in is not none { continue }
     if plan.clears[position % 3] {
       paid = min(plan.payments[position % 3].most, item.amount.abs())
-      office.ann.send(
-        clearing_on(id, office.id_of(id, item.name), "{id.month.last_day()}", amount: "{paid}")
-      )
+      item_id = office.id_of(id, item.name)
+      if plan.ticks and paid == item.amount.abs() {
+        ticked.push((item_id, item.amount))
+      } else {
+        office.ann.send(clearing_on(id, item_id, last_day, amount: "{paid}"))
+      }
+
       part = Tracked {
         ..item,
         amount: if item.amount < 0 { -paid } else { paid },
@@ -165,6 +172,7 @@ fn prepare(office: Office, id: SheetId, edit model: Model, plan: Plan) {
     position += 1
   }
 
+  if not ticked.is_empty() { office.ann.send(clearing_ticked(id, ticked, date: last_day)) }
   model.items = model.items.filter(it => it.amount != 0) + cleared
   for i, (amount, days) in plan.adds {
     name = "item-{model.month}-{i}"
@@ -308,5 +316,16 @@ test "they also agree when items are cleared in parts that look like each other"
       review,
     },
     Plan { clears: keep, adds: [(:deposit, 5), (:refund, 6), (:half, 7)], review },
+  ])
+}
+
+test "they also agree when whole items and rests are ticked and cleared together" with scenarios {
+  set_time_limit(2m)
+  (keep, all, review) = ([false; 3], [true; 3], each(Review.all))
+  play_months([
+    Plan { clears: keep, adds: [(:deposit, 200), (:deposit, 90), (:half, 40)], review: :accept },
+    Plan { clears: [true, false, false], payments: [:half; 3], adds: [(:deposit, 1)], review },
+    Plan { clears: [true, true, false], ticks: true, adds: [(:half, 2)], review },
+    Plan { clears: all, ticks: true, adds: [(:deposit, 3)], review },
   ])
 }
