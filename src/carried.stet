@@ -18,6 +18,8 @@ fn carried_item(sheet: Sheet, item_id: Str) -> Item {
 
 fn checked_portion(item: Item, typed: Money?) -> Portion {
   claim if succeeds { item.can_give(result) }
+  claim succeeds == (typed is some(amount) and item.portion_of(amount) is not none)
+  claim if succeeds { typed is some(amount) and item.portion_of(amount) == result }
 
   if typed is some(amount) and item.portion_of(amount) is some(portion) { return portion }
 
@@ -79,8 +81,34 @@ export mutation clear(
   save_changed_work(edit db, edit tx, id, sheet, work, :cleared(item.entry, clearing))
 }
 
+// The item was carried onto the sheet with that much open, and has no clearing there.
+pub spec fn is_open_at(sheet: Sheet, item_id: Text, amount: Money) -> Bool {
+  sheet.opening.item(item_id) is some(item)
+    and item.open_amount() == amount
+    and not sheet.work.clearings.has(item_id)
+}
+
+pub spec fn has_sound_items(sheet: Sheet) -> Bool {
+  every item in sheet.opening.items { item.is_sound() }
+}
+
+pub spec fn clears_in_full(work: Work, item_id: Text, date: Date, reason: Remark) -> Bool {
+  work.clearings.get(item_id) is some(it)
+    and it.date == date
+    and it.reason == reason
+    and it.portion is :whole | :part(_, none)
+}
+
 // Returns all that's open of a ticked item, if that's the amount that the person was shown.
 fn ticked_portion(sheet: Sheet, item_id: Str, shown: Money) -> Portion {
+  claim if succeeds {
+    is_open_at(sheet, item_id, shown)
+      and sheet.opening.can_give(item_id, result)
+      and result is :whole | :part(_, none)
+  }
+
+  claim if has_sound_items(sheet) and is_open_at(sheet, item_id, shown) { succeeds }
+
   item = carried_item(sheet, item_id)
   if sheet.work.clearings.get(item_id) is some(earlier) {
     if earlier.portion is :part(_, some(_)) {
@@ -106,8 +134,47 @@ fn item_refusal(item: Item, problem: Str) -> CallError {
 }
 
 fn with_ticked_cleared(sheet: Sheet, ticked: Map<Text, Money>, date: Date, reason: Remark) -> Work {
+  // Every ticked item is cleared, and no other.
+  claim if succeeds {
+    every item_id, shown in ticked {
+      is_open_at(sheet, item_id, shown) and clears_in_full(result, item_id, date, reason)
+    }
+  }
+
+  claim if succeeds {
+    every item_id: Text {
+      ticked.has(item_id) or result.clearings.get(item_id) == sheet.work.clearings.get(item_id)
+    }
+  }
+
+  // This is what the store's rules ask of a new clearing.
+  claim if succeeds {
+    every item_id, it in result.clearings {
+      sheet.work.clearings.get(item_id) == it
+        or (it.date == date and sheet.opening.can_give(item_id, it.portion))
+    }
+  }
+
+  claim if has_sound_items(sheet)
+      and (every item_id, shown in ticked { is_open_at(sheet, item_id, shown) }) {
+    succeeds
+  }
+
   var work = copy sheet.work
   for item_id, shown in ticked {
+    invariant every id, amount in ticked {
+      _rest.has(id) or (is_open_at(sheet, id, amount) and clears_in_full(work, id, date, reason))
+    }
+
+    invariant every id: Text {
+      ticked.has(id) or work.clearings.get(id) == sheet.work.clearings.get(id)
+    }
+
+    invariant every id, it in work.clearings {
+      sheet.work.clearings.get(id) == it
+        or (it.date == date and sheet.opening.can_give(id, it.portion))
+    }
+
     work.clearings[item_id] = Clearing {
       date,
       reason,

@@ -14,7 +14,8 @@ import server/members
 import server/private_rows
 import server/saved_state
 import ./access
-import ./access_proofs  // so that stet proves it
+import ./access_proofs   // so that stet proves it
+import ./carried_proofs  // so that stet proves it
 import ./people
 import ./review_proofs  // so that stet proves it
 import ./routes
