@@ -25,7 +25,7 @@ td .ghost { color: var(--primary-text) }
 
 /* The bar stays in view under the shell's header, and each box has room round it for a thumb. */
 .tick-bar { position: sticky; top: 3.25rem; z-index: 3; min-height: 3rem; margin: 0 -0.75rem; padding-inline: 0.75rem; background: var(--background) }
-.tick-bar + * :is(input, button) { scroll-margin-top: 4rem }
+html:has(.tick-bar + * :focus) { scroll-padding-top: 7rem }
 .tick { display: flex; align-items: start }
 .tick > label { flex: none; margin: -0.75rem; margin-inline-end: 0; padding: 0.75rem; gap: 0 }
 .tick > div { min-width: 0 }

@@ -250,3 +250,21 @@ test "on a phone, the button stays in view far down a long list" with test_tabs 
     expect cleared_on(office, "2026-11") == ["Cheque 0 -10.00 at 26"]
   })
 }
+
+test "tabbing back up a long list never leaves the focus under the bar" with test_tabs {
+  set_time_limit(2m)
+  play(() => {
+    (office, id) = office_with_500()
+    tab = sheet_tab(office.ann, id)
+    tab.focus("Tick Cheque 0")
+    tab.scroll_by(css("html"), 0.0, 600.0)
+    tab.focus("Tick Cheque 20")
+    for _ in 0..60 {
+      tab.press("shift+tab")
+      bar = tab.bounding_box(css(".tick-bar"))
+      expect tab.bounding_box(css(":focus")).y >= bar.y + bar.height
+    }
+
+    expect tab.is_focused("Tick Cheque 0")
+  })
+}
