@@ -27,3 +27,42 @@ README.md or NOTES.md allows each of these. I tried them, and they could hurt a 
 You have already settled these, and they still work as README.md says:
 - **An old item can pass as new, with nothing pointed out.** Old was cleared and came back at 0 days as 479.99 and 0.01, and in another account. On the thirteenth sheet after its clearing it came back at its own age. After parts of 300.00 and 100.00, a new 400.00 was 0 days old. A carried twin from November stayed at 41 days when Old was cleared, because 0.01 of the twin was cleared too.
 - **A controller can accept their own work.** One invited a second address under a colleague's name, prepared a sheet with it, and accepted that. The sheet names the colleague as its preparer.
+
+## January 9, 2027, at 08eca6b
+
+**What I tried.** I looked where the review above didn't.
+- **People:** repeated, withdrawn and disabled invitations, two admins demoting each other at once, a restart while the mail relay was down, and an account reassigned or a session ended under an open screen.
+- **Files:** odd names, HTML and SVG, the same content twice, 13 at once, 10 MB on a slow line, and a hand-in during an upload.
+- **Old data:** 270 sheets and a file from each of two earlier releases (34ce2fa and 09dfcd5). No accepted sheet's figures or ages changed, and every unfinished one could be accepted.
+- **Size:** 500 rulings on one sheet, 100 items of the largest amount, and 59 accounts whose amounts recur every month.
+- **The page, in Chromium:** double clicks, Back with a dialog open, a sheet changed under Accept or Return, midnight, a German browser in another time zone, the tables' search, filters and sorting, and long texts.
+
+I found no wrong amount, no lost data and no leak. I couldn't try `stet deploy docker` or its backup, since that tool isn't installed.
+
+### Bugs
+All three are small, and nothing wrong is saved.
+
+**1. Search misses rows that show the very words typed.**
+- **Input.** On the board, with an account whose status reads "In preparation", search for `In preparation`. On Accounts, with a row that reads "January 2026", search for `January 2026` or `January`.
+- **Right answer.** Those rows. The board finds "Handed in", "Returned" and "Accepted", and the list by age finds a date as it's shown. The board has no other way to show only the sheets that are still being prepared.
+- **What it did.** It found no rows, which reads as if no sheet were still in preparation. They're found by `draft` and `2026-01`, which those tables never show.
+
+**2. A refused file's name is drawn one letter to a line.**
+- **Input.** Attach a 12 MB file named "Bank statement November 2026.pdf", in a window 390, 1,280 or 1,920 pixels wide. An eleventh file does it too.
+- **Right answer.** A row with the file's name and why it was refused.
+- **What it did.** The name runs down the page in a column 580 pixels tall, and its letters overlap the message, which sits halfway down.
+
+**3. A long reference or link breaks the sheet's layout.**
+- **Input.** Clear Acme (-1,250.00) as "Ref DE89370400440532013000/2026120312345678901234567890/NOTPROVIDED", add a new -1,250.00, and open the sheet 390 pixels wide. Or give an item a note with a link of about 150 characters, and open the sheet 1,280 wide.
+- **Right answer.** The text wraps, as the same reason and note do in the phone's tables.
+- **What it did.** On the phone, the sheet and the screen of look-alikes become 504 pixels wide. The reason, the reviewer's button and the new item's bar run off the card and the screen. On the desktop, part of the note's link is cut off, with no mark.
+
+### For the owner to decide
+The notes allow each of these, or don't say. I tried them, and they could hurt a user.
+- **On the board, an account that's behind looks younger than one that isn't.** Its ages stop at the month that it's stuck on. December's board gave "Oldest at month end" as 16 days for an item from January 15, beside "Still on January 2026", and 46 days for another account's item from November 15. The list by age had 359 and 55.
+- **A draft clearing takes an old item off the board.** Once the accountant marked a 480.00 from June 1 cleared, the board showed 0 open items and no oldest age, before anyone had reviewed it. The list by age keeps it.
+- **One controller can close away a difference that was never accepted.** With books of 1,480.00, a statement of 1,000.00 and a new 480.00, one removed the item, made the balances equal and closed the account, which left the board. The sheet's history has the edits, but not the closing.
+- **A renamed account's accepted sheets change their heading with no trace.** An accepted sheet of account 1010 then read as 2100 "Card", with the same history.
+- **Pasting the same rows twice adds them twice, with no warning.** Undoing a second paste of 200 takes 200 removals, each with its own confirmation.
+- **Amounts that recur every month bury the sheet.** After 24 months of the same 200 amounts, accepted with no rulings, the open items begin 246,000 pixels down, under the look-alikes' cards. With 20 such accounts, the screen of look-alikes took 16 s to open.
+- **Nothing shows that an account's assignee has been disabled,** on the board or under Accounts. The account can't be renamed on the page until it's reassigned.
