@@ -22,6 +22,7 @@
 16. A ruling is about one whole item, one part, or the original amount of an item that was cleared in parts. It leaves the item's other parts watched, and never makes its rest younger.
 17. Either every ticked item is cleared, or none is.
 18. Clearing the ticked items never clears one that wasn't ticked.
+19. The board and the list by age show a large office in full, by the same rules as a small one.
 
 | Who | Sees | May |
 |-|-|-|

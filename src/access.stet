@@ -22,6 +22,15 @@ pub spec fn is_open_to(user: User, account: Account) -> Bool {
 // Returns the accounts that the user may see, each with its id, in the order of their numbers.
 pub fn accounts(db: State, user: User) -> List<(Text, Account)> {
   claim is_permutation(result, db.accounts.entries().filter(((_, it)) => is_open_to(user, it)))
+  claim every (id, it) in result {
+    identical(db.accounts.row(id), some(it)) and is_open_to(user, it)
+  }
+
+  claim every id: Text {
+    if db.accounts.row(id) is some(it) and is_open_to(user, it) {
+      any listed in result { listed.0 == id }
+    }
+  }
 
   db.accounts.all()
     .to_list()
@@ -108,20 +117,17 @@ pub spec fn Current.is_saved(self, db: State, user: User) -> Bool {
     and identical(unlocked(row), @sheet)
 }
 
-pub fn current_sheets(db: State, user: User) -> List<Current> {
-  claim result.size == db.accounts.entries().count(((_, it)) => is_open_to(user, it))
-  claim every current in result { current.is_saved(db, user) }
-  claim every id: Text {
-    if db.accounts.row(id) is some(it) and is_open_to(user, it) {
-      any current in result { current.id.account_id == id }
-    }
+// This copies the sheet, with a year of its cleared items. A large office's don't all fit in one
+// request's memory, so take what you need from each before you get the next.
+pub fn current(db: State, user: User, account_id: Str, account: Account) -> Current {
+  claim result.id.account_id == account_id
+  claim if identical(db.accounts.row(account_id), some(account)) and is_open_to(user, account) {
+    result.is_saved(db, user)
   }
 
-  accounts(db, user).map(((account_id, account)) => {
-    id = SheetId { account_id, month: account.current_month }
-    row = db.sheets.get((account_id, id.month)) else panic("an account always has a current sheet")
-    Current { id, account, sheet: open(db, user, row) else panic("a sheet's owner is its account") }
-  })
+  id = SheetId { account_id, month: account.current_month }
+  row = db.sheets.get((account_id, id.month)) else panic("an account always has a current sheet")
+  Current { id, account, sheet: open(db, user, row) else panic("a sheet's owner is its account") }
 }
 
 const events_per_page = 100

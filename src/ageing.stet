@@ -67,28 +67,38 @@ pub spec fn is_the_list(items: [OpenItem], db: State, user: User, today: Date) -
 // The oldest come first.
 pub fn open_items(db: State, user: User, today: Date) -> List<OpenItem> {
   claim is_the_list(result, db, user, today)
-  claim result.size == access.current_sheets(db, user).sum(it => it.sheet.outstanding().size)
+  claim result.size == access.accounts(db, user)
+    .sum(((id, account)) => access.current(db, user, id, account).sheet.outstanding().size)
   claim every i in 1..result.size { result[i - 1].item.age >= result[i].item.age }
 
-  sheets = access.current_sheets(db, user)
-  items = sheets.flat_map(current => items_of(db, current, today))
+  accounts = access.accounts(db, user)
+  items =
+    accounts.flat_map(((id, account)) => items_of(db, access.current(db, user, id, account), today))
 
-  // Each sheet's items are all in the joined list, and then it has no more than those.
-  prove every current in sheets {
-    every it in items_of(db, current, today) { items.has(it) }
+  // Each account's items are all in the joined list, and then it has no more than those.
+  prove every (id, account) in accounts {
+    every it in items_of(db, access.current(db, user, id, account), today) { items.has(it) }
   }
 
-  prove every current in sheets {
-    every item in current.sheet.outstanding() {
+  prove every (id, account) in accounts {
+    current = access.current(db, user, id, account)
+    current.is_saved(db, user) and every item in current.sheet.outstanding() {
       any it in items { it.shows(current.id, item, today) }
     }
   }
 
-  prove every current in sheets {
+  prove every (id, account) in accounts {
+    current = access.current(db, user, id, account)
     items_of(db, current, today).size == current.sheet.outstanding().size
   }
 
-  prove items.size == sheets.sum(it => items_of(db, it, today).size)
+  prove every it in items {
+    any (id, account) in accounts {
+      current = access.current(db, user, id, account)
+      any item in current.sheet.outstanding() { it.shows(current.id, item, today) }
+    }
+  }
+
   prove is_the_list(items, db, user, today)
   items.sorted_by(open => -open.item.age)
 }

@@ -34,20 +34,22 @@ pub data Board {
 // Without a `month`, this gives the last one that has ended, which is the one being closed.
 export query get(user: User, db: State, now: Now, month: YearMonth?) -> Board {
   today = time.date(now)
-  all = access.current_sheets(db, user)
-  first = all.map(it => it.account.first_month).min() else today.year_month()
+  accounts = access.accounts(db, user)
+  first = accounts.map(((_, it)) => it.first_month).min() else today.year_month()
   last_ended = today.year_month().plus_months(-1) else panic("the clock is in range")
   shown = month else max(first, last_ended)
   Board {
     month: shown,
     months: first.through(today.year_month()),
-    sheets: all.filter(it => is_checked_in(it.account, shown)).map(it => {
-      id = SheetId { ..it.id, month: min(shown, it.id.month) }
-      summary(db, id, it.account, access.sheet(db, user, id, :read))
+    sheets: accounts.filter(((_, it)) => is_checked_in(it, shown)).map(((account_id, account)) => {
+      id = SheetId { account_id, month: min(shown, account.current_month) }
+      summary(db, id, account, access.sheet(db, user, id, :read))
     }),
-    waiting: all
-      .filter(it => is_waiting_for(user, it.account, it.sheet, today))
-      .map(it => summary(db, it.id, it.account, it.sheet)),
+    waiting: accounts.filter_map(((account_id, account)) => {
+      it = access.current(db, user, account_id, account)
+      if not is_waiting_for(user, account, it.sheet, today) { return none }
+      summary(db, it.id, account, it.sheet)
+    }),
   }
 }
 
