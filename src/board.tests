@@ -3,7 +3,7 @@ import server/scenarios
 import ./account { signed_in }
 import ./item { entry }
 import ./main { play }
-import ./office { hand_in, rows, seen }
+import ./office { hand_in, office_in_january, rows, seen, sheet_tab }
 import ./people { invited }
 import ./rulings { office_with_look_alike }
 import ./preparing
@@ -43,6 +43,56 @@ test "the board shows each account's month, and what's waiting for each person" 
     anns = office.ann.open_tab("/")
     expect anns.texts(css(".waiting li")) == ["Card Prepare October 2026"]
     expect rows(anns, ".sheets", columns: 1) == ["Bank 1 look-alike", "Card"]
+  })
+}
+
+test "an account that's behind has its oldest age counted to the end of the board's month"
+    with test_tabs {
+  play(() => {
+    office = office_in_january("2026-11", day: 9)
+    office.enter("2026-11", "Deposit", "2026-11-15")
+    office.finish(office.bank("2026-11"))
+    card = office.add_account("2100", "Card", office.ann_id, "2026-01")
+    office.ann.send(Server.preparing.add_item(card, entry("Hotel", -240, "2026-01-15")))
+
+    tab = office.cora.open_tab("/")
+    expect rows(tab, ".sheets", columns: 7) == [
+      "Bank | 1010 | ann | In preparation | – | 1 | 46 days",
+      "Card | 2100 | ann | In preparation Still on January 2026 | – | 1 | 350 days",
+    ]
+    expect tab.texts(css(".age.band-1")) == ["46 days"]
+    expect tab.texts(css(".age.band-4")) == ["350 days"]
+    for _ in 0..2 { tab.click("Oldest at month end") }
+    expect rows(tab, ".sheets", columns: 1) == ["Card", "Bank"]
+
+    tab.type("Month", "November 2026")
+    expect tab.texts(css(".age")) == ["319 days", "15 days"]
+    tab.type("Month", "January 2026")
+    expect tab.texts(css(".age")) == ["16 days"]
+    expect sheet_tab(office.cora, card).texts(css(".age")) == ["16 days"]
+    expect office.list_by_age() == ["Hotel 359", "Deposit 55"]
+  })
+}
+
+test "one that's behind counts from a look-alike's oldest date, and has no age without items"
+    with test_tabs {
+  play(() => {
+    office = office_in_january("2026-10", day: 9)
+    office.enter("2026-10", "Old", "2026-06-01")
+    office.finish(office.bank("2026-10"))
+    office.clear("2026-11", "Old", "2026-11-10")
+    office.enter("2026-11", "New", "2026-11-20")
+    _ = office.add_account("2100", "Card", office.ann_id, "2026-01")
+
+    card = "Card | 2100 | ann | In preparation Still on January 2026 | – | 0 | –"
+    tab = office.cora.open_tab("/?month=2026-11")
+    expect rows(tab, ".sheets", columns: 7)
+      == ["Bank 1 look-alike | 1010 | ann | In preparation | – | 1 | 182 days", card]
+    tab.click("Later month")
+    expect rows(tab, ".sheets", columns: 7) == [
+      "Bank 1 look-alike | 1010 | ann | In preparation Still on November 2026 | – | 1 | 213 days",
+      card,
+    ]
   })
 }
 
