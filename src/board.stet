@@ -7,6 +7,7 @@ import ./access
 import ./account { name_of }
 import ./aged_item { AgedItem }
 import ./sheet { Sheet, SheetId, Status }
+import ./sheet_rules { unlocked }
 import ./state { Account, State }
 
 // If the account hasn't reached the board's month, this is about the earlier sheet that it's on.
@@ -24,6 +25,13 @@ pub data Summary {
 
 pub Summary is fields.Fields
 
+// The oldest age is the combined age of one open item on that day, and none is older.
+spec fn Summary.has_oldest_age(self, sheet: Sheet, on_day: Date) -> Bool {
+  age = @oldest_age else return sheet.open_items().is_empty()
+  (every item in sheet.open_items() { age >= time.days_between(item.since(), on_day) })
+    and any item in sheet.open_items() { age == max(0, time.days_between(item.since(), on_day)) }
+}
+
 pub data Board {
   month: YearMonth,
   months: List<YearMonth>,
@@ -33,6 +41,28 @@ pub data Board {
 
 // Without a `month`, this gives the last one that has ended, which is the one being closed.
 export query get(user: User, db: State, now: Now, month: YearMonth?) -> Board {
+  // Every account that the user may see has a row, if it's checked in the board's month.
+  claim if succeeds {
+    every id: Text {
+      if db.accounts.row(id) is some(account)
+          and access.is_open_to(user, account)
+          and account.first_month <= result.month
+          and (not account.is_closed or result.month < account.current_month) {
+        any row in result.sheets { row.id.account_id == id }
+      }
+    }
+  }
+
+  // However far behind an account is, its items are as old as they are when that month ends.
+  claim if succeeds {
+    every row in result.sheets {
+      db.accounts.row(row.id.account_id) is some(account)
+        and row.id.month == min(result.month, account.current_month)
+        and db.sheets.row((row.id.account_id, row.id.month)) is some(saved)
+        and row.has_oldest_age(unlocked(saved), result.month.last_day())
+    }
+  }
+
   today = time.date(now)
   accounts = access.accounts(db, user)
   first = accounts.map(((_, it)) => it.first_month).min() else today.year_month()
@@ -65,17 +95,7 @@ fn is_waiting_for(user: User, account: Account, sheet: Sheet, today: Date) -> Bo
 }
 
 fn summary(db: State, id: SheetId, account: Account, sheet: Sheet) -> Summary {
-  // The oldest age is the combined age of one open item, and none is older.
-  claim every item in sheet.open_items() {
-    result.oldest_age is some(age)
-      and age >= time.days_between(item.since(), sheet.month.last_day())
-  }
-
-  claim if result.oldest_age is some(age) {
-    any item in sheet.open_items() {
-      age == max(0, time.days_between(item.since(), sheet.month.last_day()))
-    }
-  }
+  claim result.id == id and result.has_oldest_age(sheet, sheet.month.last_day())
 
   items = sheet.open_items().map(item => AgedItem(item, item.open_amount(), sheet.month.last_day()))
   Summary {

@@ -8,7 +8,7 @@ import ../share/money { Money }
 import ./carried { clearing_on, clearing_ticked }
 import ./item { day, entry }
 import ./main { play }
-import ./office { hand_in, Office, open_office, seen }
+import ./office { hand_in, month, Office, open_office, seen }
 import ./sheet { SheetId }
 import ./ageing
 import ./board
@@ -127,8 +127,12 @@ fn compare(office: Office, id: SheetId, model: Model, settled: Tracked? = none) 
       )
       .sorted()
     == ages(model.open(), id.month.last_day())
-  expect office.cora.send(Server.board.get(id.month)).sheets[0].oldest_age
-    == model.open().map(it => time.days_between(it.since, id.month.last_day())).max()
+
+  // On a later month's board, the account is behind.
+  for shown in [id.month, month("2027-02")] {
+    expect office.cora.send(Server.board.get(shown)).sheets[0].oldest_age
+      == model.open().map(it => time.days_between(it.since, shown.last_day())).max()
+  }
 
   listed = ages(model.listed(settled), day("2027-03-01"))
   report = office.cora.send(Server.ageing.report()).items
