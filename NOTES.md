@@ -23,6 +23,7 @@
 17. Either every ticked item is cleared, or none is.
 18. Clearing the ticked items never clears one that wasn't ticked.
 19. The board and the list by age show a large office in full, by the same rules as a small one.
+20. The board never shows an account's oldest open item as younger than its combined age on the last day of the board's month.
 
 | Who | Sees | May |
 |-|-|-|
@@ -42,7 +43,7 @@
 - Only carried items can be ticked, by someone who may prepare the sheet. Ticks aren't saved. An item loses its tick when it leaves the open items, and all do when the sheet is handed in. Enter on an item's box does what “Clear ticked” does.
 - The dialog for ticked items is about those that were ticked when it opened, with the amounts that they had then. If one has since been cleared, or what's open of it has changed, the refusal names the first such item.
 - An item that's partly cleared is shown as "180.00 of 480.00", with each part's amount, date and reason, and can still take a note. The sheet that clears its last part shows the earlier ones with that.
-- On a sheet and on the board, ages are counted to the month's last day, and a cleared item's to the day that it cleared. Elsewhere they're counted to today.
+- On a sheet, ages are counted to its month's last day, and a cleared item's to the day that it cleared. On the board they're counted to the last day of the board's month, also in a row about an earlier sheet, and a row's color and the sorting follow that age. Elsewhere they're counted to today.
 - A combined age runs from the earliest first date, and includes any gap between the items. If several cleared items fit, the oldest counts.
 - A carried item becomes a look-alike when its sheet clears one of its amount with a greater combined age. An item that's only watched from an earlier sheet passes its age to new items alone. Sheets that were accepted before this rule show what they showed then, and those that were unfinished follow it.
 - Once a look-alike has been accepted, it carries the old item's age, and is watched in its turn when it's cleared. A new look-alike ends the watch on the oldest cleared item of its amount, and a carried one ends none.

@@ -11,6 +11,7 @@ import ./sheet_rules { unlocked }
 import ./state { Account, State }
 
 // If the account hasn't reached the board's month, this is about the earlier sheet that it's on.
+// Its oldest age still counts to the end of the board's month.
 pub data Summary {
   id: SheetId,
   number: Text,
@@ -41,6 +42,8 @@ pub data Board {
 
 // Without a `month`, this gives the last one that has ended, which is the one being closed.
 export query get(user: User, db: State, now: Now, month: YearMonth?) -> Board {
+  claim if succeeds and month is some(asked) { result.month == asked }
+
   // Every account that the user may see has a row, if it's checked in the board's month.
   claim if succeeds {
     every id: Text {
@@ -68,19 +71,31 @@ export query get(user: User, db: State, now: Now, month: YearMonth?) -> Board {
   first = accounts.map(((_, it)) => it.first_month).min() else today.year_month()
   last_ended = today.year_month().plus_months(-1) else panic("the clock is in range")
   shown = month else max(first, last_ended)
+  checked = accounts.filter(((_, it)) => is_checked_in(it, shown))
+  sheets = checked.map(((id, account)) => row_for(db, user, id, account, shown))
   Board {
     month: shown,
     months: first.through(today.year_month()),
-    sheets: accounts.filter(((_, it)) => is_checked_in(it, shown)).map(((account_id, account)) => {
-      id = SheetId { account_id, month: min(shown, account.current_month) }
-      summary(db, id, account, access.sheet(db, user, id, :read))
-    }),
+    sheets,
     waiting: accounts.filter_map(((account_id, account)) => {
       it = access.current(db, user, account_id, account)
       if not is_waiting_for(user, account, it.sheet, today) { return none }
-      summary(db, it.id, account, it.sheet)
+
+      // Unlike a row's, this sheet may be for a later month than the board's.
+      summary(db, it.id, account, it.sheet, max(shown, it.id.month))
     }),
   }
+}
+
+fn row_for(db: State, user: User, account_id: Str, account: Account, shown: YearMonth) -> Summary {
+  claim if succeeds {
+    result.id == SheetId { account_id, month: min(shown, account.current_month) }
+      and db.sheets.row((result.id.account_id, result.id.month)) is some(saved)
+      and result.has_oldest_age(unlocked(saved), shown.last_day())
+  }
+
+  id = SheetId { account_id, month: min(shown, account.current_month) }
+  summary(db, id, account, access.sheet(db, user, id, :read), shown)
 }
 
 fn is_checked_in(account: Account, month: YearMonth) -> Bool {
@@ -94,10 +109,10 @@ fn is_waiting_for(user: User, account: Account, sheet: Sheet, today: Date) -> Bo
     and today >= sheet.month.last_day()
 }
 
-fn summary(db: State, id: SheetId, account: Account, sheet: Sheet) -> Summary {
-  claim result.id == id and result.has_oldest_age(sheet, sheet.month.last_day())
+fn summary(db: State, id: SheetId, account: Account, sheet: Sheet, aged_to: YearMonth) -> Summary {
+  claim result.id == id and result.has_oldest_age(sheet, aged_to.last_day())
 
-  items = sheet.open_items().map(item => AgedItem(item, item.open_amount(), sheet.month.last_day()))
+  items = sheet.open_items().map(item => AgedItem(item, item.open_amount(), aged_to.last_day()))
   Summary {
     id,
     number: account.number,
