@@ -103,3 +103,11 @@ test "a new server tells its admin how to begin" with test_tabs {
     expect tab.is_visible("There are no accounts for you yet.")
   })
 }
+
+test "“Month end” leads back to the board" with test_tabs {
+  play(() => {
+    tab = signed_in("admin").open_tab("/accounts")
+    tab.click("Month end")
+    expect tab.address() == "/" and tab.texts(css("h1")) == ["Month end"]
+  })
+}
