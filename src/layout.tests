@@ -12,7 +12,7 @@ test "each link in the bar opens its screen, and no link there lacks an address"
     var headings = List<Text>()
     for label in tab.texts(css("nav a")) {
       tab.click(css("nav a", text: label))
-      expect tab.texts(css("nav [aria-current]")) == [label]
+      expect tab.texts(css("header nav [aria-current]")) == [label]
       expect tab.count(css("a:not([href])")) == 0
       headings.extend(tab.texts(css("h1")))
     }

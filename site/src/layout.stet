@@ -35,12 +35,12 @@ pub view Shell(children: view()) in Layout {
     <header>
       <a class="brand" href="/"><Icon name={icons.hourglass}/>"Never Clear"</a>
       <nav>
-        <NavLink section="" label="Month end"><Icon name={icons.calendar_check}/></NavLink>
-        <NavLink section="ages" label="By age"><Icon name={icons.chart_column}/></NavLink>
-        <NavLink section="look-alikes" label="Look-alikes"><Icon name={icons.repeat}/></NavLink>
-        <NavLink section="accounts" label="Accounts"><Icon name={icons.book_open}/></NavLink>
+        <NavLink path="/" label="Month end"><Icon name={icons.calendar_check}/></NavLink>
+        <NavLink path="/ages" label="By age"><Icon name={icons.chart_column}/></NavLink>
+        <NavLink path="/look-alikes" label="Look-alikes"><Icon name={icons.repeat}/></NavLink>
+        <NavLink path="/accounts" label="Accounts"><Icon name={icons.book_open}/></NavLink>
         if @me.may_manage {
-          <NavLink section="people" label="People"><Icon name={icons.users}/></NavLink>
+          <NavLink path="/people" label="People"><Icon name={icons.users}/></NavLink>
         }
       </nav>
       <div class="row">
@@ -55,10 +55,10 @@ pub view Shell(children: view()) in Layout {
   </div>
 }
 
-view NavLink(section: Literal, label: Str, children: view()) {
-  live is_current = (router.segments().first() else "") == section
+view NavLink(path: Href, label: Str, children: view()) {
+  live is_current = "{path}" == "/{router.segments().first() else ""}"
 
-  <a href="/{section}" aria-current={if @is_current { "page" }}>
+  <a href={path} aria-current={if @is_current { "page" }}>
     children() {label}
   </a>
 }
