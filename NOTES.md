@@ -53,6 +53,7 @@
 - A look-alike's card, a ruling's dialog and the ruling name a part by its amount and the day that it cleared. They name an original amount by the day of its last part.
 - A ruling is about the cleared item or part, so it frees every item that takes on its age on that sheet, new or carried, from that item's age and any that it had taken on. The reviewer is told which before they rule. A carried item goes back to the age that it was carried in with. If another cleared item fits, they take on its age, and that needs its own ruling.
 - Any reviewer of a sheet may rule, even one who cleared the item on an earlier sheet.
+- A table's search finds a row by any status, badge or month that it shows, in the words that it shows.
 - Returning a sheet takes a reason.
 - A sheet's history is shown newest first, up to 100 lines at a time.
 - An account's number is unique. Its first month is this one or in the last three years. A closed account that's reopened goes on from the month where it stopped.

@@ -7,7 +7,10 @@ import ../../src/account
 import ../../src/ledger { ListedAccount }
 import ./account_forms { AccountEditor, NewAccountDialog }
 import ./layout { Shell }
+import ./searching { worded }
 import ./wording
+
+const closed = "Closed"
 
 view AccountsScreen() at "/accounts" in Shell {
   live me = await Server.account.me()
@@ -17,13 +20,18 @@ view AccountsScreen() at "/accounts" in Shell {
 
   live columns = [
     data_table.column("details.number", "Number"),
-    data_table.column("details.name", "Account"),
+    data_table.column("details.name", "Account", also_shows: ["words"]),
     data_table.column("assignee", "Assigned to", filter: true),
     data_table.column("first_month", "Checked since"),
     data_table.column("current_month", "Next to accept"),
     data_table.actions_column("Actions", width: 160),
   ]
-  live table = data_table.table(@accounts, account => account.id, @columns)
+  live rows = worded(@accounts, account => [
+    wording.month(account.first_month),
+    wording.month(account.current_month),
+    if account.is_closed { closed } else { "" },
+  ])
+  live table = data_table.table(@rows, row => row.record.value.id, @columns)
 
   <title>"Accounts"</title>
   <header>
@@ -39,18 +47,19 @@ view AccountsScreen() at "/accounts" in Shell {
     }
   </header>
   <DataTable table={@table} label="Accounts" empty="There are no accounts for you yet.">
-    view cell(account, field) {
+    view cell(row, field) {
+      account = row.record.value
       match field {
         "details.name" => {
           <a href="/accounts/{account.id}/{account.current_month}">{account.details.name}</a>
-          if account.is_closed { " " <span class="badge">"Closed"</span> }
+          if account.is_closed { " " <span class="badge">{closed}</span> }
         }
         "first_month" => "{wording.month(account.first_month)}"
         "current_month" => "{wording.month(account.current_month)}"
         "actions" => if @me.may_manage {
           <AccountButtons account={account} on.edit={@editing_id = account.id}/>
         }
-        else => "{@table.cell_text(account, field)}"
+        else => "{@table.cell_text(row, field)}"
       }
     }
   </DataTable>

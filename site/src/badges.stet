@@ -12,6 +12,8 @@ table status_look(status: Status) -> (Str, Literal) {
   :accepted  => ("Accepted", "success")
 }
 
+pub fn status_words(status: Status) -> Text { status_look(status).0 }
+
 pub view StatusBadge(status: Status) {
   (label, tone) = status_look(status)
 
@@ -28,16 +30,22 @@ pub view AgeBadge(item: AgedItem) {
   if not item.forerunners.is_empty() { <small class="under">" combined"</small> }
 }
 
+pub fn look_alike_words(count: Int) -> Text? {
+  if count > 0 { count.with_noun("look-alike", "look-alikes") } else { none }
+}
+
 pub view LookAlikeBadge(count: Int) {
-  if count > 0 {
-    <span class="badge warning">{count.with_noun("look-alike", "look-alikes")}</span>
-  }
+  if look_alike_words(count) is some(words) { <span class="badge warning">{words}</span> }
+}
+
+pub table standing_words(standing: Standing) -> Str? {
+  :carried        => none
+  :marked_cleared => "Marked cleared"
+  :new            => "New"
 }
 
 pub view StandingBadge(standing: Standing) {
-  match standing {
-    :carried => {}
-    :marked_cleared => <span class="badge success">"Marked cleared"</span>
-    :new => <span class="badge">"New"</span>
+  if standing_words(standing) is some(words) {
+    <span class="badge" class.success={standing is :marked_cleared}>{words}</span>
   }
 }

@@ -4,9 +4,10 @@ import time { YearMonth }
 import extra/data_table { DataTable }
 import ../../src/account
 import ../../src/board { Board, Summary }
-import ./badges { Age, LookAlikeBadge, StatusBadge }
+import ./badges { Age, look_alike_words, LookAlikeBadge, status_words, StatusBadge }
 import ./layout { Shell }
 import ./month_picker { MonthPicker }
+import ./searching { worded }
 import ./wording
 
 view BoardScreen(month: YearMonth? = none) at "/" in Shell {
@@ -83,22 +84,32 @@ view WaitingCard(sheet: Summary) {
   </li>
 }
 
+fn still_on(sheet: Summary, month: YearMonth) -> Text? {
+  if sheet.id.month == month { none } else { "Still on {wording.month(sheet.id.month)}" }
+}
+
 view SheetTable(board: Board) {
   live columns = [
     data_table.column("name", "Account", cell_class: "wrap"),
     data_table.column("number", "Number"),
     data_table.column("assignee", "Assigned to", filter: true),
-    data_table.column("status", "Status"),
+    data_table.column("status", "Status", also_shows: ["words"]),
     data_table.column("difference", "Difference"),
     data_table.column("open_count", "Open items"),
     data_table.column("oldest_age", "Oldest at month end"),
   ]
-  live table = data_table.table(board.sheets, sheet => sheet.id.account_id, @columns)
+  live rows = worded(board.sheets, sheet => [
+    status_words(sheet.status),
+    still_on(sheet, board.month) else "",
+    look_alike_words(sheet.look_alike_count) else "",
+  ])
+  live table = data_table.table(@rows, row => row.record.value.id.account_id, @columns)
 
   <section class="sheets">
     <h2>"Sheets"</h2>
     <DataTable table={@table} label="Sheets">
-      view cell(sheet, field) {
+      view cell(row, field) {
+        sheet = row.record.value
         match field {
           "name" => {
             <a class="row-link item-title" href="/accounts/{sheet.id.account_id}/{sheet.id.month}">
@@ -108,13 +119,13 @@ view SheetTable(board: Board) {
           }
           "status" => {
             <StatusBadge status={sheet.status}/>
-            if sheet.id.month != board.month {
-              <small class="under">" Still on {wording.month(sheet.id.month)}"</small>
+            if still_on(sheet, board.month) is some(words) {
+              <small class="under">" {words}"</small>
             }
           }
           "difference" => "{wording.optional_amount(sheet.difference)}"
           "oldest_age" => if sheet.oldest_age is some(days) { <Age days={days}/> } else { "–" }
-          else => "{@table.cell_text(sheet, field)}"
+          else => "{@table.cell_text(row, field)}"
         }
       }
     </DataTable>
