@@ -1,12 +1,17 @@
 // Scenes for what all the screens share.
 import calls { Edit }
-import test_tabs { BoundingBox, css }
+import test_tabs { BoundingBox, BrowserTab, css }
 import server/scenarios
+import ../share/money { Money }
+import ./evidence { attaching }
 import ./item { day, Remark }
 import ./main { play }
-import ./office { hand_in, Office, office_in_january, sheet_tab }
+import ./office { hand_in, Office, office_in_january, seen, sheet_tab }
+import ./people { invited }
 import ./rulings { office_with_look_alike }
 import ./carried
+import ./review
+import ./sheets
 
 with scenarios
 
@@ -76,5 +81,113 @@ test "on a desktop, a note shows every character of a long link" with test_tabs 
     tab.resize(1280, 800)
     expect tab.texts(css(".open-items .under")) == ["{note}"]
     expect not tab.overflows_horizontally(css("html, .open-items :is(td, .under)"))
+  })
+}
+
+// A text of that size with nowhere to break a line.
+fn unbroken(start: Str, size: Size) -> Text { start + "W".repeat(size - start.size) }
+
+fn remark(start: Str) -> Remark { Remark.of(unbroken(start, 300)) else panic("that fits") }
+
+// Each kind of text that people type is one long word. November's sheet has been returned, and has
+// a note, a part, a file, a comment and two look-alikes.
+fn office_of_long_words() -> Office {
+  var office = office_in_january("2026-10", day: 9)
+  (office.cora, office.cora_id) = invited("c" + "w".repeat(59), :controller)
+  office.bank_id = office.add_account(
+    "DE8937040044053201300012345678",
+    unbroken("Account", 100),
+    office.ann_id,
+    "2026-10",
+  ).account_id
+
+  id = office.bank("2026-11")
+  for i, item in ["Old", "Older", "Part", "Open"] {
+    office.enter("2026-10", unbroken(item, 200), "2026-10-15", amount: Money.units(10_000 + i))
+  }
+
+  office.finish(office.bank("2026-10"))
+  for i, item in ["Old", "Older", "Part"] {
+    amount = Money.units(if item == "Part" { 500 } else { 10_000 + i })
+    item_id = office.id_of(id, unbroken(item, 200))
+    office.ann.send(Server.carried.clear(id, item_id, amount, day("2026-11-10"), remark("Reason")))
+    if item == "Part" {
+      _ = office.ann.send(Server.carried.set_note(id, item_id, Edit.of(none, some(remark("Note")))))
+    } else {
+      office.enter("2026-11", unbroken("New{i}", 200), "2026-11-20", amount: amount)
+    }
+  }
+
+  office.ann.send(attaching(id, unbroken("File", 200)))
+  office.ann.send(Server.sheets.comment(id, remark("Comment")))
+  hand_in(office.ann, id)
+  office.cora.send(Server.review.send_back(seen(office.cora, id), remark("Returned")))
+  office
+}
+
+const holders: List<Text> = [
+  "html", ":has(> table)", "td", "li", "p", "small", "h1", "h2", "h3", "a", ".card", "dialog",
+  "[popover]",
+]
+
+// No text spills out of what holds it, is cut off or has to be scrolled to sideways.
+fn check_fits(tab: BrowserTab, place: Str) {
+  spilling = holders.filter(it => tab.is_visible(css(it)) and tab.overflows_horizontally(css(it)))
+  expect (place, spilling) == (place, [])
+}
+
+// Opens each of those buttons' dialogs in turn.
+fn check_dialogs(tab: BrowserTab, buttons: [Text]) {
+  for button in buttons {
+    tab.click(button)
+    expect tab.is_visible(css("dialog"))
+    check_fits(tab, button)
+    tab.press("escape")
+  }
+}
+
+test "a long word fits on every screen and in every dialog, whoever typed it" with test_tabs {
+  set_time_limit(3m)
+  width = each(390, 1280)
+  play(() => {
+    office = office_of_long_words()
+    (id, anns) = (office.bank("2026-11"), sheet_tab(office.ann, office.bank("2026-11")))
+    anns.resize(width, 800)
+    check_fits(anns, "the preparer's sheet")
+    check_dialogs(anns, [
+      "Note on {unbroken("Open", 200)}",
+      "Clear {unbroken("Open", 200)}",
+      "Remove {unbroken("New0", 200)}",
+      "Remove {unbroken("File", 200)}",
+    ])
+
+    // This refusal names the item that had a part cleared.
+    anns.click("Tick all carried items")
+    anns.click("Clear ticked")
+    anns.type("How it cleared", "Paid")
+    anns.type("Cleared on", "2026-11-11")
+    anns.click("Mark cleared")
+    expect anns.has_text(css("dialog"), "PartWWW")
+    check_fits(anns, "a refusal")
+
+    hand_in(office.ann, id)
+    new_id = office.id_of(id, unbroken("New0", 200))
+    office.cora.send(Server.rulings.rule_settled(seen(office.cora, id), new_id, remark("Ruling")))
+    tab = sheet_tab(office.cora, id)
+    tab.resize(width, 800)
+    check_fits(tab, "the reviewer's sheet")
+    check_dialogs(tab, ["Rule on {unbroken("New1", 200)}"])
+
+    for screen in tab.texts(css("header nav a")) {
+      tab.click(css("header nav a", text: screen))
+      check_fits(tab, screen)
+    }
+
+    tab.visit("/accounts")
+    check_dialogs(tab, ["Close {unbroken("Account", 100)}", "Edit {unbroken("Account", 100)}"])
+    tab.visit("/ages")
+    tab.click(css("main button:not(th *)", text: "Account"))
+    expect tab.has_text(css("[popover]"), "WWW")
+    check_fits(tab, "a filter")
   })
 }
