@@ -54,6 +54,7 @@
 - A ruling is about the cleared item or part, so it frees every item that takes on its age on that sheet, new or carried, from that item's age and any that it had taken on. The reviewer is told which before they rule. A carried item goes back to the age that it was carried in with. If another cleared item fits, they take on its age, and that needs its own ruling.
 - Any reviewer of a sheet may rule, even one who cleared the item on an earlier sheet.
 - A table's search finds a row by any status, badge or month that it shows, in the words that it shows.
+- A word that's too long for its line, such as a bank reference or a link, is broken and shown in full. The exception is a person's own name in the top bar, which ends in “…”, and is left out below 1,024 pixels.
 - Returning a sheet takes a reason.
 - A sheet's history is shown newest first, up to 100 lines at a time.
 - An account's number is unique. Its first month is this one or in the last three years. A closed account that's reopened goes on from the month where it stopped.

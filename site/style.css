@@ -5,10 +5,17 @@
 
 :root { --font-heading: "Iowan Old Style", "Palatino Linotype", Georgia, serif }
 
-.me { color: inherit; text-decoration: none; --gap: 0.5rem }
-.me .wide-only { line-height: 1.2 }
+/* People paste bank references and links, so a word that doesn't fit its line is broken. */
+body { overflow-wrap: anywhere }
+.number { overflow-wrap: normal }
+
+/* The bar is one line high, and a person's own name mustn't cover its links. */
+.me { flex-wrap: nowrap; color: inherit; text-decoration: none; --gap: 0.5rem }
+.me .wide-only { max-width: 10rem; overflow: hidden; text-overflow: ellipsis; white-space: nowrap; line-height: 1.2 }
+@media (width < 64rem) { .me .wide-only { display: none } }
 .me small { display: block; color: var(--muted-foreground); text-transform: capitalize }
 .role { text-transform: capitalize }
+.people li small { white-space: normal }
 .short-form { max-width: 28rem }
 
 h1 .badge { margin-inline-start: 0.25rem; vertical-align: middle; font-family: var(--font-sans); letter-spacing: normal }
@@ -19,9 +26,9 @@ h1 .badge { margin-inline-start: 0.25rem; vertical-align: middle; font-family: v
 .hint, .under { display: block; color: var(--muted-foreground); font-weight: normal }
 .hint { margin-top: 0.25rem }
 td .ghost { color: var(--primary-text) }
-.item-title { margin-inline-end: 0.25rem; font-weight: 500; overflow-wrap: anywhere }
+.item-title { margin-inline-end: 0.25rem; font-weight: 500 }
 .parts { margin: 0.25rem 0 0; padding: 0 0 0 0.5rem; border-inline-start: 2px solid var(--border); list-style: none }
-.parts li { margin: 0; color: var(--muted-foreground); font-size: 0.8rem; font-weight: normal; overflow-wrap: anywhere }
+.parts li { margin: 0; color: var(--muted-foreground); font-size: 0.8rem; font-weight: normal }
 
 /* The bar stays in view under the shell's header, and each box has room round it for a thumb. */
 .tick-bar { position: sticky; top: 3.25rem; z-index: 3; min-height: 3rem; margin: 0 -0.75rem; padding-inline: 0.75rem; background: var(--background) }
@@ -53,9 +60,9 @@ html:has(.tick-bar + * :focus) { scroll-padding-top: 7rem }
 /* A sentence about where a sheet stands, and the buttons that move it on. */
 .next-step { display: flex; flex-wrap: wrap; align-items: center; gap: 0.5rem }
 .next-step > * { margin: 0 }
-.next-step > p { flex: 1 1 20rem; max-width: none; overflow-wrap: anywhere }
+.next-step > p { flex: 1 1 20rem; max-width: none }
 .card.next-step { padding-block: 0.75rem; min-height: 3.5rem }
-.returned p { max-width: none; overflow-wrap: anywhere }
+.returned p { max-width: none }
 
 /* A sheet's figures read as one sum, from left to right. */
 .sums { display: grid; gap: 0.75rem; justify-items: start }
@@ -98,11 +105,10 @@ html:has(.tick-bar + * :focus) { scroll-padding-top: 7rem }
 .cleared .track span { background: repeating-linear-gradient(135deg, var(--band) 0 3px, transparent 3px 6px) }
 
 .files li { flex-wrap: nowrap }
-.files a { overflow-wrap: anywhere }
 .history form { margin-bottom: 0.5rem }
 .history form > div { flex: 1 }
 .history li { flex-wrap: nowrap; align-items: center }
-.history li p { flex: 1; overflow-wrap: anywhere }
+.history li p { flex: 1 }
 .history li small { white-space: nowrap }
 
 .waiting ul {

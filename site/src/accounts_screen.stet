@@ -20,7 +20,7 @@ view AccountsScreen() at "/accounts" in Shell {
 
   live columns = [
     data_table.column("details.number", "Number"),
-    data_table.column("details.name", "Account", also_shows: ["words"]),
+    data_table.column("details.name", "Account", cell_class: "wrap", also_shows: ["words"]),
     data_table.column("assignee", "Assigned to", filter: true),
     data_table.column("first_month", "Checked since"),
     data_table.column("current_month", "Next to accept"),
