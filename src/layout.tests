@@ -1,6 +1,6 @@
 // Scenes for what all the screens share.
 import calls { Edit }
-import test_tabs { BoundingBox, BrowserTab, css }
+import test_tabs { BoundingBox, BrowserTab, becomes_true, css }
 import server/scenarios
 import ../share/money { Money }
 import ./evidence { attaching }
@@ -189,5 +189,38 @@ test "a long word fits on every screen and in every dialog, whoever typed it" wi
     tab.click(css("main button:not(th *)", text: "Account"))
     expect tab.has_text(css("[popover]"), "WWW")
     check_fits(tab, "a filter")
+  })
+}
+
+// ## Files that aren't attached
+
+fn choose_file(tab: BrowserTab, name: Str, size: Size) {
+  tab.add_file(name, "application/pdf", List.filled(size, u8('x')))
+  tab.type(css("input[type=file]"), name)
+}
+
+test "a refused file gets a short row, with its name and the reason" with test_tabs {
+  set_time_limit(3m)
+  (attached, size, reason) =
+    each((10, 100, "A sheet takes up to 10 files."), (0, 12_000_000, "A file can be up to 10 MB."))
+  play(() => {
+    office = office_in_january("2026-11", day: 9)
+    (id, file) = (office.bank("2026-11"), "Bank statement November 2026.pdf")
+    for number in 0..attached { office.ann.send(attaching(id, "{number}.txt")) }
+    tab = sheet_tab(office.ann, id)
+    choose_file(tab, file, size)
+    expect becomes_true(30s, () => tab.has_text(css(".uploads"), reason))
+    for width in [390, 1280] {
+      tab.resize(width, 800)
+      line = tab.bounding_box(css(".files .empty p")).height
+      name = tab.bounding_box(css(".uploads span", text: file))
+      message = tab.bounding_box(css(".uploads [role=alert]"))
+      button = tab.bounding_box(css(".uploads button"))
+      expect name.height < 2.5 * line and tab.bounding_box(css(".uploads li")).height < 6.0 * line
+      expect not name.overlaps(message)
+        and not name.overlaps(button)
+        and not message.overlaps(button)
+      expect not tab.overflows_horizontally(css("html, .uploads li, .uploads span"))
+    }
   })
 }
