@@ -130,10 +130,15 @@ const holders: List<Text> = [
   "[popover]",
 ]
 
-// No text spills out of what holds it, is cut off or has to be scrolled to sideways.
+const texts = ":is(span, a, p, small, strong, h1, h2, h3, dt, dd):not(:empty, .bar)"
+
+// No text spills out of what holds it, is cut off or has to be scrolled to sideways. Nor is any
+// squeezed into a column that's a few letters wide and over three lines tall.
 fn check_fits(tab: BrowserTab, place: Str) {
   spilling = holders.filter(it => tab.is_visible(css(it)) and tab.overflows_horizontally(css(it)))
   expect (place, spilling) == (place, [])
+  squeezed = tab.bounding_boxes(css(texts)).filter(it => it.width < 80.0 and it.height > 70.0)
+  expect (place, squeezed) == (place, [])
 }
 
 // Opens each of those buttons' dialogs in turn.
@@ -222,5 +227,28 @@ test "a refused file gets a short row, with its name and the reason" with test_t
         and not message.overlaps(button)
       expect not tab.overflows_horizontally(css("html, .uploads li, .uploads span"))
     }
+  })
+}
+
+test "a file's row fits while it's being sent and however that fails, whatever its name"
+    with test_tabs {
+  set_time_limit(3m)
+  width = each(390, 1280)
+  play(() => {
+    office = office_in_january("2026-11", day: 9)
+    tab = sheet_tab(office.ann, office.bank("2026-11"))
+    tab.resize(width, 800)
+    names: List<Text> = ["a.pdf", "Bank statement November 2026.pdf", unbroken("File", 200)]
+    for name in names { choose_file(tab, "Large {name}", 10_000_001) }
+    expect tab.count(css(".uploads [role=alert]")) == 3
+    check_fits(tab, "refused")
+
+    tab.set_network(:offline)
+    for name in names { choose_file(tab, name, 100) }
+    expect tab.count(css(".uploads li:not([data-stage=failed])")) == 3
+    check_fits(tab, "being sent")
+
+    expect becomes_true(5m, () => tab.count(css(".uploads [role=alert]")) == 6)
+    check_fits(tab, "lost")
   })
 }
