@@ -104,7 +104,9 @@ html:has(.tick-bar + * :focus) { scroll-padding-top: 7rem }
 .track span { flex: none; min-width: 3px; border-radius: inherit; background: var(--band); print-color-adjust: exact }
 .cleared .track span { background: repeating-linear-gradient(135deg, var(--band) 0 3px, transparent 3px 6px) }
 
-.files li { flex-wrap: nowrap }
+.files .list li { flex-wrap: nowrap }
+/* An upload's name gets a line of its own, with room for a picture's preview. */
+.uploads .upload-name { flex-basis: 75% }
 .history form { margin-bottom: 0.5rem }
 .history form > div { flex: 1 }
 .history li { flex-wrap: nowrap; align-items: center }
