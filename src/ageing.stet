@@ -12,7 +12,16 @@ import ./sheet_rules { unlocked }
 import ./state { State }
 
 // An item stays listed until its clearing is accepted, so a preparer can't hide it with a draft.
-pub type Standing = carried | marked_cleared | new
+pub table Standing | badge: Str {
+  carried          | ""
+  marked_cleared   | "Marked cleared"
+  new              | "New"
+}
+
+// A table's search then reads what the row shows, and not the case's name.
+pub Standing is fields.Fields {
+  fn written_as(self) -> Text { @badge }
+}
 
 pub data OpenItem {
   item: AgedItem,

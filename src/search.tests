@@ -99,6 +99,10 @@ test "each screen with a search box finds its rows by every status and month tha
       for phrase in check_search(tab) { searched.add(phrase) }
     }
 
+    // A carried item has no badge, so a payee's name can't match one.
+    tab.visit("/ages")
+    expect found(tab, "Carr").is_empty()
+
     for month in ["2026-11", "2027-01"] {
       tab.visit("/?month={month}")
       for phrase in check_search(tab) { searched.add(phrase) }

@@ -4,10 +4,9 @@ import extra/data_table { DataTable, FilterOption, Query }
 import ../../share/ages { Band }
 import ../../share/money { Money }
 import ../../src/ageing { OpenItem }
-import ./badges { AgeBadge, standing_words, StandingBadge }
+import ./badges { AgeBadge, StandingBadge }
 import ./item_amounts { Amount }
 import ./layout { Shell }
-import ./searching { worded }
 import ./wording
 
 view AgesScreen(
@@ -28,7 +27,9 @@ view AgesScreen(
 
   live bands = Band.all.map(band => FilterOption { value: band.name, label: band.label })
   live columns = [
-    data_table.column("item.entry.description", "Item", cell_class: "wrap", also_shows: ["words"]),
+    data_table.column("item.entry.description", "Item", cell_class: "wrap", also_shows: [
+      "standing",
+    ]),
     data_table.column("account", "Account", filter: true, cell_class: "wrap"),
     data_table.column("assignee", "Assigned to", filter: true),
     data_table.column("item.entry.first_date", "First date"),
@@ -36,10 +37,9 @@ view AgesScreen(
     data_table.column("item.amount", "Amount", also_shows: ["item.entry.amount"]),
     data_table.column("band", "Band", options: @bands, hidden: true, searchable: false),
   ]
-  live rows = worded(@report.items, open => [standing_words(open.standing) else ""])
   live table = data_table.table(
-    @rows,
-    row => row_id(row.record.value),
+    @report.items,
+    row_id,
     @columns,
     @query,
     default_sort: "-item.age",
@@ -64,8 +64,7 @@ view AgesScreen(
     on.choose={@table.show(@query.with_filter_value("band", value))}
   />
   <DataTable table={@table} label="Open items" empty="No account has an open item.">
-    view cell(row, field) {
-      open = row.record.value
+    view cell(open, field) {
       match field {
         "item.entry.description" => {
           <a
@@ -80,7 +79,7 @@ view AgesScreen(
         "item.age" => <AgeBadge item={open.item}/>
         "item.amount" => <Amount item={open.item}/>
         "band" => "{open.band.label}"
-        else => "{@table.cell_text(row, field)}"
+        else => "{@table.cell_text(open, field)}"
       }
     }
   </DataTable>

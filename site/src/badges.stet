@@ -38,14 +38,8 @@ pub view LookAlikeBadge(count: Int) {
   if look_alike_words(count) is some(words) { <span class="badge warning">{words}</span> }
 }
 
-pub table standing_words(standing: Standing) -> Str? {
-  :carried        => none
-  :marked_cleared => "Marked cleared"
-  :new            => "New"
-}
-
 pub view StandingBadge(standing: Standing) {
-  if standing_words(standing) is some(words) {
-    <span class="badge" class.success={standing is :marked_cleared}>{words}</span>
+  if standing is not :carried {
+    <span class="badge" class.success={standing is :marked_cleared}>{standing.badge}</span>
   }
 }

@@ -3,8 +3,7 @@
 import fields
 import format
 
-// The record's fields keep their names, which are in the address of a sorted or filtered table.
-// One column has to list "words" in its `also_shows`.
+// The record's fields keep their names. One column has to list "words" in its `also_shows`.
 pub data Worded<T> { record: format.Flat<T>, words: Text }
 
 pub Worded<T: fields.Fields> is fields.Fields
