@@ -1,8 +1,5 @@
 # Notes
 
-## Open questions
-- Should the rest of an item be clearable by ticking on the sheet that cleared a part of it? The ticket gives every carried open item a tick box, but an item has one clearing on a sheet at most, and replacing the part would lose its date and reason. So the rest has a box, and the box for all ticks it too, but the clearing is refused by name until it's unticked or its part is reopened.
-
 ## Rules that must always hold
 1. A sheet is handed in only when what's open of its items adds up exactly to the books' balance less the statement's.
 2. Whoever prepared a sheet never accepts it. Anyone who has ever changed its balances, items or files, or handed it in, has prepared it.
