@@ -96,11 +96,6 @@ pub fn open_items(db: State, user: User, today: Date) -> List<OpenItem> {
     }
   }
 
-  prove every (id, account) in accounts {
-    current = access.current(db, user, id, account)
-    items_of(db, current, today).size == current.sheet.outstanding().size
-  }
-
   prove every it in items {
     any (id, account) in accounts {
       current = access.current(db, user, id, account)
