@@ -2,20 +2,22 @@ import calls { Edit, Seen }
 import server/access_test { Customer }
 import server/scenarios { TestClient, anonymous }
 import server/two_worlds
-import ./account { joined, signed_in }
-import ./carried { clearing_on, clearing_ticked }
-import ./evidence { attaching }
-import ./item { ClearedId, entry }
+import ./item { ClearedId }
 import ./ledger { Details }
 import ./main { play }
-import ./office { hand_in, month, Office, open_office, seen }
-import ./people { invited }
+import ./office {
+  attaching, clearing_on, clearing_ticked, entry, hand_in, invited, month, Office, open_office,
+  seen, signed_in,
+}
 import ./sheet { NewItem, SheetId }
 import ./preparing
 import ./sheets { Version }
 import ./review
 import ./rulings
 import ./pasting
+import ./people
+import ./evidence
+import ./carried
 
 // This fails if a user can see or change what's another's, or use what's only for staff. It finds
 // each export by itself.
@@ -164,7 +166,8 @@ const only_for_admins = """
 
 // This is called for each of two accountants, on one server.
 fn set_up_users(name: Str) -> Customer {
-  ((user, user_id), signed_out, admin) = (invited(name), joined("old-{name}"), signed_in("admin"))
+  ((user, user_id), signed_out, admin) =
+    (invited(name), invited("old-{name}").0, signed_in("admin"))
   expect signed_out.post("/_calls/sign_out", "").status() == 204
   ((controller, _), (leaver, leaver_id)) =
     (invited("boss-{name}", :controller), invited("left-{name}", :controller))

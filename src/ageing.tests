@@ -1,14 +1,11 @@
 import csv
 import test_tabs { css }
 import server/scenarios
-import ./account { signed_in }
-import ./carried { clearing_on }
-import ./carried_ages { office_with_pair }
-import ./item { entry }
 import ./main { play }
-import ./office { Office, office_with_deposit, rows, sheet_tab }
-import ./people { invited }
-import ./rulings { office_with_look_alike }
+import ./office {
+  clearing_on, entry, invited, Office, office_with_deposit, office_with_look_alike,
+  office_with_pair, rows, sheet_tab, signed_in,
+}
 import ./preparing
 
 with scenarios

@@ -1,11 +1,10 @@
 import test_tabs { css }
 import server/scenarios
-import ./account { signed_in }
-import ./item { entry }
 import ./main { play }
-import ./office { hand_in, office_in_january, rows, seen, sheet_tab }
-import ./people { invited }
-import ./rulings { office_with_look_alike }
+import ./office {
+  entry, hand_in, invited, office_in_january, office_with_look_alike, rows, seen, sheet_tab,
+  signed_in,
+}
 import ./preparing
 import ./review
 

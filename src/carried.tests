@@ -1,9 +1,7 @@
 import test_tabs { css }
 import server/scenarios
-import ../share/money { read_unsigned }
-import ./item { day, entry }
 import ./main { play }
-import ./office { office_with_deposit, rows, sheet_tab }
+import ./office { clearing_on, entry, office_with_deposit, rows, sheet_tab }
 import ./sheet { NewItem }
 import ./sheets
 
@@ -85,23 +83,4 @@ test "a clearing can't be dated before its sheet's month" with test_tabs {
     expect rows(tab, ".cleared-items")
       == ["Deposit Credited in June | Dec 1, 2026 | 183 days | 480.00"]
   })
-}
-
-// This reads the amount as the page does.
-pub fn clearing_on(
-  id: SheetId,
-  item_id: Str,
-  date: Str,
-  amount: Str = "480",
-) -> calls.ExportCall<()> {
-  Server.carried.clear(id, item_id, read_unsigned(amount), day(date), "Credited")
-}
-
-// Each item is given by its id, and what was shown as open of it.
-pub fn clearing_ticked(
-  id: SheetId,
-  items: [(Text, Money)],
-  date: Str = "2026-11-10",
-) -> calls.ExportCall<()> {
-  Server.carried.clear_ticked(id, Map.of(items, it => it), day(date), "November statement")
 }

@@ -2,7 +2,9 @@
 import test_tabs { BrowserTab, css }
 import server/scenarios
 import ./main { play }
-import ./office { hand_in, month, Office, office_in_january, rows, seen, sheet_tab }
+import ./office {
+  hand_in, month, Office, office_in_january, office_with_pair, rows, rule_from, seen, sheet_tab,
+}
 import ./board
 import ./review
 import ./rulings
@@ -44,15 +46,6 @@ test "an item that was entered before the old one was cleared takes on its age" 
     expect shown(office, "2026-11") == ["Old 182", "Twin 10", "Offset 10"]
     expect shown(office, "2026-12") == ["Twin 213, after Old"]
   })
-}
-
-// A from June 1, and B, are carried onto November's sheet.
-pub fn office_with_pair(second_date: Str = "2026-08-01") -> Office {
-  office = office_in_january("2026-10")
-  office.enter("2026-10", "A", "2026-06-01")
-  office.enter("2026-10", "B", second_date)
-  office.finish(office.bank("2026-10"))
-  office
 }
 
 test "clearing the younger of two items, or one of two that are as old, points out nothing" {
@@ -116,15 +109,6 @@ test "each screen points out a carried look-alike, which keeps its own first dat
     expect rows(tab, "main", columns: 6)
       == ["Twin | 1010 Bank | ann | Nov 20, 2026 | 221 days combined | 480.00"]
   })
-}
-
-// Makes a ruling from that look-alike's card, and returns what the dialog said that it would do.
-pub fn rule_from(tab: BrowserTab, name: Str) -> Text {
-  tab.click("Rule on {name}")
-  told = tab.texts(css("dialog p")).join(" ")
-  tab.type("How do you know?", "It's on page 2.")
-  tab.click("Rule that it was settled")
-  told.replace(" Your name and reason stay on the sheet.", "")
 }
 
 test "a ruling frees a carried look-alike, for good if the sheet is then accepted" with test_tabs {

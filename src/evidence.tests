@@ -1,19 +1,10 @@
 import test_tabs { css }
 import server/scenarios { anonymous, kill, start, wait }
 import ./main { play }
-import ./office { open_office, sheet_tab }
-import ./people { invited }
+import ./office { attaching, invited, open_office, sheet_tab }
 import ./sheets
 
 with scenarios
-
-pub fn attaching(id: SheetId, name: Str, content: Str = "Closing balance") -> calls.ExportCall<()> {
-  Server.evidence.attach(id, Upload {
-    client_file_name: name,
-    client_content_type: "text/plain",
-    bytes: content.bytes,
-  })
-}
 
 test "a preparer attaches a file and removes it" with test_tabs {
   play(() => {

@@ -1,11 +1,5 @@
 import ../share/money { Money }
-import ./office { month }
-
-pub fn day(text: Str) -> Date { Date.parse(text) else panic("that isn't a date") }
-
-pub fn entry(description: Str, amount: Money, first_date: Str) -> Entry {
-  Entry { description, amount, first_date: day(first_date) }
-}
+import ./office { day, entry, month }
 
 fn cleared(item: Item) -> Cleared {
   Cleared {

@@ -3,15 +3,16 @@ import calls { Edit }
 import test_tabs { BoundingBox, BrowserTab, becomes_true, css }
 import server/scenarios
 import ../share/money { Money }
-import ./evidence { attaching }
-import ./item { day, Remark }
+import ./item { Remark }
 import ./main { play }
-import ./office { hand_in, Office, office_in_january, seen, sheet_tab }
-import ./people { invited }
-import ./rulings { office_with_look_alike }
+import ./office {
+  attaching, day, hand_in, invited, Office, office_in_january, office_with_look_alike, seen,
+  sheet_tab,
+}
 import ./carried
 import ./review
 import ./sheets
+import ./rulings
 
 with scenarios
 

@@ -1,11 +1,10 @@
 import tasks
 import test_tabs { css }
 import server/scenarios
-import ./account { signed_in }
-import ./carried { clearing_on }
 import ./main { play }
-import ./office { enter_balances, hand_in, month, office_with_deposit, open_office }
-import ./people { invited }
+import ./office {
+  clearing_on, enter_balances, hand_in, invited, month, office_with_deposit, open_office, signed_in,
+}
 import ./sheet { Balances }
 import ./board
 import ./preparing

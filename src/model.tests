@@ -5,10 +5,10 @@ import csv
 import time { Date }
 import server/scenarios { kill, start }
 import ../share/money { Money }
-import ./carried { clearing_on, clearing_ticked }
-import ./item { day, entry }
 import ./main { play }
-import ./office { hand_in, month, Office, open_office, seen }
+import ./office {
+  clearing_on, clearing_ticked, day, entry, hand_in, month, Office, open_office, seen,
+}
 import ./sheet { SheetId }
 import ./ageing
 import ./board

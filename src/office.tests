@@ -1,20 +1,74 @@
-// The people and the account that most scenes start with.
-import calls { Edit, Seen }
+// The helpers that scenes share. One that only a single file uses stays in that file.
+import calls { Edit, Seen, Upload }
 import csv
 import test_tabs { BrowserTab, css }
-import time { YearMonth }
-import server/scenarios { move_clock, TestClient }
-import ../share/money { Money }
+import time { Date, YearMonth }
+import server/scenarios {
+  Checkpoint, TestClient, anonymous, as_user, becomes_true, checkpoint, last_as_reply, move_clock,
+}
+import ../share/money { Money, read_unsigned }
 import ./aged_item { AgedItem }
-import ./carried { clearing_on }
-import ./item { entry }
+import ./item { Entry }
 import ./ledger { Details }
-import ./people { invited }
+import ./roles { Role }
 import ./sheet { Balances, SheetId }
 import ./sheets { Version }
+import ./account
 import ./ageing
+import ./carried
+import ./evidence
+import ./people
 import ./preparing
+import ./reset
 import ./review
+
+// ## Values
+
+pub fn day(text: Str) -> Date { Date.parse(text) else panic("that isn't a date") }
+
+pub fn month(text: Str) -> YearMonth { YearMonth.parse(text) else panic("that isn't a month") }
+
+pub fn entry(description: Str, amount: Money, first_date: Str) -> Entry {
+  Entry { description, amount, first_date: day(first_date) }
+}
+
+// ## People
+
+// Returns someone whom the admin has invited, and their id.
+pub fn invited(name: Str, role: Role = :accountant) -> (TestClient, Text) {
+  (admin, since) = (signed_in("admin"), checkpoint())
+  admin.send(Server.people.invite(name, "{name}@example.com", role))
+  anonymous().send(Server.reset.set_password(mailed_code(name, since), "a-password"))
+  (signed_in(name), person_id(admin, name))
+}
+
+pub fn person_id(staff: TestClient, name: Str) -> Text {
+  everyone = staff.send(Server.people.list())
+  copy (everyone.first_where(it => it.email == "{name}@example.com") else panic("not listed")).id
+}
+
+// Returns the code in the newest mail to them, which starts with that or with a link that ends in
+// it.
+pub fn mailed_code(name: Str, since: Checkpoint) -> Text {
+  to_them: Text = "MAIL {name.lower_ascii()}@example.com"
+  expect becomes_true(20s, () => not since.outgoing_calls(to_them).is_empty())
+  line = copy last_as_reply(since.outgoing_calls(to_them)).body.lines()[0]
+  Text(line.cut('#').1 else line)
+}
+
+// The settings in `play` add an admin, who is `signed_in("admin")`.
+pub fn signed_in(name: Str) -> TestClient {
+  signing_in = Server.account.sign_in("{name}@example.com", "a-password")
+  as_user(name).with_login(anonymous().post_call(signing_in))
+}
+
+pub fn sign_in_by_form(tab: BrowserTab, name: Str, password: Str) {
+  tab.type("Email", "{name}@example.com")
+  tab.type("Password", password)
+  tab.click("Sign in")
+}
+
+// ## Offices to start from
 
 // Ann is an accountant, and Cora is the controller. Scenes start on March 1, 2027.
 pub data Office { ann: TestClient, ann_id: Text, cora: TestClient, cora_id: Text, bank_id: Text }
@@ -43,7 +97,89 @@ pub fn office_with_deposit() -> (Office, Text) {
   (office, item_id)
 }
 
-pub fn month(text: Str) -> YearMonth { YearMonth.parse(text) else panic("that isn't a month") }
+// Old is 480.00 from June 1. It's carried onto November's sheet, with the others from August 1.
+pub fn office_with_old(others: [(Text, Money)] = []) -> Office {
+  office = office_in_january("2026-10", day: 9)
+  office.enter("2026-10", "Old", "2026-06-01")
+  for (name, amount) in others { office.enter("2026-10", name, "2026-08-01", amount: amount) }
+  office.finish(office.bank("2026-10"))
+  office
+}
+
+// November clears 300.00 of Old, and is accepted.
+pub fn office_with_rest() -> Office {
+  office = office_with_old()
+  office.clear("2026-11", "Old", "2026-11-10", amount: "300.00")
+  office.finish(office.bank("2026-11"))
+  office
+}
+
+// A from June 1, and B, are carried onto November's sheet.
+pub fn office_with_pair(second_date: Str = "2026-08-01") -> Office {
+  office = office_in_january("2026-10")
+  office.enter("2026-10", "A", "2026-06-01")
+  office.enter("2026-10", "B", second_date)
+  office.finish(office.bank("2026-10"))
+  office
+}
+
+// On December's sheet, Ann clears the deposit from June and enters its amount again as new.
+pub fn office_with_look_alike() -> Office {
+  (office, deposit_id) = office_with_deposit()
+  id = office.bank("2026-12")
+  office.ann.send(clearing_on(id, deposit_id, "2026-12-10"))
+  office.ann.send(Server.preparing.add_item(id, entry("Timing", 480, "2026-12-21")))
+  office
+}
+
+// November's sheet, whose id this also returns, carries Acme, Brook and Deposit.
+pub fn office_with_cheques() -> (Office, SheetId) {
+  office = office_in_january("2026-10", day: 9)
+  office.enter("2026-10", "Acme", "2026-10-12", amount: -1_250.00)
+  office.enter("2026-10", "Brook", "2026-10-20", amount: -300.00)
+  office.enter("2026-10", "Deposit", "2026-06-01")
+  office.finish(office.bank("2026-10"))
+  (office, office.bank("2026-11"))
+}
+
+// ## Calls
+
+// `Server.FILE.NAME(…)` makes the call that the page would. A client's `send` sends it and returns
+// the result, or fails as it would on the page. `post_call` returns the whole reply.
+
+// The sheet as it is now, for a call that decides on it.
+pub fn seen(person: TestClient, id: SheetId) -> Seen<Version> {
+  Seen.of(person.send(Server.sheets.get(id)).version)
+}
+
+// This reads the amount as the page does.
+pub fn clearing_on(
+  id: SheetId,
+  item_id: Str,
+  date: Str,
+  amount: Str = "480",
+) -> calls.ExportCall<()> {
+  Server.carried.clear(id, item_id, read_unsigned(amount), day(date), "Credited")
+}
+
+// Each item is given by its id, and what was shown as open of it.
+pub fn clearing_ticked(
+  id: SheetId,
+  items: [(Text, Money)],
+  date: Str = "2026-11-10",
+) -> calls.ExportCall<()> {
+  Server.carried.clear_ticked(id, Map.of(items, it => it), day(date), "November statement")
+}
+
+pub fn attaching(id: SheetId, name: Str, content: Str = "Closing balance") -> calls.ExportCall<()> {
+  Server.evidence.attach(id, Upload {
+    client_file_name: name,
+    client_content_type: "text/plain",
+    bytes: content.bytes,
+  })
+}
+
+// ## Working on a sheet
 
 // Returns the id of the new account's first sheet.
 pub fn Office.add_account(
@@ -60,11 +196,6 @@ pub fn Office.add_account(
 
 pub fn Office.bank(self, which: Str) -> SheetId {
   SheetId { account_id: @bank_id, month: month(which) }
-}
-
-// The sheet as it is now, for a call that decides on it.
-pub fn seen(person: TestClient, id: SheetId) -> Seen<Version> {
-  Seen.of(person.send(Server.sheets.get(id)).version)
 }
 
 // Enters balances in which the books are higher than the statement by `difference`.
@@ -98,12 +229,41 @@ pub fn Office.clear(self, which: Str, name: Str, date: Str, amount: Str? = none)
   @ann.send(clearing_on(@bank(which), item.id, date, amount: amount else all))
 }
 
+// ## Reading back
+
 fn Office.open_item(self, id: SheetId, name: Str) -> AgedItem {
   lines = @ann.send(Server.sheets.get(id)).open
   (lines.first_where(it => it.item.entry.description == name) else panic("it isn't open")).item
 }
 
 pub fn Office.id_of(self, id: SheetId, name: Str) -> Text { @open_item(id, name).id }
+
+// A look-alike's own age follows its combined one.
+fn told(item: AgedItem) -> Text {
+  original = if item.amount == item.entry.amount { "" } else { " of {item.entry.amount}" }
+  own = if item.forerunners.is_empty() { "" } else { ", {item.own_age} on its own" }
+  "{item.entry.description} {item.amount}{original} at {item.age}{own}"
+}
+
+pub fn open_on(office: Office, which: Str) -> List<Text> {
+  office.ann.send(Server.sheets.get(office.bank(which))).open.map(line => told(line.item))
+}
+
+pub fn cleared_on(office: Office, which: Str) -> List<Text> {
+  office.ann.send(Server.sheets.get(office.bank(which))).cleared.map(line => told(line.item))
+}
+
+// The list by age. The download has to agree.
+pub fn listed(office: Office) -> List<Text> {
+  items = office.cora.send(Server.ageing.report()).items
+  rows = csv.rows(office.cora.get("/open-items.csv").body, ',')
+  expect rows[1..].map(cells => "{cells[3]} {cells[6]} {cells[9]}")
+    == items.map(it => "{it.item.amount} {it.item.age} {it.item.entry.amount}")
+  items.map(it => {
+    mark = if it.standing is :marked_cleared { ", cleared" } else { "" }
+    "{it.item.entry.description} {it.item.amount} at {it.item.age}{mark}"
+  })
+}
 
 // Each item of the list by age, with its combined age. The download has to agree.
 pub fn Office.list_by_age(self) -> List<Text> {
@@ -113,6 +273,8 @@ pub fn Office.list_by_age(self) -> List<Text> {
   expect downloaded[1..].map(cells => "{cells[2]} {cells[6]}") == listed
   listed
 }
+
+// ## The page
 
 pub fn sheet_tab(person: TestClient, id: SheetId) -> BrowserTab {
   person.open_tab("/accounts/{id.account_id}/{id.month}")
@@ -130,4 +292,13 @@ pub fn add_by_form(tab: BrowserTab, description: Str, amount: Str, first_date: S
   tab.type("Amount", amount)
   tab.type("First date", first_date)
   tab.click("Save item")
+}
+
+// Makes a ruling from that look-alike's card, and returns what the dialog said that it would do.
+pub fn rule_from(tab: BrowserTab, name: Str) -> Text {
+  tab.click("Rule on {name}")
+  told = tab.texts(css("dialog p")).join(" ")
+  tab.type("How do you know?", "It's on page 2.")
+  tab.click("Rule that it was settled")
+  told.replace(" Your name and reason stay on the sheet.", "")
 }

@@ -2,10 +2,11 @@
 import test_tabs { BrowserTab, css }
 import server/scenarios
 import ../share/money { Money }
-import ./carried_ages { rule_from }
 import ./main { play }
-import ./office { hand_in, Office, seen, sheet_tab }
-import ./parts { cleared_on, listed, office_with_old, office_with_rest, open_on }
+import ./office {
+  cleared_on, hand_in, listed, Office, office_with_old, office_with_rest, open_on, rule_from, seen,
+  sheet_tab,
+}
 import ./review
 
 with scenarios

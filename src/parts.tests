@@ -4,61 +4,17 @@ import csv
 import tasks
 import test_tabs { css }
 import server/scenarios
-import ../share/money { Money }
-import ./aged_item { AgedItem }
-import ./carried { clearing_on }
 import ./main { play }
-import ./office { enter_balances, month, Office, office_in_january, rows, seen, sheet_tab }
-import ./ageing
+import ./office {
+  cleared_on, clearing_on, enter_balances, listed, month, office_with_old, office_with_rest,
+  open_on, rows, seen, sheet_tab,
+}
 import ./board
 import ./review
 import ./sheets
+import ./carried
 
 with scenarios
-
-// Old is 480.00 from June 1. It's carried onto November's sheet, with the others from August 1.
-pub fn office_with_old(others: [(Text, Money)] = []) -> Office {
-  office = office_in_january("2026-10", day: 9)
-  office.enter("2026-10", "Old", "2026-06-01")
-  for (name, amount) in others { office.enter("2026-10", name, "2026-08-01", amount: amount) }
-  office.finish(office.bank("2026-10"))
-  office
-}
-
-// November clears 300.00 of Old, and is accepted.
-pub fn office_with_rest() -> Office {
-  office = office_with_old()
-  office.clear("2026-11", "Old", "2026-11-10", amount: "300.00")
-  office.finish(office.bank("2026-11"))
-  office
-}
-
-// A look-alike's own age follows its combined one.
-fn told(item: AgedItem) -> Text {
-  original = if item.amount == item.entry.amount { "" } else { " of {item.entry.amount}" }
-  own = if item.forerunners.is_empty() { "" } else { ", {item.own_age} on its own" }
-  "{item.entry.description} {item.amount}{original} at {item.age}{own}"
-}
-
-pub fn open_on(office: Office, which: Str) -> List<Text> {
-  office.ann.send(Server.sheets.get(office.bank(which))).open.map(line => told(line.item))
-}
-
-pub fn cleared_on(office: Office, which: Str) -> List<Text> {
-  office.ann.send(Server.sheets.get(office.bank(which))).cleared.map(line => told(line.item))
-}
-
-// The list by age. The download has to agree.
-pub fn listed(office: Office) -> List<Text> {
-  items = office.cora.send(Server.ageing.report()).items
-  rows = csv.rows(office.cora.get("/open-items.csv").body, ',')
-  expect rows[1..].map(cells => "{cells[3]} {cells[6]} {cells[9]}")
-    == items.map(it => "{it.item.amount} {it.item.age} {it.item.entry.amount}")
-  items.map(it => {
-    mark = if it.standing is :marked_cleared { ", cleared" } else { "" }
-    "{it.item.entry.description} {it.item.amount} at {it.item.age}{mark}"
-  })
-}
 
 test "a part is cleared, and the rest stays open at its age" {
   play(() => {

@@ -1,9 +1,7 @@
 import test_tabs { css }
 import server/scenarios { wait }
-import ./item { day, entry }
 import ./main { play }
-import ./office { add_by_form, open_office, rows, sheet_tab }
-import ./people { invited }
+import ./office { add_by_form, day, entry, invited, open_office, rows, sheet_tab }
 import ./sheets
 
 with scenarios

@@ -2,13 +2,13 @@ import calls { Edit }
 import tasks
 import test_tabs { css }
 import server/scenarios { kill, start, wait }
-import ./account { signed_in }
-import ./item { entry }
 import ./ledger
 import ./main { play }
-import ./office { add_by_form, enter_balances, open_office, rows, seen, sheet_tab }
-import ./people { invited }
+import ./office {
+  add_by_form, enter_balances, entry, invited, open_office, rows, seen, sheet_tab, signed_in,
+}
 import ./preparing
+import ./people
 
 with scenarios
 

@@ -1,22 +1,11 @@
 import test_tabs { css }
 import server/scenarios { TestClient }
-import ./carried { clearing_on }
-import ./item { entry }
 import ./main { play }
-import ./office { hand_in, Office, office_with_deposit, rows, seen, sheet_tab }
+import ./office { clearing_on, entry, hand_in, office_with_look_alike, rows, seen, sheet_tab }
 import ./sheet { SheetId }
 import ./preparing
 
 with scenarios
-
-// On December's sheet, Ann clears the deposit from June and enters its amount again as new.
-pub fn office_with_look_alike() -> Office {
-  (office, deposit_id) = office_with_deposit()
-  id = office.bank("2026-12")
-  office.ann.send(clearing_on(id, deposit_id, "2026-12-10"))
-  office.ann.send(Server.preparing.add_item(id, entry("Timing", 480, "2026-12-21")))
-  office
-}
 
 fn ages(person: TestClient, id: SheetId) -> List<Int> {
   person.send(Server.sheets.get(id)).open.map(line => line.item.age)

@@ -1,7 +1,6 @@
 import sim
 import ../share/money { ItemAmount }
-import ./item { day, entry }
-import ./office { month }
+import ./office { day, entry, month }
 
 pub fn next_of(sheet: Sheet) -> Sheet {
   Sheet { month: sheet.month.plus_months(1) else panic("out of range"), opening: sheet.closing() }

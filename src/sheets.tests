@@ -4,13 +4,12 @@ import server/scenarios
 import ./ageing
 import ./board
 import ./carried
-import ./item { entry }
 import ./ledger
 import ./main { play }
 import ./office {
-  enter_balances, hand_in, Office, office_with_deposit, open_office, seen, sheet_tab,
+  enter_balances, entry, hand_in, invited, Office, office_with_deposit, open_office, seen,
+  sheet_tab,
 }
-import ./people { invited }
 import ./preparing
 import ./review
 

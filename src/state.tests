@@ -1,8 +1,8 @@
 // These tests break each rule in `State.rules` on purpose. The mutations never do, so nothing else
 // would notice if a rule were weakened or removed.
 import ../share/money { ItemAmount, Money }
-import ./item { Clearing, day, entry }
-import ./office { month }
+import ./item { Clearing }
+import ./office { day, entry, month }
 import ./sheet { add, Balances, clear, clear_part, january, next_of, Ruling, Status }
 
 fn bank() -> Account {

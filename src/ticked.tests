@@ -3,27 +3,17 @@ import calls { Seen }
 import tasks
 import server/scenarios { kill, start }
 import ../share/money { Money }
-import ./carried { clearing_on, clearing_ticked }
-import ./item { day }
 import ./main { play }
-import ./office { hand_in, Office, office_in_january, seen }
-import ./parts { cleared_on, office_with_old, office_with_rest, open_on }
-import ./people { invited }
+import ./office {
+  cleared_on, clearing_on, clearing_ticked, day, hand_in, invited, Office, office_with_cheques,
+  office_with_old, office_with_rest, open_on, seen,
+}
 import ./sheet { SheetId }
 import ./review
 import ./sheets
+import ./carried
 
 with scenarios
-
-// November's sheet, whose id this also returns, carries Acme, Brook and Deposit.
-pub fn office_with_cheques() -> (Office, SheetId) {
-  office = office_in_january("2026-10", day: 9)
-  office.enter("2026-10", "Acme", "2026-10-12", amount: -1_250.00)
-  office.enter("2026-10", "Brook", "2026-10-20", amount: -300.00)
-  office.enter("2026-10", "Deposit", "2026-06-01")
-  office.finish(office.bank("2026-10"))
-  (office, office.bank("2026-11"))
-}
 
 // The open items of those names, as a page would send them now.
 fn ticks(office: Office, id: SheetId, names: [Str]) -> List<(Text, Money)> {

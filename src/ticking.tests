@@ -3,11 +3,11 @@ import calls { Edit }
 import test_tabs { BrowserTab, css, wait }
 import server/scenarios
 import ./main { play }
-import ./office { hand_in, Office, office_in_january, rows, seen, sheet_tab }
-import ./parts { cleared_on, office_with_rest, open_on }
-import ./people { invited }
+import ./office {
+  cleared_on, hand_in, invited, Office, office_in_january, office_with_cheques, office_with_rest,
+  open_on, rows, sheet_tab,
+}
 import ./sheet { Balances, SheetId }
-import ./ticked { office_with_cheques }
 import ./pasting
 import ./preparing
 import ./sheets
