@@ -3,20 +3,19 @@ import test_tabs { css }
 import server/scenarios
 import ./main { play }
 import ./office {
-  clearing_on, entry, invited, Office, office_with_deposit, office_with_look_alike,
-  office_with_pair, rows, sheet_tab, signed_in,
+  entry, invited, Office, office_with_look_alike, office_with_old, rows, sheet_tab, signed_in,
 }
 import ./preparing
 
 with scenarios
 
-// Besides Ann's look-alike, Bo has items on each side of a band's edge, counted from March 1.
+// Besides Ann's look-alike, Bo has items on each side of a band's edge, counted from January 9.
 fn busy_office() -> Office {
   (office, (bo, bo_id)) = (office_with_look_alike(), invited("bo"))
-  id = office.add_account("2100", "Card", bo_id, "2027-01")
-  bo.send(Server.preparing.add_item(id, entry("Hotel", -240, "2027-01-30")))
-  bo.send(Server.preparing.add_item(id, entry("Refund", 100, "2027-01-29")))
-  bo.send(Server.preparing.add_item(id, entry("Taxi", -20, "2027-01-01")))
+  id = office.add_account("2100", "Card", bo_id, "2026-12")
+  bo.send(Server.preparing.add_item(id, entry("Hotel", -240, "2026-12-10")))
+  bo.send(Server.preparing.add_item(id, entry("Refund", 100, "2026-12-09")))
+  bo.send(Server.preparing.add_item(id, entry("Taxi", -20, "2026-11-11")))
   office
 }
 
@@ -32,10 +31,10 @@ test "the controller sees every item by age, and a look-alike counts once" with 
     ]
     expect tab.attribute(css(".bands .band-0 .bar span"), "style") == "--share: 50%;"
     expect rows(tab, "main", columns: 6) == [
-      "Timing New | 1010 Bank | ann | Dec 21, 2026 | 273 days combined | 480.00",
-      "Taxi New | 2100 Card | bo | Jan 1, 2027 | 59 days | -20.00",
-      "Refund New | 2100 Card | bo | Jan 29, 2027 | 31 days | 100.00",
-      "Hotel New | 2100 Card | bo | Jan 30, 2027 | 30 days | -240.00",
+      "Timing New | 1010 Bank | ann | Nov 21, 2026 | 222 days combined | 480.00",
+      "Taxi New | 2100 Card | bo | Nov 11, 2026 | 59 days | -20.00",
+      "Refund New | 2100 Card | bo | Dec 9, 2026 | 31 days | 100.00",
+      "Hotel New | 2100 Card | bo | Dec 10, 2026 | 30 days | -240.00",
     ]
 
     tab.click(css(".bands .band-1"))
@@ -46,10 +45,10 @@ test "the controller sees every item by age, and a look-alike counts once" with 
 test "an accountant's report has only their accounts" {
   play(() => {
     office = busy_office()
-    office.finish(office.bank("2026-12"))
+    office.finish(office.bank("2026-11"))
     items = office.ann.send(Server.ageing.report()).items
     expect items.map(it => ("{it.item.entry.description}", it.item.age, it.standing))
-      == [("Timing", 273, :carried)]
+      == [("Timing", 222, :carried)]
   })
 }
 
@@ -57,9 +56,9 @@ test "look-alikes have a screen of their own" with test_tabs {
   play(() => {
     tab = busy_office().cora.open_tab("/look-alikes")
     expect tab.texts(css(".look-alike hgroup p"))
-      == ["Combined age 273 days, against 70 days on its own"]
+      == ["Combined age 222 days, against 49 days on its own"]
     tab.click("1010 Bank")
-    expect tab.address().ends_with("/2026-12")
+    expect tab.address().ends_with("/2026-11")
     expect signed_in("bo").open_tab("/look-alikes").is_visible("No cleared item has come back.")
     expect invited("cy").0.open_tab("/ages").is_visible("No account has an open item.")
   })
@@ -67,12 +66,12 @@ test "look-alikes have a screen of their own" with test_tabs {
 
 test "an item that's marked cleared stays listed until the sheet is accepted" with test_tabs {
   play(() => {
-    (office, deposit_id) = office_with_deposit()
-    office.ann.send(clearing_on(office.bank("2026-12"), deposit_id, "2026-12-10"))
+    office = office_with_old()
+    office.clear("2026-11", "Old", "2026-11-10")
     tab = office.cora.open_tab("/ages")
     expect rows(tab, "main", columns: 6)
-      == ["Deposit Marked cleared | 1010 Bank | ann | Jun 1, 2026 | 273 days | 480.00"]
-    office.finish(office.bank("2026-12"))
+      == ["Old Marked cleared | 1010 Bank | ann | Jun 1, 2026 | 222 days | 480.00"]
+    office.finish(office.bank("2026-11"))
     tab.reload()
     expect tab.is_visible("No account has an open item.")
   })
@@ -80,17 +79,17 @@ test "an item that's marked cleared stays listed until the sheet is accepted" wi
 
 test "two items that are cleared and entered again are listed as two" with test_tabs {
   play(() => {
-    office = office_with_pair()
-    for name in ["A", "B"] { office.clear("2026-11", name, "2026-11-03") }
+    office = office_with_old(others: [("B", 480.00)])
+    for name in ["Old", "B"] { office.clear("2026-11", name, "2026-11-03") }
     for name in ["C", "D"] { office.enter("2026-11", name, "2026-11-20") }
-    expect office.list_by_age() == ["C 221", "D 221"]
+    expect office.list_by_age() == ["C 222", "D 222"]
     expect office.cora.open_tab("/ages").texts(css(".bands .band-4"))
       == ["Over 180 days 960.00 2 items"]
 
     tab = sheet_tab(office.ann, office.bank("2026-11"))
     tab.click("Remove D")
     tab.click(css("dialog button", text: "Remove"))
-    expect office.list_by_age() == ["C 221", "B 160"]
+    expect office.list_by_age() == ["C 222", "B 161"]
   })
 }
 
@@ -99,9 +98,9 @@ test "the download has the same items, and only the user's own" {
     office = busy_office()
     expect downloaded(office.ann)[0].ends_with("|Band|Standing|Original amount")
     expect downloaded(office.ann)[1..]
-      == ["1010 Bank|ann|Timing|480.00|2026-12-21|70|273|Over 180 days|Not yet accepted|480.00"]
+      == ["1010 Bank|ann|Timing|480.00|2026-11-21|49|222|Over 180 days|Not yet accepted|480.00"]
     expect downloaded(office.cora)[2]
-      == "2100 Card|bo|Taxi|-20.00|2027-01-01|59|59|31–60 days|Not yet accepted|-20.00"
+      == "2100 Card|bo|Taxi|-20.00|2026-11-11|59|59|31–60 days|Not yet accepted|-20.00"
   })
 }
 

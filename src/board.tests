@@ -14,33 +14,33 @@ test "the board shows each account's month, and what's waiting for each person" 
   play(() => {
     (office, (bo, bo_id)) = (office_with_look_alike(), invited("bo"))
     office.ann.send(
-      Server.preparing.add_item(office.bank("2026-12"), entry("Fee", -25, "2026-12-31"))
+      Server.preparing.add_item(office.bank("2026-11"), entry("Fee", -25, "2026-11-30"))
     )
-    hand_in(office.ann, office.bank("2026-12"))
-    cash = office.add_account("1020", "Cash", bo_id, "2026-12")
+    hand_in(office.ann, office.bank("2026-11"))
+    cash = office.add_account("1020", "Cash", bo_id, "2026-11")
     hand_in(bo, cash)
     office.cora.send(Server.review.accept(seen(bo, cash)))
-    _ = office.add_account("2100", "Card", office.ann_id, "2026-10")
-    _ = office.add_account("2200", "Loan", office.ann_id, "2027-03")
+    _ = office.add_account("2100", "Card", office.ann_id, "2026-09")
+    _ = office.add_account("2200", "Loan", office.ann_id, "2027-01")
 
     tab = office.cora.open_tab("/")
-    expect tab.is_visible("Where each account stands for February 2027")
-    expect tab.texts(css(".stats dd")) == ["0 of 3", "0", "0", "3"]
-    tab.type("Month", "December 2026")
+    expect tab.is_visible("Where each account stands for December 2026")
+    expect tab.texts(css(".stats dd")) == ["0 of 3", "0", "1", "2"]
+    tab.type("Month", "November 2026")
     expect tab.texts(css(".stats dd")) == ["1 of 3", "1", "0", "1"]
     expect rows(tab, ".sheets", columns: 7) == [
-      "Bank 1 look-alike | 1010 | ann | Handed in | 455.00 | 2 | 213 days",
+      "Bank 1 look-alike | 1010 | ann | Handed in | 455.00 | 2 | 182 days",
       "Cash | 1020 | bo | Accepted | 0.00 | 0 | –",
-      "Card | 2100 | ann | In preparation Still on October 2026 | – | 0 | –",
+      "Card | 2100 | ann | In preparation Still on September 2026 | – | 0 | –",
     ]
-    expect tab.texts(css(".waiting li")) == ["Bank Review December 2026 1 look-alike"]
+    expect tab.texts(css(".waiting li")) == ["Bank Review November 2026 1 look-alike"]
 
     tab.click("Earlier month")
     tab.click("Earlier month")
     expect tab.texts(css(".stats dd")) == ["0 of 1", "0", "1", "0"]
 
     anns = office.ann.open_tab("/")
-    expect anns.texts(css(".waiting li")) == ["Card Prepare October 2026"]
+    expect anns.texts(css(".waiting li")) == ["Card Prepare September 2026"]
     expect rows(anns, ".sheets", columns: 1) == ["Bank 1 look-alike", "Card"]
   })
 }
@@ -48,7 +48,7 @@ test "the board shows each account's month, and what's waiting for each person" 
 test "an account that's behind has its oldest age counted to the end of the board's month"
     with test_tabs {
   play(() => {
-    office = office_in_january("2026-11", day: 9)
+    office = office_in_january("2026-11")
     office.enter("2026-11", "Deposit", "2026-11-15")
     office.finish(office.bank("2026-11"))
     card = office.add_account("2100", "Card", office.ann_id, "2026-01")
@@ -76,11 +76,7 @@ test "an account that's behind has its oldest age counted to the end of the boar
 test "one that's behind counts from a look-alike's oldest date, and has no age without items"
     with test_tabs {
   play(() => {
-    office = office_in_january("2026-10", day: 9)
-    office.enter("2026-10", "Old", "2026-06-01")
-    office.finish(office.bank("2026-10"))
-    office.clear("2026-11", "Old", "2026-11-10")
-    office.enter("2026-11", "New", "2026-11-20")
+    office = office_with_look_alike()
     _ = office.add_account("2100", "Card", office.ann_id, "2026-01")
 
     card = "Card | 2100 | ann | In preparation Still on January 2026 | – | 0 | –"

@@ -3,7 +3,7 @@ import test_tabs { BrowserTab, css }
 import server/scenarios
 import ./main { play }
 import ./office {
-  hand_in, month, Office, office_in_january, office_with_pair, rows, rule_from, seen, sheet_tab,
+  hand_in, month, Office, office_in_january, office_with_old, rows, rule_from, seen, sheet_tab,
 }
 import ./board
 import ./review
@@ -15,9 +15,7 @@ with scenarios
 // Ann enters a pair that cancels out in November, and clears the old item and half of the pair in
 // December. The difference is 480.00 throughout.
 fn office_with_twin() -> Office {
-  office = office_in_january("2026-10")
-  office.enter("2026-10", "Old", "2026-06-01")
-  office.finish(office.bank("2026-10"))
+  office = office_with_old()
   office.enter("2026-11", "Twin", "2026-11-20")
   office.enter("2026-11", "Offset", "2026-11-20", amount: -480)
   office.finish(office.bank("2026-11"))
@@ -36,23 +34,26 @@ fn shown(office: Office, which: Str) -> List<Text> {
 test "an item that was entered before the old one was cleared takes on its age" {
   play(() => {
     office = office_with_twin()
-    expect office.list_by_age() == ["Old 221", "Twin 221", "Offset 49"]
+    expect office.list_by_age() == ["Old 222", "Twin 222", "Offset 50"]
     expect shown(office, "2026-12") == ["Twin 213, after Old"]
     summary = office.cora.send(Server.board.get(month("2026-12"))).sheets[0]
     expect summary.look_alike_count == 1 and summary.oldest_age == 213
 
     office.finish(office.bank("2026-12"))
-    expect office.list_by_age() == ["Twin 221"]
+    expect office.list_by_age() == ["Twin 222"]
     expect shown(office, "2026-11") == ["Old 182", "Twin 10", "Offset 10"]
     expect shown(office, "2026-12") == ["Twin 213, after Old"]
   })
 }
 
 test "clearing the younger of two items, or one of two that are as old, points out nothing" {
-  (second_date, cleared, left) =
-    each(("2026-08-01", "B", "A 213"), ("2026-06-01", "B", "A 213"), ("2026-06-01", "A", "B 213"))
+  (second_date, cleared, left) = each(
+    ("2026-08-01", "B", "Old 213"),
+    ("2026-06-01", "B", "Old 213"),
+    ("2026-06-01", "Old", "B 213"),
+  )
   play(() => {
-    office = office_with_pair(second_date)
+    office = office_with_old(others: [("B", 480.00)], others_from: second_date)
     office.finish(office.bank("2026-11"))
     office.clear("2026-12", cleared, "2026-12-03")
     expect shown(office, "2026-12") == [left]
@@ -79,13 +80,13 @@ test "a look-alike that's cleared passes its combined age to a carried item" {
 
 test "an item that has passed its age to a carried one is still watched" {
   play(() => {
-    office = office_with_pair()
-    office.clear("2026-11", "A", "2026-11-03")
+    office = office_with_old(others: [("B", 480.00)])
+    office.clear("2026-11", "Old", "2026-11-03")
     office.finish(office.bank("2026-11"))
-    expect shown(office, "2026-11") == ["B 182, after A"]
+    expect shown(office, "2026-11") == ["B 182, after Old"]
 
     office.enter("2026-12", "C", "2026-12-10")
-    expect shown(office, "2026-12") == ["B 213, after A", "C 213, after A"]
+    expect shown(office, "2026-12") == ["B 213, after Old", "C 213, after Old"]
     expect office.ann.send(Server.sheets.get(office.bank("2026-12"))).open[1].item.own_age == 21
   })
 }
@@ -102,12 +103,12 @@ test "each screen points out a carried look-alike, which keeps its own first dat
     expect rows(tab, ".sheets", columns: 7)
       == ["Bank 1 look-alike | 1010 | ann | In preparation | – | 1 | 213 days"]
     tab.visit("/look-alikes")
-    expect tab.is_visible("Combined age 221 days, against 49 days on its own")
+    expect tab.is_visible("Combined age 222 days, against 50 days on its own")
 
     office.finish(office.bank("2026-12"))
     tab.visit("/ages")
     expect rows(tab, "main", columns: 6)
-      == ["Twin | 1010 Bank | ann | Nov 20, 2026 | 221 days combined | 480.00"]
+      == ["Twin | 1010 Bank | ann | Nov 20, 2026 | 222 days combined | 480.00"]
   })
 }
 
@@ -120,7 +121,7 @@ test "a ruling frees a carried look-alike, for good if the sheet is then accepte
     expect shown(office, "2026-12") == ["Twin 41"]
     if each(true, false) {
       cora.send(Server.review.accept(seen(cora, id)))
-      expect office.list_by_age() == ["Twin 49"] and shown(office, "2026-12") == ["Twin 41"]
+      expect office.list_by_age() == ["Twin 50"] and shown(office, "2026-12") == ["Twin 41"]
     } else {
       cora.send(Server.review.send_back(seen(cora, id), "Not yet."))
       expect shown(office, "2026-12") == ["Twin 213, after Old"]
@@ -133,17 +134,17 @@ test "a ruling frees a carried look-alike, for good if the sheet is then accepte
 test "a ruling's dialog names the carried and new items that it frees, and no others"
     with test_tabs {
   play(() => {
-    office = office_with_pair()
+    office = office_with_old(others: [("B", 480.00)])
     office.enter("2026-11", "Older", "2026-05-01")
     office.enter("2026-11", "C", "2026-11-20")
     office.finish(office.bank("2026-11"))
-    for name in ["A", "B"] { office.clear("2026-12", name, "2026-12-03") }
+    for name in ["Old", "B"] { office.clear("2026-12", name, "2026-12-03") }
     office.enter("2026-12", "D", "2026-12-10")
     hand_in(office.ann, office.bank("2026-12"))
-    expect shown(office, "2026-12") == ["Older 244", "C 213, after A", "D 213, after A"]
+    expect shown(office, "2026-12") == ["Older 244", "C 213, after Old", "D 213, after Old"]
 
     tab = sheet_tab(office.cora, office.bank("2026-12"))
-    expect rule_from(tab, "D") == "If so, “C” and “D” won't take on the age of “A”."
+    expect rule_from(tab, "D") == "If so, “C” and “D” won't take on the age of “Old”."
     expect shown(office, "2026-12") == ["Older 244", "C 152, after B", "D 152, after B"]
     expect rule_from(tab, "C") == "If so, “C” and “D” won't take on the age of “B”."
     expect shown(office, "2026-12") == ["Older 244", "C 41", "D 21"]
@@ -152,9 +153,9 @@ test "a ruling's dialog names the carried and new items that it frees, and no ot
 
 test "a ruling on a later sheet leaves the age that an item was carried in with" with test_tabs {
   play(() => {
-    office = office_with_pair()
+    office = office_with_old(others: [("B", 480.00)])
     (cora, id) = (office.cora, office.bank("2026-12"))
-    office.clear("2026-11", "A", "2026-11-03")
+    office.clear("2026-11", "Old", "2026-11-03")
     office.finish(office.bank("2026-11"))
     office.enter("2026-12", "C", "2026-12-10")
     hand_in(office.ann, id)
@@ -164,24 +165,24 @@ test "a ruling on a later sheet leaves the age that an item was carried in with"
     expect cora.send(
       Server.rulings.rule_settled(seen(cora, id), office.id_of(id, "B"), "Seen")
     ) fails e and e.message == "That item has no look-alike to rule on."
-    expect rule_from(tab, "C") == "If so, “C” won't take on the age of “A”."
-    expect shown(office, "2026-12") == ["B 213, after A", "C 21"]
+    expect rule_from(tab, "C") == "If so, “C” won't take on the age of “Old”."
+    expect shown(office, "2026-12") == ["B 213, after Old", "C 21"]
   })
 }
 
 test "a ruling takes a carried look-alike back to the age that it was carried in with"
     with test_tabs {
   play(() => {
-    office = office_with_pair()
+    office = office_with_old(others: [("B", 480.00)])
     office.clear("2026-11", "B", "2026-11-03")
     office.enter("2026-11", "C", "2026-11-20")
     office.finish(office.bank("2026-11"))
-    office.clear("2026-12", "A", "2026-12-03")
+    office.clear("2026-12", "Old", "2026-12-03")
     hand_in(office.ann, office.bank("2026-12"))
-    expect shown(office, "2026-12") == ["C 213, after A, after B"]
+    expect shown(office, "2026-12") == ["C 213, after Old, after B"]
 
     tab = sheet_tab(office.cora, office.bank("2026-12"))
-    expect rule_from(tab, "C") == "If so, “C” won't take on the age of “A”."
+    expect rule_from(tab, "C") == "If so, “C” won't take on the age of “Old”."
     expect shown(office, "2026-12") == ["C 152, after B"]
   })
 }

@@ -35,7 +35,7 @@ test "each link in the bar opens its screen, and no link there lacks an address"
 
 // November's sheet carries a cheque to Acme, whose id this also returns.
 fn office_with_acme() -> (Office, Text) {
-  office = office_in_january("2026-10", day: 9)
+  office = office_in_january("2026-10")
   office.enter("2026-10", "Acme", "2026-10-15", amount: -1_250)
   office.finish(office.bank("2026-10"))
   acme_id = office.id_of(office.bank("2026-11"), "Acme")
@@ -93,7 +93,7 @@ fn remark(start: Str) -> Remark { Remark.of(unbroken(start, 300)) else panic("th
 // Each kind of text that people type is one long word. November's sheet has been returned, and has
 // a note, a part, a file, a comment and two look-alikes.
 fn office_of_long_words() -> Office {
-  var office = office_in_january("2026-10", day: 9)
+  var office = office_in_january("2026-10")
   (office.cora, office.cora_id) = invited("c" + "w".repeat(59), :controller)
   office.bank_id = office.add_account(
     "DE8937040044053201300012345678",
@@ -210,7 +210,7 @@ test "a refused file gets a short row, with its name and the reason" with test_t
   (attached, size, reason) =
     each((10, 100, "A sheet takes up to 10 files."), (0, 12_000_000, "A file can be up to 10 MB."))
   play(() => {
-    office = office_in_january("2026-11", day: 9)
+    office = office_in_january("2026-11")
     (id, file) = (office.bank("2026-11"), "Bank statement November 2026.pdf")
     for number in 0..attached { office.ann.send(attaching(id, "{number}.txt")) }
     tab = sheet_tab(office.ann, id)
@@ -236,7 +236,7 @@ test "a file's row fits while it's being sent and however that fails, whatever i
   set_time_limit(3m)
   width = each(390, 1280)
   play(() => {
-    office = office_in_january("2026-11", day: 9)
+    office = office_in_january("2026-11")
     tab = sheet_tab(office.ann, office.bank("2026-11"))
     tab.resize(width, 800)
     names: List<Text> = ["a.pdf", "Bank statement November 2026.pdf", unbroken("File", 200)]

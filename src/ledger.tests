@@ -2,9 +2,7 @@ import tasks
 import test_tabs { css }
 import server/scenarios
 import ./main { play }
-import ./office {
-  clearing_on, enter_balances, hand_in, invited, month, office_with_deposit, open_office, signed_in,
-}
+import ./office { enter_balances, hand_in, invited, month, office_with_old, open_office, signed_in }
 import ./sheet { Balances }
 import ./board
 import ./preparing
@@ -71,27 +69,27 @@ test "an account can't be given another's number, even at the same moment" {
 
 test "an account is closed only once its last item's clearing has been accepted" with test_tabs {
   play(() => {
-    (office, deposit_id) = office_with_deposit()
-    office.ann.send(clearing_on(office.bank("2026-12"), deposit_id, "2026-12-10"))
+    office = office_with_old()
+    office.clear("2026-11", "Old", "2026-11-10")
     tab = office.cora.open_tab("/accounts")
     tab.click("Close Bank")
     tab.click("Close account")
     expect tab.has_text(css("body"), "This account still has items.")
 
-    office.finish(office.bank("2026-12"))
+    office.finish(office.bank("2026-11"))
     tab.reload()
     tab.click("Close Bank")
     tab.click("Close account")
     expect tab.is_visible("Closed")
-    january = office.bank("2027-01")
-    expect enter_balances(office.ann, january, 0) fails e
+    december = office.bank("2026-12")
+    expect enter_balances(office.ann, december, 0) fails e
       and e.message == "This account has been closed."
-    expect office.ann.send(Server.board.get(month("2026-12"))).sheets.size == 1
-    board = office.ann.send(Server.board.get(month("2027-01")))
+    expect office.ann.send(Server.board.get(month("2026-11"))).sheets.size == 1
+    board = office.ann.send(Server.board.get(month("2026-12")))
     expect board.sheets.is_empty() and board.waiting.is_empty()
 
     tab.click("Reopen Bank")
-    hand_in(office.ann, january)
+    hand_in(office.ann, december)
     closing = Server.ledger.set_closed(Seen.of(office.cora.send(Server.ledger.list())[0]), true)
     expect office.cora.send(closing) fails e and e.message.contains("waiting for a review")
     expect office.ann.send(closing) fails e and e.kind is :forbidden

@@ -81,27 +81,17 @@ pub fn open_office(first_month: Str = "2026-11") -> Office {
   Office { ann, ann_id, cora, cora_id, bank_id }
 }
 
-// The same, with the clock put back to that day of January 2027.
-pub fn office_in_january(first_month: Str, day: Int = 8) -> Office {
-  move_clock(24h * (day - 60))
+// The same, with the clock put back to January 9, 2027. The offices below all start from this.
+pub fn office_in_january(first_month: Str) -> Office {
+  move_clock(24h * -51)
   open_office(first_month)
 }
 
-// November has been accepted with a deposit of 480.00 from June 1, whose id this also returns.
-pub fn office_with_deposit() -> (Office, Text) {
-  office = open_office()
-  id = office.bank("2026-11")
-  office.ann.send(Server.preparing.add_item(id, entry("Deposit", 480, "2026-06-01")))
-  office.finish(id)
-  item_id = copy office.ann.send(Server.sheets.get(id)).open[0].item.id
-  (office, item_id)
-}
-
-// Old is 480.00 from June 1. It's carried onto November's sheet, with the others from August 1.
-pub fn office_with_old(others: [(Text, Money)] = []) -> Office {
-  office = office_in_january("2026-10", day: 9)
+// October has been accepted with Old, which is 480.00 from June 1, and with any others.
+pub fn office_with_old(others: [(Text, Money)] = [], others_from: Str = "2026-08-01") -> Office {
+  office = office_in_january("2026-10")
   office.enter("2026-10", "Old", "2026-06-01")
-  for (name, amount) in others { office.enter("2026-10", name, "2026-08-01", amount: amount) }
+  for (name, amount) in others { office.enter("2026-10", name, others_from, amount: amount) }
   office.finish(office.bank("2026-10"))
   office
 }
@@ -114,27 +104,17 @@ pub fn office_with_rest() -> Office {
   office
 }
 
-// A from June 1, and B, are carried onto November's sheet.
-pub fn office_with_pair(second_date: Str = "2026-08-01") -> Office {
-  office = office_in_january("2026-10")
-  office.enter("2026-10", "A", "2026-06-01")
-  office.enter("2026-10", "B", second_date)
-  office.finish(office.bank("2026-10"))
-  office
-}
-
-// On December's sheet, Ann clears the deposit from June and enters its amount again as new.
+// On November's sheet, Ann clears Old and enters its amount again as Timing.
 pub fn office_with_look_alike() -> Office {
-  (office, deposit_id) = office_with_deposit()
-  id = office.bank("2026-12")
-  office.ann.send(clearing_on(id, deposit_id, "2026-12-10"))
-  office.ann.send(Server.preparing.add_item(id, entry("Timing", 480, "2026-12-21")))
+  office = office_with_old()
+  office.clear("2026-11", "Old", "2026-11-10")
+  office.enter("2026-11", "Timing", "2026-11-21")
   office
 }
 
 // November's sheet, whose id this also returns, carries Acme, Brook and Deposit.
 pub fn office_with_cheques() -> (Office, SheetId) {
-  office = office_in_january("2026-10", day: 9)
+  office = office_in_january("2026-10")
   office.enter("2026-10", "Acme", "2026-10-12", amount: -1_250.00)
   office.enter("2026-10", "Brook", "2026-10-20", amount: -300.00)
   office.enter("2026-10", "Deposit", "2026-06-01")

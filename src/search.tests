@@ -11,7 +11,7 @@ with scenarios
 
 // Bank has had November accepted, Cash has handed it in, and Card is still on January.
 fn office_of_three() -> Office {
-  office = office_in_january("2026-11", day: 9)
+  office = office_in_january("2026-11")
   office.finish(office.bank("2026-11"))
   hand_in(office.ann, office.add_account("1020", "Cash", office.ann_id, "2026-11"))
   _ = office.add_account("2100", "Card", office.ann_id, "2026-01")

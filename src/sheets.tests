@@ -7,8 +7,7 @@ import ./carried
 import ./ledger
 import ./main { play }
 import ./office {
-  enter_balances, entry, hand_in, invited, Office, office_with_deposit, open_office, seen,
-  sheet_tab,
+  enter_balances, entry, hand_in, invited, Office, office_with_old, open_office, seen, sheet_tab,
 }
 import ./preparing
 import ./review
@@ -136,8 +135,9 @@ fn reply_sizes(office: Office, id: SheetId) -> List<Int> {
 test "no screen's reply goes on growing as a sheet is worked on" {
   set_time_limit(5m)
   play(() => {
-    (office, item_id) = office_with_deposit()
-    (id, kind) = (office.bank("2026-12"), each(Churn.all))
+    office = office_with_old()
+    (id, kind) = (office.bank("2026-11"), each(Churn.all))
+    item_id = office.id_of(id, "Old")
     churn(office, id, item_id, kind)
     before = reply_sizes(office, id)
     churn(office, id, item_id, kind)

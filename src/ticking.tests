@@ -212,7 +212,7 @@ test "items are ticked and cleared by keyboard" with test_tabs {
 }
 
 fn office_with_500() -> (Office, SheetId) {
-  office = office_in_january("2026-10", day: 9)
+  office = office_in_january("2026-10")
   pasted = List.filled_by(500, i => "Cheque {i}\t-10.00\t2026-10-15").join("\n")
   office.ann.send(Server.pasting.add_items(office.bank("2026-10"), pasted))
   office.finish(office.bank("2026-10"))
