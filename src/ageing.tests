@@ -82,14 +82,14 @@ test "two items that are cleared and entered again are listed as two" with test_
     office = office_with_old(others: [("B", 480.00)])
     for name in ["Old", "B"] { office.clear("2026-11", name, "2026-11-03") }
     for name in ["C", "D"] { office.enter("2026-11", name, "2026-11-20") }
-    expect office.list_by_age() == ["C 222", "D 222"]
+    expect office.list_by_age() == ["C 480.00 at 222", "D 480.00 at 222"]
     expect office.cora.open_tab("/ages").texts(css(".bands .band-4"))
       == ["Over 180 days 960.00 2 items"]
 
     tab = sheet_tab(office.ann, office.bank("2026-11"))
     tab.click("Remove D")
     tab.click(css("dialog button", text: "Remove"))
-    expect office.list_by_age() == ["C 222", "B 161"]
+    expect office.list_by_age() == ["C 480.00 at 222", "B 480.00 at 161, cleared"]
   })
 }
 

@@ -69,7 +69,7 @@ test "an account that's behind has its oldest age counted to the end of the boar
     tab.type("Month", "January 2026")
     expect tab.texts(css(".age")) == ["16 days"]
     expect sheet_tab(office.cora, card).texts(css(".age")) == ["16 days"]
-    expect office.list_by_age() == ["Hotel 359", "Deposit 55"]
+    expect office.list_by_age() == ["Hotel -240.00 at 359", "Deposit 480.00 at 55"]
   })
 }
 

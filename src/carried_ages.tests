@@ -23,40 +23,34 @@ fn office_with_twin() -> Office {
   office
 }
 
-// Each open item with its combined age, and the items whose age it has taken on.
-fn shown(office: Office, which: Str) -> List<Text> {
-  office.ann.send(Server.sheets.get(office.bank(which))).open.map(line => {
-    earlier = line.item.forerunners.map(it => ", after {it.entry.description}").join("")
-    "{line.item.entry.description} {line.item.age}{earlier}"
-  })
-}
-
 test "an item that was entered before the old one was cleared takes on its age" {
   play(() => {
     office = office_with_twin()
-    expect office.list_by_age() == ["Old 222", "Twin 222", "Offset 50"]
-    expect shown(office, "2026-12") == ["Twin 213, after Old"]
+    expect office.list_by_age()
+      == ["Old 480.00 at 222, cleared", "Twin 480.00 at 222", "Offset -480.00 at 50, cleared"]
+    expect office.open_on("2026-12") == ["Twin 480.00 at 213, 41 on its own, after Old"]
     summary = office.cora.send(Server.board.get(month("2026-12"))).sheets[0]
     expect summary.look_alike_count == 1 and summary.oldest_age == 213
 
     office.finish(office.bank("2026-12"))
-    expect office.list_by_age() == ["Twin 222"]
-    expect shown(office, "2026-11") == ["Old 182", "Twin 10", "Offset 10"]
-    expect shown(office, "2026-12") == ["Twin 213, after Old"]
+    expect office.list_by_age() == ["Twin 480.00 at 222"]
+    expect office.open_on("2026-11")
+      == ["Old 480.00 at 182", "Twin 480.00 at 10", "Offset -480.00 at 10"]
+    expect office.open_on("2026-12") == ["Twin 480.00 at 213, 41 on its own, after Old"]
   })
 }
 
 test "clearing the younger of two items, or one of two that are as old, points out nothing" {
   (second_date, cleared, left) = each(
-    ("2026-08-01", "B", "Old 213"),
-    ("2026-06-01", "B", "Old 213"),
-    ("2026-06-01", "Old", "B 213"),
+    ("2026-08-01", "B", "Old 480.00 at 213"),
+    ("2026-06-01", "B", "Old 480.00 at 213"),
+    ("2026-06-01", "Old", "B 480.00 at 213"),
   )
   play(() => {
     office = office_with_old(others: [("B", 480.00)], others_from: second_date)
     office.finish(office.bank("2026-11"))
     office.clear("2026-12", cleared, "2026-12-03")
-    expect shown(office, "2026-12") == [left]
+    expect office.open_on("2026-12") == [left]
   })
 }
 
@@ -71,10 +65,11 @@ test "a look-alike that's cleared passes its combined age to a carried item" {
     office.enter("2026-11", "C", "2026-11-20")
     office.enter("2026-11", "Offset", "2026-11-20", amount: -480)
     office.finish(office.bank("2026-11"))
-    expect shown(office, "2026-11") == ["B 182, after Old", "C 10", "Offset 10"]
+    expect office.open_on("2026-11")
+      == ["B 480.00 at 182, 41 on its own, after Old", "C 480.00 at 10", "Offset -480.00 at 10"]
 
     for name in ["B", "Offset"] { office.clear("2026-12", name, "2026-12-03") }
-    expect shown(office, "2026-12") == ["C 213, after Old, after B"]
+    expect office.open_on("2026-12") == ["C 480.00 at 213, 41 on its own, after Old, after B"]
   })
 }
 
@@ -83,11 +78,11 @@ test "an item that has passed its age to a carried one is still watched" {
     office = office_with_old(others: [("B", 480.00)])
     office.clear("2026-11", "Old", "2026-11-03")
     office.finish(office.bank("2026-11"))
-    expect shown(office, "2026-11") == ["B 182, after Old"]
+    expect office.open_on("2026-11") == ["B 480.00 at 182, 121 on its own, after Old"]
 
     office.enter("2026-12", "C", "2026-12-10")
-    expect shown(office, "2026-12") == ["B 213, after Old", "C 213, after Old"]
-    expect office.ann.send(Server.sheets.get(office.bank("2026-12"))).open[1].item.own_age == 21
+    expect office.open_on("2026-12")
+      == ["B 480.00 at 213, 152 on its own, after Old", "C 480.00 at 213, 21 on its own, after Old"]
   })
 }
 
@@ -118,15 +113,16 @@ test "a ruling frees a carried look-alike, for good if the sheet is then accepte
     (cora, id) = (office.cora, office.bank("2026-12"))
     hand_in(office.ann, id)
     expect rule_from(sheet_tab(cora, id), "Twin") == "If so, “Twin” won't take on the age of “Old”."
-    expect shown(office, "2026-12") == ["Twin 41"]
+    expect office.open_on("2026-12") == ["Twin 480.00 at 41"]
     if each(true, false) {
       cora.send(Server.review.accept(seen(cora, id)))
-      expect office.list_by_age() == ["Twin 50"] and shown(office, "2026-12") == ["Twin 41"]
+      expect office.list_by_age() == ["Twin 480.00 at 50"]
+        and office.open_on("2026-12") == ["Twin 480.00 at 41"]
     } else {
       cora.send(Server.review.send_back(seen(cora, id), "Not yet."))
-      expect shown(office, "2026-12") == ["Twin 213, after Old"]
+      expect office.open_on("2026-12") == ["Twin 480.00 at 213, 41 on its own, after Old"]
       sheet_tab(office.ann, id).click("Reopen Old")
-      expect shown(office, "2026-12") == ["Old 213", "Twin 41"]
+      expect office.open_on("2026-12") == ["Old 480.00 at 213", "Twin 480.00 at 41"]
     }
   })
 }
@@ -141,13 +137,21 @@ test "a ruling's dialog names the carried and new items that it frees, and no ot
     for name in ["Old", "B"] { office.clear("2026-12", name, "2026-12-03") }
     office.enter("2026-12", "D", "2026-12-10")
     hand_in(office.ann, office.bank("2026-12"))
-    expect shown(office, "2026-12") == ["Older 244", "C 213, after Old", "D 213, after Old"]
+    expect office.open_on("2026-12") == [
+      "Older 480.00 at 244",
+      "C 480.00 at 213, 41 on its own, after Old",
+      "D 480.00 at 213, 21 on its own, after Old",
+    ]
 
     tab = sheet_tab(office.cora, office.bank("2026-12"))
     expect rule_from(tab, "D") == "If so, “C” and “D” won't take on the age of “Old”."
-    expect shown(office, "2026-12") == ["Older 244", "C 152, after B", "D 152, after B"]
+    expect office.open_on("2026-12") == [
+      "Older 480.00 at 244",
+      "C 480.00 at 152, 41 on its own, after B",
+      "D 480.00 at 152, 21 on its own, after B",
+    ]
     expect rule_from(tab, "C") == "If so, “C” and “D” won't take on the age of “B”."
-    expect shown(office, "2026-12") == ["Older 244", "C 41", "D 21"]
+    expect office.open_on("2026-12") == ["Older 480.00 at 244", "C 480.00 at 41", "D 480.00 at 21"]
   })
 }
 
@@ -166,7 +170,8 @@ test "a ruling on a later sheet leaves the age that an item was carried in with"
       Server.rulings.rule_settled(seen(cora, id), office.id_of(id, "B"), "Seen")
     ) fails e and e.message == "That item has no look-alike to rule on."
     expect rule_from(tab, "C") == "If so, “C” won't take on the age of “Old”."
-    expect shown(office, "2026-12") == ["B 213, after Old", "C 21"]
+    expect office.open_on("2026-12")
+      == ["B 480.00 at 213, 152 on its own, after Old", "C 480.00 at 21"]
   })
 }
 
@@ -179,10 +184,10 @@ test "a ruling takes a carried look-alike back to the age that it was carried in
     office.finish(office.bank("2026-11"))
     office.clear("2026-12", "Old", "2026-12-03")
     hand_in(office.ann, office.bank("2026-12"))
-    expect shown(office, "2026-12") == ["C 213, after Old, after B"]
+    expect office.open_on("2026-12") == ["C 480.00 at 213, 41 on its own, after Old, after B"]
 
     tab = sheet_tab(office.cora, office.bank("2026-12"))
     expect rule_from(tab, "C") == "If so, “C” won't take on the age of “Old”."
-    expect shown(office, "2026-12") == ["C 152, after B"]
+    expect office.open_on("2026-12") == ["C 480.00 at 152, 41 on its own, after B"]
   })
 }

@@ -218,40 +218,37 @@ fn Office.open_item(self, id: SheetId, name: Str) -> AgedItem {
 
 pub fn Office.id_of(self, id: SheetId, name: Str) -> Text { @open_item(id, name).id }
 
-// A look-alike's own age follows its combined one.
+// This gives "New 180.00 of 480.00 at 182, 10 on its own, after Old". The original amount is only
+// there if it differs, and what follows the combined age only for a look-alike.
 fn told(item: AgedItem) -> Text {
   original = if item.amount == item.entry.amount { "" } else { " of {item.entry.amount}" }
-  own = if item.forerunners.is_empty() { "" } else { ", {item.own_age} on its own" }
-  "{item.entry.description} {item.amount}{original} at {item.age}{own}"
+  var text = "{item.entry.description} {item.amount}{original} at {item.age}"
+  if not item.forerunners.is_empty() { text += ", {item.own_age} on its own" }
+  for earlier in item.forerunners { text += ", after {earlier.entry.description}" }
+  text
 }
 
-pub fn open_on(office: Office, which: Str) -> List<Text> {
-  office.ann.send(Server.sheets.get(office.bank(which))).open.map(line => told(line.item))
+pub fn Office.open_on(self, which: Str) -> List<Text> {
+  @ann.send(Server.sheets.get(@bank(which))).open.map(line => told(line.item))
 }
 
-pub fn cleared_on(office: Office, which: Str) -> List<Text> {
-  office.ann.send(Server.sheets.get(office.bank(which))).cleared.map(line => told(line.item))
+pub fn Office.cleared_on(self, which: Str) -> List<Text> {
+  @ann.send(Server.sheets.get(@bank(which))).cleared.map(line => told(line.item))
 }
 
-// The list by age. The download has to agree.
-pub fn listed(office: Office) -> List<Text> {
-  items = office.cora.send(Server.ageing.report()).items
-  rows = csv.rows(office.cora.get("/open-items.csv").body, ',')
-  expect rows[1..].map(cells => "{cells[3]} {cells[6]} {cells[9]}")
-    == items.map(it => "{it.item.amount} {it.item.age} {it.item.entry.amount}")
-  items.map(it => {
+// Each row of the list by age, with its amount and its combined age. The download has to agree.
+pub fn Office.list_by_age(self) -> List<Text> {
+  rows = @cora.send(Server.ageing.report()).items
+  downloaded = csv.rows(@cora.get("/open-items.csv").body, ',')
+  expect downloaded[1..].map(cells => "{cells[2]} {cells[3]} {cells[6]} {cells[9]}")
+    == rows.map(it => {
+      "{it.item.entry.description} {it.item.amount} {it.item.age} {it.item.entry.amount}"
+    })
+
+  rows.map(it => {
     mark = if it.standing is :marked_cleared { ", cleared" } else { "" }
     "{it.item.entry.description} {it.item.amount} at {it.item.age}{mark}"
   })
-}
-
-// Each item of the list by age, with its combined age. The download has to agree.
-pub fn Office.list_by_age(self) -> List<Text> {
-  items = @cora.send(Server.ageing.report()).items
-  listed = items.map(it => "{it.item.entry.description} {it.item.age}")
-  downloaded = csv.rows(@cora.get("/open-items.csv").body, ',')
-  expect downloaded[1..].map(cells => "{cells[2]} {cells[6]}") == listed
-  listed
 }
 
 // ## The page

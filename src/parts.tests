@@ -6,8 +6,7 @@ import test_tabs { css }
 import server/scenarios
 import ./main { play }
 import ./office {
-  cleared_on, clearing_on, enter_balances, listed, month, office_with_old, office_with_rest,
-  open_on, rows, seen, sheet_tab,
+  clearing_on, enter_balances, month, office_with_old, office_with_rest, rows, seen, sheet_tab,
 }
 import ./board
 import ./review
@@ -21,22 +20,22 @@ test "a part is cleared, and the rest stays open at its age" {
     office = office_with_old()
     (ann, id) = (office.ann, office.bank("2026-11"))
     office.clear("2026-11", "Old", "2026-11-10", amount: "300.00")
-    expect open_on(office, "2026-11") == ["Old 180.00 of 480.00 at 182"]
-    expect cleared_on(office, "2026-11") == ["Old 300.00 of 480.00 at 162"]
+    expect office.open_on("2026-11") == ["Old 180.00 of 480.00 at 182"]
+    expect office.cleared_on("2026-11") == ["Old 300.00 of 480.00 at 162"]
     summary = office.cora.send(Server.board.get(month("2026-11"))).sheets[0]
     expect summary.open_count == 1 and summary.look_alike_count == 0
-    expect listed(office) == ["Old 180.00 at 222", "Old 300.00 at 222, cleared"]
+    expect office.list_by_age() == ["Old 180.00 at 222", "Old 300.00 at 222, cleared"]
 
     enter_balances(ann, id, 480.00)
     expect ann.send(Server.review.hand_in(seen(ann, id))) fails e and e.message.contains("add up")
     enter_balances(ann, id, 180.00)
     ann.send(Server.review.hand_in(seen(ann, id)))
     office.cora.send(Server.review.accept(seen(ann, id)))
-    expect listed(office) == ["Old 180.00 at 222"]
+    expect office.list_by_age() == ["Old 180.00 at 222"]
     expect csv.rows(ann.get("/open-items.csv").body, ',')[1].join("|")
       == "1010 Bank|ann|Old|180.00|2026-06-01|222|222|Over 180 days|Accepted as open|480.00"
-    expect open_on(office, "2026-12") == ["Old 180.00 of 480.00 at 213"]
-    expect open_on(office, "2026-10") == ["Old 480.00 at 152"]
+    expect office.open_on("2026-12") == ["Old 180.00 of 480.00 at 213"]
+    expect office.open_on("2026-10") == ["Old 480.00 at 152"]
   })
 }
 
@@ -57,7 +56,7 @@ test "an amount that can't be cleared is refused, with how much is open" {
 
     expect office.clear("2026-11", "Old", "2026-10-31", amount: "300.00") fails e
       and e.message.contains("The earliest day for this sheet is November 1, 2026.")
-    expect open_on(office, "2026-11") == ["Old 480.00 at 182"]
+    expect office.open_on("2026-11") == ["Old 480.00 at 182"]
   })
 }
 
@@ -68,7 +67,7 @@ test "a later sheet can clear no more than is left" {
       and e.message.starts_with("180.00 is open")
     office.clear("2026-12", "Old", "2026-12-03", amount: "180.00")
     office.finish(office.bank("2026-12"))
-    expect open_on(office, "2027-01").is_empty() and listed(office).is_empty()
+    expect office.open_on("2027-01").is_empty() and office.list_by_age().is_empty()
   })
 }
 
@@ -78,8 +77,8 @@ test "a part takes its item's sign" {
     expect office.clear("2026-11", "Cheque", "2026-11-10", amount: "-250.00") fails e
       and e.message.starts_with("-1,250.00 is open, so enter from 0.01 to 1,250.00,")
     office.clear("2026-11", "Cheque", "2026-11-10", amount: "250.00")
-    expect open_on(office, "2026-11")[1] == "Cheque -1000.00 of -1250.00 at 121"
-    expect cleared_on(office, "2026-11") == ["Cheque -250.00 of -1250.00 at 101"]
+    expect office.open_on("2026-11")[1] == "Cheque -1000.00 of -1250.00 at 121"
+    expect office.cleared_on("2026-11") == ["Cheque -250.00 of -1250.00 at 101"]
   })
 }
 
@@ -91,10 +90,10 @@ test "an item has one clearing on a sheet, which can be undone" with test_tabs {
       and e.message.contains("Reopen it, and enter their sum.")
     tab = sheet_tab(office.ann, office.bank("2026-11"))
     tab.click("Reopen Old")
-    expect open_on(office, "2026-11") == ["Old 480.00 at 182"]
+    expect office.open_on("2026-11") == ["Old 480.00 at 182"]
 
     office.clear("2026-11", "Old", "2026-11-10", amount: "480.00")
-    expect cleared_on(office, "2026-11") == ["Old 480.00 at 162"]
+    expect office.cleared_on("2026-11") == ["Old 480.00 at 162"]
     tab.reload()
     expect tab.texts(css(".history li p")) == [
       "ann cleared “Old” (480.00): Credited",
@@ -113,7 +112,7 @@ test "an old screen can't undo a part whose amount has changed since" {
     ann.send(Server.carried.reopen(id, line.item.id, Seen.of(line.clearing)))
     office.clear("2026-11", "Old", "2026-11-10", amount: "350.00")
     expect ann.send(Server.carried.reopen(id, line.item.id, Seen.of(line.clearing))) fails _
-    expect open_on(office, "2026-11") == ["Old 130.00 of 480.00 at 182"]
+    expect office.open_on("2026-11") == ["Old 130.00 of 480.00 at 182"]
   })
 }
 
@@ -126,7 +125,7 @@ test "of two people who clear a part at once, one does, and has then prepared th
     statuses =
       simulate(only: [], () => tasks.map_index(2, i => people[i].post_call(clearing).status()))
     expect statuses.sorted() == [200, 400]
-    expect open_on(office, "2026-11") == ["Old 180.00 of 480.00 at 182"]
+    expect office.open_on("2026-11") == ["Old 180.00 of 480.00 at 182"]
     expect office.ann.send(Server.sheets.get(id)).preparers
       == [if statuses[0] == 200 { "ann" } else { "cora" }]
   })
@@ -149,7 +148,7 @@ test "the form starts with all that's open, and says so if the amount won't do" 
 
     tab.type("Amount cleared", "80")
     tab.click("Mark cleared")
-    expect open_on(office, "2026-12") == ["Old 100.00 of 480.00 at 213"]
+    expect office.open_on("2026-12") == ["Old 100.00 of 480.00 at 213"]
     expect tab.is_visible("ann cleared 80.00 of “Old” (480.00), leaving 100.00: Second payment")
   })
 }

@@ -1,15 +1,13 @@
 import test_tabs { css }
 import server/scenarios { TestClient }
 import ./main { play }
-import ./office { clearing_on, entry, hand_in, office_with_look_alike, rows, seen, sheet_tab }
+import ./office {
+  clearing_on, entry, hand_in, office_with_look_alike, rows, rule_from, seen, sheet_tab,
+}
 import ./sheet { SheetId }
 import ./preparing
 
 with scenarios
-
-fn ages(person: TestClient, id: SheetId) -> List<Int> {
-  person.send(Server.sheets.get(id)).open.map(line => line.item.age)
-}
 
 fn ruling(person: TestClient, id: SheetId) -> calls.ExportCall<()> {
   item_id = copy person.send(Server.sheets.get(id)).open[0].item.id
@@ -50,13 +48,14 @@ test "a reviewer rules that it's a coincidence, withdraws that, and rules again"
     tab.type("How do you know?", "It's on page 2.")
     tab.click("Rule that it was settled")
     expect tab.is_visible("cora ruled that “Old” (480.00) was really settled: It's on page 2.")
-    expect tab.count(css(".look-alike")) == 0 and ages(office.ann, id) == [9]
+    expect tab.count(css(".look-alike")) == 0
+      and office.open_on("2026-11") == ["Timing 480.00 at 9"]
 
     tab.click("Withdraw the ruling on Old")
-    expect ages(office.ann, id) == [182]
+    expect office.open_on("2026-11") == ["Timing 480.00 at 182, 9 on its own, after Old"]
     office.cora.send(ruling(office.cora, id))
     office.cora.send(Server.review.accept(seen(office.cora, id)))
-    expect ages(office.ann, office.bank("2026-12")) == [40]
+    expect office.open_on("2026-12") == ["Timing 480.00 at 40"]
   })
 }
 
@@ -76,7 +75,7 @@ test "a preparer can't rule, and a ruling lapses if the sheet goes back" with te
       cora.send(Server.review.send_back(seen(cora, id), "Not yet."))
     }
 
-    expect ages(ann, id) == [182]
+    expect office.open_on("2026-11") == ["Timing 480.00 at 182, 9 on its own, after Old"]
   })
 }
 
@@ -92,18 +91,8 @@ test "a reviewer who rules on one look-alike is told that another loses its age 
     expect tab.has_text(css("dialog"), "“Timing” and “Fee” won't take on the age of “Old”.")
     tab.type("How do you know?", "It's on page 2.")
     tab.click("Rule that it was settled")
-    expect ages(office.ann, id) == [9, 0]
+    expect office.open_on("2026-11") == ["Timing 480.00 at 9", "Fee 480.00 at 0"]
   })
-}
-
-// Each open item's name, with those of the items whose age it has taken on.
-fn chains(person: TestClient, id: SheetId) -> List<(Text, List<Text>)> {
-  person.send(Server.sheets.get(id)).open.map(
-    line => (
-      "{line.item.entry.description}",
-      line.item.forerunners.map(it => "{it.entry.description}"),
-    )
-  )
 }
 
 test "before a ruling, the reviewer is told of just the items that it will part" with test_tabs {
@@ -124,14 +113,14 @@ test "before a ruling, the reviewer is told of just the items that it will part"
     ann.send(Server.preparing.add_item(id, entry("Fee", 480, "2026-11-30")))
     ann.send(Server.preparing.add_item(id, entry("Other", each(480, 25), "2026-11-30")))
     hand_in(ann, id)
-    (before, tab) = (chains(ann, id), sheet_tab(office.cora, id))
-    tab.click("Rule on Fee")
-    told = tab.texts(css("dialog p")).join(" ")
-    tab.type("How do you know?", "It's on page 2.")
-    tab.click("Rule that it was settled")
-    after = chains(ann, id)
-    parted = before.filter(it => not after.has(it)).flat_map(((name, earlier)) => [name] + earlier)
+    before = office.open_on("{id.month}")
+    told = rule_from(sheet_tab(office.cora, id), "Fee")
+    after = office.open_on("{id.month}")
+
+    // Each line that has changed names an item, and those whose age it had taken on.
+    parted = before.filter(it => not after.has(it)).join(" ")
     names: List<Text> = ["Old", "Timing", "Twin", "Fee", "Other"]
-    expect names.filter(name => told.contains("“{name}”")) == names.filter(name => parted.has(name))
+    expect names.filter(name => told.contains("“{name}”"))
+      == names.filter(name => parted.contains(name))
   })
 }

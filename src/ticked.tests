@@ -5,8 +5,8 @@ import server/scenarios { kill, start }
 import ../share/money { Money }
 import ./main { play }
 import ./office {
-  cleared_on, clearing_on, clearing_ticked, day, hand_in, invited, Office, office_with_cheques,
-  office_with_old, office_with_rest, open_on, seen,
+  clearing_on, clearing_ticked, day, hand_in, invited, Office, office_with_cheques, office_with_old,
+  office_with_rest, seen,
 }
 import ./sheet { SheetId }
 import ./review
@@ -37,8 +37,8 @@ test "the ticked items are cleared, and no others, with one line in the history"
   play(() => {
     (office, id) = office_with_cheques()
     office.cora.send(clearing_ticked(id, ticks(office, id, ["Acme", "Brook"])))
-    expect cleared_on(office, "2026-11") == ["Acme -1250.00 at 29", "Brook -300.00 at 21"]
-    expect open_on(office, "2026-11") == ["Deposit 480.00 at 182"]
+    expect office.cleared_on("2026-11") == ["Acme -1250.00 at 29", "Brook -300.00 at 21"]
+    expect office.open_on("2026-11") == ["Deposit 480.00 at 182"]
     sheet = office.ann.send(Server.sheets.get(id))
     expect sheet.history.events.map(it => it.deed)
       == [:cleared_ticked(2, -1_550.00, day("2026-11-10"), "November statement")]
@@ -53,7 +53,7 @@ test "if one ticked item has just been cleared, it's named, and the other stays 
     office.clear("2026-11", "Brook", "2026-11-05")
     expect refusal(office, id, request)
       == "Nothing was cleared. “Brook” (-300.00) has already been marked cleared."
-    expect open_on(office, "2026-11") == ["Acme -1250.00 at 49", "Deposit 480.00 at 182"]
+    expect office.open_on("2026-11") == ["Acme -1250.00 at 49", "Deposit 480.00 at 182"]
     expect office.ann.send(Server.sheets.get(id)).cleared.map(it => it.clearing.date)
       == [day("2026-11-05")]
   })
@@ -99,7 +99,7 @@ test "an auditor can't clear ticked items, and nobody can once the sheet is hand
     expect office.cora.send(request) fails e and e.kind is :forbidden
     office.cora.send(Server.review.accept(seen(office.cora, id)))
     expect refusal(office, id, request).starts_with("This sheet has been accepted")
-    expect cleared_on(office, "2026-11").is_empty()
+    expect office.cleared_on("2026-11").is_empty()
   })
 }
 
@@ -109,14 +109,14 @@ test "a ticked rest clears as its item's last part, and counts by what's open" {
     id = office.bank("2026-12")
     request = clearing_ticked(id, ticks(office, id, ["Old"]), date: "2026-12-03")
     office.ann.send(request)
-    expect cleared_on(office, "2026-12") == ["Old 180.00 of 480.00 at 185"]
+    expect office.cleared_on("2026-12") == ["Old 180.00 of 480.00 at 185"]
     expect office.ann.send(Server.sheets.get(id)).history.events[0].deed
         is :cleared_ticked(1, total, _, _)
       and total == 180.00
     expect refusal(office, id, request).ends_with("has already been marked cleared.")
 
     office.enter("2026-12", "Again", "2026-12-31")
-    expect open_on(office, "2026-12") == ["Again 480.00 at 213, 0 on its own"]
+    expect office.open_on("2026-12") == ["Again 480.00 at 213, 0 on its own, after Old"]
   })
 }
 
@@ -134,7 +134,7 @@ test "a part that this sheet cleared isn't replaced, and no more clears than was
     expect refusal(office, id, request)
       == "Nothing was cleared. “Old” (480.00) now has 480.00 open."
     office.ann.send(clearing_ticked(id, ticks(office, id, ["Old", "Other"])))
-    expect open_on(office, "2026-11").is_empty()
+    expect office.open_on("2026-11").is_empty()
   })
 }
 

@@ -4,8 +4,8 @@ import test_tabs { BrowserTab, css, wait }
 import server/scenarios
 import ./main { play }
 import ./office {
-  cleared_on, hand_in, invited, Office, office_in_january, office_with_cheques, office_with_rest,
-  open_on, rows, sheet_tab,
+  hand_in, invited, Office, office_in_january, office_with_cheques, office_with_rest, rows,
+  sheet_tab,
 }
 import ./sheet { Balances, SheetId }
 import ./pasting
@@ -77,7 +77,7 @@ test "one of them is reopened by itself, and comes back unticked" with test_tabs
     expect rows(tab, ".open-items")
       == ["Deposit | Jun 1, 2026 | 182 days | 480.00", "Acme | Oct 12, 2026 | 49 days | -1,250.00"]
     expect ticked(tab).is_empty() and not tab.is_visible("Clear ticked")
-    expect cleared_on(office, "2026-11") == ["Brook -300.00 at 21"]
+    expect office.cleared_on("2026-11") == ["Brook -300.00 at 21"]
     expect tab.texts(css(".sums dd"))[3] == "-770.00"
   })
 }
@@ -120,7 +120,7 @@ test "a date outside the month or a blank reason is refused, and the ticks stay"
     send(tab, reason: "")
     tab.click("Cancel")
     expect ticked(tab) == ["Acme", "Brook"]
-    expect cleared_on(office, "2026-11").is_empty() and history(tab).is_empty()
+    expect office.cleared_on("2026-11").is_empty() and history(tab).is_empty()
   })
 }
 
@@ -140,7 +140,7 @@ test "if Brook is cleared in another tab meanwhile, it's named, and Acme stays o
 
     expect open_dialog(tab) == "1 item, -1,250.00 in all"
     send(tab)
-    expect open_on(office, "2026-11") == ["Deposit 480.00 at 182"]
+    expect office.open_on("2026-11") == ["Deposit 480.00 at 182"]
   })
 }
 
@@ -183,7 +183,7 @@ test "the dialog counts a rest by what's open of it" with test_tabs {
     tab.click("Tick Old")
     expect open_dialog(tab) == "1 item, 180.00 in all"
     send(tab, date: "2026-12-03")
-    expect cleared_on(office, "2026-12") == ["Old 180.00 of 480.00 at 185"]
+    expect office.cleared_on("2026-12") == ["Old 180.00 of 480.00 at 185"]
   })
 }
 
@@ -206,7 +206,7 @@ test "items are ticked and cleared by keyboard" with test_tabs {
     tab.type("Cleared on", "2026-11-10")
     tab.type("How it cleared", "November statement")
     tab.press("enter")
-    expect open_on(office, "2026-11") == ["Deposit 480.00 at 182"]
+    expect office.open_on("2026-11") == ["Deposit 480.00 at 182"]
     expect tab.is_focused("Tick Deposit")
   })
 }
@@ -247,7 +247,7 @@ test "on a phone, the button stays in view far down a long list" with test_tabs 
     expect not tab.overflows_horizontally(css("html"))
     tab.tap("Clear ticked")
     send(tab)
-    expect cleared_on(office, "2026-11") == ["Cheque 0 -10.00 at 26"]
+    expect office.cleared_on("2026-11") == ["Cheque 0 -10.00 at 26"]
   })
 }
 
