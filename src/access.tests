@@ -5,7 +5,10 @@ import server/two_worlds
 import ./item { ClearedId }
 import ./ledger { Details }
 import ./main { play }
-import ./office { attaching, clearing_on, clearing_ticked, entry, hand_in, invited, month, Office, open_office, seen, signed_in }
+import ./office {
+  attaching, clearing_on, clearing_ticked, entry, hand_in, invited, month, Office, open_office,
+  seen, signed_in,
+}
 import ./sheet { NewItem, SheetId }
 import ./preparing
 import ./sheets { Version }

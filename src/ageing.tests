@@ -3,7 +3,8 @@ import test_tabs { css }
 import server/scenarios
 import ./main { play }
 import ./office {
-  entry, invited, Office, office_with_look_alike, office_with_old, rows, sheet_tab, signed_in,
+  entry, invited, Office, office_with_last_part, office_with_look_alike, office_with_old, rows,
+  sheet_tab, signed_in,
 }
 import ./preparing
 
@@ -90,6 +91,30 @@ test "two items that are cleared and entered again are listed as two" with test_
     tab.click("Remove D")
     tab.click(css("dialog button", text: "Remove"))
     expect office.list_by_age() == ["C 480.00 at 222", "B 480.00 at 161, cleared"]
+  })
+}
+
+test "the list by age counts a part beside the rest only until it's accepted" with test_tabs {
+  play(() => {
+    office = office_with_old()
+    office.clear("2026-11", "Old", "2026-11-10", amount: "300.00")
+    tab = office.cora.open_tab("/ages")
+    rest = "Old | 1010 Bank | ann | Jun 1, 2026 | 222 days | 180.00 of 480.00"
+    expect rows(tab, "main", columns: 6)
+      == [rest, "Old Marked cleared | 1010 Bank | ann | Jun 1, 2026 | 222 days | 300.00 of 480.00"]
+    expect tab.texts(css(".bands .band-4")) == ["Over 180 days 480.00 2 items"]
+
+    office.finish(office.bank("2026-11"))
+    tab.reload()
+    expect rows(tab, "main", columns: 6) == [rest]
+    expect tab.texts(css(".bands .band-4")) == ["Over 180 days 180.00 1 item"]
+  })
+}
+
+test "the last part doesn't give way to a look-alike of the original amount" {
+  play(() => {
+    expect office_with_last_part([480.00]).list_by_age()
+      == ["Old 180.00 at 222, cleared", "N480 480.00 at 222"]
   })
 }
 

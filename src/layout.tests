@@ -5,7 +5,10 @@ import server/scenarios
 import ../share/money { Money }
 import ./item { Remark }
 import ./main { play }
-import ./office { attaching, day, hand_in, invited, Office, office_in_january, office_with_look_alike, seen, sheet_tab }
+import ./office {
+  attaching, day, hand_in, invited, Office, office_in_january, office_with_look_alike, seen,
+  sheet_tab,
+}
 import ./carried
 import ./review
 import ./sheets

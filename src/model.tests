@@ -6,7 +6,9 @@ import time { Date }
 import server/scenarios { kill, start }
 import ../share/money { Money }
 import ./main { play }
-import ./office { clearing_on, clearing_ticked, day, entry, hand_in, month, Office, open_office, seen }
+import ./office {
+  clearing_on, clearing_ticked, day, entry, hand_in, month, Office, open_office, seen,
+}
 import ./sheet { SheetId }
 import ./ageing
 import ./board

@@ -104,11 +104,33 @@ pub fn office_with_rest() -> Office {
   office
 }
 
+// December clears the last 180.00 of Old, and adds items of these amounts.
+pub fn office_with_last_part(amounts: [Money]) -> Office {
+  office = office_with_rest()
+  office.clear("2026-12", "Old", "2026-12-03")
+  for amount in amounts {
+    office.enter("2026-12", "N{amount.units / 100}", "2026-12-10", amount: amount)
+  }
+
+  office
+}
+
 // On November's sheet, Ann clears Old and enters its amount again as Timing.
 pub fn office_with_look_alike() -> Office {
   office = office_with_old()
   office.clear("2026-11", "Old", "2026-11-10")
   office.enter("2026-11", "Timing", "2026-11-21")
+  office
+}
+
+// Ann enters a pair that cancels out in November, and clears the old item and half of the pair in
+// December. The difference is 480.00 throughout.
+pub fn office_with_twin() -> Office {
+  office = office_with_old()
+  office.enter("2026-11", "Twin", "2026-11-20")
+  office.enter("2026-11", "Offset", "2026-11-20", amount: -480)
+  office.finish(office.bank("2026-11"))
+  for name in ["Old", "Offset"] { office.clear("2026-12", name, "2026-12-03") }
   office
 }
 
@@ -255,6 +277,12 @@ pub fn Office.list_by_age(self) -> List<Text> {
 
 pub fn sheet_tab(person: TestClient, id: SheetId) -> BrowserTab {
   person.open_tab("/accounts/{id.account_id}/{id.month}")
+}
+
+// Ann hands that month's sheet in, and Cora opens it.
+pub fn review_tab(office: Office, which: Str) -> BrowserTab {
+  hand_in(office.ann, office.bank(which))
+  sheet_tab(office.cora, office.bank(which))
 }
 
 // Returns the rows of the table in `place`, each as its first cells with bars between them.

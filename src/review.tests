@@ -4,7 +4,9 @@ import test_tabs { css }
 import server/scenarios { kill, start, wait }
 import ./ledger
 import ./main { play }
-import ./office { add_by_form, enter_balances, entry, invited, open_office, rows, seen, sheet_tab, signed_in }
+import ./office {
+  add_by_form, enter_balances, entry, invited, open_office, rows, seen, sheet_tab, signed_in,
+}
 import ./preparing
 import ./people
 

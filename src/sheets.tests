@@ -6,7 +6,9 @@ import ./board
 import ./carried
 import ./ledger
 import ./main { play }
-import ./office { enter_balances, entry, hand_in, invited, Office, office_with_old, open_office, seen, sheet_tab }
+import ./office {
+  enter_balances, entry, hand_in, invited, Office, office_with_old, open_office, seen, sheet_tab,
+}
 import ./preparing
 import ./review
 

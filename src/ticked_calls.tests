@@ -1,4 +1,4 @@
-// Scenes in which several items are cleared by one request. Today is January 9, 2027.
+// Scenes for the call that clears several ticked items at once.
 import calls { Seen }
 import tasks
 import server/scenarios { kill, start }

@@ -1,4 +1,4 @@
-// Scenes in which items are ticked on a sheet's screen. Today is January 9, 2027.
+// Scenes in which items are ticked on a sheet's screen, and cleared from its dialog.
 import calls { Edit }
 import test_tabs { BrowserTab, css, wait }
 import server/scenarios
