@@ -3,8 +3,8 @@ import test_tabs { css }
 import server/scenarios
 import ./main { play }
 import ./office {
-  entry, invited, Office, office_with_last_part, office_with_look_alike, office_with_old, rows,
-  sheet_tab, signed_in,
+  entry, invited, Office, office_in_january, office_with_last_part, office_with_look_alike,
+  office_with_old, rows, sheet_tab, signed_in,
 }
 import ./preparing
 
@@ -126,6 +126,18 @@ test "the download has the same items, and only the user's own" {
       == ["1010 Bank|ann|Timing|480.00|2026-11-21|49|222|Over 180 days|Not yet accepted|480.00"]
     expect downloaded(office.cora)[2]
       == "2100 Card|bo|Taxi|-20.00|2026-11-11|59|59|31–60 days|Not yet accepted|-20.00"
+  })
+}
+
+test "the download disarms a formula, and keeps commas, quotes and signs" {
+  play(() => {
+    office = office_in_january("2026-11")
+    office.enter("2026-11", "=1+1", "2026-11-15", amount: -20.00)
+    office.enter("2026-11", `Smith, "J"`, "2026-11-16", amount: 5.00)
+    expect downloaded(office.cora)[1..] == [
+      "1010 Bank|ann|'=1+1|-20.00|2026-11-15|55|55|31–60 days|Not yet accepted|-20.00",
+      `1010 Bank|ann|Smith, "J"|5.00|2026-11-16|54|54|31–60 days|Not yet accepted|5.00`,
+    ]
   })
 }
 

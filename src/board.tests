@@ -45,6 +45,24 @@ test "the board shows each account's month, and what's waiting for each person" 
   })
 }
 
+test "a returned sheet waits for its preparer, and counts as being prepared" with test_tabs {
+  play(() => {
+    office = office_in_january("2026-11")
+    id = office.bank("2026-11")
+    office.enter("2026-11", "Old", "2026-06-01")
+    hand_in(office.ann, id)
+    office.cora.send(Server.review.send_back(seen(office.cora, id), "Say what it is."))
+
+    anns = office.ann.open_tab("/?month=2026-11")
+    expect anns.texts(css(".waiting li")) == ["Bank Put right November 2026"]
+    coras = office.cora.open_tab("/?month=2026-11")
+    expect not coras.is_visible("Waiting for you")
+    expect coras.texts(css(".stats dd")) == ["0 of 1", "0", "1", "0"]
+    expect rows(coras, ".sheets", columns: 7)
+      == ["Bank | 1010 | ann | Returned | 480.00 | 1 | 182 days"]
+  })
+}
+
 test "an account that's behind has its oldest age counted to the end of the board's month"
     with test_tabs {
   play(() => {

@@ -5,8 +5,8 @@ import test_tabs { css }
 import server/scenarios
 import ./main { play }
 import ./office {
-  clearing_on, enter_balances, entry, month, office_with_old, office_with_rest, rows, seen,
-  sheet_tab,
+  clearing_on, enter_balances, entry, history_lines, month, office_with_old, office_with_rest, rows,
+  seen, sheet_tab,
 }
 import ./sheet { NewItem }
 import ./sheets
@@ -178,7 +178,7 @@ test "an item has one clearing on a sheet, which can be undone" with test_tabs {
     office.clear("2026-11", "Old", "2026-11-10", amount: "480.00")
     expect office.cleared_on("2026-11") == ["Old 480.00 at 162"]
     tab.reload()
-    expect tab.texts(css(".history li p")) == [
+    expect history_lines(tab) == [
       "ann cleared “Old” (480.00): Credited",
       "ann reopened 300.00 of “Old” (480.00), leaving 480.00 open",
       "ann cleared 300.00 of “Old” (480.00), leaving 180.00: Credited",

@@ -2,10 +2,14 @@ import tasks
 import test_tabs { css }
 import server/scenarios
 import ./main { play }
-import ./office { enter_balances, hand_in, invited, month, office_with_old, open_office, signed_in }
+import ./office {
+  enter_balances, hand_in, invited, month, office_in_january, office_with_old, open_office,
+  person_id, rows, signed_in,
+}
 import ./sheet { Balances }
 import ./board
 import ./preparing
+import ./people
 
 with scenarios
 
@@ -26,6 +30,22 @@ test "a controller adds an account, and then gives it to someone else" with test
     tab.click("Save")
     expect bo.send(Server.ledger.list()).map(it => it.details.name) == ["Petty cash"]
     expect office.ann.send(Server.ledger.list()).map(it => it.details.name) == ["Bank"]
+  })
+}
+
+test "an account whose assignee's invitation is withdrawn is assigned to Nobody" with test_tabs {
+  play(() => {
+    office = office_in_january("2026-11")
+    office.cora.send(Server.people.invite("bo", "bo@example.com", :accountant))
+    _ = office.add_account("1020", "Cash", person_id(office.cora, "bo"), "2026-11")
+    tab = office.cora.open_tab("/people")
+    tab.click("Change bo@example.com")
+    tab.click("Withdraw the invitation")
+
+    tab.click("Month end")
+    expect rows(tab, ".sheets", columns: 3) == ["Bank | 1010 | ann", "Cash | 1020 | Nobody"]
+    tab.click("Accounts")
+    expect rows(tab, "main", columns: 3) == ["1010 | Bank | ann", "1020 | Cash | Nobody"]
   })
 }
 

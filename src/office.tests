@@ -291,6 +291,9 @@ pub fn rows(tab: BrowserTab, place: Literal, columns: Size = 4) -> List<Text> {
   tab.texts(css("{place} tbody td")).chunks(width).map(cells => cells[..columns].join(" | "))
 }
 
+// The lines of the history that are shown, newest first.
+pub fn history_lines(tab: BrowserTab) -> List<Text> { tab.texts(css(".history li p")) }
+
 pub fn add_by_form(tab: BrowserTab, description: Str, amount: Str, first_date: Str) {
   tab.click("Add item")
   tab.type("Description", description)

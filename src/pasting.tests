@@ -1,7 +1,7 @@
 import test_tabs
 import server/scenarios
 import ./main { play }
-import ./office { open_office, rows, sheet_tab }
+import ./office { office_in_january, open_office, rows, sheet_tab }
 import ./sheets
 
 test "amounts are read as a spreadsheet writes them" {
@@ -54,6 +54,19 @@ test "rows are pasted all together or not at all" with scenarios, test_tabs {
       "Deposit New | Jun 1, 2026 | 182 days | 480.00",
       "Check 88 New | Nov 29, 2026 | 1 day | -1,250.10",
     ]
+  })
+}
+
+test "blank lines aren't rows, but count toward a line's number" with scenarios {
+  play(() => {
+    office = office_in_january("2026-11")
+    id = office.bank("2026-11")
+    expect office.ann.send(Server.pasting.add_items(id, "\n \n\t\n")) fails e
+      and e.message == "Paste at least one row."
+    too_late = "Deposit\t480\t2026-06-01\n\nFee\t-15\t2026-12-01"
+    expect office.ann.send(Server.pasting.add_items(id, too_late)) fails e
+      and e.message == "Line 3: That date is after this sheet's month."
+    expect office.open_on("2026-11").is_empty()
   })
 }
 

@@ -3,8 +3,8 @@ import test_tabs { css }
 import server/scenarios { TestClient }
 import ./main { play }
 import ./office {
-  clearing_on, entry, hand_in, Office, office_with_last_part, office_with_look_alike,
-  office_with_old, office_with_twin, review_tab, rule_from, seen, sheet_tab,
+  clearing_on, entry, hand_in, history_lines, Office, office_in_january, office_with_last_part,
+  office_with_look_alike, office_with_old, office_with_twin, review_tab, rule_from, seen, sheet_tab,
 }
 import ./sheet { SheetId }
 import ./preparing
@@ -209,7 +209,7 @@ test "a part that comes back is pointed out, and a ruling on it leaves the rest 
     expect rule_from(tab, "New") == "If so, “New” won't take on the age of {part}."
     expect office.open_on("2026-11") == [rest, "New 300.00 at 10"]
     ruled = "cora ruled that {part} was really settled: It's on page 2."
-    expect tab.texts(css(".ruling p")) == [ruled] and tab.texts(css(".history li p"))[0] == ruled
+    expect tab.texts(css(".ruling p")) == [ruled] and history_lines(tab)[0] == ruled
   })
 }
 
@@ -242,7 +242,7 @@ test "two equal parts each need a ruling, and each ruling is withdrawn by itself
     expect office.open_on("2026-12") == [rest, pointed_out]
     expect tab.texts(css(".ruling p"))
       == ["cora ruled that {second} was really settled: It's on page 2."]
-    expect tab.texts(css(".history li p"))[0] == "cora withdrew the ruling on {first}"
+    expect history_lines(tab)[0] == "cora withdrew the ruling on {first}"
   })
 }
 
@@ -289,5 +289,27 @@ test "each part and the original amount are watched, and each is ruled on by its
       == ["cora ruled that {ruled_on} was really settled: It's on page 2."]
     expected[position] = "N{amount} {amount}.00 at 21"
     expect office.open_on("2026-12") == expected
+  })
+}
+
+test "a carried item's dialog names an original amount, and the item that came before that"
+    with test_tabs {
+  play(() => {
+    office = office_in_january("2026-09")
+    office.enter("2026-09", "Old", "2026-06-01")
+    office.finish(office.bank("2026-09"))
+    office.clear("2026-10", "Old", "2026-10-03")
+    office.enter("2026-10", "Back", "2026-10-20")
+    office.finish(office.bank("2026-10"))
+    office.clear("2026-11", "Back", "2026-11-10", amount: "300.00")
+    office.enter("2026-11", "Twin", "2026-11-20")
+    office.finish(office.bank("2026-11"))
+    expect office.open_on("2026-11")[1] == "Twin 480.00 at 10"
+
+    office.clear("2026-12", "Back", "2026-12-03")
+    expect office.open_on("2026-12") == ["Twin 480.00 at 213, 41 on its own, after Old, after Back"]
+    expect rule_from(review_tab(office, "2026-12"), "Twin")
+      == "If so, “Twin” won't take on the age of the full 480.00 of “Back” that finished clearing on Dec 3, 2026, or of “Old” before it."
+    expect office.open_on("2026-12") == ["Twin 480.00 at 41"]
   })
 }

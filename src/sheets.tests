@@ -7,7 +7,8 @@ import ./carried
 import ./ledger
 import ./main { play }
 import ./office {
-  enter_balances, entry, hand_in, invited, Office, office_with_old, open_office, seen, sheet_tab,
+  enter_balances, entry, hand_in, history_lines, invited, Office, office_with_old, open_office,
+  review_tab, rows, rule_from, seen, sheet_tab,
 }
 import ./preparing
 import ./review
@@ -32,7 +33,7 @@ test "the history shows who did what, including a date that was changed" with te
     tab.click("Comment")
     expect tab.count(css(".history li")) == 6
     tab.click("Show 1 earlier")
-    expect tab.texts(css(".history li p")) == [
+    expect history_lines(tab) == [
       "cora commented: Why November?",
       "ann handed the sheet in",
       "cora returned the sheet: It's older.",
@@ -40,6 +41,54 @@ test "the history shows who did what, including a date that was changed" with te
       "ann entered 10,480.00 for the books and 10,000.00 for the statement",
       "ann changed “Deposit” (480.00) from Jun 1, 2026 to “Deposit” (480.00) from Nov 1, 2026",
       "ann added “Deposit” (480.00) from Jun 1, 2026",
+    ]
+  })
+}
+
+test "the history tells of a clearing, a note and a paste, and of undoing each" with test_tabs {
+  play(() => {
+    office = office_with_old()
+    office.clear("2026-11", "Old", "2026-11-10")
+    tab = sheet_tab(office.ann, office.bank("2026-11"))
+    tab.click("Reopen Old")
+    for note in ["Chased", ""] {
+      tab.click("Note on Old")
+      tab.type("What's being done about it?", note)
+      tab.click("Save note")
+    }
+
+    tab.click("Paste rows")
+    tab.type("Rows", "Fee\t-15.00\t2026-11-30")
+    tab.click("Add items")
+    tab.click("Remove Fee")
+    tab.click("Remove")
+    expect history_lines(tab).reversed() == [
+      "ann cleared “Old” (480.00): Credited",
+      "ann reopened “Old” (480.00)",
+      "ann noted on “Old” (480.00): Chased",
+      "ann removed the note on “Old” (480.00)",
+      "ann pasted 1 item",
+      "ann removed “Fee” (-15.00) from Nov 30, 2026",
+    ]
+  })
+}
+
+test "the history tells of a ruling on a whole item, its withdrawal, and taking the sheet back"
+    with test_tabs {
+  play(() => {
+    office = office_with_old()
+    office.clear("2026-11", "Old", "2026-11-10")
+    office.enter("2026-11", "New", "2026-11-20")
+    coras = review_tab(office, "2026-11")
+    _ = rule_from(coras, "New")
+    coras.click("Withdraw the ruling on Old")
+    anns = sheet_tab(office.ann, office.bank("2026-11"))
+    anns.click("Take back")
+    expect rows(anns, ".open-items") == ["New New | Nov 20, 2026 | 182 days combined | 480.00"]
+    expect history_lines(anns)[..3].reversed() == [
+      "cora ruled that “Old” (480.00) was really settled: It's on page 2.",
+      "cora withdrew the ruling on “Old” (480.00)",
+      "ann took the sheet back",
     ]
   })
 }
@@ -86,7 +135,7 @@ test "a long history is shown a page at a time, and nothing in it is lost" with 
     tab.type("Your comment", "Enough.")
     tab.click("Comment")
     tab.click("Show earlier")
-    lines = tab.texts(css(".history li p"))
+    lines = history_lines(tab)
     expect lines[0] == "cora commented: Enough." and not tab.is_visible("Show earlier")
     expect lines[1..201] == List.filled_by(200, i => "ann commented: {200 - i}")
     expect lines[201..] == [

@@ -4,8 +4,8 @@ import test_tabs { BrowserTab, css, wait }
 import server/scenarios
 import ./main { play }
 import ./office {
-  hand_in, invited, Office, office_in_january, office_with_cheques, office_with_rest, rows,
-  sheet_tab,
+  hand_in, history_lines, invited, Office, office_in_january, office_with_cheques, office_with_rest,
+  rows, sheet_tab,
 }
 import ./sheet { Balances, SheetId }
 import ./pasting
@@ -17,7 +17,6 @@ with scenarios
 const tick_all = "Tick all carried items"
 
 fn box_count(tab: BrowserTab) -> Int { tab.count(css(".open-items [type=checkbox]")) }
-fn history(tab: BrowserTab) -> List<Text> { tab.texts(css(".history li p")) }
 
 fn ticked(tab: BrowserTab) -> List<Text> {
   tab.texts(css(".open-items tbody tr:has(:checked) .item-title"))
@@ -55,7 +54,7 @@ test "two ticked items are cleared in one dialog, and the sheet can then be hand
       "Brook November statement | Nov 10, 2026 | 21 days | -300.00",
     ]
     expect rows(tab, ".open-items") == ["Deposit | Jun 1, 2026 | 182 days | 480.00"]
-    expect history(tab)
+    expect history_lines(tab)
       == ["ann cleared 2 items, -1,550.00 in all, on Nov 10, 2026: November statement"]
     expect not tab.is_visible("Clear ticked") and not tab.is_visible("Mark cleared")
 
@@ -120,7 +119,7 @@ test "a date outside the month or a blank reason is refused, and the ticks stay"
     send(tab, reason: "")
     tab.click("Cancel")
     expect ticked(tab) == ["Acme", "Brook"]
-    expect office.cleared_on("2026-11").is_empty() and history(tab).is_empty()
+    expect office.cleared_on("2026-11").is_empty() and history_lines(tab).is_empty()
   })
 }
 
@@ -229,7 +228,7 @@ test "500 items are cleared in one step, with one line in the history" with test
     send(tab)
     sheet = office.ann.send(Server.sheets.get(id))
     expect sheet.open.is_empty() and sheet.cleared.size == 500
-    expect history(tab)
+    expect history_lines(tab)
       == ["ann cleared 500 items, -5,000.00 in all, on Nov 10, 2026: November statement"]
   })
 }
