@@ -50,10 +50,10 @@ spec fn Sheet.passes_on(self, carried: Item, amount: Money) -> Bool {
       and @has_no_ruling(carried.id, none))
 }
 
-proof fn passing_on_makes_a_suspect(sheet: Sheet, carried: Item, amount: Money) {
+proof fn what_passes_on_is_watched(sheet: Sheet, carried: Item, amount: Money) {
   require sheet.opening.items.has(carried) and sheet.passes_on(carried, amount)
 
-  claim any it in sheet.newly_cleared() {
+  claim any it in sheet.counted_as_cleared_here() {
     it.item == carried and it.amount() == amount and not sheet.is_settled(it)
   }
 }
@@ -69,8 +69,10 @@ pub proof fn age_survives_clearing(sheet: Sheet, old_item: Item, new: NewItem) {
     kept.id == new.id and not kept.forerunners.is_empty() and kept.since() <= old_item.since()
   }
 
-  passing_on_makes_a_suspect(sheet, old_item, new.entry.amount)
-  prove any it in sheet.suspects() { it.item == old_item and it.amount() == new.entry.amount }
+  what_passes_on_is_watched(sheet, old_item, new.entry.amount)
+  prove any it in sheet.watched_after_rulings() {
+    it.item == old_item and it.amount() == new.entry.amount
+  }
 }
 
 // Whichever was entered first, a clearing leaves nothing of its amount open at a younger age.
@@ -82,9 +84,9 @@ pub proof fn nothing_younger_stays_open(sheet: Sheet, old_item: Item, amount: Mo
     if open.open_amount() == amount { open.since() <= old_item.since() }
   }
 
-  passing_on_makes_a_suspect(sheet, old_item, amount)
-  prove sheet.oldest_newly_cleared().get(amount) is some(it) and it.item.since() <= old_item.since()
-  prove item.oldest_by_amount(sheet.suspects()).get(amount) is some(it)
+  what_passes_on_is_watched(sheet, old_item, amount)
+  prove sheet.oldest_for_carried().get(amount) is some(it) and it.item.since() <= old_item.since()
+  prove item.oldest_by_amount(sheet.watched_after_rulings()).get(amount) is some(it)
     and it.item.since() <= old_item.since()
   prove every open in sheet.carried_items() {
     if open.open_amount() == amount { open.since() <= old_item.since() }
@@ -122,7 +124,7 @@ pub proof fn clearing_is_remembered(sheet: Sheet, earlier: Cleared) {
     kept.open_amount() == earlier.amount() and kept.since() <= earlier.item.since()
   }
 
-  prove sheet.suspects().has(earlier)
+  prove sheet.watched_after_rulings().has(earlier)
 }
 
 // An honest new item isn't pointed out, and is no older than its own first date.
@@ -135,8 +137,8 @@ pub proof fn new_amount_is_left_alone(sheet: Sheet, new: NewItem) {
     kept.id == new.id and kept.entry == new.entry and kept.forerunners.is_empty()
   }
 
-  prove every it in sheet.suspects() { it.amount() != new.entry.amount }
-  prove not item.oldest_by_amount(sheet.suspects()).has(new.entry.amount)
+  prove every it in sheet.watched_after_rulings() { it.amount() != new.entry.amount }
+  prove not item.oldest_by_amount(sheet.watched_after_rulings()).has(new.entry.amount)
 }
 
 // What's open of a carried item is as it came, unless this sheet clears an older one of that amount
@@ -150,16 +152,18 @@ pub proof fn carried_item_is_left_alone(sheet: Sheet, carried: Item, rest: Item)
   claim sheet.closing().items.has(rest) and rest.forerunners == carried.forerunners
   claim sheet.work.clearings.has(carried.id) or rest == carried
 
-  prove every it in sheet.newly_cleared() {
+  prove every it in sheet.counted_as_cleared_here() {
     sheet.opening.items.has(it.item)
       and (sheet.is_settled(it) or sheet.passes_on(it.item, it.amount()))
   }
 
-  prove if sheet.oldest_newly_cleared().get(rest.open_amount()) is some(it) {
-    sheet.newly_cleared().has(it) and not sheet.is_settled(it) and rest.since() <= it.item.since()
+  prove if sheet.oldest_for_carried().get(rest.open_amount()) is some(it) {
+    sheet.counted_as_cleared_here().has(it)
+      and not sheet.is_settled(it)
+      and rest.since() <= it.item.since()
   }
 
-  prove item.retraced(rest, sheet.oldest_newly_cleared()) == rest
+  prove item.retraced(rest, sheet.oldest_for_carried()) == rest
   prove sheet.carried_items().has(rest)
 }
 

@@ -67,7 +67,7 @@ pub data ShownSheet {
 // The revision goes with these figures, and every open or cleared item has its amount and its
 // combined age.
 spec fn ShownSheet.shows(self, id: SheetId, sheet: Sheet) -> Bool {
-  (open, cleared) = (sheet.open_items(), sheet.marked_cleared())
+  (open, cleared) = (sheet.open_items(), sheet.marked_cleared_here())
   @version == Version { id, revision: sheet.revision }
     and @sums.balances == sheet.work.balances
     and @open.size == open.size
@@ -139,7 +139,7 @@ export query get(user: User, db: State, now: Now, id: SheetId) -> ShownSheet {
     preparers: sheet.preparer_ids.map(preparer_id => name_of(db, preparer_id)),
     sums: sums_of(sheet),
     open: sheet.open_items().map(item => line_of(sheet, item, age_sources)),
-    cleared: sheet.marked_cleared().map(it => ClearedLine {
+    cleared: sheet.marked_cleared_here().map(it => ClearedLine {
       item: AgedItem(it.item, it.amount(), it.clearing.date),
       clearing: it.clearing,
     }),

@@ -1,4 +1,10 @@
 // Which of a sheet's open items take on the age of a cleared one.
+//
+// There are four lists of cleared items here, and each is made from the one before it:
+// - `marked_cleared_here` has an item or a part for each clearing on this sheet.
+// - `counted_as_cleared_here` adds the original amount of each item whose last part that is.
+// - `watched_before_rulings` adds those that are still watched from earlier sheets.
+// - `watched_after_rulings` leaves out those that a reviewer has ruled settled.
 part of sheet
 
 fn Sheet.cleared_of(self, carried: Item) -> Cleared? {
@@ -6,8 +12,7 @@ fn Sheet.cleared_of(self, carried: Item) -> Cleared? {
   Cleared { item: carried, clearing, month: @month }
 }
 
-// The rows of this month's cleared items.
-pub fn Sheet.marked_cleared(self) -> List<Cleared> {
+pub fn Sheet.marked_cleared_here(self) -> List<Cleared> {
   @opening.items.filter_map(it => @cleared_of(it))
 }
 
@@ -21,9 +26,9 @@ spec fn Sheet.counts_as_cleared(self, it: Cleared) -> Bool {
         and it.clearing == Clearing { ..clearing, portion: :all_parts }))
 }
 
-// All that counts as cleared here. An original amount has no row to give up, so it comes first, and
-// in a tie that leaves a row in the list by age.
-fn Sheet.newly_cleared(self) -> List<Cleared> {
+// An original amount has no row to give up, so it comes first, and in a tie that leaves a row in
+// the list by age.
+fn Sheet.counted_as_cleared_here(self) -> List<Cleared> {
   claim every it in result { @counts_as_cleared(it) }
   claim every carried in @opening.items {
     if @cleared_of(carried) is some(it) {
@@ -31,24 +36,16 @@ fn Sheet.newly_cleared(self) -> List<Cleared> {
     }
   }
 
-  marked = @marked_cleared()
+  marked = @marked_cleared_here()
   marked.filter_map(it => it.all_parts()) + marked
 }
 
-// Every item that was cleared on this sheet or is still watched from an earlier one.
-pub fn Sheet.cleared(self) -> List<Cleared> { @opening.watched + @newly_cleared() }
-
-pub fn Sheet.ruled_on(self, id: ClearedId) -> Forerunner {
-  claim (result.clearing.portion is :part(_, _)) == (id.part_month is not none)
-
-  @cleared()
-      .first_where(it => it.item.id == id.item_id and it.part_month() == id.part_month)
-      ?.as_forerunner()
-    else panic("a ruling is about a cleared item")
+fn Sheet.watched_before_rulings(self) -> List<Cleared> {
+  @opening.watched + @counted_as_cleared_here()
 }
 
 // The cleared items that a new one could be standing in for.
-pub fn Sheet.suspects(self) -> List<Cleared> { @unsettled(@cleared()) }
+fn Sheet.watched_after_rulings(self) -> List<Cleared> { @unsettled(@watched_before_rulings()) }
 
 // This works in place, since a sheet's cleared items are costly to copy.
 fn Sheet.unsettled(self, take cleared: List<Cleared>) -> List<Cleared> {
@@ -62,21 +59,30 @@ fn Sheet.is_settled(self, cleared: Cleared) -> Bool {
   )
 }
 
+pub fn Sheet.ruled_on(self, id: ClearedId) -> Forerunner {
+  claim (result.clearing.portion is :part(_, _)) == (id.part_month is not none)
+
+  @watched_before_rulings()
+      .first_where(it => it.item.id == id.item_id and it.part_month() == id.part_month)
+      ?.as_forerunner()
+    else panic("a ruling is about a cleared item")
+}
+
 // Whether a clearing passes its item's age to carried ones. A sheet that was accepted before that
 // was the rule goes on showing what its reviewer saw.
 pub fn Sheet.passes_ages_on(self) -> Bool { @status is not :accepted or @passed_ages_on }
 
 // The cleared items that a carried one could be standing in for, which are only this sheet's.
-fn Sheet.oldest_newly_cleared(self) -> Map<Money, Cleared> {
+fn Sheet.oldest_for_carried(self) -> Map<Money, Cleared> {
   if not @passes_ages_on() { return Map() }
-  item.oldest_by_amount(@unsettled(@newly_cleared()))
+  item.oldest_by_amount(@unsettled(@counted_as_cleared_here()))
 }
 
 // The carried items that stay open, each with any age that it takes on here.
 pub fn Sheet.carried_items(self) -> List<Item> {
   claim result.sum(it => it.open_amount()) == @still_open().sum(it => it.open_amount())
 
-  oldest = @oldest_newly_cleared()
+  oldest = @oldest_for_carried()
   @still_open().map(carried => item.retraced(carried, oldest))
 }
 
@@ -84,7 +90,7 @@ pub fn Sheet.carried_items(self) -> List<Item> {
 pub fn Sheet.new_items(self) -> List<Item> {
   claim result.sum(it => it.open_amount()) == @work.added.sum(it => it.entry.amount)
 
-  oldest = item.oldest_by_amount(@suspects())
+  oldest = item.oldest_by_amount(@watched_after_rulings())
   @work.added.map(new => item.traced(new.id, new.entry, oldest))
 }
 
@@ -93,7 +99,7 @@ pub fn Sheet.open_items(self) -> List<Item> { @carried_items() + @new_items() }
 // By the id of each item that takes on an age on this sheet, the id of the cleared item that it's
 // from. These are the look-alikes that a reviewer can rule on.
 pub fn Sheet.age_sources(self) -> Map<Text, ClearedId> {
-  (for_carried, for_new) = (@oldest_newly_cleared(), item.oldest_by_amount(@suspects()))
+  (for_carried, for_new) = (@oldest_for_carried(), item.oldest_by_amount(@watched_after_rulings()))
   var sources = Map<Text, ClearedId>()
   for carried in @still_open() {
     if item.older_twin(carried, for_carried) is some(it) { sources[carried.id] = it.id() }

@@ -4,11 +4,12 @@ part of sheet
 // For how many more sheets a cleared item is compared with the new ones.
 const months_watched = 12
 
-// The cleared items that a new one has been matched with.
-fn Sheet.matched_items(self) -> List<Cleared> {
-  claim every matched in result { @has_come_back(matched) }
+// For each amount that has come back, this has the oldest cleared item, whose age a new one now
+// carries in its place.
+fn Sheet.watches_ended_by_new_items(self) -> List<Cleared> {
+  claim every it in result { @has_come_back(it) }
 
-  oldest = item.oldest_by_amount(@suspects())
+  oldest = item.oldest_by_amount(@watched_after_rulings())
   @work.added.filter_map(new => oldest.get(new.entry.amount))
 }
 
@@ -30,16 +31,15 @@ pub fn Sheet.closing(self) -> Opening {
   claim result.items.sum(it => it.open_amount()) == @open_total()
 
   // A cleared item is watched for a year, unless it has been ruled settled or has come back.
-  claim every it in @suspects() {
+  claim every it in @watched_after_rulings() {
     if it.month.months_until(@month) < 12 {
-      result.watched.has(it.as_watched()) or @matched_items().has(it)
+      result.watched.has(it.as_watched()) or @watches_ended_by_new_items().has(it)
     }
   }
 
-  // A matched item is no longer watched, since its look-alike now carries its age.
-  matched = @matched_items()
-  watched = @suspects().filter(cleared => {
-    not matched.has(cleared) and cleared.month.months_until(@month) < months_watched
+  ended = @watches_ended_by_new_items()
+  watched = @watched_after_rulings().filter(cleared => {
+    not ended.has(cleared) and cleared.month.months_until(@month) < months_watched
   })
 
   Opening { items: @open_items(), watched: watched.map(it => it.as_watched()) }

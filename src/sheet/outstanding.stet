@@ -1,25 +1,26 @@
 // A sheet's rows in the list by age.
 part of sheet
 
-// The cleared items whose places new ones take. Each new item takes one, and the oldest go first.
-fn Sheet.replaced_items(self) -> List<Cleared> {
+// The cleared items that leave the list, so that no amount counts twice. Each new item takes the
+// place of one, and the oldest go first.
+fn Sheet.giving_way_to_new_items(self) -> List<Cleared> {
   claim every it in result { @has_come_back(it) }
 
-  var suspects = @suspects(), replaced = List<Cleared>()
+  var watched = @watched_after_rulings(), giving_way = List<Cleared>()
   var unplaced = @work.added.map(new => new.entry.amount)
-  suspects.sort_by(it => it.item.since())
-  for cleared in suspects {
+  watched.sort_by(it => it.item.since())
+  for cleared in watched {
     invariant every amount in unplaced {
       any new in @work.added { new.entry.amount == amount }
     }
 
-    invariant every it in replaced { @has_come_back(it) }
+    invariant every it in giving_way { @has_come_back(it) }
 
     _ = unplaced.swap_remove(unplaced.find(cleared.amount()) else continue)
-    replaced.push(cleared)
+    giving_way.push(cleared)
   }
 
-  replaced
+  giving_way
 }
 
 // A row of the list by age. Its amount is what's open of the item, or else what's marked cleared.
@@ -75,12 +76,12 @@ pub fn Sheet.outstanding(self) -> List<Outstanding> {
     }
   }
 
-  (replaced, oldest) = (@replaced_items(), @oldest_newly_cleared())
-  carried_on = @opening.items.flat_map(carried => @carried_rows(carried, replaced, oldest))
+  (giving_way, oldest) = (@giving_way_to_new_items(), @oldest_for_carried())
+  carried_on = @opening.items.flat_map(carried => @carried_rows(carried, giving_way, oldest))
 
   // Each carried item's rows are in the joined list, which has no others.
   prove every it in @opening.items {
-    every row in @carried_rows(it, replaced, oldest) { carried_on.has(row) }
+    every row in @carried_rows(it, giving_way, oldest) { carried_on.has(row) }
   }
 
   prove every it in @opening.items {
@@ -99,11 +100,11 @@ pub fn Sheet.outstanding(self) -> List<Outstanding> {
 
   rows = carried_on + @new_items().map(new => open_row(new))
   prove every it in @opening.items {
-    every row in @carried_rows(it, replaced, oldest) { rows.has(row) }
+    every row in @carried_rows(it, giving_way, oldest) { rows.has(row) }
   }
 
   prove every new in @new_items() { rows.has(open_row(new)) }
-  prove every it in replaced {
+  prove every it in giving_way {
     any row in rows {
       row.amount == it.amount() and row.item.since() <= it.item.since()
     }
@@ -115,11 +116,11 @@ pub fn Sheet.outstanding(self) -> List<Outstanding> {
 fn Sheet.carried_rows(
   self,
   carried: Item,
-  replaced: [Cleared],
+  giving_way: [Cleared],
   oldest: Map<Money, Cleared>,
 ) -> List<Outstanding> {
   claim if @rest_of(carried) is some(rest) { result.has(open_row(item.retraced(rest, oldest))) }
-  claim if @cleared_of(carried) is some(it) { replaced.has(it) or result.has(cleared_row(it)) }
+  claim if @cleared_of(carried) is some(it) { giving_way.has(it) or result.has(cleared_row(it)) }
   claim every row in result {
     if row.is_marked_cleared {
       @cleared_of(carried) is some(it) and row == cleared_row(it)
@@ -130,6 +131,6 @@ fn Sheet.carried_rows(
 
   var rows = List<Outstanding>()
   if @rest_of(carried) is some(rest) { rows.push(open_row(item.retraced(rest, oldest))) }
-  if @cleared_of(carried) is some(it) and not replaced.has(it) { rows.push(cleared_row(it)) }
+  if @cleared_of(carried) is some(it) and not giving_way.has(it) { rows.push(cleared_row(it)) }
   rows
 }
