@@ -2,7 +2,7 @@ import calls { Edit, Seen }
 import server/access_test { Customer }
 import server/scenarios { TestClient, anonymous }
 import server/two_worlds
-import ./item { ClearedId }
+import ../share/item { ClearedId }
 import ./ledger { Details }
 import ./main { play }
 import ./office {

@@ -1,8 +1,8 @@
 // An item as the screens show it, with its age on a given day.
 import time { Date }
 import ../share/ages { days_old }
+import ../share/item { Entry, Forerunner, Item, Part }
 import ../share/money { Money }
-import ./item { Entry, Forerunner, Item, Part }
 
 // `amount` is what's open of it, or in a row about a clearing, what that cleared.
 // `age` is the combined age, which is the same as `own_age` if the item has no forerunners.

@@ -3,10 +3,10 @@
 import calls { CallError, Edit, Seen }
 import time { Date }
 import server/backend { Tx, User }
+import ../share/item { Clearing, Item, Portion, Remark }
 import ../share/money { Money }
 import ./access
 import ./history { Deed }
-import ./item { Clearing, Item, Portion, Remark }
 import ./preparing { check_date }
 import ./saving { save_changed_work, save_work }
 import ./sheet { Sheet, SheetId, Work }

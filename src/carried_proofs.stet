@@ -3,9 +3,9 @@
 // it.
 import time { Date, YearMonth }
 import server/backend { Tx, User }
+import ../share/item { Remark }
 import ../share/money { Money }
 import ./carried
-import ./item { Remark }
 import ./roles { Role }
 import ./sheet { SheetId }
 import ./sheet_rules { unlocked }

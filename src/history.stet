@@ -1,7 +1,7 @@
 // The record of who did what to a sheet.
 import time { Date }
+import ../share/item { Clearing, Entry, Forerunner, Remark }
 import ../share/money { Money }
-import ./item { Clearing, Entry, Forerunner, Remark }
 import ./sheet { Balances }
 
 pub type Deed =

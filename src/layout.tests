@@ -2,8 +2,8 @@
 import calls { Edit }
 import test_tabs { BoundingBox, BrowserTab, becomes_true, css }
 import server/scenarios
+import ../share/item { Remark }
 import ../share/money { Money }
-import ./item { Remark }
 import ./main { play }
 import ./office {
   attaching, day, hand_in, invited, Office, office_in_january, office_with_look_alike, seen,

@@ -6,9 +6,9 @@ import time { Date, YearMonth }
 import server/scenarios {
   Checkpoint, TestClient, anonymous, as_user, becomes_true, checkpoint, last_as_reply, move_clock,
 }
+import ../share/item { Entry }
 import ../share/money { Money, read_unsigned }
 import ./aged_item { AgedItem }
-import ./item { Entry }
 import ./ledger { Details }
 import ./roles { Role }
 import ./sheet { Balances, SheetId }

@@ -2,9 +2,9 @@
 import calls { CallError }
 import time { Date }
 import server/backend { Tx, User }
+import ../share/item { Description, Entry }
 import ../share/money { ItemAmount, read_unsigned }
 import ./access
-import ./item { Description, Entry }
 import ./preparing { check_room, date_problem }
 import ./saving { save_work }
 import ./sheet { NewItem, SheetId }

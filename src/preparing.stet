@@ -2,8 +2,8 @@
 import calls { Edit, Seen }
 import time { Date }
 import server/backend { Tx, User }
+import ../share/item { Entry }
 import ./access
-import ./item { Entry }
 import ./saving { save_work }
 import ./sheet { Balances, NewItem, Sheet, SheetId, Work }
 import ./state { State }

@@ -4,9 +4,9 @@ import calls { Seen }
 import time
 import server/backend { Tx, User }
 import server/private_rows { Private }
+import ../share/item { Remark }
 import ./access
 import ./access { Action }
-import ./item { Remark }
 import ./month_rules
 import ./saving { save }
 import ./sheet { Sheet }

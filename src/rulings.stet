@@ -1,8 +1,8 @@
 // A reviewer can rule that a look-alike is a coincidence, because the old item really was settled.
 import calls { Seen }
 import server/backend { Tx, User }
+import ../share/item { ClearedId, Forerunner, Remark }
 import ./history { Deed }
-import ./item { ClearedId, Forerunner, Remark }
 import ./review { sheet_as_seen }
 import ./saving { save }
 import ./sheet { Ruling, Sheet }

@@ -1,9 +1,9 @@
 // One account's check for one month, as it's saved. What's worked out from that is in the parts.
 import time { Date, YearMonth }
 import server/backend_uploads { SavedFile }
+import ../share/item
+import ../share/item { Cleared, ClearedId, Clearing, Entry, Forerunner, Item, Portion, Remark }
 import ../share/money { Balance, Money }
-import ./item
-import ./item { Cleared, ClearedId, Clearing, Entry, Forerunner, Item, Portion, Remark }
 
 part sheet/sums, sheet/look_alikes, sheet/outstanding, sheet/next_month, sheet_proofs
 

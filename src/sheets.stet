@@ -2,13 +2,13 @@
 import fields
 import time { YearMonth }
 import server/backend { Now, Tx, User }
+import ../share/item { ClearedId, Clearing, Forerunner, Item, Remark }
 import ../share/money { Money }
 import ./access
 import ./access { Action }
 import ./account { name_of }
 import ./aged_item { AgedItem }
 import ./history { Deed, Event }
-import ./item { ClearedId, Clearing, Forerunner, Item, Remark }
 import ./saving
 import ./sheet { Balances, Ruling, Sheet, SheetId, Status }
 import ./sheet_rules { unlocked }

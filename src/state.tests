@@ -1,7 +1,7 @@
 // These tests break each rule in `State.rules` on purpose. The mutations never do, so nothing else
 // would notice if a rule were weakened or removed.
+import ../share/item { Clearing }
 import ../share/money { ItemAmount, Money }
-import ./item { Clearing }
 import ./office { day, entry, month }
 import ./sheet { add, Balances, clear, clear_part, january, next_of, Ruling, Status }
 

@@ -2,10 +2,10 @@
 import editing { Draft }
 import time { Date }
 import widgets/dialog { Dialog }
+import ../../share/item { Remark }
 import ../../share/money { read_unsigned }
 import ../../src/aged_item { AgedItem }
 import ../../src/carried
-import ../../src/item { Remark }
 import ../../src/sheet { SheetId }
 import ../../src/sheets { Line }
 import ./layout { Field, FormButtons }

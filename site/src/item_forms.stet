@@ -1,8 +1,8 @@
 // The dialogs in which a preparer enters an item.
 import editing { Draft }
 import widgets/dialog { Dialog }
+import ../../share/item { Entry }
 import ../../src/aged_item { AgedItem }
-import ../../src/item { Entry }
 import ../../src/sheet { SheetId }
 import ../../src/sheets { ShownSheet }
 import ./layout { Field, FormButtons }

@@ -1,9 +1,9 @@
 // An item that may be an old one come back, drawn on one time line with those before it.
 import time { Date }
 import ../../share/ages { band_of }
+import ../../share/item { Forerunner }
 import ../../share/money { Money }
 import ../../src/aged_item { AgedItem }
-import ../../src/item { Forerunner }
 import ./wording
 
 // `children` goes in the heading, as for a button or the account's name.

@@ -1,5 +1,5 @@
 import widgets/dialog { Dialog }
-import ../../src/item { Remark }
+import ../../share/item { Remark }
 import ./layout { FormButtons }
 
 // Asks for a few words, and closes once `on.send` has saved them.

@@ -1,8 +1,8 @@
 // Who did what to a sheet, newest first, and a field for comments.
 import avatar { Avatar }
 import widgets/relative_time { RelativeTime }
+import ../../share/item { Clearing, Entry }
 import ../../src/history { Deed }
-import ../../src/item { Clearing, Entry }
 import ../../src/sheet { SheetId }
 import ../../src/sheets { ShownEvent, ShownSheet }
 import ./wording

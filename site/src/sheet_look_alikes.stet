@@ -1,7 +1,7 @@
 // A sheet's look-alikes, and the reviewer's rulings on them.
 import calls
 import locale
-import ../../src/item { Entry, Forerunner }
+import ../../share/item { Entry, Forerunner }
 import ../../src/rulings
 import ../../src/sheets { Line, ShownRuling, ShownSheet }
 import ./look_alike_card { LookAlikeCard }

@@ -1,8 +1,8 @@
 // How dates and figures are written, on every screen.
 import locale
 import time { Date, YearMonth }
+import ../../share/item { Entry, Forerunner }
 import ../../share/money { Money }
-import ../../src/item { Entry, Forerunner }
 
 pub fn month(month: YearMonth) -> Text { locale.date(month.first_day(), :month_and_year) }
 pub fn day(date: Date) -> Text { locale.date(date) }

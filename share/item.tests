@@ -1,5 +1,4 @@
-import ../share/money { Money }
-import ./office { day, entry, month }
+import ../src/office { day, entry, month }
 
 fn cleared(item: Item) -> Cleared {
   Cleared {

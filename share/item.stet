@@ -1,5 +1,6 @@
 // An item explains part of the difference between an account's books and its statement. This file
 // says how much of one is open, how old it is, and which cleared item it may be standing in for.
+// It's in share/ so that the page asks the same functions as the server, and needs no copy of them.
 import time { Date, YearMonth }
 import ../share/money { ItemAmount, Money }
 
