@@ -90,14 +90,23 @@ pub fn Item.rest(self, clearing: Clearing) -> Item? {
 }
 
 // A part counts as a cleared item of its own amount.
-pub fn Cleared.amount(self) -> Money {
-  if @clearing.portion is :part(amount, _) { amount } else { @item.entry.amount }
+fn Clearing.amount_from(self, entry: Entry) -> Money {
+  if @portion is :part(amount, _) { amount } else { entry.amount }
 }
+
+pub fn Cleared.amount(self) -> Money { @clearing.amount_from(@item.entry) }
+pub fn Forerunner.amount(self) -> Money { @clearing.amount_from(@entry) }
 
 // If this is the last of several parts, returns the clearing of the original amount on that day.
 pub fn Cleared.all_parts(self) -> Cleared? {
   if @clearing.portion is not :part(_, none) { return none }
   Cleared { ..self, clearing: Clearing { ..@clearing, portion: :all_parts } }
+}
+
+// All that counts as cleared when these are. An original amount has no row to give up, so it comes
+// first, and in a tie that leaves a row in the list by age.
+pub fn with_original_amounts(take marked: List<Cleared>) -> List<Cleared> {
+  marked.filter_map(it => it.all_parts()) + marked
 }
 
 pub fn Cleared.part_month(self) -> YearMonth? {
@@ -175,7 +184,7 @@ pub fn Cleared.as_forerunner(self) -> Forerunner {
 }
 
 // The forerunners that a cleared item passes on, which end with itself.
-fn Cleared.history(self) -> List<Forerunner> {
+pub fn Cleared.history(self) -> List<Forerunner> {
   var forerunners = @item.forerunners
   forerunners.push(@as_forerunner())
   forerunners
@@ -216,9 +225,9 @@ pub fn retraced(take carried: Item, oldest: Map<Money, Cleared>) -> Item {
 
   earlier = older_twin(carried, oldest) else return carried
 
-  // The twin may once have taken on the age of this item's own part.
-  var forerunners = earlier.item.forerunners.filter(it => not carried.has_had_cleared(it))
-  forerunners.push(earlier.as_forerunner())
+  // The twin may once have taken on the age of this item's own part, which is left out.
+  var forerunners = earlier.history()
+  forerunners.retain(it => not carried.has_had_cleared(it) or it == earlier.as_forerunner())
 
   // The two may share forerunners, and repeating those could double a history again and again.
   own = carried.forerunners.filter(it => not forerunners.has(it))

@@ -43,14 +43,10 @@ pub view LookAlikeCard(item: AgedItem, children: view()) {
   </article>
 }
 
-fn amount_of(earlier: Forerunner) -> Money {
-  if earlier.clearing.portion is :part(amount, _) { amount } else { earlier.entry.amount }
-}
-
 // An item stays a look-alike when a part of it clears, though what's open may then match nothing.
 fn amount_that_came_back(item: AgedItem) -> Money {
-  if item.forerunners.any(it => amount_of(it) == item.amount) { return item.amount }
-  amount_of(item.forerunners.last() else panic("a look-alike has a forerunner"))
+  if item.forerunners.any(it => it.amount() == item.amount) { return item.amount }
+  (item.forerunners.last() else panic("a look-alike has a forerunner")).amount()
 }
 
 fn how_cleared(earlier: Forerunner, item: AgedItem) -> Text {

@@ -1,7 +1,8 @@
 // A sheet's look-alikes, and the reviewer's rulings on them.
 import calls
 import locale
-import ../../share/item { Entry, Forerunner }
+import ../../share/item { Cleared, Entry, Forerunner, Item, with_original_amounts }
+import ../../src/aged_item { AgedItem }
 import ../../src/rulings
 import ../../src/sheets { Line, ShownRuling, ShownSheet }
 import ./look_alike_card { LookAlikeCard }
@@ -64,14 +65,13 @@ fn consequences(sheet: ShownSheet, line: Line) -> Text {
 // look-alike has no others, and a carried one takes them from a clearing on this sheet.
 fn taken_on(sheet: ShownSheet, line: Line) -> List<Forerunner> {
   if not line.is_carried { return line.item.forerunners }
-  source = sheet.cleared.first_where(it => line.age_source?.item_id == it.item.id)
+  row = sheet.cleared.first_where(it => line.age_source?.item_id == it.item.id)
     else panic("only this sheet's clearings pass an age to a carried item")
-  var clearing = source.clearing
-  if clearing.portion is :part(_, none) and line.age_source?.part_month is none {
-    clearing.portion = :all_parts
-  }
-
-  source.item.forerunners + [Forerunner { entry: source.item.entry, clearing }]
+  AgedItem { id, entry, forerunners, parts, .. } = row.item
+  item = Item { id, entry, forerunners, parts }
+  marked = Cleared { item, clearing: row.clearing, month: sheet.version.id.month }
+  with_original_amounts([marked]).first_where(it => line.age_source == it.id())?.history()
+    else panic("an age comes from what its clearing counts as")
 }
 
 fn quoted(entry: Entry) -> Text { "“{entry.description}”" }

@@ -26,8 +26,6 @@ spec fn Sheet.counts_as_cleared(self, it: Cleared) -> Bool {
         and it.clearing == Clearing { ..clearing, portion: :all_parts }))
 }
 
-// An original amount has no row to give up, so it comes first, and in a tie that leaves a row in
-// the list by age.
 fn Sheet.counted_as_cleared_here(self) -> List<Cleared> {
   claim every it in result { @counts_as_cleared(it) }
   claim every carried in @opening.items {
@@ -36,8 +34,7 @@ fn Sheet.counted_as_cleared_here(self) -> List<Cleared> {
     }
   }
 
-  marked = @marked_cleared_here()
-  marked.filter_map(it => it.all_parts()) + marked
+  item.with_original_amounts(@marked_cleared_here())
 }
 
 fn Sheet.watched_before_rulings(self) -> List<Cleared> {
