@@ -3,10 +3,10 @@
 import calls { CallError, Edit, Seen }
 import time { Date }
 import server/backend { Tx, User }
-import ../share/item { Clearing, Item, Portion, Remark }
+import ../share/item { Clearing, Forerunner, Item, Portion, Remark }
 import ../share/money { Money }
 import ./access
-import ./history { Deed }
+import ./history { Deed, Sequel }
 import ./preparing { check_date }
 import ./saving { save_changed_work, save_work }
 import ./sheet { Sheet, SheetId, Work }
@@ -43,11 +43,6 @@ fn check_clearing_date(date: Date, sheet: Sheet, now: Moment) {
   }
 
   check_date(date, sheet, now, "date")
-}
-
-fn reopening_deed(item: Item, clearing: Clearing) -> Deed {
-  :part(amount, _) = clearing.portion else return :reopened(item.entry)
-  :reopened_part(item.entry, amount, item.open_amount())
 }
 
 // `amount` has no sign. It's none if what was typed isn't an amount, so that every mistake in it
@@ -217,7 +212,8 @@ export mutation reopen(
   var work = copy sheet.work
   clearing = work.clearings.swap_remove(item_id) else return
   seen.check_unchanged(clearing)
-  save_work(edit db, edit tx, id, sheet, work, reopening_deed(item, clearing))
+  deed = Sequel.reopening(item.open_amount()).deed(Forerunner { entry: item.entry, clearing })
+  save_work(edit db, edit tx, id, sheet, work, deed)
 }
 
 export mutation set_note(

@@ -1,23 +1,13 @@
 // A reviewer can rule that a look-alike is a coincidence, because the old item really was settled.
 import calls { Seen }
 import server/backend { Tx, User }
-import ../share/item { ClearedId, Forerunner, Remark }
-import ./history { Deed }
+import ../share/item { ClearedId, Remark }
+import ./history { Sequel }
 import ./review { sheet_as_seen }
 import ./saving { save }
 import ./sheet { Ruling, Sheet }
 import ./sheets { Version }
 import ./state { State }
-
-fn ruling_deed(cleared: Forerunner, reason: Remark) -> Deed {
-  if cleared.clearing.portion is :whole { return :ruled(cleared.entry, reason) }
-  :ruled_on_part(cleared, reason)
-}
-
-fn withdrawing_deed(cleared: Forerunner) -> Deed {
-  if cleared.clearing.portion is :whole { return :withdrew_ruling(cleared.entry) }
-  :withdrew_ruling_on_part(cleared)
-}
 
 // The ruling is about the cleared item or part whose age this one takes on. If another fits,
 // this one then takes on the age of that.
@@ -47,7 +37,7 @@ export mutation rule_settled(
     reason,
   })
 
-  deed = ruling_deed(sheet.ruled_on(cleared_id), reason)
+  deed = Sequel.ruling(reason).deed(sheet.ruled_on(cleared_id))
   save(edit db, edit tx, seen.value.id, Sheet { ..sheet, rulings }, deed)
 }
 
@@ -61,6 +51,6 @@ export mutation withdraw(
   sheet = sheet_as_seen(db, user, seen, :review)
   rulings = sheet.rulings.filter(ruling => ruling.cleared_id() != cleared_id)
   if rulings.size == sheet.rulings.size { fail calls.not_found("There's no ruling on that item.") }
-  deed = withdrawing_deed(sheet.ruled_on(cleared_id))
+  deed = Sequel.withdrawal.deed(sheet.ruled_on(cleared_id))
   save(edit db, edit tx, seen.value.id, Sheet { ..sheet, rulings }, deed)
 }

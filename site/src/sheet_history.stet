@@ -87,8 +87,6 @@ fn describe(deed: Deed) -> Text {
     :cleared(entry, clearing) => "cleared {cleared_share(entry, clearing)}: {clearing.reason}"
     :cleared_ticked(count, total, date, reason) =>
       "cleared {wording.items_in_all(count, total)}, on {wording.day(date)}: {reason}"
-    :reopened(entry) => "reopened {wording.entry(entry)}"
-    :reopened_part(entry, amount, left) => "reopened {wording.amount(amount)} of {wording.entry(entry)}, leaving {wording.amount(left)} open"
     :noted(entry, some(note)) => "noted on {wording.entry(entry)}: {note}"
     :noted(entry, none) => "removed the note on {wording.entry(entry)}"
     :attached(name) => "attached {name}"
@@ -97,14 +95,17 @@ fn describe(deed: Deed) -> Text {
     :took_back => "took the sheet back"
     :returned(reason) => "returned the sheet: {reason}"
     :accepted => "accepted the sheet"
-    :ruled(entry, reason) => "ruled that {wording.entry(entry)} was really settled: {reason}"
-    :withdrew_ruling(entry) => "withdrew the ruling on {wording.entry(entry)}"
-    :ruled_on_part(cleared, reason) =>
-      "ruled that {wording.settled(cleared)} was really settled: {reason}"
-    :withdrew_ruling_on_part(cleared) => "withdrew the ruling on {wording.settled(cleared)}"
     :commented(text) => "commented: {text}"
+    :reopened(entry) => "reopened {wording.entry(entry)}"
+    :reopened_part(entry, amount, left) => "reopened {wording.amount(amount)} of {wording.entry(entry)}, leaving {wording.amount(left)} open"
+    :ruled(entry, reason) => wording.ruling(wording.entry(entry), reason)
+    :ruled_on_portion(cleared, reason) => wording.ruling(wording.settled(cleared), reason)
+    :withdrew_ruling(entry) => withdrawal(wording.entry(entry))
+    :withdrew_ruling_on_portion(cleared) => withdrawal(wording.settled(cleared))
   }
 }
+
+fn withdrawal(settled: Str) -> Text { "withdrew the ruling on {settled}" }
 
 fn cleared_share(entry: Entry, clearing: Clearing) -> Text {
   :part(amount, left) = clearing.portion else return wording.entry(entry)

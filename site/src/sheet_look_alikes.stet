@@ -80,9 +80,7 @@ view RulingRow(sheet: ShownSheet, ruling: ShownRuling) {
   live decision = calls.deciding_on(sheet.version)
 
   <div class="alert next-step ruling">
-    <p>
-      "{ruling.reviewer} ruled that {wording.settled(ruling.cleared)} was really settled: {ruling.reason}"
-    </p>
+    <p>"{ruling.reviewer} {wording.ruling(wording.settled(ruling.cleared), ruling.reason)}"</p>
     if sheet.allowed.has(:review) {
       <button
         class="ghost small"

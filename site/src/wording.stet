@@ -36,3 +36,8 @@ pub fn part(cleared: Forerunner) -> Text? {
 
 // What a ruling is about.
 pub fn settled(cleared: Forerunner) -> Text { part(cleared) else entry(cleared.entry) }
+
+// This follows the reviewer's name, both on the sheet and in its history.
+pub fn ruling(settled: Str, reason: Str) -> Text {
+  "ruled that {settled} was really settled: {reason}"
+}
