@@ -163,4 +163,3 @@ html:has(.tick-bar + * :focus) { scroll-padding-top: 7rem }
 .sign-in-again[open] { display: grid; gap: 1rem }
 .sign-in-again > .row { order: -1 }
 .sign-in-again::backdrop { background: var(--background) }
-fieldset[name=code] { display: contents }

@@ -44,7 +44,6 @@ pub fn add(edit router: backend.Router) {
   router.read("GET /open-items.csv", ageing_csv.download)
   router.stream("GET /files/:account_id/:month/:file_id", evidence.send)
   backend.add_sign_out(edit router, database)
-  router.background(() => account_mail.send_codes(database))
   router.background(() => account_mail.send_links(database))
 }
 
