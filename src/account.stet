@@ -1,14 +1,11 @@
-// Signing in, and a user's own account.
+// Signing in, and a person's own name and password. This file keeps its name only because that's in
+// its calls' addresses. Everywhere else in the code, an account is one in the books.
 import calls
 import server/backend { Password, Session, User }
+import ./people { name_of }
 import ./roles
 import ./roles { Role }
-import ./state { database, State }
-
-pub type UserName = state.UserName
-
-// An account may be assigned to someone whose invitation is then withdrawn.
-pub fn name_of(db: State, user_id: Str) -> Text { db.names.get(user_id) else "Nobody" }
+import ./state { database, State, UserName }
 
 pub data Profile { name: Text, role: Role, may_manage: Bool }
 

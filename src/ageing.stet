@@ -5,8 +5,8 @@ import server/backend { Now, User }
 import ../share/ages { Band, band_of }
 import ./access
 import ./access { Current }
-import ./account { name_of }
 import ./aged_item { AgedItem }
+import ./people { name_of }
 import ./sheet { Outstanding, Sheet, SheetId }
 import ./sheet_rules { unlocked }
 import ./state { State }

@@ -4,8 +4,8 @@ import time { Date, YearMonth }
 import server/backend { Now, User }
 import ../share/money { Money }
 import ./access
-import ./account { name_of }
 import ./aged_item { AgedItem }
+import ./people { name_of }
 import ./sheet { Sheet, SheetId, Status }
 import ./sheet_rules { unlocked }
 import ./state { Account, State }

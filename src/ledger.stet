@@ -7,7 +7,7 @@ import server/backend { Staff, Tx, User }
 import server/private_rows { Private }
 import ../share/months { first_months }
 import ./access
-import ./account { name_of }
+import ./people { name_of }
 import ./roles
 import ./sheet { Sheet, SheetId }
 import ./state { Account, AccountName, AccountNumber, database, State }

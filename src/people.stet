@@ -1,18 +1,15 @@
-// What controllers and admins do to other people's accounts. Each can change those of a lower rank,
-// and admins can also demote or disable each other. Nobody can change their own, so an admin is
-// always left.
+// What controllers and admins do to other people. Each can change those of a lower rank, and admins
+// can also demote or disable each other. Nobody can change themselves, so an admin is always left.
 //
 // Nothing here sets a password or an address, since whoever can do that can sign in as anyone, and
 // read what's private to them. People choose their own passwords, by a link that's mailed to them.
 import server/backend { After, Staff, Tx }
 import server/members
 import server/password_reset
-import ./account
-import ./account { UserName }
-import ./account_mail
+import ./password_mail
 import ./roles
 import ./roles { Role }
-import ./state { database, State }
+import ./state { database, State, UserName }
 
 // If the role went to whoever joined first, a stranger could take over a new server. If no admin
 // can sign in, a new ADMIN_EMAIL adds another, who can then disable the old ones.
@@ -25,6 +22,9 @@ pub fn add_first_admin() {
     (draft, admin) => { draft.state.names.insert(admin.id, "Admin") },
   )
 }
+
+// An account may be assigned to someone whose invitation is then withdrawn.
+pub fn name_of(db: State, user_id: Str) -> Text { db.names.get(user_id) else "Nobody" }
 
 pub data Person {
   key id: Text,
@@ -39,7 +39,7 @@ pub data Person {
 export query list(staff: Staff) -> List<Person> {
   database.members().list().items.map(member => Person {
     id: member.id,
-    name: account.name_of(database.state(), member.id),
+    name: name_of(database.state(), member.id),
     email: member.name,
     role: roles.with_rank(member.role),
     is_invited: member.invited,
@@ -53,7 +53,7 @@ export query list(staff: Staff) -> List<Person> {
 // Checking the mail settings needs a port, which a transaction can't use. So this returns `After`,
 // and Invitation's `save` is the transaction.
 export mutation invite(_: Staff, name: UserName, email: Text, role: Role) -> After<Invitation, ()> {
-  account_mail.check_can_send()
+  password_mail.check_can_send()
   After(Invitation { name, email, role })
 }
 

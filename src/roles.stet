@@ -1,4 +1,4 @@
-// Each account has one role, which is saved as its rank (`user.role`). An export that takes `Staff`
+// Each person has one role, which is saved as its rank (`user.role`). An export that takes `Staff`
 // in place of `User` refuses anyone whose rank is below a controller's.
 import calls
 

@@ -3,13 +3,13 @@ import server/backend
 import server/http
 import server/verbs { Verbs }
 import ./account
-import ./account_mail
 import ./ageing
 import ./ageing_csv
 import ./board
 import ./carried
 import ./evidence
 import ./ledger
+import ./password_mail
 import ./pasting
 import ./people
 import ./preparing
@@ -44,7 +44,7 @@ pub fn add(edit router: backend.Router) {
   router.read("GET /open-items.csv", ageing_csv.download)
   router.stream("GET /files/:account_id/:month/:file_id", evidence.send)
   backend.add_sign_out(edit router, database)
-  router.background(() => account_mail.send_links(database))
+  router.background(() => password_mail.send_links(database))
 }
 
 // Says who sent each request.

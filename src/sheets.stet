@@ -6,9 +6,9 @@ import ../share/item { ClearedId, Clearing, Forerunner, Item, Remark }
 import ../share/money { Money }
 import ./access
 import ./access { Action }
-import ./account { name_of }
 import ./aged_item { AgedItem }
 import ./history { Deed, Event }
+import ./people { name_of }
 import ./saving
 import ./sheet { Balances, Ruling, Sheet, SheetId, Status }
 import ./sheet_rules { unlocked }

@@ -3,11 +3,11 @@
 import calls { CallError }
 import site
 import ./layout { Layout }
-import ./account_screen
 import ./accounts_screen
 import ./ages_screen
 import ./board_screen
 import ./look_alikes_screen
+import ./password_screen
 import ./people_screen
 import ./reset_screens
 import ./sheet_screen

@@ -1,8 +1,8 @@
-// A user's own account.
+// Where a person changes their own password.
 import ../../src/account
 import ./layout { Field, Shell }
 
-view AccountScreen() at "/profile" in Shell {
+view PasswordScreen() at "/profile" in Shell {
   var is_changed = false
 
   <title>"Your password"</title>
