@@ -18,7 +18,7 @@ pub table Standing | badge: Str {
   new              | "New"
 }
 
-// A table's search then reads what the row shows, and not the case's name.
+// This is for the page's search, and site/src/searching.stet says when to do the same.
 pub Standing is fields.Fields {
   fn written_as(self) -> Text { @badge }
 }

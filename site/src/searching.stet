@@ -1,5 +1,12 @@
-// A table searches its rows' fields, such as `draft` and 2026-01, and not what its cells draw. So
-// each row is given the words for its statuses and months too.
+// A table searches its rows' fields, such as `draft` and 2026-01, and not what its cells draw.
+// There are two ways to give it a row's words:
+//
+// - For a new table, wrap its rows with `worded`, as the board and Accounts do. That works for any
+//   words, even those that only the page can work out, such as a month in the reader's language.
+// - The list by age can have 300,000 rows, and `worded` would copy them all, which took the screen
+//   from 0.9 s to 1.5 s with 50,000. Its only extra words are its badges, which are fixed, so its
+//   `Standing` has a `written_as`. That has to be beside the type, in src/ageing.stet. Only do the
+//   same for a table that's as large.
 import fields
 import format
 
