@@ -124,6 +124,7 @@ pub proof fn clearing_is_remembered(sheet: Sheet, earlier: Cleared) {
     kept.open_amount() == earlier.amount() and kept.since() <= earlier.item.since()
   }
 
+  prove earlier.month != sheet.month or sheet.counted_as_cleared_here().has(earlier)
   prove sheet.watched_after_rulings().has(earlier)
 }
 
