@@ -184,8 +184,10 @@ pub fn Cleared.as_forerunner(self) -> Forerunner {
 }
 
 // The forerunners that a cleared item passes on, which end with itself.
-pub fn Cleared.history(self) -> List<Forerunner> {
-  var forerunners = @item.forerunners
+pub fn Cleared.history(self) -> List<Forerunner> { @history_without(_ => false) }
+
+fn Cleared.history_without(self, is_left_out: fn(Forerunner) -> Bool) -> List<Forerunner> {
+  var forerunners = @item.forerunners.filter(it => not is_left_out(it))
   forerunners.push(@as_forerunner())
   forerunners
 }
@@ -225,9 +227,8 @@ pub fn retraced(take carried: Item, oldest: Map<Money, Cleared>) -> Item {
 
   earlier = older_twin(carried, oldest) else return carried
 
-  // The twin may once have taken on the age of this item's own part, which is left out.
-  var forerunners = earlier.history()
-  forerunners.retain(it => not carried.has_had_cleared(it) or it == earlier.as_forerunner())
+  // The twin may once have taken on the age of this item's own part.
+  var forerunners = earlier.history_without(it => carried.has_had_cleared(it))
 
   // The two may share forerunners, and repeating those could double a history again and again.
   own = carried.forerunners.filter(it => not forerunners.has(it))
