@@ -1,5 +1,5 @@
 import test_tabs { open_tab }
-import server/scenarios { TestClient, anonymous, checkpoint }
+import server/scenarios { anonymous, checkpoint }
 import ./main { play }
 import ./office { invited, mailed_code, person_id, signed_in }
 import ./people
